@@ -1,0 +1,83 @@
+// Reads printed output into lines of tokens, each of which remembers where it came from.
+import ./characters { is_digit, is_hidden, is_in_word, is_point, is_space }
+import ./tokens { Kind, Token }
+
+// `starts` has the index in `chars` of each token's first character.
+pub data Line { chars: List<Char>, tokens: List<Token>, starts: List<Int> }
+
+// `places` is how many decimal places a number keeps when rounding is allowed.
+pub fn read(output: Str, places: Size) -> List<Line> {
+  split(output).map(line => read_line(line.char_list(), places))
+}
+
+// LF and CR LF both end a line, and the last line needs neither, since pasting doesn't preserve
+// those. Unlike `Str.lines`, this keeps a byte order mark, which would fail an automatic check.
+pub fn split(output: Str) -> List<Str> {
+  output.split_inclusive('\n').map(line => line.trim_suffix("\r\n").trim_suffix("\n"))
+}
+
+// The decimal places of the most precise number in the output.
+pub fn most_places(output: Str) -> Size {
+  var most: Size = 0
+  for line in read(output, 0) {
+    for token in line.tokens {
+      if token.unrounded.split('.').list() is [_, fraction] { most = max(most, fraction.size) }
+    }
+  }
+
+  most
+}
+
+fn read_line(take chars: List<Char>, places: Size) -> Line {
+  var found = List<Token>(), starts = List<Int>(), start = 0
+  while start < chars.size {
+    kind = kind_of(chars[start])
+    end = if kind is :word | :number { end_of(kind, chars, start) } else { start + 1 }
+
+    // Rounding the 1.4 of 1.4e9 would hide a difference of millions, so it keeps every digit.
+    kept_places = if kind == :number and is_exponent(chars[end..]) { chars.size } else { places }
+    found.push(Token(kind, chars[start..end], kept_places))
+    starts.push(start)
+    if ends_in_negative_zero(found) { found[found.size - 2].kind = :sign_of_zero }
+    start = end
+  }
+
+  Line { chars, tokens: found, starts }
+}
+
+fn kind_of(first: Char) -> Kind {
+  if is_space(first) { return :space }
+  if is_hidden(first) { return :hidden }
+  if is_digit(first) { return :number }
+  if is_in_word(first) { :word } else { :symbol }
+}
+
+// A word or a number runs on across hidden marks, and a number across decimal points, but neither
+// ends with one.
+fn end_of(kind: Kind, chars: [Char], start: Int) -> Int {
+  var end = start + 1
+  for at in start + 1..chars.size {
+    if kind_of(chars[at]) == kind {
+      end = at + 1
+    } else if not is_hidden(chars[at]) and not (kind == :number and is_point(chars[at])) {
+      break
+    }
+  }
+
+  end
+}
+
+fn is_exponent(rest: [Char]) -> Bool {
+  match rest {
+    ['e' | 'E', '+' | '-', next, ..] => is_digit(next)
+    ['e' | 'E', next, ..] => is_digit(next)
+    else => false
+  }
+}
+
+// A minus straight after a word or a number is a hyphen or a subtraction, and not a sign.
+fn ends_in_negative_zero(found: [Token]) -> Bool {
+  [.., sign, number] = found else return false
+  if found is [.., before, _, _] and before.kind is :word | :number { return false }
+  sign.core == "-" and number.core == "0" and number.unrounded.has('.')
+}

@@ -1,0 +1,64 @@
+// A token is a word, a number or a single other character. It's taken apart into a core, which
+// always has to match, and one detail for each allowance that could excuse it. An allowance then
+// only has to blank out its own detail, so no allowance can get in the way of another.
+import unicode
+import ./characters { is_hidden, is_point, numerals_of, to_western }
+import ./rounding
+
+// `sign_of_zero` is the minus in a number such as -0.001, which goes when the number is rounded.
+pub type Kind = word | number | space | hidden | symbol | sign_of_zero
+
+pub data Token {
+  kind: Kind,
+  core: Text,
+  // A word with its capitals as they were printed.
+  cased: Text = "",
+  // A number before it was rounded, in Western digits.
+  unrounded: Text = "",
+  // Which forms of digit and separator were used.
+  forms: Text = "",
+  // The hidden marks inside a word or a number, and their positions.
+  marks: Text = "",
+}
+
+pub fn Token.new(kind: Kind, chars: [Char], places: Size) -> Token {
+  visible = chars.filter(c => not is_hidden(c))
+  match kind {
+    :word => {
+      cased = Text.from_chars(visible)
+      Token { kind, core: unicode.fold_simple(cased), cased, marks: marks_in(chars) }
+    }
+    :number => {
+      unrounded = Text.from_chars(visible.map(to_western))
+      core = rounding.round(unrounded, places)
+      Token { kind, core, unrounded, forms: forms_in(visible), marks: marks_in(chars) }
+    }
+    else => Token {
+      kind,
+      core: Text.from_chars(chars.map(to_western)),
+      forms: Text.from_chars(chars),
+    }
+  }
+}
+
+fn marks_in(chars: [Char]) -> Text {
+  var marks = ""
+  for at, c in chars {
+    if is_hidden(c) { marks.add("{at}{c}") }
+  }
+
+  marks
+}
+
+// Names the numerals that a number starts in, and then each character that strays from them. So
+// two numbers that are written in the same way agree, however many digits each one has.
+fn forms_in(number: [Char]) -> Text {
+  usual = numerals_of(number[0]) else panic("a number starts with a digit")
+  var forms: Text = usual.name
+  for at, c in number {
+    if is_point(c) and c != usual.point { forms.add(" {at}{c}") }
+    if numerals_of(c) is some(numerals) and numerals != usual { forms.add(" {at}{numerals.name}") }
+  }
+
+  forms
+}
