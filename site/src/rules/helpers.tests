@@ -1,0 +1,43 @@
+// Outputs for generated tests. They're built from a few pieces that resemble each other, since two
+// random texts would never come close to matching.
+const pieces: List<Text> = [
+  "\n",
+  " ",
+  "a",
+  "A",
+  "1",
+  "١",
+  ".",
+  "٫",
+  "0",
+  "1.004",
+  "-",
+  "\t",
+  "\u{200F}",
+  "b",
+  "\n",
+  "😀",
+]
+
+pub type Piece = Int where 0 <= it < 16
+
+// Inserts a piece, or puts it in place of the one that's there.
+pub data Slip { at: u8, piece: Piece, replaces: Bool }
+
+pub fn output_of(chosen: [Piece]) -> Text { chosen.map(piece => pieces[piece]).join("") }
+
+// The same output after a few slips, and perhaps with its lines backward.
+pub fn attempt_at(chosen: [Piece], slips: [Slip], is_backward: Bool) -> Text {
+  var changed: List<Piece> = copy chosen
+  for slip in slips[..min(slips.size, 3)] {
+    at = Int(slip.at) % (changed.size + 1)
+    if slip.replaces and at < changed.size {
+      changed[at] = slip.piece
+    } else {
+      changed.insert(at, slip.piece)
+    }
+  }
+
+  output = output_of(changed)
+  if is_backward { output.lines().reversed().join("\n") } else { output }
+}

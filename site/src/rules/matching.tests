@@ -1,0 +1,66 @@
+import ./allowances { Allowance, lenient, strict }
+import ./helpers { Piece, Slip, attempt_at, output_of }
+
+fn passes(expected: Str, actual: Str, allowed: Allowances) -> Bool {
+  matches(lines.read(expected, 2), lines.read(actual, 2), allowed)
+}
+
+const excusable: List<(Allowance, Text, Text)> = [
+  (:spacing, "Total: 5", "  Total:\t5 "),
+  (:spacing, "[1, 2] 5 - 3", "[1,2]\u{A0}5-3"),
+  (:blank_lines, "a\n\nb", "\na\nb\n  \n"),
+  (:hidden_marks, "hello 12", "\u{FEFF}hel\u{200B}lo \u{200F}1\u{200E}2"),
+  (:digit_forms, "1,250.5% 47", "١٬٢٥٠٫٥٪ ۴۷"),
+  (:digit_forms, "٣٫٥ 12", "٣.٥ 1٢"),
+  (:letter_case, "Élan Total", "éLAN TOTAL"),
+  (:rounding, "3.14 5 10.00", "3.14159 5.0 9.999"),
+  (:rounding, "٣٫١٤", "٣٫١٤١٥٩"),
+  (:rounding, "x = 0.00", "x = -0.001"),
+  (:line_order, "a\nb\na", "a\na\nb"),
+]
+
+test "each difference is excused by its own allowance, and by none of the others" {
+  (allowance, expected, actual) = excusable[each(0..excusable.size)]
+  expect passes(expected, actual, Allowances([allowance]))
+  expect not passes(expected, actual, lenient.minus(allowance))
+}
+
+test "nothing excuses a wrong answer" {
+  (expected, actual) = each(
+    ("12", "1 2"),
+    ("1.5", "1. 5"),
+    ("no table", "notable"),
+    ("3.14", "3.146"),
+    ("5", "-5"),
+    ("0,5", "-0,5"),
+    ("100", "1"),
+    ("7", "007"),
+    ("1e9", "1.004e9"),
+    ("8.1.2027", "8.1.2028"),
+    ("3", "٤"),
+    ("a", ""),
+  )
+  expect not passes(expected, actual, lenient)
+}
+
+test "nothing excuses a missing or repeated line" {
+  expect not passes("a\nb\na", each("b\na", "b\na\nb", "a\nb\na\na", "a\nb\nA\na "), lenient)
+}
+
+test "with no allowances, only the very same lines match" (
+  chosen: List<Piece>,
+  slips: List<Slip>,
+  is_backward: Bool,
+) {
+  (expected, actual) = (output_of(chosen), attempt_at(chosen, slips, is_backward))
+  expect passes(expected, actual, strict) == (expected.lines() == actual.lines())
+}
+
+test "no two short lines are read as the same tokens" {
+  alphabet = ["", "1", "١", "۱", "0", ".", "٫", "\u{200F}", "\u{200B}", "a", "A"]
+  pairs = alphabet.flat_map(first => alphabet.map(second => "{first}{second}"))
+  var seen = Map<Gist, Text>()
+  for line in pairs.flat_map(first => pairs.map(second => "{first}{second}\n")) {
+    expect seen.get_or_insert(gist(lines.read(line, 0)[0].tokens, strict), line) == line
+  }
+}

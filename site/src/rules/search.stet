@@ -1,0 +1,109 @@
+// Finds the combinations of allowances that reconcile an output with the expected one.
+import ./allowances { Allowance, Allowances, combination_count, lenient, strict }
+import ./lines { Line }
+import ./matching { allowing_more_keeps_a_match, matches }
+
+// Returns the ways to reconcile the two, leaving out any that only adds to another.
+pub fn remedies(expected: [Line], actual: [Line]) -> List<Allowances> {
+  claim every remedy in result { matches(expected, actual, remedy) }
+  claim every allowed: Allowances {
+    if matches(expected, actual, allowed) { suffices(allowed, result) }
+  }
+
+  if not matches(expected, actual, lenient) {
+    prove every allowed: Allowances {
+      if matches(expected, actual, allowed) returns is_match { not is_match }
+    } by {
+      allowing_more_keeps_a_match(expected, actual, allowed, lenient)
+    }
+
+    return []
+  }
+
+  // Comparing is the slow part, and this usually leaves just one combination to compare.
+  needed = indispensable(expected, actual)
+  var found = List<Allowances>()
+  for bits in 0..combination_count {
+    invariant every remedy in found { matches(expected, actual, remedy) }
+    invariant every tried: Allowances {
+      if tried.bits < bits and matches(expected, actual, tried) { suffices(tried, found) }
+    }
+
+    candidate = Allowances { bits: u8(bits) }
+    if not candidate.includes(needed) or suffices(candidate, found) { continue }
+    if matches(expected, actual, candidate) { found.push(candidate) }
+  }
+
+  found
+}
+
+// The allowances that all the others together can't make up for.
+fn indispensable(expected: [Line], actual: [Line]) -> Allowances {
+  claim every allowed: Allowances {
+    if matches(expected, actual, allowed) { allowed.includes(result) }
+  }
+
+  var needed = strict
+  for allowance in Allowance.all {
+    invariant every allowed: Allowances {
+      if matches(expected, actual, allowed) { allowed.includes(needed) }
+    }
+
+    others = lenient.minus(allowance)
+    if matches(expected, actual, others) { continue }
+    prove every allowed: Allowances {
+      if matches(expected, actual, allowed) { allowed.has(allowance) }
+    } by {
+      allowing_more_keeps_a_match(expected, actual, allowed, others)
+    }
+
+    needed = needed.plus(allowance)
+  }
+
+  needed
+}
+
+pub fn suffices(allowed: Allowances, found: [Allowances]) -> Bool {
+  found.any(remedy => allowed.includes(remedy))
+}
+
+// The remedy with the fewest allowances. A tie goes to the one that asks least of the mentor.
+pub fn fewest(found: [Allowances], allowed: Allowances) -> Allowances? {
+  claim (result is none) == found.is_empty()
+  claim if result is some(best) {
+    found.has(best) and every other in found { best.count() <= other.count() }
+  }
+
+  found.min_by(remedy => (remedy.count(), remedy.without(allowed).count()))
+}
+
+// The fewest allowances that would have to be added to those that are allowed.
+pub fn fewest_to_add(found: [Allowances], allowed: Allowances) -> Allowances? {
+  found.map(remedy => remedy.without(allowed)).min_by(extra => extra.count())
+}
+
+// What the page calls the fewest allowances do reconcile the outputs, and no smaller combination
+// does. It says that there are none only if no combination at all would do.
+pub proof fn fewest_is_fewest(
+  expected: [Line],
+  actual: [Line],
+  allowed: Allowances,
+  rival: Allowances,
+) {
+  spec answer = fewest(remedies(expected, actual), allowed)
+  claim if answer is some(best) { matches(expected, actual, best) }
+  claim if matches(expected, actual, rival) {
+    answer is some(best) and best.count() <= rival.count()
+  }
+
+  found = remedies(expected, actual)
+  prove every remedy in found {
+    if rival.includes(remedy) { remedy.count() <= rival.count() }
+  } by {
+    part_is_no_larger(remedy, rival)
+  }
+}
+
+proof fn part_is_no_larger(part: Allowances, whole: Allowances) {
+  claim if whole.includes(part) { part.count() <= whole.count() }
+}
