@@ -5,6 +5,9 @@ import ./tokens { Kind, Token }
 // `starts` has the index in `chars` of each token's first character.
 pub data Line { chars: List<Char>, tokens: List<Token>, starts: List<Int> }
 
+// Past the last token, this is the end of the line.
+pub fn Line.start_of(self, token: Int) -> Int { @starts.get(token) else @chars.size }
+
 // `places` is how many decimal places a number keeps when rounding is allowed.
 pub fn read(output: Str, places: Size) -> List<Line> {
   split(output).map(line => read_line(line.char_list(), places))

@@ -1,0 +1,75 @@
+import ./allowances { Allowance, strict }
+import ./helpers { Piece, Slip, attempt_at, output_of }
+
+// The problem, with its line and character counted from 1, as the student is told them.
+fn found(expected: Str, actual: Str, allowed: [Allowance]) -> (Problem, Int, Int)? {
+  first = try first_difference(lines.read(expected, 2), lines.read(actual, 2), Allowances(allowed))
+  (first.problem, first.actual.line + 1, first.actual.column + 1)
+}
+
+test "a changed line is pointed to in the original text, past all that's excused" {
+  expect found("a b", "\n\n  a    c", [:spacing, :blank_lines]) == some((:changed, 3, 8))
+  expect found("abc", "\u{FEFF}a\u{200B}b\u{200B}x", [:hidden_marks]) == some((:changed, 1, 6))
+  expect found("المجموع 125", "المجموع ١٢٦", [:digit_forms]) == some((:changed, 1, 11))
+  expect found("total", "TOTEL", [:letter_case]) == some((:changed, 1, 4))
+  expect found("3.14 m", "3.14159 cm", [:rounding]) == some((:changed, 1, 9))
+  expect found("3.00", "2.999\u{200B}9", [:rounding]) == some((:changed, 1, 6))
+  expect found("3.00", "2٫999", [:rounding]) == some((:changed, 1, 2))
+  expect found("Total", " Tot al", [:spacing]) == some((:changed, 1, 5))
+  expect found("😀 done.", "😀 done", []) == some((:changed, 1, 7))
+}
+
+test "in order, lines can be missing, extra, repeated or misplaced" {
+  expect found("a\nb\nc", "a\nc", []) == some((:missing(false), 2, 1))
+  expect found("a\nb\na", "a\nb", []) == some((:missing(true), 3, 1))
+  expect found("a", "", []) == some((:missing(false), 1, 1))
+  expect found("sum 5", "Enter a number\nsum 6", []) == some((:extra, 1, 1))
+  expect found("a\n\nb", "a\n\n\nb", []) == some((:extra, 3, 1))
+  expect found("a\nb\nc", "a\nb\nb\nc", []) == some((:repeated(1), 3, 1))
+  expect found("a\nb\nc", "c\nb\na", []) == some((:misplaced(2), 1, 1))
+  expect found("a\nb\nc", "b\na", []) == some((:misplaced(1), 1, 1))
+}
+
+test "in any order, each line still has to be there just as often" {
+  expect found("a\nb\nc", "c\nb\na", [:line_order]) is none
+  expect found("a\nb\nc", "c\na", [:line_order]) == some((:missing(false), 3, 1))
+  expect found("a\nb\nc", "c\na\nc", [:line_order]) == some((:repeated(0), 3, 1))
+  expect found("a\nsum 5", "debug\nsum 6\na", [:line_order]) == some((:extra, 1, 1))
+  expect found("tea 10\nrice 20", "rice 21\ntea 11", [:line_order]) == some((:changed, 1, 7))
+}
+
+test "with no allowances, the place is where the raw texts first part" (
+  chosen: List<Piece>,
+  slips: List<Slip>,
+  is_backward: Bool,
+) {
+  (expected, actual) = (output_of(chosen), attempt_at(chosen, slips, is_backward))
+  first = first_difference(lines.read(expected, 2), lines.read(actual, 2), strict) else return
+  (wanted, printed, line) = (expected.lines(), actual.lines(), first.actual.line)
+  expect wanted[..line] == printed[..line] and wanted.get(line) != printed.get(line)
+  if first.problem == :changed {
+    expect first.actual.column == wanted[line].common_prefix(printed[line]).char_count()
+  }
+}
+
+expect found("-0.0", "-0.5", []) == some((:changed, 1, 4))
+expect found("a -0.0", "a-0.0", [:spacing, :hidden_marks]) == some((:changed, 1, 2))
+expect found("0.00", "-0.001", []) == some((:changed, 1, 1))
+
+test "excused padding moves the place by just as much" (
+  chosen: List<Piece>,
+  slips: List<Slip>,
+  others: Allowances,
+) {
+  allowed = others.plus(:spacing).plus(:blank_lines).plus(:hidden_marks)
+  expected = lines.read(output_of(chosen), 2)
+  actual = attempt_at(chosen, slips, allowed.has(:line_order))
+  padded = actual.lines().map(line => "\n\u{200F}\t{line}\n").join("")
+  plain = first_difference(expected, lines.read(actual, 2), allowed) else return
+  moved = first_difference(expected, lines.read(padded, 2), allowed) else panic("it still differs")
+  expect moved.expected == plain.expected
+  if plain.problem == :changed {
+    expect moved.actual
+      == Place { line: 2 * plain.actual.line + 1, column: plain.actual.column + 2 }
+  }
+}
