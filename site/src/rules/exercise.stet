@@ -1,0 +1,31 @@
+// An exercise has one expected output and one set of allowances. A student has no allowances of
+// their own, so there's no way to treat one differently from the rest.
+import unicode
+import ./allowances { Allowances, strict }
+import ./lines
+
+pub const max_places = 10
+
+pub type Places = Int where 0 <= it <= max_places
+
+// `output` is none until it has been pasted, and empty if the program printed nothing.
+pub data Student { key name: Text, output: Text? = none }
+
+pub data Exercise {
+  key id: Int = 0,
+  title: Text = "",
+  expected: Text = "",
+  allowed: Allowances = strict,
+  // If this is none, rounding follows the expected output.
+  chosen_places: Places? = none,
+  students: List<Student> = [],
+}
+
+pub fn Exercise.places(self) -> Size { @chosen_places else lines.most_places(@expected) }
+
+pub fn Exercise.position_of(self, name: Str) -> Int? {
+  wanted = unicode.name_key(name)
+  @students.find_where(student => unicode.name_key(student.name) == wanted)
+}
+
+pub fn Exercise.student(self, name: Str) -> Student? { @students[try @position_of(name)] }

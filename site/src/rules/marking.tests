@@ -1,0 +1,37 @@
+import ./sample { example }
+
+fn outcomes(work: Exercise) -> List<Outcome> { mark_class(work).map(one => one.outcome) }
+
+fn class_of(expected: Str, output: Text?) -> Exercise {
+  Exercise {
+    expected,
+    allowed: Allowances([:rounding]),
+    students: [Student { name: "Lina", output }],
+  }
+}
+
+expect outcomes(example) == [:near, :exact, :accepted, :near, :near, :near, :wrong, :wrong]
+
+test "an empty output is wrong, but one that hasn't been pasted isn't marked" {
+  expect outcomes(class_of("1", "")) == [:wrong]
+  expect outcomes(class_of("1", none)) == [:unmarked]
+  expect outcomes(class_of("", "")) == [:unmarked]
+}
+
+test "rounding follows the most precise expected number, unless the mentor chooses" {
+  work = class_of("0.5 3.14", "0.5 3.1")
+  expect outcomes(work) == [:wrong]
+  expect outcomes(Exercise { ..work, chosen_places: 1 }) == [:accepted]
+}
+
+test "the swing is what really happens when an allowance is switched" {
+  allowed = each(strict, lenient, Allowances([:digit_forms, :line_order]))
+  allowance = Allowance.all[each(0..7)]
+  marks = mark_class(Exercise { ..example, allowed })
+  expect swing(marks, allowed, allowance)
+    == passes(allowed.plus(allowance)) - passes(allowed.minus(allowance))
+}
+
+fn passes(allowed: Allowances) -> Int {
+  outcomes(Exercise { ..example, allowed }).count(outcome => outcome.is_pass)
+}
