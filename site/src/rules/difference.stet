@@ -1,5 +1,5 @@
 // Finds the first difference that the allowances don't excuse.
-import ./allowances { Allowances, lenient }
+import ./allowances { Allowance, Allowances, lenient }
 import ./columns
 import ./lines { Line }
 import ./matching { Gist, gist, line_counts, matches, tally }
@@ -15,8 +15,14 @@ pub type Problem =
   | repeated(first_line: Int)
   | misplaced(due_line: Int)
 
-// `expected` is none for a line that shouldn't be there at all.
-pub data Difference { problem: Problem, actual: Place, expected: Place? = none }
+pub data Difference {
+  problem: Problem,
+  actual: Place,
+  // This is none for a line that shouldn't be there at all.
+  expected: Place? = none,
+  // For a changed line, the allowance that would get past this character.
+  cause: Allowance? = none,
+}
 
 // A line that counts. `essence` is what it says with everything allowed, and helps to guess which
 // expected line a student was aiming at.
@@ -38,11 +44,16 @@ fn locate(expected: [Line], actual: [Line], allowed: Allowances) -> Difference {
   }
 
   (:changed, some(aim)) = (found.problem, found.expected) else return found
-  (left, right) = columns.parting(expected[aim.line], actual[found.actual.line], allowed)
+  due = expected[aim.line]
+  here = actual[found.actual.line]
+  (left, right) = columns.parting(due, here, allowed)
   Difference {
     problem: :changed,
     actual: Place { line: found.actual.line, column: right },
     expected: Place { line: aim.line, column: left },
+    cause: Allowance.all.first_where(
+      more => columns.parting(due, here, allowed.plus(more)) != (left, right)
+    ),
   }
 }
 
@@ -134,9 +145,9 @@ fn missing(due: Row, line: Int, printed: [Row]) -> Difference {
 
 fn surplus(here: Row, printed: [Row]) -> Difference {
   actual = Place { line: here.line }
-  earlier = printed.first_where(row => row.line < here.line and row.gist == here.gist)
+  earlier = printed.find_where(row => row.line < here.line and row.gist == here.gist)
   if earlier is some(first) and not here.essence.is_empty() {
-    return Difference { problem: :repeated(first.line), actual }
+    return Difference { problem: :repeated(printed[first].line), actual }
   }
 
   Difference { problem: :extra, actual }

@@ -1,4 +1,4 @@
-import ./allowances { Allowance, strict }
+import ./allowances { strict }
 import ./helpers { Piece, Slip, attempt_at, output_of }
 
 // The problem, with its line and character counted from 1, as the student is told them.

@@ -23,6 +23,26 @@ pub data Mark {
   first: Difference? = none,
   // The first difference that would remain if everything were allowed.
   lasting: Difference? = none,
+  // For an accepted output, the first difference that was overlooked.
+  excused: Difference? = none,
+}
+
+pub fn Mark.to_show(self) -> Difference? {
+  if @first is none { @excused } else { @first }
+}
+
+// A real mistake that a smaller slip stands in front of.
+pub fn Mark.deeper(self) -> Difference? {
+  (first, lasting) = (try @first, try @lasting)
+
+  // A missing line has no one place in the student's text, so it's known by the expected line.
+  is_same = if first.problem is :missing(_) {
+    first.expected == lasting.expected
+  } else {
+    first.actual == lasting.actual
+  }
+
+  if is_same { none } else { lasting }
 }
 
 pub fn mark_class(work: Exercise) -> List<Mark> {
@@ -58,7 +78,13 @@ fn mark(name: Str, expected: [Line], actual: [Line], allowed: Allowances) -> Mar
   remedies = search.remedies(expected, actual)
   first = first_difference(expected, actual, allowed)
   if first is none {
-    return Mark { name, outcome: if remedies.has(strict) { :exact } else { :accepted }, remedies }
+    excused = first_difference(expected, actual, strict)
+    return Mark {
+      name,
+      outcome: if excused is none { :exact } else { :accepted },
+      remedies,
+      excused,
+    }
   }
 
   if not remedies.is_empty() { return Mark { name, outcome: :near, remedies, first } }

@@ -1,0 +1,90 @@
+// Writes the message that a mentor sends to a student. It's plain text that doesn't rely on columns
+// lining up, so it survives being pasted into a chat.
+import ../rules/difference { Difference, Place }
+import ../rules/exercise { Exercise }
+import ../rules/lines
+import ../rules/marking { Mark }
+import ./phrases { Language, Phrase }
+import ./visible
+
+// The two original texts that a difference points into.
+pub data Texts { expected: Text, actual: Text }
+
+pub fn texts_for(work: Exercise, name: Str) -> Texts {
+  Texts { expected: work.expected, actual: work.student(name)?.output else "" }
+}
+
+// Returns none for a student who hasn't been marked.
+pub fn write(work: Exercise, mark: Mark, language: Language) -> Text? {
+  verdict = match mark.outcome {
+    :exact => phrases.exact
+    :accepted => phrases.accepted
+    :near => phrases.nearly
+    :wrong => phrases.not_yet
+    :unmarked => return none
+  }
+
+  texts = texts_for(work, mark.name)
+  var paragraphs: List<Text> = [heading(mark.name, work.title, language), verdict.say(language)]
+  if mark.to_show() is some(first) {
+    paragraphs.push(explain(first, texts, language))
+    if mark.deeper() is some(lasting) {
+      paragraphs.extend([phrases.also.say(language), explain(lasting, texts, language)])
+    }
+
+    paragraphs.push(phrases.legend.say(language))
+  }
+
+  paragraphs.join("\n\n")
+}
+
+fn heading(name: Str, title: Str, language: Language) -> Text {
+  greeting = phrases.greeting(name).say(language)
+  if title.is_blank() {
+    greeting
+  } else {
+    "{greeting}\n{phrases.subject(title.trim()).say(language)}"
+  }
+}
+
+// Each quoted line stands alone, so that it keeps its own direction in an Arabic message.
+fn explain(found: Difference, texts: Texts, language: Language) -> Text {
+  var said: List<Text> = [sentence(found, texts, language)]
+  if found.problem is not :missing(_) {
+    said.extend([phrases.yours.say(language), quote(texts.actual, found.actual)])
+  }
+
+  if found.expected is some(due) {
+    said.extend([phrases.expected.say(language), quote(texts.expected, due)])
+  }
+
+  if found.cause is some(cause) and phrases.tip(cause) is some(tip) { said.push(tip.say(language)) }
+  said.join("\n")
+}
+
+pub fn sentence(found: Difference, texts: Texts, language: Language) -> Text {
+  "{where_is(found.actual).say(language)}: {what_is(found, texts).say(language)}"
+}
+
+pub fn where_is(place: Place) -> Phrase { phrases.place(place.line + 1, place.column + 1) }
+
+pub fn what_is(found: Difference, texts: Texts) -> Phrase {
+  here = line_at(texts.actual, found.actual)
+  due = found.expected.map(place => line_at(texts.expected, place)) else []
+  match found.problem {
+    :changed =>
+      phrases.changed(here.get(found.actual.column), due.get(found.expected?.column else 0))
+    :missing(_) if due.is_empty() => phrases.missing_blank
+    :missing(has_a_copy) => if has_a_copy { phrases.missing_copy } else { phrases.missing }
+    :extra => if here.is_empty() { phrases.extra_blank } else { phrases.extra }
+    :repeated(first) => phrases.repeated(first + 1)
+    :misplaced(line) => phrases.misplaced(line + 1)
+  }
+}
+
+fn quote(output: Str, place: Place) -> Text { visible.quote(line_at(output, place), place.column) }
+
+// The line just past the end of the output is empty.
+pub fn line_at(output: Str, place: Place) -> List<Char> {
+  (lines.split(output).get(place.line) else "").char_list()
+}

@@ -1,0 +1,50 @@
+// Gives invisible characters a shape and a name.
+import ../rules/characters { is_hidden, is_space }
+
+pub table Invisible | char: Char | english: Str                  | arabic: Str {
+  sp                | ' '        | "a space"                     | "مسافة"
+  tab               | '\t'       | "a tab"                       | "علامة جدولة"
+  cr                | '\r'       | "a carriage return"           | "رمز الرجوع إلى أول السطر"
+  esc               | '\u{1B}'   | "a terminal escape code"      | "رمز تحكم بالطرفية"
+  nbsp              | '\u{A0}'   | "a no-break space"            | "مسافة غير فاصلة"
+  alm               | '\u{61C}'  | "a hidden Arabic letter mark" | "علامة حرف عربي مخفية"
+  zwsp              | '\u{200B}' | "a zero-width space"          | "مسافة عديمة العرض"
+  zwnj              | '\u{200C}' | "a zero-width non-joiner"     | "فاصل حروف مخفي"
+  zwj               | '\u{200D}' | "a zero-width joiner"         | "واصل حروف مخفي"
+  lrm               | '\u{200E}' | "a hidden left-to-right mark" | "علامة اتجاه مخفية من اليسار إلى اليمين"
+  rlm               | '\u{200F}' | "a hidden right-to-left mark" | "علامة اتجاه مخفية من اليمين إلى اليسار"
+  bom               | '\u{FEFF}' | "a hidden byte order mark"    | "علامة ترتيب بايتات مخفية"
+}
+
+pub fn known(c: Char) -> Invisible? { Invisible.all.first_where(one => one.char == c) }
+
+// The characters that feedback itself uses are spelled out too, so that a printed dot can't be
+// taken for a space.
+pub fn needs_stand_in(c: Char) -> Bool { is_space(c) or is_hidden(c) or c is '·' | '‹' | '⟦' | '⟧' }
+
+pub fn code(c: Char) -> Text { "U+{Int(c).hex(4).upper_ascii()}" }
+
+pub fn short_name(c: Char) -> Text { known(c).map(one => one.name.upper_ascii()) else code(c) }
+
+pub fn show(chars: [Char]) -> Text { chars.map(show_char).join("") }
+
+fn show_char(c: Char) -> Text {
+  if c == ' ' { "·" } else if needs_stand_in(c) { "‹{short_name(c)}›" } else { "{c}" }
+}
+
+const quoted_reach = 40
+
+// The part of a line around one character, which is put in brackets. At the end of the line, the
+// brackets are empty.
+pub fn quote(line: [Char], column: Int) -> Text {
+  after = min(column + 1, line.size)
+  (from, to) = (max(column - quoted_reach, 0), min(after + quoted_reach, line.size))
+  opening = if from > 0 { "…" } else { "" }
+  closing = if to < line.size { "…" } else { "" }
+  "{opening}{show(line[from..column])}⟦{show(line[column..after])}⟧{show(line[after..to])}{closing}"
+}
+
+expect show("a b\t·\u{200F}\u{2066}م".char_list()) == "a·b‹TAB›‹U+00B7›‹RLM›‹U+2066›م"
+expect quote("a b".char_list(), 1) == "a⟦·⟧b"
+expect quote("ab".char_list(), 2) == "ab⟦⟧"
+expect quote("x".repeat(100).char_list(), 50) == "…{"x".repeat(40)}⟦x⟧{"x".repeat(40)}…"
