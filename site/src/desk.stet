@@ -1,0 +1,24 @@
+// The page's state: the exercise that's open, and its marks.
+import ./rules/allowances { Allowance }
+import ./rules/exercise { Exercise, Places }
+import ./rules/marking
+import ./rules/sample
+
+pub var work = sample.example
+pub live marks = marking.mark_class(@work)
+
+fn change(make_change: fn(edit Exercise)) { make_change(edit @work) }
+
+pub fn set_expected(expected: Text) { change(it => it.expected = copy expected) }
+
+pub fn set_places(places: Places?) { change(it => it.chosen_places = places) }
+
+pub fn set_allowed(allowance: Allowance, is_allowed: Bool) {
+  change(
+    it => it.allowed = if is_allowed {
+      it.allowed.plus(allowance)
+    } else {
+      it.allowed.minus(allowance)
+    }
+  )
+}

@@ -1,0 +1,98 @@
+// The whole class at a glance.
+import fields
+import extra/data_table
+import ../desk
+import ../rules/marking { Mark, Outcome }
+import ../rules/search
+import ./badges { AllowanceChips, OutcomeBadge }
+
+// What the table sorts by. Its cells are drawn from the student's mark.
+data Row { name: Text, outcome: Outcome, fewest: Int?, line: Int? }
+pub Row is fields.Fields
+
+fn row_for(mark: Mark) -> Row {
+  Row {
+    name: mark.name,
+    outcome: mark.outcome,
+    fewest: search.fewest(mark.remedies, desk.work.allowed).map(best => best.count()),
+    line: mark.first?.actual.line,
+  }
+}
+
+pub view Roster() {
+  live columns = [
+    data_table.column("name", "Student", cell_class: "wrap"),
+    data_table.column("outcome", "Result", cell_class: "card-top"),
+    data_table.column("fewest", "Fewest allowances", cell_class: "wrap"),
+    data_table.column("line", "First difference"),
+  ]
+  live table = data_table.table(
+    desk.marks.map(row_for),
+    row => row.name,
+    @columns,
+    default_sort: "name",
+    is_paged: false,
+  )
+
+  <section class="panel roster" aria-labelledby="class-title">
+    <header>
+      <h2 id="class-title">"Class"</h2>
+    </header>
+    <Tally/>
+    <data_table.Table table={@table} label="Marks">
+      view cell(row, field) {
+        mark = desk.marks.first_where(one => one.name == row.name) else return
+        <Cell mark={mark} field={field}/>
+      }
+    </data_table.Table>
+  </section>
+}
+
+view Cell(mark: Mark, field: Str) {
+  match field {
+    "name" => <bdi>{mark.name}</bdi>
+    "outcome" => <OutcomeBadge outcome={mark.outcome}/>
+    "fewest" => <Fewest mark={mark}/>
+    else => {
+      <span class="place">
+        if mark.first is some(first) {
+          "Line {first.actual.line + 1}, char. {first.actual.column + 1}"
+        } else {
+          "–"
+        }
+      </span>
+    }
+  }
+}
+
+view Fewest(mark: Mark) {
+  match search.fewest(mark.remedies, desk.work.allowed) {
+    some(best) if best.count() > 0 => <AllowanceChips needed={best}/>
+    some(_) => <span class="needs muted">"None needed"</span>
+    none => <span class="needs muted">
+      if mark.outcome == :wrong { "None is enough" } else { "–" }
+    </span>
+  }
+}
+
+view Tally() {
+  live passes = desk.marks.count(mark => mark.outcome.is_pass)
+
+  <div class="tally">
+    <p role="status"><strong>"{@passes} of {desk.marks.size}"</strong>" pass"</p>
+    <ul>
+      for outcome in Outcome.all {
+        count = desk.marks.count(mark => mark.outcome == outcome)
+        if count > 0 { <li class="is-{outcome.name}">"{outcome.label} {count}"</li> }
+      }
+    </ul>
+    <div class="bar" aria-hidden="true">
+      for outcome in Outcome.all {
+        <span
+          class="is-{outcome.name}"
+          style.flex-grow={desk.marks.count(mark => mark.outcome == outcome)}
+        ></span>
+      }
+    </div>
+  </div>
+}
