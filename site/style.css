@@ -22,7 +22,7 @@ body { background: var(--paper) }
 
 @media (min-width: 70rem) {
   .setup { grid-template-columns: minmax(0, 1fr) minmax(0, 2.2fr) }
-  .results { grid-template-columns: minmax(0, 1.15fr) minmax(0, 1fr); align-items: start }
+  .results { grid-template-columns: minmax(41rem, 1.15fr) minmax(0, 1fr); align-items: start }
 }
 
 .masthead {
@@ -55,7 +55,17 @@ body { background: var(--paper) }
   background: var(--card);
 
   > header { display: flex; flex-wrap: wrap; align-items: center; gap: 0.4rem 0.75rem }
-  h2 { font-size: 1.2rem; overflow-wrap: anywhere }
+  p { margin: 0 }
+  h2 { margin: 0; font: 700 1.25rem var(--font-heading); overflow-wrap: anywhere }
 }
 
 .expected { --code-min-height: 8.5rem; --code-max-height: 14rem }
+.both-outputs { display: flex; flex-wrap: wrap; gap: 0.5rem }
+
+/* Two columns sort by numbers but show words, so they aren't aligned as numbers. */
+.roster {
+  tr:not(:hover, :has([aria-current])) { --row-background: var(--card) }
+  :is(th, td) { text-align: start }
+  th button { flex-direction: row; justify-content: start }
+  .row-link { font-weight: 600 }
+}

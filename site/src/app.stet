@@ -1,4 +1,6 @@
 import ./views/expected { ExpectedOutput }
+import ./desk
+import ./views/inspector { Inspector }
 import ./views/roster { Roster }
 import ./views/switches { Switches }
 
@@ -13,7 +15,10 @@ view Page() {
     </header>
     <main>
       <div class="setup"><ExpectedOutput/><Switches/></div>
-      <div class="results"><Roster/></div>
+      <div class="results">
+        <Roster/>
+        if desk.chosen is some(mark) { <Inspector mark={mark}/> }
+      </div>
     </main>
   </div>
 }

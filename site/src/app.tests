@@ -1,10 +1,7 @@
-import test_tabs { BrowserTab, css, open_tab, role }
+import test_tabs { css, open_tab }
+import ./helpers { expected_field, flip, passes }
 
 with test_tabs
-
-const expected_field = "What a correct program prints"
-
-fn passes(tab: BrowserTab) -> Text { tab.texts(css(".tally p")).join("") }
 
 test "the example class is marked, with the fewest allowances and the first differences" {
   tab = open_tab("/")
@@ -28,18 +25,18 @@ test "each switch says what it would do, and then does it to the whole class" {
     "Lets 1 pass", "Helps 1 student", "Helps 1 student", "1 more would pass", "Changes no result",
     "1 more would pass", "Helps 1 student",
   ]
-  tab.click(role(:switch, "Hidden marks"))
+  flip(tab, "Hidden marks")
   expect tab.texts(css("#effect-digit_forms")) == ["2 more would pass"]
-  tab.click(role(:switch, "Arabic digits"))
+  flip(tab, "Arabic digits")
   expect passes(tab) == "4 of 8 pass"
-  tab.click(role(:switch, "Spacing"))
+  flip(tab, "Spacing")
   expect passes(tab) == "3 of 8 pass"
 }
 
 test "the decimal places decide what rounding excuses" {
   tab = open_tab("/")
-  tab.click(role(:switch, "Rounding"))
-  tab.click(role(:switch, "Letter case"))
+  flip(tab, "Rounding")
+  flip(tab, "Letter case")
   expect passes(tab) == "3 of 8 pass"
 
   // Nour's 7.54 and the expected 7.45 both round to 7.5.

@@ -7,6 +7,11 @@ import ./rules/sample
 pub var work = sample.example
 pub live marks = marking.mark_class(@work)
 
+var chosen_name = ""
+pub live chosen = @marks.get(@marks.find_where(mark => mark.name == @chosen_name) else 0)
+
+pub fn choose(name: Str) { @chosen_name = name }
+
 fn change(make_change: fn(edit Exercise)) { make_change(edit @work) }
 
 pub fn set_expected(expected: Text) { change(it => it.expected = copy expected) }

@@ -22,9 +22,9 @@ fn row_for(mark: Mark) -> Row {
 pub view Roster() {
   live columns = [
     data_table.column("name", "Student", cell_class: "wrap"),
-    data_table.column("outcome", "Result", cell_class: "card-top"),
-    data_table.column("fewest", "Fewest allowances", cell_class: "wrap"),
-    data_table.column("line", "First difference"),
+    data_table.column("outcome", "Result", width: 130, cell_class: "card-top"),
+    data_table.column("fewest", "Fewest allowances", width: 245, cell_class: "wrap"),
+    data_table.column("line", "First difference", width: 135),
   ]
   live table = data_table.table(
     desk.marks.map(row_for),
@@ -50,7 +50,7 @@ pub view Roster() {
 
 view Cell(mark: Mark, field: Str) {
   match field {
-    "name" => <bdi>{mark.name}</bdi>
+    "name" => <NameButton name={mark.name}/>
     "outcome" => <OutcomeBadge outcome={mark.outcome}/>
     "fewest" => <Fewest mark={mark}/>
     else => {
@@ -63,6 +63,23 @@ view Cell(mark: Mark, field: Str) {
       </span>
     }
   }
+}
+
+view NameButton(name: Str) {
+  fn inspect() {
+    desk.choose(name)
+
+    // On a narrow screen the details are below the class, and out of sight.
+    if not Window.matches_media("(min-width: 70rem)") { Window.scroll_to("inspector") }
+  }
+
+  <button
+    class="plain row-link"
+    aria-current={if desk.chosen?.name == name { "true" } else { none }}
+    on.click={inspect()}
+  >
+    <bdi>{name}</bdi>
+  </button>
 }
 
 view Fewest(mark: Mark) {

@@ -1,0 +1,13 @@
+import test_tabs { BrowserTab, css, role }
+
+pub const expected_field = "What a correct program prints"
+
+pub fn passes(tab: BrowserTab) -> Text { tab.texts(css(".tally p")).join("") }
+
+pub fn flip(tab: BrowserTab, allowance: Str) { tab.click(role(:switch, allowance)) }
+
+pub fn inspect(tab: BrowserTab, name: Str) { tab.click(role(:button, name)) }
+
+pub fn inspected(tab: BrowserTab) -> Text { tab.texts(css("#student-title")).join("") }
+
+pub fn findings(tab: BrowserTab) -> List<Text> { tab.texts(css(".loupe figcaption")) }

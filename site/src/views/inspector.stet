@@ -1,0 +1,58 @@
+// One student's result in detail.
+import ../desk
+import ../feedback/feedback
+import ../rules/marking { Mark }
+import ../rules/search
+import ./badges { AllowanceChips, OutcomeBadge }
+import ./listing { Listing }
+import ./loupe { Loupe }
+
+pub view Inspector(mark: Mark) {
+  live texts = feedback.texts_for(desk.work, mark.name)
+
+  <section id="inspector" class="panel inspector" aria-labelledby="student-title">
+    <header>
+      <h2 id="student-title"><bdi>{mark.name}</bdi></h2>
+      <OutcomeBadge outcome={mark.outcome}/>
+    </header>
+    <Advice mark={mark}/>
+    if mark.to_show() is some(first) { <Loupe found={first} texts={@texts}/> }
+    if mark.deeper() is some(lasting) {
+      <p>"With every allowance on, this would still remain:"</p>
+      <Loupe found={lasting} texts={@texts}/>
+    }
+    if mark.outcome == :exact and @texts.actual != @texts.expected {
+      <p class="muted">"Only the line endings differ. A very strict checker may mind that."</p>
+    }
+    if mark.outcome != :unmarked {
+      <BothOutputs key={mark.name} mark={mark} texts={@texts}/>
+    }
+  </section>
+}
+
+view Advice(mark: Mark) {
+  <p class="advice">
+    match mark.outcome {
+      :exact => "Every character matches, with no allowances."
+      :accepted => "This passes with your allowances. The first thing that they overlook is:"
+      :near => {
+        "This would pass if you also allowed "
+        if search.fewest_to_add(mark.remedies, desk.work.allowed) is some(extra) {
+          <AllowanceChips needed={extra}/>
+        }
+      }
+      :wrong => "No combination of allowances reconciles this output."
+      :unmarked if desk.work.expected.is_empty() => "Paste the expected output to start marking."
+      :unmarked => "This student's output hasn't been pasted yet."
+    }
+  </p>
+}
+
+view BothOutputs(mark: Mark, texts: feedback.Texts) {
+  shown = mark.to_show()
+
+  <div class="both-outputs">
+    <Listing side="printed" title="Printed" output={texts.actual} place={shown?.actual}/>
+    <Listing side="wanted" title="Expected" output={texts.expected} place={shown?.expected}/>
+  </div>
+}

@@ -1,0 +1,47 @@
+import test_tabs { css, open_tab }
+import ../helpers { expected_field, findings, flip, inspect, inspected }
+
+with test_tabs
+
+test "allowing one difference reveals the next, at its place in the original" {
+  tab = open_tab("/")
+  expect inspected(tab) == "Amal"
+  expect tab.texts(css(".advice .need")) == ["Hidden marks", "Arabic digits"]
+  expect tab.texts(css(".cell.here > *")) == ["RLM", "8", "7", "8"]
+  expect tab.texts(css(".strip.printed .shape")).join("") == "Total:·RLM٧٫٤٥·"
+
+  flip(tab, "Hidden marks")
+  expect tab.texts(css(".advice .need")) == ["Arabic digits"]
+  expect findings(tab)
+    == [`Line 4, character 9: expected "7", but found the Arabic digit "٧" (U+0667).`]
+  expect tab.texts(css(".cell.here > *")) == ["٧", "9", "7", "8"]
+  expect tab.texts(css(".listed mark")) == ["٧", "7"]
+  expect tab.texts(css(".listed.here samp")) == ["Total:·‹RLM›٧٫٤٥·JOD", "Total:·7.45·JOD"]
+}
+
+test "ignoring line order doesn't excuse a repeated line" {
+  tab = open_tab("/")
+  inspect(tab, "Yusuf")
+  flip(tab, "Line order")
+  expect tab.texts(css(".inspector .outcome")) == ["Wrong"]
+  expect findings(tab) == ["Line 4, character 1: this line is an extra copy of your line 3."]
+  expect tab.texts(css(".listing h3")) == ["Printed 5 lines", "Expected 4 lines"]
+  expect tab.texts(css(".listed.here .line-number")) == ["4"]
+}
+
+test "a real mistake shows behind a small slip" {
+  tab = open_tab("/")
+  inspect(tab, "Nour")
+  mistake = `Line 4, character 10: expected "4", but found "5".`
+  expect findings(tab) == [`Line 1, character 1: expected "B", but found "b".`, mistake]
+  flip(tab, "Letter case")
+  expect findings(tab) == [mistake]
+}
+
+test "a long output is listed around its difference, until all of it is asked for" {
+  tab = open_tab("/")
+  tab.type(expected_field, "x\n".repeat(40))
+  expect tab.count(css(".wanted .listed")) == 13
+  tab.click("Show all 40 lines")
+  expect tab.count(css(".wanted .listed")) == 40
+}
