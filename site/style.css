@@ -55,12 +55,23 @@ body { background: var(--paper) }
   background: var(--card);
 
   > header { display: flex; flex-wrap: wrap; align-items: center; gap: 0.4rem 0.75rem }
+  > header > .row { --gap: 0.25rem; margin-left: auto }
   p { margin: 0 }
   h2 { margin: 0; font: 700 1.25rem var(--font-heading); overflow-wrap: anywhere }
 }
 
 .expected { --code-min-height: 8.5rem; --code-max-height: 14rem }
 .both-outputs { display: flex; flex-wrap: wrap; gap: 0.5rem }
+
+/* Each line takes its own direction, as it will in a chat. */
+.message {
+  margin: 0;
+  font: 0.875rem/1.45 var(--font-sans);
+  white-space: pre-wrap;
+  overflow-wrap: anywhere;
+  unicode-bidi: plaintext;
+  text-align: start;
+}
 
 /* Two columns sort by numbers but show words, so they aren't aligned as numbers. */
 .roster {

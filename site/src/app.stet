@@ -1,3 +1,4 @@
+import widgets/toasts
 import ./views/expected { ExpectedOutput }
 import ./desk
 import ./views/inspector { Inspector }
@@ -20,5 +21,6 @@ view Page() {
         if desk.chosen is some(mark) { <Inspector mark={mark}/> }
       </div>
     </main>
+    <toasts.ToastList/>
   </div>
 }

@@ -1,4 +1,5 @@
 // The page's state: the exercise that's open, and its marks.
+import ./feedback/phrases { Language }
 import ./rules/allowances { Allowance }
 import ./rules/exercise { Exercise, Places }
 import ./rules/marking
@@ -11,6 +12,10 @@ var chosen_name = ""
 pub live chosen = @marks.get(@marks.find_where(mark => mark.name == @chosen_name) else 0)
 
 pub fn choose(name: Str) { @chosen_name = name }
+
+pub var language = Language.english
+
+pub fn set_language(chosen_language: Language) { @language = chosen_language }
 
 fn change(make_change: fn(edit Exercise)) { make_change(edit @work) }
 

@@ -1,4 +1,5 @@
 // One student's result in detail.
+import widgets/tabs
 import ../desk
 import ../feedback/feedback
 import ../rules/marking { Mark }
@@ -6,6 +7,12 @@ import ../rules/search
 import ./badges { AllowanceChips, OutcomeBadge }
 import ./listing { Listing }
 import ./loupe { Loupe }
+import ./message { CopyControls, Message }
+
+table Detail | label: Str {
+  feedback   | "Feedback"
+  outputs    | "Both outputs"
+}
 
 pub view Inspector(mark: Mark) {
   live texts = feedback.texts_for(desk.work, mark.name)
@@ -25,7 +32,7 @@ pub view Inspector(mark: Mark) {
       <p class="muted">"Only the line endings differ. A very strict checker may mind that."</p>
     }
     if mark.outcome != :unmarked {
-      <BothOutputs key={mark.name} mark={mark} texts={@texts}/>
+      <Details mark={mark} texts={@texts}/>
     }
   </section>
 }
@@ -46,6 +53,29 @@ view Advice(mark: Mark) {
       :unmarked => "This student's output hasn't been pasted yet."
     }
   </p>
+}
+
+view Details(mark: Mark, texts: feedback.Texts) {
+  var shown = Detail.feedback
+
+  <div class="row">
+    <tabs.Tabs
+      id="details"
+      aria-label="Details"
+      items={Detail.all}
+      selected={@shown}
+      on.select={@shown = value}
+    >
+      view label(detail) { {detail.label} }
+    </tabs.Tabs>
+    <CopyControls mark={mark}/>
+  </div>
+  <tabs.Panel id="details">
+    match @shown {
+      :feedback => <Message mark={mark}/>
+      :outputs => <BothOutputs key={mark.name} mark={mark} texts={texts}/>
+    }
+  </tabs.Panel>
 }
 
 view BothOutputs(mark: Mark, texts: feedback.Texts) {

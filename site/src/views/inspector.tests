@@ -15,6 +15,7 @@ test "allowing one difference reveals the next, at its place in the original" {
   expect findings(tab)
     == [`Line 4, character 9: expected "7", but found the Arabic digit "٧" (U+0667).`]
   expect tab.texts(css(".cell.here > *")) == ["٧", "9", "7", "8"]
+  tab.click("Both outputs")
   expect tab.texts(css(".listed mark")) == ["٧", "7"]
   expect tab.texts(css(".listed.here samp")) == ["Total:·‹RLM›٧٫٤٥·JOD", "Total:·7.45·JOD"]
 }
@@ -25,6 +26,7 @@ test "ignoring line order doesn't excuse a repeated line" {
   flip(tab, "Line order")
   expect tab.texts(css(".inspector .outcome")) == ["Wrong"]
   expect findings(tab) == ["Line 4, character 1: this line is an extra copy of your line 3."]
+  tab.click("Both outputs")
   expect tab.texts(css(".listing h3")) == ["Printed 5 lines", "Expected 4 lines"]
   expect tab.texts(css(".listed.here .line-number")) == ["4"]
 }
@@ -41,6 +43,7 @@ test "a real mistake shows behind a small slip" {
 test "a long output is listed around its difference, until all of it is asked for" {
   tab = open_tab("/")
   tab.type(expected_field, "x\n".repeat(40))
+  tab.click("Both outputs")
   expect tab.count(css(".wanted .listed")) == 13
   tab.click("Show all 40 lines")
   expect tab.count(css(".wanted .listed")) == 40

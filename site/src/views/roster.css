@@ -4,6 +4,8 @@
 .tally li { margin: 0 }
 .tally li::before { content: ""; display: inline-block; width: 0.6rem; height: 0.6rem; margin-right: 0.3rem; border-radius: 50%; background: var(--fill) }
 
+.copied { margin-left: 0.4rem; color: var(--primary-text) }
+
 .bar { display: flex; width: 100%; height: 0.6rem; overflow: hidden; border-radius: 1rem }
 .bar span { background: var(--fill) }
 

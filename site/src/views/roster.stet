@@ -1,10 +1,12 @@
 // The whole class at a glance.
 import fields
+import icons { Icon }
 import extra/data_table
 import ../desk
 import ../rules/marking { Mark, Outcome }
 import ../rules/search
 import ./badges { AllowanceChips, OutcomeBadge }
+import ./message
 
 // What the table sorts by. Its cells are drawn from the student's mark.
 data Row { name: Text, outcome: Outcome, fewest: Int?, line: Int? }
@@ -37,6 +39,7 @@ pub view Roster() {
   <section class="panel roster" aria-labelledby="class-title">
     <header>
       <h2 id="class-title">"Class"</h2>
+      <ClassButtons/>
     </header>
     <Tally/>
     <data_table.Table table={@table} label="Marks">
@@ -48,9 +51,28 @@ pub view Roster() {
   </section>
 }
 
+view ClassButtons() {
+  <div class="row">
+    <button
+      class="ghost"
+      disabled={desk.marks.all(mark => mark.outcome == :unmarked)}
+      on.click={message.copy_feedback(desk.marks)}
+    >
+      <Icon name={icons.clipboard_list}/>"Copy all feedback"
+    </button>
+  </div>
+}
+
 view Cell(mark: Mark, field: Str) {
   match field {
-    "name" => <NameButton name={mark.name}/>
+    "name" => {
+      <NameButton name={mark.name}/>
+      if message.is_copied(mark) {
+        <span class="copied" role="img" aria-label="Feedback copied">
+          <Icon name={icons.clipboard_check}/>
+        </span>
+      }
+    }
     "outcome" => <OutcomeBadge outcome={mark.outcome}/>
     "fewest" => <Fewest mark={mark}/>
     else => {

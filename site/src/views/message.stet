@@ -1,0 +1,54 @@
+// A student's feedback, and the buttons that copy it.
+import icons { Icon }
+import widgets/toasts
+import ../desk
+import ../feedback/feedback
+import ../feedback/phrases { Language }
+import ../rules/marking { Mark }
+
+// The messages themselves are kept, so a student's tick goes as soon as their feedback changes.
+var copied = Set<Text>()
+
+pub fn is_copied(mark: Mark) -> Bool {
+  @copied.size > 0 and feedback_for(mark) is some(message) and @copied.has(message)
+}
+
+fn feedback_for(mark: Mark) -> Text? { feedback.write(desk.work, mark, desk.language) }
+
+pub action copy_feedback(marks: List<Mark>) {
+  queue if running
+
+  messages = marks.filter_map(feedback_for)
+  if not await Clipboard.write(messages.join("\n\n----------\n\n")) {
+    toasts.show(
+      "This browser wouldn't copy it. Select the feedback and copy it yourself.",
+      kind: :error,
+    )
+    return
+  }
+
+  for message in messages { @copied.add(message) }
+  whom = if marks is [only] { only.name } else { messages.size.with_noun("student", "students") }
+  toasts.show("Copied feedback for {whom}", kind: :success)
+}
+
+pub view CopyControls(mark: Mark) {
+  <div class="row end">
+    <div class="segmented" role="group" aria-label="Language of the feedback">
+      for language in Language.all {
+        <button aria-pressed={desk.language == language} on.click={desk.set_language(language)}>
+          {language.label}
+        </button>
+      }
+    </div>
+    <button class="primary" on.click={copy_feedback([mark])}>
+      <Icon name={icons.clipboard}/>"Copy feedback"
+    </button>
+  </div>
+}
+
+pub view Message(mark: Mark) {
+  <pre class="message" lang={if desk.language == :arabic { "ar" } else { "en" }}>
+    {feedback_for(mark) else ""}
+  </pre>
+}
