@@ -60,7 +60,8 @@ body { background: var(--paper) }
   h2 { margin: 0; font: 700 1.25rem var(--font-heading); overflow-wrap: anywhere }
 }
 
-.expected { --code-min-height: 8.5rem; --code-max-height: 14rem }
+.student-form { width: 36rem }
+.expected, .student-form { --code-min-height: 8.5rem; --code-max-height: 14rem }
 .both-outputs { display: flex; flex-wrap: wrap; gap: 0.5rem }
 
 /* Each line takes its own direction, as it will in a chat. */

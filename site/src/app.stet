@@ -3,6 +3,7 @@ import ./views/expected { ExpectedOutput }
 import ./desk
 import ./views/inspector { Inspector }
 import ./views/roster { Roster }
+import ./views/student_form { StudentForm }
 import ./views/switches { Switches }
 
 view Page() {
@@ -21,6 +22,7 @@ view Page() {
         if desk.chosen is some(mark) { <Inspector mark={mark}/> }
       </div>
     </main>
+    <StudentForm/>
     <toasts.ToastList/>
   </div>
 }

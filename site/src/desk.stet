@@ -1,7 +1,8 @@
 // The page's state: the exercise that's open, and its marks.
+import widgets/toasts
 import ./feedback/phrases { Language }
 import ./rules/allowances { Allowance }
-import ./rules/exercise { Exercise, Places }
+import ./rules/exercise { Exercise, Places, Student }
 import ./rules/marking
 import ./rules/sample
 
@@ -31,4 +32,17 @@ pub fn set_allowed(allowance: Allowance, is_allowed: Bool) {
       it.allowed.minus(allowance)
     }
   )
+}
+
+pub fn save_student(student: Student, former: Str) {
+  change(it => _ = it.put(student, former))
+  @chosen_name = student.name
+}
+
+pub action remove_student(name: Text) {
+  overlap if running
+
+  student = @work.student(name) else return
+  change(it => it.remove(name))
+  if await toasts.show_with_button("Removed {name}", "Undo") { change(it => _ = it.put(student)) }
 }

@@ -11,3 +11,9 @@ pub fn inspect(tab: BrowserTab, name: Str) { tab.click(role(:button, name)) }
 pub fn inspected(tab: BrowserTab) -> Text { tab.texts(css("#student-title")).join("") }
 
 pub fn findings(tab: BrowserTab) -> List<Text> { tab.texts(css(".loupe figcaption")) }
+
+pub const output_field = "What their program printed"
+
+pub fn names(tab: BrowserTab) -> List<Text> { tab.texts(css("td .row-link")) }
+
+pub fn outcome(tab: BrowserTab) -> Text { tab.texts(css(".inspector .outcome")).join("") }

@@ -29,3 +29,26 @@ pub fn Exercise.position_of(self, name: Str) -> Int? {
 }
 
 pub fn Exercise.student(self, name: Str) -> Student? { @students[try @position_of(name)] }
+
+// Stores a student in place of the one called `former`, or else at the end of the class. Returns
+// false, and changes nothing, if another student already has the name.
+pub fn Exercise.put(edit self, take student: Student, former: Str = "") -> Bool {
+  claim result or identical(self, old self)
+
+  position = @position_of(former)
+  if @is_taken(student.name, former) { return false }
+  if position is some(at) { @students[at] = student } else { @students.push(student) }
+  true
+}
+
+pub fn Exercise.is_taken(self, name: Str, former: Str) -> Bool {
+  @position_of(name) is some(holder) and @position_of(former) != holder
+}
+
+pub fn Exercise.remove(edit self, name: Str) { @students.retain(student => student.name != name) }
+
+// The next student after this one whose output hasn't been pasted, going round the class.
+pub fn Exercise.next_waiting(self, name: Str) -> Student? {
+  at = try @position_of(name)
+  (@students[at + 1..] + @students[..at]).first_where(student => student.output is none)
+}

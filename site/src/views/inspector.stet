@@ -1,4 +1,5 @@
 // One student's result in detail.
+import icons { Icon }
 import widgets/tabs
 import ../desk
 import ../feedback/feedback
@@ -8,6 +9,7 @@ import ./badges { AllowanceChips, OutcomeBadge }
 import ./listing { Listing }
 import ./loupe { Loupe }
 import ./message { CopyControls, Message }
+import ./student_form
 
 table Detail | label: Str {
   feedback   | "Feedback"
@@ -21,6 +23,7 @@ pub view Inspector(mark: Mark) {
     <header>
       <h2 id="student-title"><bdi>{mark.name}</bdi></h2>
       <OutcomeBadge outcome={mark.outcome}/>
+      <StudentButtons name={mark.name}/>
     </header>
     <Advice mark={mark}/>
     if mark.to_show() is some(first) { <Loupe found={first} texts={@texts}/> }
@@ -35,6 +38,23 @@ pub view Inspector(mark: Mark) {
       <Details mark={mark} texts={@texts}/>
     }
   </section>
+}
+
+view StudentButtons(name: Str) {
+  live is_waiting = desk.work.student(name)?.output is none
+
+  <div class="row">
+    <button
+      class={if @is_waiting { "primary" } else { "ghost" }}
+      on.click={student_form.change(name)}
+    >
+      <Icon name={icons.pencil}/>
+      if @is_waiting { "Paste output" } else { "Edit" }
+    </button>
+    <button class="ghost icon" aria-label="Remove {name}" on.click={desk.remove_student(name)}>
+      <Icon name={icons.trash_2}/>
+    </button>
+  </div>
 }
 
 view Advice(mark: Mark) {

@@ -7,6 +7,7 @@ import ../rules/marking { Mark, Outcome }
 import ../rules/search
 import ./badges { AllowanceChips, OutcomeBadge }
 import ./message
+import ./student_form
 
 // What the table sorts by. Its cells are drawn from the student's mark.
 data Row { name: Text, outcome: Outcome, fewest: Int?, line: Int? }
@@ -22,6 +23,23 @@ fn row_for(mark: Mark) -> Row {
 }
 
 pub view Roster() {
+  <section class="panel roster" aria-labelledby="class-title">
+    <header>
+      <h2 id="class-title">"Class"</h2>
+      <ClassButtons/>
+    </header>
+    if desk.marks.is_empty() {
+      <div class="empty">
+        <Icon name={icons.users}/>"No students yet. Add one, and paste what their program printed."
+      </div>
+    } else {
+      <Tally/>
+      <Marks/>
+    }
+  </section>
+}
+
+view Marks() {
   live columns = [
     data_table.column("name", "Student", cell_class: "wrap"),
     data_table.column("outcome", "Result", width: 130, cell_class: "card-top"),
@@ -36,19 +54,12 @@ pub view Roster() {
     is_paged: false,
   )
 
-  <section class="panel roster" aria-labelledby="class-title">
-    <header>
-      <h2 id="class-title">"Class"</h2>
-      <ClassButtons/>
-    </header>
-    <Tally/>
-    <data_table.Table table={@table} label="Marks">
-      view cell(row, field) {
-        mark = desk.marks.first_where(one => one.name == row.name) else return
-        <Cell mark={mark} field={field}/>
-      }
-    </data_table.Table>
-  </section>
+  <data_table.Table table={@table} label="Marks">
+    view cell(row, field) {
+      mark = desk.marks.first_where(one => one.name == row.name) else return
+      <Cell mark={mark} field={field}/>
+    }
+  </data_table.Table>
 }
 
 view ClassButtons() {
@@ -60,6 +71,7 @@ view ClassButtons() {
     >
       <Icon name={icons.clipboard_list}/>"Copy all feedback"
     </button>
+    <button on.click={student_form.add()}><Icon name={icons.plus}/>"Add student"</button>
   </div>
 }
 

@@ -1,0 +1,66 @@
+import test_tabs { open_tab }
+import ../helpers {
+  expected_field, findings, inspect, inspected, names, outcome, output_field, passes,
+}
+
+with test_tabs
+
+test "students are added one after another, and what's pasted isn't tidied" {
+  tab = open_tab("/")
+  tab.type(expected_field, "Hi 5")
+  tab.click("Add student")
+  tab.type("Name", " Lina ")
+  tab.type(output_field, "Hi 5")
+  tab.click("Save and next")
+  expect tab.value("Name") == "" and tab.value(output_field) == "" and tab.is_focused("Name")
+  tab.type("Name", "زيد")
+  tab.paste(output_field, "\t Hi\u{200B} 5")
+  tab.click("Save")
+  expect passes(tab) == "1 of 10 pass" and names(tab).has("Lina") and inspected(tab) == "زيد"
+  expect findings(tab)
+    == [`Line 1, character 5: expected "5", but found a zero-width space (U+200B).`]
+}
+
+test "a blank or taken name is refused, and a canceled form leaves nothing behind" {
+  tab = open_tab("/")
+  tab.click("Add student")
+  tab.type(output_field, "oops")
+  expect tab.is_disabled("Save")
+  tab.type("Name", "bashir ")
+  expect tab.is_visible("Another student has that name.") and tab.is_disabled("Save and next")
+  tab.press_in("Name", "enter")
+  tab.click("Cancel")
+  expect passes(tab) == "2 of 8 pass"
+  tab.click("Add student")
+  expect tab.value("Name") == "" and tab.value(output_field) == ""
+}
+
+test "renaming a student keeps their hidden characters" {
+  tab = open_tab("/")
+  before = findings(tab)
+  tab.click("Edit")
+  tab.type("Name", "Amal K")
+  tab.click("Save")
+  expect names(tab)[..2] == ["Amal K", "Bashir"] and findings(tab) == before
+}
+
+test "a student with no output waits, unless their program printed nothing" {
+  tab = open_tab("/")
+  tab.click("Add student")
+  tab.type("Name", "Lina")
+  tab.click("Save")
+  expect outcome(tab) == "Not marked"
+  tab.click("Paste output")
+  tab.click("It printed nothing, so mark it as it is")
+  tab.click("Save")
+  expect outcome(tab) == "Wrong" and findings(tab) == ["Line 1, character 1: a line is missing."]
+}
+
+test "removing a student can be undone" {
+  tab = open_tab("/")
+  inspect(tab, "Bashir")
+  tab.click("Remove Bashir")
+  expect passes(tab) == "1 of 7 pass" and inspected(tab) == "Amal"
+  tab.click("Undo")
+  expect passes(tab) == "2 of 8 pass" and inspected(tab) == "Bashir"
+}
