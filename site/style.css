@@ -37,6 +37,9 @@ body { background: var(--paper) }
   p { margin: 0 }
 }
 
+.exercise-bar input { flex: 1 1 16rem; width: 16rem; font-weight: 600 }
+.page > footer { margin-top: 1rem; font-size: 0.8rem; text-align: center }
+
 .logo {
   padding: 0.7rem 0.5rem;
   border-radius: 0.6rem;

@@ -1,4 +1,6 @@
+import widgets/dialog
 import widgets/toasts
+import ./views/exercises { ExerciseBar }
 import ./views/expected { ExpectedOutput }
 import ./desk
 import ./views/inspector { Inspector }
@@ -14,15 +16,18 @@ view Page() {
         <h1>"Expected Output Marking Aid"</h1>
         <p>"See the invisible reasons why a right answer fails."</p>
       </hgroup>
+      <ExerciseBar/>
     </header>
     <main>
-      <div class="setup"><ExpectedOutput/><Switches/></div>
+      <div class="setup"><ExpectedOutput key={desk.work.id}/><Switches/></div>
       <div class="results">
         <Roster/>
         if desk.chosen is some(mark) { <Inspector mark={mark}/> }
       </div>
     </main>
+    <footer class="muted">"Your work is saved in this browser, and is never sent anywhere."</footer>
     <StudentForm/>
+    <dialog.ConfirmDialog/>
     <toasts.ToastList/>
   </div>
 }

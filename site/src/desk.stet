@@ -1,12 +1,19 @@
-// The page's state: the exercise that's open, and its marks.
+// The page's state: the saved exercises, the one that's open, and its marks.
+import storage
 import widgets/toasts
 import ./feedback/phrases { Language }
 import ./rules/allowances { Allowance }
 import ./rules/exercise { Exercise, Places, Student }
 import ./rules/marking
 import ./rules/sample
+import ./rules/workbook { Workbook }
 
-pub var work = sample.example
+live book = storage.slot("workbook", Workbook { exercises: [sample.example] })
+pub live exercises = @book.value.exercises
+
+// Each tab has its own open exercise, so that another tab can't switch it under the mentor's hands.
+var open_id = @book.value.last_opened
+pub live work = @book.value.open(@open_id)
 pub live marks = marking.mark_class(@work)
 
 var chosen_name = ""
@@ -14,11 +21,35 @@ pub live chosen = @marks.get(@marks.find_where(mark => mark.name == @chosen_name
 
 pub fn choose(name: Str) { @chosen_name = name }
 
-pub var language = Language.english
+live saved_language = storage.slot("feedback-language", Language.english)
+pub live language = @saved_language.value
 
-pub fn set_language(chosen_language: Language) { @language = chosen_language }
+pub fn set_language(chosen_language: Language) { @saved_language.set(chosen_language) }
 
-fn change(make_change: fn(edit Exercise)) { make_change(edit @work) }
+pub fn open(id: Int) {
+  @open_id = id
+  @chosen_name = ""
+  @book.change(it => it.last_opened = id)
+}
+
+pub fn add_exercise(class: [Student]) {
+  @book.change(it => it.add(class))
+  open(@book.value.last_opened)
+}
+
+pub fn remove_exercise(id: Int) {
+  @book.change(it => it.remove(id))
+  open(@work.id)
+}
+
+fn change(make_change: fn(edit Exercise)) { change_exercise(@work.id, make_change) }
+
+// Code that has waited names its exercise, since another may have been opened meanwhile.
+fn change_exercise(id: Int, make_change: fn(edit Exercise)) {
+  @book.change(it => it.change(id, make_change))
+}
+
+pub fn set_title(title: Text) { change(it => it.title = copy title) }
 
 pub fn set_expected(expected: Text) { change(it => it.expected = copy expected) }
 
@@ -42,7 +73,10 @@ pub fn save_student(student: Student, former: Str) {
 pub action remove_student(name: Text) {
   overlap if running
 
+  id = @work.id
   student = @work.student(name) else return
   change(it => it.remove(name))
-  if await toasts.show_with_button("Removed {name}", "Undo") { change(it => _ = it.put(student)) }
+  if await toasts.show_with_button("Removed {name}", "Undo") {
+    change_exercise(id, it => _ = it.put(student))
+  }
 }

@@ -1,4 +1,5 @@
 // All that feedback can say, in English and in Arabic.
+import json { Json }
 import ../rules/allowances { Allowance }
 import ../rules/characters
 import ./visible
@@ -7,6 +8,8 @@ pub table Language | label: Str {
   english          | "English"
   arabic           | "العربية"
 }
+
+pub Language is Json
 
 pub data Phrase { english: Text, arabic: Text }
 

@@ -1,5 +1,7 @@
 // The kinds of difference that a mentor can choose to overlook, and sets of them.
+import json { Json }
 
+// Exercises are saved with these bits, so an allowance has to keep its own.
 pub table Allowance | bit: u8 | label: Str {
   spacing           | 1       | "Spacing"
   blank_lines       | 2       | "Blank lines"
@@ -16,6 +18,7 @@ pub type Bits = u8 where it < combination_count
 
 // A set of allowances, with one bit for each.
 pub data Allowances { bits: Bits }
+pub Allowances is Json
 
 pub const strict = Allowances { bits: 0 }
 pub const lenient = Allowances { bits: combination_count - 1 }

@@ -1,5 +1,6 @@
 // An exercise has one expected output and one set of allowances. A student has no allowances of
 // their own, so there's no way to treat one differently from the rest.
+import json { Json }
 import unicode
 import ./allowances { Allowances, strict }
 import ./lines
@@ -10,6 +11,7 @@ pub type Places = Int where 0 <= it <= max_places
 
 // `output` is none until it has been pasted, and empty if the program printed nothing.
 pub data Student { key name: Text, output: Text? = none }
+pub Student is Json
 
 pub data Exercise {
   key id: Int = 0,
@@ -20,6 +22,8 @@ pub data Exercise {
   chosen_places: Places? = none,
   students: List<Student> = [],
 }
+
+pub Exercise is Json
 
 pub fn Exercise.places(self) -> Size { @chosen_places else lines.most_places(@expected) }
 

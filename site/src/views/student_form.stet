@@ -14,6 +14,13 @@ live former: Text = @original?.name else ""
 live is_taken = desk.work.is_taken(@name, @former)
 live can_save = not @name.is_blank() and not @is_taken
 
+// Another tab may delete the exercise, and the form mustn't then save into a different one.
+task close_with_exercise {
+  restart on desk.work.id
+
+  @original = none
+}
+
 pub fn add() { open(Student { name: "" }) }
 
 pub fn change(student_name: Str) { open(desk.work.student(student_name) else return) }

@@ -1,0 +1,72 @@
+import test_tabs { BrowserTab, open_tab }
+import ../helpers { expected_field, flip, names, output_field, passes }
+
+with test_tabs
+
+const example = "Market receipt (example)"
+
+fn pick(tab: BrowserTab, item: Str) {
+  tab.click("Exercises")
+  tab.click(item)
+}
+
+test "each exercise keeps its own outputs and allowances, across a reload" {
+  tab = open_tab("/")
+  flip(tab, "Arabic digits")
+  pick(tab, "New exercise for the same students")
+  tab.type("Exercise title", "Sums")
+  tab.type(expected_field, "5")
+  tab.click("Paste output")
+  tab.type(output_field, "٥")
+  tab.click("Save and next")
+  expect tab.value("Name") == "Bashir" and tab.value(output_field) == ""
+  tab.type(output_field, "5")
+  tab.click("Save")
+
+  tab.reload()
+  expect tab.value("Exercise title") == "Sums" and tab.value(expected_field) == "5"
+  expect passes(tab) == "1 of 8 pass"
+  pick(tab, example)
+  expect passes(tab) == "3 of 8 pass" and tab.value(expected_field).starts_with("Bread")
+}
+
+test "Undo puts a student back in the exercise that they were removed from" {
+  tab = open_tab("/")
+  tab.click("Remove Amal")
+  tab.click("New exercise")
+  tab.click("Undo")
+  expect names(tab).is_empty() and tab.is_disabled("Copy all feedback")
+  pick(tab, example)
+  expect names(tab).has("Amal")
+}
+
+test "deleting asks first, and the last exercise gives way to a blank one" {
+  tab = open_tab("/")
+  pick(tab, "Delete this exercise")
+  tab.click("Cancel")
+  expect names(tab).size == 8
+  pick(tab, "Delete this exercise")
+  tab.click("Delete")
+  tab.type(expected_field, "Hi")
+  tab.reload()
+  expect names(tab).is_empty() and tab.value(expected_field) == "Hi"
+}
+
+test "two tabs keep each other's changes, and each stays on its own exercise" {
+  (tab, other) = (open_tab("/"), open_tab("/"))
+  tab.click("Add student")
+  tab.type("Name", "Lina")
+  flip(other, "Rounding")
+  other.click("New exercise")
+  tab.click("Save")
+  expect passes(tab) == "3 of 9 pass" and names(other).is_empty()
+}
+
+test "a form closes if another tab deletes its exercise" {
+  (tab, other) = (open_tab("/"), open_tab("/"))
+  tab.click("Edit")
+  expect tab.is_visible("Save")
+  pick(other, "Delete this exercise")
+  other.click("Delete")
+  expect not tab.is_visible("Save")
+}
