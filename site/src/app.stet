@@ -1,8 +1,10 @@
+import uploads
 import widgets/dialog
 import widgets/toasts
 import ./views/exercises { ExerciseBar }
 import ./views/expected { ExpectedOutput }
 import ./desk
+import ./views/importing
 import ./views/inspector { Inspector }
 import ./views/roster { Roster }
 import ./views/student_form { StudentForm }
@@ -21,7 +23,7 @@ view Page() {
     <main>
       <div class="setup"><ExpectedOutput key={desk.work.id}/><Switches/></div>
       <div class="results">
-        <Roster/>
+        <uploads.DropZone on.files={importing.open_files(value)}><Roster/></uploads.DropZone>
         if desk.chosen is some(mark) { <Inspector mark={mark}/> }
       </div>
     </main>

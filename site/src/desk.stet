@@ -80,3 +80,13 @@ pub action remove_student(name: Text) {
     change_exercise(id, it => _ = it.put(student))
   }
 }
+
+// A student who is already in the class keeps the spelling of their name.
+pub fn save_outputs(id: Int, students: [Student]) {
+  change_exercise(id, it => {
+    for student in students {
+      name = it.student(student.name)?.name else student.name
+      _ = it.put(Student { ..student, name }, former: name)
+    }
+  })
+}

@@ -1,11 +1,13 @@
 // The whole class at a glance.
 import fields
 import icons { Icon }
+import uploads
 import extra/data_table
 import ../desk
 import ../rules/marking { Mark, Outcome }
 import ../rules/search
 import ./badges { AllowanceChips, OutcomeBadge }
+import ./importing
 import ./message
 import ./student_form
 
@@ -30,7 +32,8 @@ pub view Roster() {
     </header>
     if desk.marks.is_empty() {
       <div class="empty">
-        <Icon name={icons.users}/>"No students yet. Add one, and paste what their program printed."
+        <Icon name={icons.users}/>
+        "No students yet. Add one, or drop a text file named after each student here."
       </div>
     } else {
       <Tally/>
@@ -71,6 +74,9 @@ view ClassButtons() {
     >
       <Icon name={icons.clipboard_list}/>"Copy all feedback"
     </button>
+    <uploads.FileButton class="ghost" on.files={importing.open_files(value)}>
+      <Icon name={icons.folder_open}/>"Open files"
+    </uploads.FileButton>
     <button on.click={student_form.add()}><Icon name={icons.plus}/>"Add student"</button>
   </div>
 }

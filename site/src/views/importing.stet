@@ -1,0 +1,47 @@
+// Takes in a batch of files, each with one student's output.
+import widgets/dialog
+import widgets/toasts
+import ../desk
+import ../rules/exercise { Exercise, Student }
+import ../rules/output_files
+
+pub action open_files(files: List<File>) {
+  queue if running
+
+  work = copy desk.work
+  students = await read_students(files)
+  if students.is_empty() { return }
+  if not await may_replace(work, students) { return }
+  desk.save_outputs(work.id, students)
+  toasts.show("Opened {students.size.with_noun("output", "outputs")}", kind: :success)
+}
+
+fn read_students(files: [File]) -> List<Student> {
+  var batch = Exercise {}
+  for file in files {
+    name = Files.name(file)
+    bytes = await Files.read_bytes(file)
+    if bytes is some(content) and output_files.student_from(name, content) is some(student) {
+      if not batch.put(student) {
+        warn("Left out {name}, since another file is for the same student.")
+      }
+    } else {
+      warn("Left out {name}, which couldn't be read as text.")
+    }
+  }
+
+  batch.students
+}
+
+fn warn(problem: Str) { toasts.show(problem, kind: :warning, duration: 0s) }
+
+fn may_replace(work: Exercise, students: [Student]) -> Bool {
+  clashes =
+    students.map(student => student.name).filter(name => work.student(name)?.output is not none)
+  if clashes.is_empty() { return true }
+  await dialog.confirm(
+    "Replace earlier output?",
+    "You already have output from {clashes.join(", ")}.",
+    accept: "Replace",
+  )
+}

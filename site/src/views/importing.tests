@@ -1,0 +1,33 @@
+import test_tabs { css, open_tab }
+import ../helpers { expected_field, findings, inspect, names, passes }
+
+with test_tabs
+
+test "each dropped file becomes a student, and one that can't is named" {
+  tab = open_tab("/")
+  tab.click("New exercise")
+  tab.type(expected_field, "a\nb")
+  tab.add_file("Lina.txt", "text/plain", "a\r\nb\r\n")
+  tab.add_file("lina.py", "text/plain", "print('a')")
+  tab.add_file("Omar.txt", "text/plain", "\u{FEFF}a\nb")
+  tab.add_file("photo.jpg", "image/jpeg", [0xFF, 0xD8])
+  tab.drop_files(css(".roster"), ["Lina.txt", "lina.py", "Omar.txt", "photo.jpg"])
+  expect names(tab) == ["Lina", "Omar"] and passes(tab) == "1 of 2 pass"
+  expect tab.is_visible("Left out photo.jpg, which couldn't be read as text.")
+  expect tab.is_visible("Left out lina.py, since another file is for the same student.")
+  inspect(tab, "Omar")
+  expect findings(tab)
+    == [`Line 1, character 1: expected "a", but found a hidden byte order mark (U+FEFF).`]
+}
+
+test "a file replaces a student's output only if the mentor agrees" {
+  tab = open_tab("/")
+  tab.type(expected_field, "5")
+  tab.add_file("amal.txt", "text/plain", "5")
+  tab.drop_files(css(".roster"), ["amal.txt"])
+  tab.click("Cancel")
+  expect passes(tab) == "0 of 8 pass"
+  tab.drop_files(css(".roster"), ["amal.txt"])
+  tab.click("Replace")
+  expect passes(tab) == "1 of 8 pass" and names(tab)[0] == "Amal"
+}
