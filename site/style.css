@@ -8,7 +8,10 @@
   --mono: ui-monospace, "SF Mono", Menlo, Consolas, "DejaVu Sans Mono", monospace;
 }
 
-body { background: var(--paper) }
+html, body { background: var(--paper) }
+
+/* On the right, a toast would cover the button that copies feedback. */
+.toasts { --toasts-inset: auto auto 1rem 1rem }
 
 /* Each outcome has a color for text, one for fills and a soft one for backgrounds. */
 .is-exact { --ink: var(--success); --fill: light-dark(#1c7546, #3da56c); --soft: var(--success-soft) }
@@ -23,6 +26,7 @@ body { background: var(--paper) }
 @media (min-width: 70rem) {
   .setup { grid-template-columns: minmax(0, 1fr) minmax(0, 2.2fr) }
   .results { grid-template-columns: minmax(41rem, 1.15fr) minmax(0, 1fr); align-items: start }
+  .results > :only-child { grid-column: 1 / -1 }
 }
 
 .masthead {
@@ -37,7 +41,7 @@ body { background: var(--paper) }
   p { margin: 0 }
 }
 
-.exercise-bar input { flex: 1 1 16rem; width: 16rem; font-weight: 600 }
+.exercise-bar input { flex: 1 1 18rem; width: 18rem; font-weight: 600 }
 .page > footer { margin-top: 1rem; font-size: 0.8rem; text-align: center }
 
 .logo {
@@ -82,5 +86,6 @@ body { background: var(--paper) }
   tr:not(:hover, :has([aria-current])) { --row-background: var(--card) }
   :is(th, td) { text-align: start }
   th button { flex-direction: row; justify-content: start }
+  .marks { max-height: 36rem }
   .row-link { font-weight: 600 }
 }

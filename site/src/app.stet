@@ -13,7 +13,7 @@ import ./views/switches { Switches }
 view Page() {
   <div class="page">
     <header class="masthead">
-      <span class="logo" aria-hidden="true">"a·b"</span>
+      <span class="logo" aria-hidden="true">"a␣b"</span>
       <hgroup>
         <h1>"Expected Output Marking Aid"</h1>
         <p>"See the invisible reasons why a right answer fails."</p>

@@ -23,12 +23,12 @@ test "a hidden mark is named, shown and placed" {
 
     Line 4, character 8: expected "7", but found a hidden right-to-left mark (U+200F).
     Your line:
-    Total:·⟦‹RLM›⟧٧٫٤٥·JOD
+    Total:␣⟦‹RLM›⟧٧٫٤٥␣JOD
     Expected:
-    Total:·⟦7⟧.45·JOD
+    Total:␣⟦7⟧.45␣JOD
     Tip: hidden marks often come with copied text. Delete that text and type it again.
 
-    The place is inside ⟦ ⟧. Each · is a space.
+    The place is inside ⟦ ⟧. Each ␣ is a space.
     """
 }
 
@@ -51,7 +51,7 @@ test "an accepted student learns what a strict check would say" {
 test "Arabic feedback points to the same place" {
   said = message(example, "Maryam", :arabic).lines().map(line => "{line}")
   expect said.has(`السطر 1، الحرف 9: المتوقع "4"، لكن الموجود الرقم المشرقي "٤" (U+0664).`)
-  expect said.has("Bread·x·⟦٤⟧:·١٫٤٠")
+  expect said.has("Bread␣x␣⟦٤⟧:␣١٫٤٠")
 }
 
 expect problem("a\nb", "a") == "Line 2, character 1: a line is missing."

@@ -38,7 +38,7 @@ pub const yours = Phrase("Your line:", "السطر المطبوع:")
 pub const expected = Phrase("Expected:", "السطر المتوقع:")
 
 pub const legend =
-  Phrase("The place is inside ⟦ ⟧. Each · is a space.", "موضع الاختلاف داخل ⟦ ⟧. كل · تعني مسافة.")
+  Phrase("The place is inside ⟦ ⟧. Each ␣ is a space.", "موضع الاختلاف داخل ⟦ ⟧. كل ␣ تعني مسافة.")
 
 pub const missing = Phrase("a line is missing.", "يوجد سطر ناقص.")
 

@@ -1,5 +1,5 @@
 // Gives invisible characters a shape and a name.
-import ../rules/characters { is_hidden, is_space }
+import ../rules/characters { is_arabic, is_digit, is_hidden, is_point, is_space }
 
 pub table Invisible | char: Char | english: Str                  | arabic: Str {
   sp                | ' '        | "a space"                     | "مسافة"
@@ -18,9 +18,9 @@ pub table Invisible | char: Char | english: Str                  | arabic: Str {
 
 pub fn known(c: Char) -> Invisible? { Invisible.all.first_where(one => one.char == c) }
 
-// The characters that feedback itself uses are spelled out too, so that a printed dot can't be
+// The characters that feedback itself uses are spelled out too, so that a printed ␣ can't be
 // taken for a space.
-pub fn needs_stand_in(c: Char) -> Bool { is_space(c) or is_hidden(c) or c is '·' | '‹' | '⟦' | '⟧' }
+pub fn needs_stand_in(c: Char) -> Bool { is_space(c) or is_hidden(c) or c is '␣' | '‹' | '⟦' | '⟧' }
 
 pub fn code(c: Char) -> Text { "U+{Int(c).hex(4).upper_ascii()}" }
 
@@ -28,8 +28,9 @@ pub fn short_name(c: Char) -> Text { known(c).map(one => one.name.upper_ascii())
 
 pub fn show(chars: [Char]) -> Text { chars.map(show_char).join("") }
 
+// The usual dot for a space won't do here, since it looks just like the Arabic zero.
 fn show_char(c: Char) -> Text {
-  if c == ' ' { "·" } else if needs_stand_in(c) { "‹{short_name(c)}›" } else { "{c}" }
+  if c == ' ' { "␣" } else if needs_stand_in(c) { "‹{short_name(c)}›" } else { "{c}" }
 }
 
 const quoted_reach = 40
@@ -37,14 +38,30 @@ const quoted_reach = 40
 // The part of a line around one character, which is put in brackets. At the end of the line, the
 // brackets are empty.
 pub fn quote(line: [Char], column: Int) -> Text {
-  after = min(column + 1, line.size)
-  (from, to) = (max(column - quoted_reach, 0), min(after + quoted_reach, line.size))
+  (start, after) = bracketed(line, column)
+  (from, to) = (max(start - quoted_reach, 0), min(after + quoted_reach, line.size))
   opening = if from > 0 { "…" } else { "" }
   closing = if to < line.size { "…" } else { "" }
-  "{opening}{show(line[from..column])}⟦{show(line[column..after])}⟧{show(line[after..to])}{closing}"
+  "{opening}{show(line[from..start])}⟦{show(line[start..after])}⟧{show(line[after..to])}{closing}"
 }
 
-expect show("a b\t·\u{200F}\u{2066}م".char_list()) == "a·b‹TAB›‹U+00B7›‹RLM›‹U+2066›م"
-expect quote("a b".char_list(), 1) == "a⟦·⟧b"
+// Brackets inside a number would make right-to-left text draw its parts in reverse, so there they
+// go round the whole number.
+fn bracketed(line: [Char], column: Int) -> (Int, Int) {
+  var start = column, end = min(column + 1, line.size)
+  if line[start..end].any(is_in_number) and line.any(is_arabic) {
+    while start > 0 and is_in_number(line[start - 1]) { start -= 1 }
+    while end < line.size and is_in_number(line[end]) { end += 1 }
+  }
+
+  (start, end)
+}
+
+fn is_in_number(c: Char) -> Bool { is_digit(c) or is_point(c) }
+
+expect show("a b\t␣\u{200F}\u{2066}م".char_list()) == "a␣b‹TAB›‹U+2423›‹RLM›‹U+2066›م"
+expect quote("a b".char_list(), 1) == "a⟦␣⟧b"
 expect quote("ab".char_list(), 2) == "ab⟦⟧"
 expect quote("x".repeat(100).char_list(), 50) == "…{"x".repeat(40)}⟦x⟧{"x".repeat(40)}…"
+expect quote("sum 12.5".char_list(), 5) == "sum␣1⟦2⟧.5"
+expect quote("sum ١٢٫٥".char_list(), 5) == "sum␣⟦١٢٫٥⟧"

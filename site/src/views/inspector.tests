@@ -8,7 +8,7 @@ test "allowing one difference reveals the next, at its place in the original" {
   expect inspected(tab) == "Amal"
   expect tab.texts(css(".advice .need")) == ["Hidden marks", "Arabic digits"]
   expect tab.texts(css(".cell.here > *")) == ["RLM", "8", "7", "8"]
-  expect tab.texts(css(".strip.printed .shape")).join("") == "Total:·RLM٧٫٤٥·"
+  expect tab.texts(css(".strip.printed .shape")).join("") == "Total:␣RLM٧٫٤٥␣"
 
   flip(tab, "Hidden marks")
   expect tab.texts(css(".advice .need")) == ["Arabic digits"]
@@ -17,7 +17,7 @@ test "allowing one difference reveals the next, at its place in the original" {
   expect tab.texts(css(".cell.here > *")) == ["٧", "9", "7", "8"]
   tab.click("Both outputs")
   expect tab.texts(css(".listed mark")) == ["٧", "7"]
-  expect tab.texts(css(".listed.here samp")) == ["Total:·‹RLM›٧٫٤٥·JOD", "Total:·7.45·JOD"]
+  expect tab.texts(css(".listed.here samp")) == ["Total:␣‹RLM›٧٫٤٥␣JOD", "Total:␣7.45␣JOD"]
 }
 
 test "ignoring line order doesn't excuse a repeated line" {

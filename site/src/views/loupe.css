@@ -13,6 +13,7 @@ small { color: #a3bab6 }
 }
 
 .cells { display: grid; flex: 1 1 18rem; grid-template-columns: repeat(var(--count), minmax(0, 2.4rem)); gap: 2px; font-family: var(--mono) }
+.leftward .cells { direction: rtl }
 .cell { display: grid; text-align: center }
 .cell small { font-size: 0.65rem }
 .shape { display: grid; place-content: center; height: 2.2rem; border-radius: 0.25rem; background: #29413f; font-size: 1.1rem }

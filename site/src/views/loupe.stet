@@ -12,7 +12,10 @@ pub view Loupe(found: Difference, texts: Texts) {
   // Both strips have this many cells before the difference, so that it lines up.
   lead = min(max(found.actual.column, found.expected?.column else 0), cells_before)
 
-  <figure class="loupe">
+  <figure
+    class="loupe"
+    class.leftward={is_amid_arabic(line_at(texts.actual, found.actual), found.actual.column)}
+  >
     <figcaption>
       <strong>"{feedback.where_is(found.actual).english}: "</strong>
       {feedback.what_is(found, texts).english}
@@ -25,6 +28,16 @@ pub view Loupe(found: Difference, texts: Texts) {
     }
   </figure>
 }
+
+// Arabic words read from the right, but numbers from the left, so the nearest of those decides.
+fn is_amid_arabic(line: [Char], column: Int) -> Bool {
+  nearest = line[..min(column + 1, line.size)].last_where(
+    c => characters.is_in_word(c) or characters.is_digit(c)
+  )
+  nearest is some(c) and characters.is_in_word(c) and characters.is_arabic(c)
+}
+
+expect is_amid_arabic("مجموع  ١٢".char_list(), 6) and not is_amid_arabic("مجموع  ١٢".char_list(), 7)
 
 view Strip(side: Literal, label: Str, output: Str, place: Place, lead: Int) {
   line = line_at(output, place)
@@ -50,7 +63,7 @@ view Strip(side: Literal, label: Str, output: Str, place: Place, lead: Int) {
 
 view Glyph(c: Char) {
   if c == ' ' {
-    <bdi class="shape blank">"·"</bdi>
+    <bdi class="shape blank">"␣"</bdi>
   } else if visible.needs_stand_in(c) {
     <bdi class="shape named">{visible.short_name(c).trim_prefix("U+")}</bdi>
   } else {

@@ -47,7 +47,7 @@ view Marks() {
     data_table.column("name", "Student", cell_class: "wrap"),
     data_table.column("outcome", "Result", width: 130, cell_class: "card-top"),
     data_table.column("fewest", "Fewest allowances", width: 245, cell_class: "wrap"),
-    data_table.column("line", "First difference", width: 135),
+    data_table.column("line", "First difference", width: 135, cell_class: "wide-only"),
   ]
   live table = data_table.table(
     desk.marks.map(row_for),
@@ -57,7 +57,7 @@ view Marks() {
     is_paged: false,
   )
 
-  <data_table.Table table={@table} label="Marks">
+  <data_table.Table table={@table} label="Marks" class="marks">
     view cell(row, field) {
       mark = desk.marks.first_where(one => one.name == row.name) else return
       <Cell mark={mark} field={field}/>

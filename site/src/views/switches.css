@@ -1,4 +1,4 @@
-.switches { display: grid; grid-template-columns: repeat(2, minmax(0, 1fr)); gap: 0.5rem }
+.switches { display: grid; flex: 1; grid-template-columns: repeat(2, minmax(0, 1fr)); gap: 0.5rem }
 
 @media (min-width: 48rem) {
   .switches { grid-template-columns: repeat(4, minmax(0, 1fr)) }

@@ -6,7 +6,7 @@ import ../rules/lines
 import ../rules/marking
 
 table illustration(allowance: Allowance) -> (Str, Str) {
-  :spacing      => ("a··b·", "a·b")
+  :spacing      => ("a␣␣b␣", "a␣b")
   :blank_lines  => ("a↵↵b", "a↵b")
   :hidden_marks => ("‹RLM›7", "7")
   :digit_forms  => ("٣٫٥", "3.5")
