@@ -57,7 +57,7 @@ test "changing the expected output remarks the class, and nobody is marked witho
 test "the page fits a phone, even with a long line" {
   tab = open_tab("/")
   tab.resize(360, 740)
-  tab.type(expected_field, "word ".repeat(60))
+  tab.paste(expected_field, "word ".repeat(60))
   expect not tab.overflows_horizontally(css("html"))
   tab.click("Both outputs")
   expect not tab.overflows_horizontally(css("html"))

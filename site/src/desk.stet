@@ -14,7 +14,10 @@ pub live exercises = @book.value.exercises
 // Each tab has its own open exercise, so that another tab can't switch it under the mentor's hands.
 var open_id = @book.value.last_opened
 pub live work = @book.value.open(@open_id)
-pub live marks = marking.mark_class(@work)
+
+// Leaving out the title saves marking the class again at each letter that's typed in it.
+live untitled = Exercise { ..@work, title: "" }
+pub live marks = marking.mark_class(@untitled)
 
 var chosen_name = ""
 pub live chosen = @marks.get(@marks.find_where(mark => mark.name == @chosen_name) else 0)

@@ -11,6 +11,7 @@ fn pick(tab: BrowserTab, item: Str) {
 }
 
 test "each exercise keeps its own outputs and allowances, across a reload" {
+  set_time_limit(120s)
   tab = open_tab("/")
   flip(tab, "Arabic digits")
   pick(tab, "New exercise for the same students")

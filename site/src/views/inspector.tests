@@ -42,7 +42,8 @@ test "a real mistake shows behind a small slip" {
 
 test "a long output is listed around its difference, until all of it is asked for" {
   tab = open_tab("/")
-  tab.type(expected_field, "x\n".repeat(40))
+  tab.type(expected_field, "")
+  tab.paste(expected_field, "x\n".repeat(40))
   tab.click("Both outputs")
   expect tab.count(css(".wanted .listed")) == 13
   tab.click("Show all 40 lines")
