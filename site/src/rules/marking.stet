@@ -21,7 +21,7 @@ pub data Mark {
   remedies: List<Allowances> = [],
   // The first difference under the exercise's allowances.
   first: Difference? = none,
-  // The first difference that would remain if everything were allowed.
+  // The first difference that no allowance would excuse.
   lasting: Difference? = none,
   // For an accepted output, the first difference that was overlooked.
   excused: Difference? = none,
@@ -88,7 +88,18 @@ fn mark(name: Str, expected: [Line], actual: [Line], allowed: Allowances) -> Mar
   }
 
   if not remedies.is_empty() { return Mark { name, outcome: :near, remedies, first } }
-  Mark { name, outcome: :wrong, first, lasting: first_difference(expected, actual, lenient) }
+  Mark { name, outcome: :wrong, first, lasting: real_mistake(expected, actual, allowed) }
+}
+
+// Lines are compared in order if they can be. Otherwise one wrong "yes" among many would be blamed
+// on the last of them.
+fn real_mistake(expected: [Line], actual: [Line], allowed: Allowances) -> Difference? {
+  if not allowed.has(:line_order) {
+    in_order = try first_difference(expected, actual, lenient.minus(:line_order))
+    if in_order.problem is not :misplaced(_) { return in_order }
+  }
+
+  first_difference(expected, actual, lenient)
 }
 
 // How many students' results would change if this one allowance were switched.

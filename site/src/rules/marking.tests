@@ -24,6 +24,16 @@ test "rounding follows the most precise expected number, unless the mentor choos
   expect outcomes(Exercise { ..work, chosen_places: 1 }) == [:accepted]
 }
 
+test "one wrong answer among repeated ones is reported once, where it is" {
+  only = mark_class(class_of("yes\nno\nyes", "yes\nyes\nyes"))[0]
+  expect only.first?.actual.line == 1 and only.deeper() is none
+}
+
+test "a mistake is found among lines that are out of order" {
+  only = mark_class(class_of("a\nb\nsum 5", "b\nsum 6\na"))[0]
+  expect only.deeper()?.actual == difference.Place { line: 1, column: 4 }
+}
+
 test "the swing is what really happens when an allowance is switched" {
   allowed = each(strict, lenient, Allowances([:digit_forms, :line_order]))
   allowance = Allowance.all[each(0..7)]

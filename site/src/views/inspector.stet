@@ -28,7 +28,7 @@ pub view Inspector(mark: Mark) {
     <Advice mark={mark}/>
     if mark.to_show() is some(first) { <Loupe found={first} texts={@texts}/> }
     if mark.deeper() is some(lasting) {
-      <p>"With every allowance on, this would still remain:"</p>
+      <p>"Beyond that, no allowance would excuse this:"</p>
       <Loupe found={lasting} texts={@texts}/>
     }
     if mark.outcome == :exact and @texts.actual != @texts.expected {
