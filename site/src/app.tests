@@ -1,5 +1,5 @@
-import test_tabs { css, open_tab }
-import ./helpers { expected_field, flip, passes }
+import test_tabs { css, open_tab, role }
+import ./helpers { expected_field, flip, names, passes }
 
 with test_tabs
 
@@ -61,4 +61,23 @@ test "the page fits a phone, even with a long line" {
   expect not tab.overflows_horizontally(css("html"))
   tab.click("Both outputs")
   expect not tab.overflows_horizontally(css("html"))
+}
+
+test "the class can be sorted by result" {
+  tab = open_tab("/")
+  tab.click("Result")
+  expect names(tab)[..3] == ["Bashir", "Dalia", "Amal"]
+}
+
+test "marking goes on when the browser's storage is full, and the mentor is told" {
+  tab = open_tab("/")
+  tab.set_storage_full(true)
+  flip(tab, "Rounding")
+  expect passes(tab) == "3 of 8 pass"
+  expect tab.texts(role(:alert)).any(notice => notice.contains("save"))
+}
+
+test "random use doesn't break the page" {
+  set_time_limit(180s)
+  open_tab("/").run_random_steps(60)
 }
