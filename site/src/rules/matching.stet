@@ -106,9 +106,13 @@ pub proof fn allowing_more_keeps_a_match(
 
   if not more.includes(fewer) { return }
   gists_twice(expected, fewer, more)
+
+  // Both outputs go through the same further step.
   gists_twice(actual, fewer, more)
   (wanted, printed) = (gists(expected, fewer), gists(actual, fewer))
   permutation_map(wanted, printed, line => gist(line, more))
+
+  // Dropping the lines that have become blank takes the same ones from each.
   permutation_filter(
     wanted.map(line => gist(line, more)),
     printed.map(line => gist(line, more)),

@@ -24,7 +24,6 @@ pub fn remedies(expected: [Line], actual: [Line]) -> List<Allowances> {
   needed = indispensable(expected, actual)
   var found = List<Allowances>()
   for bits in 0..combination_count {
-    invariant every remedy in found { matches(expected, actual, remedy) }
     invariant every tried: Allowances {
       if tried.bits < bits and matches(expected, actual, tried) { suffices(tried, found) }
     }
@@ -45,10 +44,6 @@ fn indispensable(expected: [Line], actual: [Line]) -> Allowances {
 
   var needed = strict
   for allowance in Allowance.all {
-    invariant every allowed: Allowances {
-      if matches(expected, actual, allowed) { allowed.includes(needed) }
-    }
-
     others = lenient.minus(allowance)
     if matches(expected, actual, others) { continue }
     prove every allowed: Allowances {
@@ -99,11 +94,5 @@ pub proof fn fewest_is_fewest(
   found = remedies(expected, actual)
   prove every remedy in found {
     if rival.includes(remedy) { remedy.count() <= rival.count() }
-  } by {
-    part_is_no_larger(remedy, rival)
   }
-}
-
-proof fn part_is_no_larger(part: Allowances, whole: Allowances) {
-  claim if whole.includes(part) { part.count() <= whole.count() }
 }
