@@ -15,7 +15,10 @@ test "each dropped file becomes a student, and one that can't is named" {
   expect names(tab) == ["Lina", "Omar"] and passes(tab) == "1 of 2 pass"
   expect tab.is_visible("Left out photo.jpg, which couldn't be read as text.")
   expect tab.is_visible("Left out lina.py, since another file is for the same student.")
+  endings_note = "Only the line endings differ. A very strict checker may mind that."
+  expect tab.is_visible(endings_note)
   inspect(tab, "Omar")
+  expect not tab.is_visible(endings_note)
   expect findings(tab)
     == [`Line 1, character 1: expected "a", but found a hidden byte order mark (U+FEFF).`]
 }

@@ -40,6 +40,13 @@ test "a real mistake shows behind a small slip" {
   expect findings(tab) == [mistake]
 }
 
+test "the close-up names each side's own line" {
+  tab = open_tab("/")
+  tab.type(expected_field, "\nBread!")
+  flip(tab, "Blank lines")
+  expect tab.texts(css(".side small")) == ["line 1", "line 2"]
+}
+
 test "a long output is listed around its difference, until all of it is asked for" {
   tab = open_tab("/")
   tab.type(expected_field, "")
