@@ -25,7 +25,7 @@ html, body { background: var(--paper) }
 
 @media (min-width: 70rem) {
   .setup { grid-template-columns: minmax(0, 1fr) minmax(0, 2.2fr) }
-  .results { grid-template-columns: minmax(41rem, 1.15fr) minmax(0, 1fr); align-items: start }
+  .results { grid-template-columns: minmax(43rem, 1.15fr) minmax(0, 1fr); align-items: start }
   .results > :only-child { grid-column: 1 / -1 }
 }
 

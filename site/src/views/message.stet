@@ -29,7 +29,7 @@ pub action copy_feedback(marks: List<Mark>) {
 
   for message in messages { @copied.add(message) }
   whom = if marks is [only] { only.name } else { messages.size.with_noun("student", "students") }
-  toasts.show("Copied feedback for {whom}", kind: :success)
+  toasts.show("Copied feedback for {whom}", kind: :success, duration: 2s)
 }
 
 pub view CopyControls(mark: Mark) {
