@@ -12,6 +12,11 @@ pub fn is_hidden(c: Char) -> Bool {
     or unicode.category(c) is :control | :line_separator | :paragraph_separator
 }
 
+// The index of the next character that isn't hidden, or else of the end.
+pub fn next_visible(chars: [Char], from: Int) -> Int {
+  from + (chars[from..].find_where(c => not is_hidden(c)) else chars.size - from)
+}
+
 // Accents and Arabic vowel signs belong to the word that they sit on.
 pub fn is_in_word(c: Char) -> Bool { unicode.is_letter(c) or is_accent(c) }
 

@@ -1,7 +1,7 @@
 // Finds the character at which two lines part, counting in the lines as they were printed.
 import unicode
 import ./allowances { Allowances }
-import ./characters { is_hidden, numerals_of, to_western }
+import ./characters { is_hidden, next_visible, numerals_of, to_western }
 import ./lines { Line }
 import ./matching { relax, token_counts }
 
@@ -53,8 +53,7 @@ fn parting_within(
 }
 
 fn next_char(line: Line, from: Int, allowed: Allowances) -> Int {
-  if not allowed.has(:hidden_marks) { return from }
-  from + (line.chars[from..].find_where(c => not is_hidden(c)) else line.chars.size - from)
+  if allowed.has(:hidden_marks) { next_visible(line.chars, from) } else { from }
 }
 
 // When two numbers round alike, a mark inside one of them is to blame, and not its extra decimals.

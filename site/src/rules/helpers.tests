@@ -17,9 +17,12 @@ const pieces: List<Text> = [
   "b",
   "\n",
   "😀",
+  "e",
+  "-0.001",
+  "9.999",
 ]
 
-pub type Piece = Int where 0 <= it < 16
+pub type Piece = Int where 0 <= it < 19
 
 // Inserts a piece, or puts it in place of the one that's there.
 pub data Slip { at: u8, piece: Piece, replaces: Bool }
@@ -40,4 +43,20 @@ pub fn attempt_at(chosen: [Piece], slips: [Slip], is_backward: Bool) -> Text {
 
   output = output_of(changed)
   if is_backward { output.lines().reversed().join("\n") } else { output }
+}
+
+// Every text that's made of up to `most` of these parts.
+pub fn all_texts(parts: [Text], most: Int) -> List<Text> {
+  var texts: List<Text> = [""]
+  for _ in 0..most {
+    texts = [""] + texts.flat_map(text => parts.map(part => "{text}{part}"))
+  }
+
+  texts
+}
+
+pub fn inserted(text: Str, at: Int, added: Char) -> Text {
+  var chars = text.char_list()
+  chars.insert(at, added)
+  Text.from_chars(chars)
 }

@@ -1,5 +1,5 @@
 // Reads printed output into lines of tokens, each of which remembers where it came from.
-import ./characters { is_digit, is_hidden, is_in_word, is_point, is_space }
+import ./characters { is_digit, is_hidden, is_in_word, is_point, is_space, next_visible }
 import ./tokens { Kind, Token }
 
 // `starts` has the index in `chars` of each token's first character.
@@ -41,7 +41,7 @@ fn read_line(take chars: List<Char>, places: Size) -> Line {
     kept_places = if kind == :number and is_exponent(chars[end..]) { chars.size } else { places }
     found.push(Token(kind, chars[start..end], kept_places))
     starts.push(start)
-    if ends_in_negative_zero(found) { found[found.size - 2].kind = :sign_of_zero }
+    if sign_of_last_zero(found) is some(sign) { found[sign].kind = :sign_of_zero }
     start = end
   }
 
@@ -70,17 +70,26 @@ fn end_of(kind: Kind, chars: [Char], start: Int) -> Int {
   end
 }
 
+// This and `sign_of_last_zero` look past hidden marks, which mustn't change how the rest is read.
 fn is_exponent(rest: [Char]) -> Bool {
-  match rest {
-    ['e' | 'E', '+' | '-', next, ..] => is_digit(next)
-    ['e' | 'E', next, ..] => is_digit(next)
-    else => false
-  }
+  var at = next_visible(rest, 0)
+  if rest.get(at) is not some('e' | 'E') { return false }
+  at = next_visible(rest, at + 1)
+  if rest.get(at) is some('+' | '-') { at = next_visible(rest, at + 1) }
+  rest.get(at) is some(next) and is_digit(next)
 }
 
-// A minus straight after a word or a number is a hyphen or a subtraction, and not a sign.
-fn ends_in_negative_zero(found: [Token]) -> Bool {
-  [.., sign, number] = found else return false
-  if found is [.., before, _, _] and before.kind is :word | :number { return false }
-  sign.core == "-" and number.core == "0" and number.unrounded.has('.')
+// If the tokens end in a negative zero, this is the index of its minus. One straight after a word
+// or a number is a hyphen or a subtraction, and not a sign.
+fn sign_of_last_zero(found: [Token]) -> Int? {
+  number = try found.last()
+  if number.core != "0" or not number.unrounded.has('.') { return none }
+  sign = try last_visible(found[..found.size - 1])
+  if last_visible(found[..sign]) is some(before) and found[before].kind is :word | :number {
+    return none
+  }
+
+  if found[sign].core == "-" { sign } else { none }
 }
+
+fn last_visible(found: [Token]) -> Int? { found.find_last_where(token => token.kind != :hidden) }

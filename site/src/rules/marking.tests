@@ -1,3 +1,4 @@
+import ./helpers { Piece, Slip, attempt_at, inserted, output_of }
 import ./sample { example }
 
 fn outcomes(work: Exercise) -> List<Outcome> { mark_class(work).map(one => one.outcome) }
@@ -44,4 +45,35 @@ test "the swing is what really happens when an allowance is switched" {
 
 fn passes(allowed: Allowances) -> Int {
   outcomes(Exercise { ..example, allowed }).count(outcome => outcome.is_pass)
+}
+
+// Each spot picks a hidden mark, and the character to put it in front of.
+fn with_marks(output: Str, spots: [(u8, u8)]) -> Text {
+  marks = "\u{200F}\u{61C}\u{200B}\u{FEFF}\u{AD}\u{2067}\u{FE0F}\u{3164}\u{1B}".char_list()
+  var marked: Text = output
+  if output.is_empty() { return marked }
+  for (which, at) in spots {
+    marked = inserted(marked, Int(at) % marked.char_count(), marks[Int(which) % marks.size])
+  }
+
+  marked
+}
+
+test "allowed hidden marks in either output change neither the result nor the advice" (
+  chosen: List<Piece>,
+  slips: List<Slip>,
+  others: Allowances,
+  in_expected: List<(u8, u8)>,
+  in_actual: List<(u8, u8)>,
+) {
+  allowed = others.plus(:hidden_marks)
+  (expected, actual) = (output_of(chosen), attempt_at(chosen, each([], slips), false))
+  plain = mark_class(Exercise { ..class_of(expected, actual), allowed })[0]
+  work = class_of(with_marks(expected, in_expected), with_marks(actual, in_actual))
+  marked = mark_class(Exercise { ..work, allowed })[0]
+  expect marked.outcome.is_pass == plain.outcome.is_pass
+  expect search.fewest_to_add(marked.remedies, allowed)?.count()
+    == search.fewest_to_add(plain.remedies, allowed)?.count()
+  expect marked.first?.problem == plain.first?.problem
+  expect marked.first?.actual.line == plain.first?.actual.line
 }

@@ -1,5 +1,5 @@
 import ./allowances { Allowance, lenient, strict }
-import ./helpers { Piece, Slip, attempt_at, output_of }
+import ./helpers { Piece, Slip, all_texts, attempt_at, inserted, output_of }
 
 fn passes(expected: Str, actual: Str, allowed: Allowances) -> Bool {
   matches(lines.read(expected, 2), lines.read(actual, 2), allowed)
@@ -10,6 +10,8 @@ const excusable: List<(Allowance, Text, Text)> = [
   (:spacing, "[1, 2] 5 - 3", "[1,2]\u{A0}5-3"),
   (:blank_lines, "a\n\nb", "\na\nb\n  \n"),
   (:hidden_marks, "hello 12", "\u{FEFF}hel\u{200B}lo \u{200F}1\u{200E}2"),
+  (:hidden_marks, "1.239e+9", "1.239\u{200F}e\u{200F}+\u{200F}9"),
+  (:hidden_marks, "-0.0 a-0.0", "-\u{200E}0.0 a\u{200E}-0.0"),
   (:digit_forms, "1,250.5% 47", "١٬٢٥٠٫٥٪ ۴۷"),
   (:digit_forms, "٣٫٥ 12", "٣.٥ 1٢"),
   (:letter_case, "Élan Total", "éLAN TOTAL"),
@@ -36,6 +38,8 @@ test "nothing excuses a wrong answer" {
     ("100", "1"),
     ("7", "007"),
     ("1e9", "1.004e9"),
+    ("1e9", "1.004\u{200F}e9"),
+    ("5 0.0", "5\u{200F}-0.0"),
     ("8.1.2027", "8.1.2028"),
     ("3", "٤"),
     ("a", ""),
@@ -62,5 +66,15 @@ test "no two short lines are read as the same tokens" {
   var seen = Map<Gist, Text>()
   for line in pairs.flat_map(first => pairs.map(second => "{first}{second}\n")) {
     expect seen.get_or_insert(gist(lines.read(line, 0)[0].tokens, strict), line) == line
+  }
+}
+
+test "an allowed hidden mark changes nothing, wherever it's put in a short line" {
+  allowed = Allowances([:hidden_marks])
+  for line in all_texts(["-", "0.001", "٩", ".", "e", "+", " ", "\u{200B}"], 4) {
+    plain = gists(lines.read("{line}\n", 2), allowed)
+    for at in 0..=line.char_count() {
+      expect gists(lines.read(inserted("{line}\n", at, '\u{200F}'), 2), allowed) == plain
+    }
   }
 }
