@@ -1,70 +1,130 @@
 // Finds the character at which two lines part, counting in the lines as they were printed.
 import unicode
 import ./allowances { Allowances }
-import ./characters { is_hidden, next_visible, numerals_of, to_western }
+import ./characters { is_hidden, is_in_word, next_visible, numerals_of, to_western }
 import ./lines { Line }
 import ./matching { relax, token_counts }
+import ./tokens { Token, last_visible }
 
 // Returns an index in each line's `chars`, or the line's size if it ends too soon.
 pub fn parting(expected: Line, actual: Line, allowed: Allowances) -> (Int, Int) {
-  var left = next_token(expected, 0, allowed), right = next_token(actual, 0, allowed)
-  while expected.tokens.get(left) is some(wanted) and actual.tokens.get(right) is some(printed) {
-    if relax(wanted, allowed) != relax(printed, allowed) {
-      return parting_within(expected, left, actual, right, allowed)
-    }
+  (left, right) = unlike_tokens(expected.tokens, actual.tokens, allowed)
+  (i, j) = where_to_look(expected, left, actual, right, allowed)
 
-    left = next_token(expected, left + 1, allowed)
-    right = next_token(actual, right + 1, allowed)
+  // How a token is read can depend on what follows it, so this may run on past the token. Then
+  // "1.x" parts from "1.5" at the x, and "-0.5" from "-0.0" at the 5.
+  unlike_chars(expected.chars, i, actual.chars, j, allowed)
+}
+
+fn unlike_tokens(wanted: [Token], printed: [Token], allowed: Allowances) -> (Int, Int) {
+  var left = next_token(wanted, 0, allowed), right = next_token(printed, 0, allowed)
+  while left < wanted.size and right < printed.size {
+    if relax(wanted[left], allowed) != relax(printed[right], allowed) { break }
+    left = next_token(wanted, left + 1, allowed)
+    right = next_token(printed, right + 1, allowed)
   }
 
-  (expected.start_of(left), actual.start_of(right))
+  (left, right)
 }
 
-fn next_token(line: Line, from: Int, allowed: Allowances) -> Int {
-  skipped = line.tokens[from..].find_where(token => token_counts(token, allowed))
-  from + (skipped else line.tokens.size - from)
+fn next_token(line: [Token], from: Int, allowed: Allowances) -> Int {
+  from + (line[from..].find_where(token => token_counts(token, allowed)) else line.size - from)
 }
 
-// How a token is read can depend on the next one, so the walk may run on into that. Then "1.x"
-// parts from "1.5" at the x, and "-0.5" from "-0.0" at the 5.
-fn parting_within(
+// Where to start comparing characters, given the first tokens that differ.
+fn where_to_look(
   expected: Line,
   left: Int,
   actual: Line,
   right: Int,
   allowed: Allowances,
 ) -> (Int, Int) {
-  rounds_alike = allowed.has(:rounding) and expected.tokens[left].core == actual.tokens[right].core
-  var i = expected.start_of(left), j = actual.start_of(right)
-  while i < expected.start_of(left + 2) or j < actual.start_of(right + 2) {
-    (i, j) = (next_char(expected, i, allowed), next_char(actual, j, allowed))
-    wanted = expected.chars.get(i).map(c => comparable(c, allowed, rounds_alike))
-    printed = actual.chars.get(j).map(c => comparable(c, allowed, rounds_alike))
-    if wanted is none and printed is none { break }
-    if wanted != printed {
-      if not rounds_alike or allowed.has(:hidden_marks) { return (i, j) }
-      return (mark_in(expected, left) else i, mark_in(actual, right) else j)
-    }
-
-    (i, j) = (i + 1, j + 1)
+  (i, j) = (expected.start_of(left), actual.start_of(right))
+  wanted = expected.tokens.get(left) else return (i, j)
+  printed = actual.tokens.get(right) else return (i, j)
+  if allowed.has(:rounding) and wanted.kind == :number and wanted.core == printed.core {
+    (in_wanted, in_printed) =
+      unlike_quirks(expected.chars_of(left), actual.chars_of(right), allowed)
+    return (i + in_wanted, j + in_printed)
   }
 
-  (expected.start_of(left), actual.start_of(right))
+  if wanted.core != "-" and printed.core != "-" { return (i, j) }
+  (a, b) = back_to_signs(expected.tokens, left, actual.tokens, right) else return (i, j)
+  (expected.start_of(a), actual.start_of(b))
 }
 
-fn next_char(line: Line, from: Int, allowed: Allowances) -> Int {
-  if allowed.has(:hidden_marks) { next_visible(line.chars, from) } else { from }
+// Both lines can have a minus here, and read it differently. If both go on to a zero, then what
+// differs is the gap that tells a sign from a hyphen.
+fn back_to_signs(wanted: [Token], left: Int, printed: [Token], right: Int) -> (Int, Int)? {
+  (a, b) = (try minus_at(wanted, left), try minus_at(printed, right))
+  if not starts_with_zero(wanted[a + 1..]) or not starts_with_zero(printed[b + 1..]) {
+    return (a, b)
+  }
+
+  (gap_before(wanted, a), gap_before(printed, b))
 }
 
-// When two numbers round alike, a mark inside one of them is to blame, and not its extra decimals.
-fn mark_in(line: Line, token: Int) -> Int? {
-  start = line.start_of(token)
-  start + try line.chars[start..line.start_of(token + 1)].find_where(is_hidden)
+// This token if it's a minus, or else the minus that rounding has dropped from in front of it.
+fn minus_at(line: [Token], at: Int) -> Int? {
+  if line[at].core == "-" { return at }
+  before = try last_visible(line[..at])
+  if line[before].kind == :sign_of_zero { before } else { none }
 }
 
-fn comparable(c: Char, allowed: Allowances, rounds_alike: Bool) -> Char {
-  var plain = c
-  if rounds_alike and numerals_of(c) is some(numerals) { plain = numerals.zero }
-  if allowed.has(:digit_forms) { plain = to_western(plain) }
-  if allowed.has(:letter_case) { unicode.fold_char(plain) } else { plain }
+fn starts_with_zero(rest: [Token]) -> Bool {
+  rest.first_where(token => token.kind != :hidden) is some(next) and next.is_decimal_zero()
+}
+
+fn gap_before(line: [Token], at: Int) -> Int {
+  (line[..at].find_last_where(token => token.kind is not :space | :hidden) else -1) + 1
+}
+
+// When two numbers round alike, their digits aren't to blame, but how they're written.
+fn unlike_quirks(wanted: [Char], printed: [Char], allowed: Allowances) -> (Int, Int) {
+  var i = 0, j = 0
+  while i < wanted.size or j < printed.size {
+    if quirk(wanted, i, allowed) != quirk(printed, j, allowed) { break }
+    if i < wanted.size { i = next_char(wanted, i + 1, allowed) }
+    if j < printed.size { j = next_char(printed, j + 1, allowed) }
+  }
+
+  (i, j)
+}
+
+// A hidden mark, the numerals that a number starts in, or a character that strays from them.
+fn quirk(number: [Char], at: Int, allowed: Allowances) -> Char? {
+  c = try number.get(at)
+  if is_hidden(c) { return c }
+  if allowed.has(:digit_forms) { return none }
+  usual = numerals_of(number[0])
+  match numerals_of(c) {
+    some(numerals) => if at == 0 or numerals != usual { numerals.zero } else { none }
+    none => if c != usual?.point { c } else { none }
+  }
+}
+
+fn unlike_chars(
+  wanted: [Char],
+  wanted_from: Int,
+  printed: [Char],
+  printed_from: Int,
+  allowed: Allowances,
+) -> (Int, Int) {
+  var i = next_char(wanted, wanted_from, allowed), j = next_char(printed, printed_from, allowed)
+  while i < wanted.size and j < printed.size {
+    if comparable(wanted[i], allowed) != comparable(printed[j], allowed) { break }
+    (i, j) = (next_char(wanted, i + 1, allowed), next_char(printed, j + 1, allowed))
+  }
+
+  (i, j)
+}
+
+fn next_char(chars: [Char], from: Int, allowed: Allowances) -> Int {
+  if allowed.has(:hidden_marks) { next_visible(chars, from) } else { from }
+}
+
+// Only a word's capitals are excused, and not those of a symbol such as Ⅻ.
+fn comparable(c: Char, allowed: Allowances) -> Char {
+  if allowed.has(:letter_case) and is_in_word(c) { return unicode.fold_char(c) }
+  if allowed.has(:digit_forms) { to_western(c) } else { c }
 }

@@ -1,12 +1,14 @@
 // Reads printed output into lines of tokens, each of which remembers where it came from.
 import ./characters { is_digit, is_hidden, is_in_word, is_point, is_space, next_visible }
-import ./tokens { Kind, Token }
+import ./tokens { Kind, Token, last_visible }
 
 // `starts` has the index in `chars` of each token's first character.
 pub data Line { chars: List<Char>, tokens: List<Token>, starts: List<Int> }
 
 // Past the last token, this is the end of the line.
 pub fn Line.start_of(self, token: Int) -> Int { @starts.get(token) else @chars.size }
+
+pub fn Line.chars_of(self, token: Int) -> [Char] { @chars[@start_of(token)..@start_of(token + 1)] }
 
 // `places` is how many decimal places a number keeps when rounding is allowed.
 pub fn read(output: Str, places: Size) -> List<Line> {
@@ -83,7 +85,7 @@ fn is_exponent(rest: [Char]) -> Bool {
 // or a number is a hyphen or a subtraction, and not a sign.
 fn sign_of_last_zero(found: [Token]) -> Int? {
   number = try found.last()
-  if number.core != "0" or not number.unrounded.has('.') { return none }
+  if not number.is_decimal_zero() { return none }
   sign = try last_visible(found[..found.size - 1])
   if last_visible(found[..sign]) is some(before) and found[before].kind is :word | :number {
     return none
@@ -91,5 +93,3 @@ fn sign_of_last_zero(found: [Token]) -> Int? {
 
   if found[sign].core == "-" { sign } else { none }
 }
-
-fn last_visible(found: [Token]) -> Int? { found.find_last_where(token => token.kind != :hidden) }

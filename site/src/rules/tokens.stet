@@ -41,6 +41,11 @@ pub fn Token.new(kind: Kind, chars: [Char], places: Size) -> Token {
   }
 }
 
+// A number such as 0.0 or 0.001, which has a point and rounds to zero.
+pub fn Token.is_decimal_zero(self) -> Bool { @core == "0" and @unrounded.has('.') }
+
+pub fn last_visible(line: [Token]) -> Int? { line.find_last_where(token => token.kind != :hidden) }
+
 fn marks_in(chars: [Char]) -> Text {
   var marks = ""
   for at, c in chars {
