@@ -73,3 +73,97 @@ test "excused padding moves the place by just as much" (
       == Place { line: 2 * plain.actual.line + 1, column: plain.actual.column + 2 }
   }
 }
+
+// Pieces of an expected line, and how a student may print each one if its allowance is on.
+const excused: List<(Allowance, Text, Text)> = [
+  (:spacing, "a b", " a\t\u{A0}b "),
+  (:spacing, "( 1 )", "(1)"),
+  (:hidden_marks, "ab 12", "\u{200F}a\u{200B}b 1\u{61C}2\u{200E}"),
+  (:hidden_marks, "-\u{200E}0.0", "-0.0"),
+  (:digit_forms, "1,250.5%", "١٬٢٥٠٫٥٪"),
+  (:digit_forms, "م ۴۷", "م 4٧"),
+  (:letter_case, "Élan😀", "éLAN😀"),
+  (:rounding, "3.14", "3.14159"),
+  (:rounding, "10.00", "9.999"),
+  (:rounding, "2.50", "2.5"),
+  (:rounding, "0", "-0.001"),
+]
+
+// Mistakes, with a ^ in front of each, and any allowance that has to be off for it to count.
+const mistakes: List<(List<Allowance>, Text, Text)> = [
+  ([], "tot^al", "tot^el"),
+  ([], "sum^s", "sum^"),
+  ([], "7.^45", "7.^54"),
+  ([], "3.14^", "3.14^6"),
+  ([], "^5", "^-5"),
+  ([], "^,", "^،"),
+  ([], "1^2", "1^ 2"),
+  ([:spacing], "a ^b", "a ^ b"),
+  ([:hidden_marks], "a^b", "a^\u{200B}b"),
+  ([:hidden_marks], "1.^5", "1.^\u{200F}5"),
+  ([:digit_forms], "1^2", "1^٢"),
+  ([:digit_forms], "1^.5", "1^٫5"),
+  ([:letter_case], "a^b", "a^B"),
+  ([:rounding], "1.5^0", "1.5^"),
+]
+
+// A line's picks from `excused`, for each side of its middle.
+data Draft { before: Picks, after: Picks }
+type Picks = List<u8> where it.size <= 4
+type Drafts = List<Draft> where it.size <= 3
+
+fn pieces_of(picks: [u8], allowed: Allowances) -> Text {
+  picks
+    .map(pick => {
+      (allowance, plain, other) = excused[Int(pick) % excused.size]
+      if allowed.has(allowance) { other } else { plain }
+    })
+    .join(";")
+}
+
+// Lines that each start with their own number, and make use of all that's allowed.
+fn written(drafts: [Draft], middles: [Text], allowed: Allowances) -> Text {
+  var all = List<Text>()
+  for at, draft in drafts {
+    (before, after) = (pieces_of(draft.before, allowed), pieces_of(draft.after, allowed))
+    all.push("{at};{before};{middles[at]};{after}")
+  }
+
+  if allowed.has(:line_order) { all.reverse() }
+  all.join(if allowed.has(:blank_lines) { "\n \n\n" } else { "\r\n" })
+}
+
+fn caret_in(text: Str) -> Place {
+  above = text.cut('^').0.split('\n').list()
+  Place { line: above.size - 1, column: above[above.size - 1].char_count() }
+}
+
+test "under any allowances, a planted mistake is found past excused slips, and before later ones" (
+  one: Draft,
+  others: Drafts,
+  spot: u8,
+  chosen: Allowances,
+  has_more: Bool,
+) {
+  (off, right, wrong) = mistakes[each(0..mistakes.size)]
+  allowed = chosen.without(Allowances(off))
+  drafts = others + [one]
+  planted = Int(spot) % drafts.size
+  var wanted = List<Text>.filled(drafts.size, "yes"), printed = copy wanted
+  for at in 0..drafts.size {
+    is_later = if allowed.has(:line_order) { at < planted } else { at > planted }
+    if has_more and is_later { printed[at] = "no" }
+  }
+
+  wanted[planted] = "{right};yes"
+  printed[planted] = "{wrong};{if has_more { "no" } else { "yes" }}"
+  (expected, actual) = (written(drafts, wanted, strict), written(drafts, printed, allowed))
+  first = first_difference(
+    lines.read(expected.replace("^", ""), 2),
+    lines.read(actual.replace("^", ""), 2),
+    allowed,
+  ) else panic("the mistake was excused")
+  expect first.problem == :changed and first.actual == caret_in(actual)
+  expect first.expected == caret_in(expected)
+  expect first.cause == off.first()
+}
