@@ -1,5 +1,5 @@
-import ../rules/allowances { Allowances }
-import ../rules/characters
+import unicode
+import ../rules/allowances { Allowances, strict }
 import ../rules/exercise { Student }
 import ../rules/helpers { Piece, Slip, attempt_at, output_of }
 import ../rules/sample { example }
@@ -9,10 +9,12 @@ fn message(work: Exercise, name: Str, language: Language = :english) -> Text {
   write(work, mark, language) else ""
 }
 
-fn problem(expected: Str, actual: Str) -> Text {
-  work = Exercise { expected, students: [Student { name: "Lina", output: actual }] }
-  message(work, "Lina").lines()[4]
+fn told(expected: Str, actual: Str, allowed: Allowances, language: Language) -> List<Text> {
+  work = Exercise { expected, allowed, students: [Student { name: "Lina", output: actual }] }
+  message(work, "Lina", language).lines().map(line => "{line}")
 }
+
+fn problem(expected: Str, actual: Str) -> Text { told(expected, actual, strict, :english)[4] }
 
 test "a hidden mark is named, shown and placed" {
   expect message(example, "Amal") == """
@@ -63,18 +65,76 @@ expect problem("a\nb", "b\na")
 
 expect problem("a, b", "a، b") == `Line 1, character 2: expected ",", but found "،" (U+060C).`
 
+// This goes by Unicode's lists, and not by the program's idea of what's hidden. It starts with the
+// others that Chromium draws no ink for, and those that Unicode names as blanks or fillers.
+fn all_invisible() -> List<Char> {
+  var found =
+    "\u{2800}\u{FFF9}\u{FFFA}\u{FFFB}\u{FFFC}\u{13441}\u{13442}\u{16FE4}\u{1D159}".char_list()
+  for property in ["White_Space", "Default_Ignorable_Code_Point", "Cc"] {
+    for range in (unicode.property_ranges(property) else panic("it's in Unicode")).chunks(2) {
+      for number in range[0]..=range[1] { found.push(character(number)) }
+    }
+  }
+
+  found.filter(c => c != '\n')
+}
+
+fn character(number: Int) -> Char { Char.of(u32(number)) else panic("it's not a character") }
+
+const invisible = all_invisible()
+
+// A font may draw anything for a private or unassigned character, or nothing.
+const fontless = "\u{E000}\u{F8FF}\u{378}\u{FFFF}\u{10FFFF}".char_list()
+
+test "each invisible character has a stand-in of its own, and is named where it's to blame" {
+  set_time_limit(120s)
+  language = each(Language.english, Language.arabic)
+  var stand_ins = Map<Text, Char>()
+  for c in invisible + fontless {
+    if c == ' ' { continue }
+    said = told("{c}a!{c}.", "{c}a{c}!{c}.", strict, language)
+    expect not said.join("").char_list().has(c)
+    shape = said[6].cut('a').0
+    expect stand_ins.get_or_insert(shape, c) == c
+    expect shape.starts_with("‹") and shape.ends_with("›")
+    expect said[6] == "{shape}a⟦{shape}⟧!{shape}." and said[8] == "{shape}a⟦!⟧{shape}."
+    expect c == '\t' or said[4].contains("(U+{Int(c).hex(4).upper_ascii()})")
+  }
+}
+
 test "nothing that a student printed stays invisible" (
   chosen: List<Piece>,
   slips: List<Slip>,
   allowed: Allowances,
   language: Language,
+  pick: u8,
 ) {
-  student = Student { name: "Lina", output: attempt_at(chosen, slips, each(false, true)) }
-  said = message(
-    Exercise { expected: output_of(chosen), allowed, students: [student] },
-    "Lina",
-    language,
-  )
-  expect said.char_list()
-    .all(c => c is ' ' | '\n' or not (characters.is_hidden(c) or characters.is_space(c)))
+  stray = "{invisible[Int(pick)]}"
+  actual = attempt_at(chosen, slips, each(false, true)).replace("😀", stray)
+  said = told(output_of(chosen).replace("😀", stray), actual, allowed, language)
+  expect said.join("").char_list().all(c => c is ' '..='~' or not invisible.has(c))
 }
+
+// The lines here are short and have no Arabic in them, so they're quoted whole.
+test "the line and character that feedback names are those in its brackets" (
+  chosen: Few,
+  slips: List<Slip>,
+  allowed: Allowances,
+) {
+  actual = attempt_at(chosen, slips, each(false, true)).replace("١", "é").replace("٫", ",")
+  said = told(output_of(chosen).replace("١", "é").replace("٫", ","), actual, allowed, :english)
+  for at, label in said {
+    if label != "Your line:" { continue }
+    ["Line", line, "character", column, ..] = said[at - 1].words().list() else panic("no place")
+    raw = actual.lines()[number_in(line) - 1].char_list()
+    index = number_in(column) - 1
+    after = min(index + 1, raw.size)
+    quoted = Text.from_chars(raw[..index] + ['⟦'] + raw[index..after] + ['⟧'] + raw[after..])
+    expect said[at + 1]
+      == quoted.replace(" ", "␣").replace("\t", "‹TAB›").replace("\u{200F}", "‹RLM›")
+  }
+}
+
+type Few = List<Piece> where it.size <= 3
+
+fn number_in(word: Str) -> Int { word[..word.size - 1].to_int() else panic("no number") }

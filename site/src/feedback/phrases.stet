@@ -91,6 +91,7 @@ fn describe(character: Char?) -> Phrase {
   if visible.known(c) is some(name) { return Phrase("{name.english}{code}", "{name.arabic}{code}") }
   if characters.is_hidden(c) { return Phrase("a hidden character{code}", "رمز مخفي{code}") }
   if characters.is_space(c) { return Phrase("a special space{code}", "مسافة خاصة{code}") }
+  if visible.may_be_blank(c) { return Phrase("a special character{code}", "رمز خاص{code}") }
 
   quoted = if characters.is_accent(c) { "\"◌{c}\"" } else { "\"{c}\"" }
   match characters.numerals_of(c) {

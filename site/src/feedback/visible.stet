@@ -1,4 +1,5 @@
 // Gives invisible characters a shape and a name.
+import unicode
 import ../rules/characters { is_arabic, is_digit, is_hidden, is_point, is_space }
 
 pub table Invisible | char: Char | english: Str                  | arabic: Str {
@@ -20,7 +21,16 @@ pub fn known(c: Char) -> Invisible? { Invisible.all.first_where(one => one.char 
 
 // The characters that feedback itself uses are spelled out too, so that a printed ␣ can't be
 // taken for a space.
-pub fn needs_stand_in(c: Char) -> Bool { is_space(c) or is_hidden(c) or c is '␣' | '‹' | '⟦' | '⟧' }
+pub fn needs_stand_in(c: Char) -> Bool {
+  is_space(c) or is_hidden(c) or may_be_blank(c) or c is '␣' | '‹' | '⟦' | '⟧'
+}
+
+// No allowance excuses these, but fonts draw nothing for them, or needn't. The first is the empty
+// Braille cell.
+pub fn may_be_blank(c: Char) -> Bool {
+  c is '\u{2800}' | '\u{FFF9}'..='\u{FFFC}' | '\u{13430}'..='\u{13442}' | '\u{16FE4}' | '\u{1D159}'
+    or unicode.category(c) is :private_use | :unassigned
+}
 
 pub fn code(c: Char) -> Text { "U+{Int(c).hex(4).upper_ascii()}" }
 

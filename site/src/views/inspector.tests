@@ -47,6 +47,17 @@ test "the close-up names each side's own line" {
   expect tab.texts(css(".side small")) == ["line 1", "line 2"]
 }
 
+test "the close-up and the listing give a shape to invisible characters that have no name" {
+  tab = open_tab("/")
+  tab.type(expected_field, "")
+  tab.paste(expected_field, "Bread\u{2800}\u{2003}\u{2060}")
+  expect findings(tab)[0]
+    == "Line 1, character 7: expected a special character (U+2800), but found \"x\"."
+  expect tab.texts(css(".strip.wanted .named")) == ["2800", "2003", "2060", "end"]
+  tab.click("Both outputs")
+  expect tab.texts(css(".wanted samp")) == ["Bread‹U+2800›‹U+2003›‹U+2060›"]
+}
+
 test "a long output is listed around its difference, until all of it is asked for" {
   tab = open_tab("/")
   tab.type(expected_field, "")
