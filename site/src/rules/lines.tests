@@ -3,6 +3,7 @@ fn cores(line: Str) -> List<Text> { read(line, 2)[0].tokens.map(token => token.c
 expect split("").is_empty()
 expect split("a\r\nb\n\n") == ["a", "b", ""]
 expect split("\u{FEFF}a\rb") == ["\u{FEFF}a\rb"]
+expect split("a\r\r\nb\r") == ["a\r", "b\r"]
 
 expect cores("Total: ٣٫١٤١.") == ["total", ":", " ", "3.14", "."]
 expect cores("he\u{200B}llo\u{200F}") == ["hello", "\u{200F}"]

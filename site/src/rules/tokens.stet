@@ -2,7 +2,7 @@
 // always has to match, and one detail for each allowance that could excuse it. An allowance then
 // only has to blank out its own detail, so no allowance can get in the way of another.
 import unicode
-import ./characters { is_hidden, is_point, numerals_of, to_western }
+import ./characters { is_hidden, is_point, is_space, numerals_of, to_western }
 import ./rounding
 
 // `sign_of_zero` is the minus in a number such as -0.001, which goes when the number is rounded.
@@ -21,7 +21,37 @@ pub data Token {
   marks: Text = "",
 }
 
+// Whether a token stands for just these characters. The kinds that an allowance can drop hold one
+// space, one hidden mark or one minus, and nothing else.
+pub spec fn spells(token: Token, chars: [Char]) -> Bool {
+  visible = chars.filter(c => not is_hidden(c))
+  match token.kind {
+    :word => is_text_of(token.cased, visible)
+    :number => is_text_of(token.unrounded, visible.map(to_western))
+    else => chars is [c]
+      and is_text_of(token.forms, [c])
+      and is_text_of(token.core, [to_western(c)])
+      and if token.kind == :space { is_space(c) }
+      and if token.kind == :hidden { is_hidden(c) }
+      and if token.kind == :sign_of_zero { c == '-' }
+  }
+}
+
+pub spec fn is_text_of(text: [u8], chars: [Char]) -> Bool {
+  utf8_chars(text) == chars.map(c => Int(u32(c)))
+}
+
 pub fn Token.new(kind: Kind, chars: [Char], places: Size) -> Token {
+  proved require match kind {
+    :word | :number => true
+    :space => chars is [c] and is_space(c)
+    :hidden => chars is [c] and is_hidden(c)
+    :symbol => chars.size == 1
+    :sign_of_zero => false
+  }
+
+  claim result.kind == kind and spells(result, chars)
+
   visible = chars.filter(c => not is_hidden(c))
   match kind {
     :word => {
