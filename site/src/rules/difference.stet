@@ -1,8 +1,10 @@
 // Finds the first difference that the allowances don't excuse.
-import ./allowances { Allowance, Allowances, lenient }
+import ./allowances { Allowance, Allowances }
 import ./columns
+import ./exactness { names_right_lines }
 import ./lines { Line }
-import ./matching { Gist, gist, line_counts, matches, tally }
+import ./matching { matches }
+import ./rows { Row, is_ascending, is_first_stray, is_in_excess, left_over, rows_of, rows_shared }
 
 // A character in an original text. Both indexes count from 0, and either may be just past the end,
 // where something is missing.
@@ -24,25 +26,12 @@ pub data Difference {
   cause: Allowance? = none,
 }
 
-// A line that counts. `essence` is what it says with everything allowed, and helps to guess which
-// expected line a student was aiming at.
-data Row { line: Int, gist: Gist, essence: Text }
-
 pub fn first_difference(expected: [Line], actual: [Line], allowed: Allowances) -> Difference? {
   claim (result is none) == matches(expected, actual, allowed)
+  claim if result is some(found) { names_right_lines(expected, actual, allowed, found) }
 
   if matches(expected, actual, allowed) { return none }
-  locate(expected, actual, allowed)
-}
-
-fn locate(expected: [Line], actual: [Line], allowed: Allowances) -> Difference {
-  (wanted, printed) = (rows(expected, allowed), rows(actual, allowed))
-  found = if allowed.has(:line_order) {
-    in_any_order(wanted, printed, actual.size)
-  } else {
-    in_order(wanted, printed, actual.size)
-  }
-
+  found = locate(expected, actual, allowed)
   (:changed, some(aim)) = (found.problem, found.expected) else return found
   due = expected[aim.line]
   here = actual[found.actual.line]
@@ -57,20 +46,42 @@ fn locate(expected: [Line], actual: [Line], allowed: Allowances) -> Difference {
   }
 }
 
-fn rows(output: [Line], allowed: Allowances) -> List<Row> {
-  var found = List<Row>()
-  for at, line in output {
-    essence = gist(line.tokens, lenient).map(token => token.core).join(" ")
-    row = Row { line: at, gist: gist(line.tokens, allowed), essence }
-    if line_counts(row.gist, allowed) { found.push(row) }
-  }
+// Finds the line, and leaves the character to the caller.
+fn locate(expected: [Line], actual: [Line], allowed: Allowances) -> Difference {
+  proved require not matches(expected, actual, allowed)
+  claim names_right_lines(expected, actual, allowed, result)
+  claim result.actual.column == 0 and (result.expected?.column else 0) == 0
 
-  found
+  (wanted, printed) = (rows_of(expected, allowed), rows_of(actual, allowed))
+  if allowed.has(:line_order) { return in_any_order(wanted, printed, actual.size) }
+  in_order(wanted, printed, rows_shared(wanted, printed), actual.size)
 }
 
-fn in_order(wanted: [Row], printed: [Row], end: Int) -> Difference {
-  var at = 0
-  while at < min(wanted.size, printed.size) and wanted[at].gist == printed[at].gist { at += 1 }
+// That the difference is at this row, or at `end` if there's none, with a problem that fits there.
+spec fn blames(found: Difference, printed: [Row], at: Int, end: Int) -> Bool {
+  here = printed.get(at)
+    else return found.actual == Place { line: end }
+      and found.problem is :missing(_)
+      and found.expected is not none
+
+  found.actual == Place { line: here.line } and match found.problem {
+    :missing(_) | :changed => found.expected is not none
+    :extra => true
+    :repeated(first) => any row in printed {
+      row.line == first and first < here.line and row.gist == here.gist
+    }
+    :misplaced(later) => any row in printed { row.line == later and later > here.line }
+  }
+}
+
+// `at` is the first row at which the two differ.
+fn in_order(wanted: [Row], printed: [Row], at: Int, end: Int) -> Difference {
+  proved require is_ascending(printed)
+  claim blames(result, printed, at, end)
+  claim if result.expected is some(due) {
+    0 <= at < wanted.size and due == Place { line: wanted[at].line }
+  }
+
   due = wanted.get(at) else return surplus(printed[at], printed)
   here = printed.get(at) else return missing(due, end, printed)
   if due.essence == here.essence { return changed(due, here) }
@@ -96,23 +107,23 @@ fn in_order(wanted: [Row], printed: [Row], end: Int) -> Difference {
 }
 
 fn in_any_order(wanted: [Row], printed: [Row], end: Int) -> Difference {
+  claim any at in 0..=printed.size {
+    is_first_stray(printed, wanted, at) and blames(result, printed, at, end)
+  }
+
+  claim result.problem is not :misplaced(_)
+  claim if result.expected is some(due) {
+    any row in wanted {
+      due == Place { line: row.line } and is_in_excess(row, wanted, printed)
+    }
+  }
+
   (lacking, strays) = (left_over(wanted, printed), left_over(printed, wanted))
   stray = strays.first() else return missing(lacking[0], end, printed)
   aim = lacking.min_by(row => -likeness(row, stray)) else return surplus(stray, printed)
   is_repeat = wanted.any(row => row.gist == stray.gist)
   is_unneeded = strays.size > lacking.size and has_closer(strays, aim, stray)
   if is_repeat or is_unneeded { surplus(stray, printed) } else { changed(aim, stray) }
-}
-
-// Each of `others` cancels just one row, and the earliest copies go first.
-fn left_over(all: [Row], others: [Row]) -> List<Row> {
-  var unused = tally(others.map(row => row.gist)), left = List<Row>()
-  for row in all {
-    edit count = unused.get_or_insert(row.gist, 0)
-    if count > 0 { count -= 1 } else { left.push(row) }
-  }
-
-  left
 }
 
 fn copies(row: Row, among: [Row]) -> Int { among.count(other => other.essence == row.essence) }
