@@ -2,12 +2,15 @@
 import unicode
 import ./allowances { Allowances }
 import ./characters { is_hidden, is_in_word, next_visible, numerals_of, to_western }
+import ./exactness { chars_differ, is_seen, parts_at, seen, seen_as, tokens_first_differ }
 import ./lines { Line }
-import ./matching { relax, token_counts }
+import ./matching { gist, relax, token_counts }
 import ./tokens { Token, last_visible }
 
 // Returns an index in each line's `chars`, or the line's size if it ends too soon.
 pub fn parting(expected: Line, actual: Line, allowed: Allowances) -> (Int, Int) {
+  claim parts_at(expected, result.0, actual, result.1, allowed)
+
   (left, right) = unlike_tokens(expected.tokens, actual.tokens, allowed)
   (i, j) = where_to_look(expected, left, actual, right, allowed)
 
@@ -17,8 +20,15 @@ pub fn parting(expected: Line, actual: Line, allowed: Allowances) -> (Int, Int) 
 }
 
 fn unlike_tokens(wanted: [Token], printed: [Token], allowed: Allowances) -> (Int, Int) {
+  claim tokens_first_differ(wanted, result.0, printed, result.1, allowed)
+
   var left = next_token(wanted, 0, allowed), right = next_token(printed, 0, allowed)
   while left < wanted.size and right < printed.size {
+    invariant 0 <= left <= wanted.size and 0 <= right <= printed.size
+    invariant gist(wanted[..left], allowed) == gist(printed[..right], allowed)
+    invariant left == wanted.size or token_counts(wanted[left], allowed)
+    invariant right == printed.size or token_counts(printed[right], allowed)
+
     if relax(wanted[left], allowed) != relax(printed[right], allowed) { break }
     left = next_token(wanted, left + 1, allowed)
     right = next_token(printed, right + 1, allowed)
@@ -28,6 +38,9 @@ fn unlike_tokens(wanted: [Token], printed: [Token], allowed: Allowances) -> (Int
 }
 
 fn next_token(line: [Token], from: Int, allowed: Allowances) -> Int {
+  claim from <= result <= line.size and gist(line[..result], allowed) == gist(line[..from], allowed)
+  claim result == line.size or token_counts(line[result], allowed)
+
   from + (line[from..].find_where(token => token_counts(token, allowed)) else line.size - from)
 }
 
@@ -110,16 +123,42 @@ fn unlike_chars(
   printed_from: Int,
   allowed: Allowances,
 ) -> (Int, Int) {
+  claim chars_differ(wanted, result.0, printed, result.1, allowed)
+  claim wanted_from <= result.0 and printed_from <= result.1
+  claim seen(wanted[wanted_from..result.0], allowed)
+    == seen(printed[printed_from..result.1], allowed)
+
   var i = next_char(wanted, wanted_from, allowed), j = next_char(printed, printed_from, allowed)
   while i < wanted.size and j < printed.size {
+    invariant wanted_from <= i <= wanted.size and printed_from <= j <= printed.size
+    invariant seen(wanted[wanted_from..i], allowed) == seen(printed[printed_from..j], allowed)
+    invariant i == wanted.size or is_seen(wanted[i], allowed)
+    invariant j == printed.size or is_seen(printed[j], allowed)
+
     if comparable(wanted[i], allowed) != comparable(printed[j], allowed) { break }
-    (i, j) = (next_char(wanted, i + 1, allowed), next_char(printed, j + 1, allowed))
+    (next_i, next_j) = (next_char(wanted, i + 1, allowed), next_char(printed, j + 1, allowed))
+    proof seen_grows(wanted, wanted_from, i, next_i, allowed)
+    proof seen_grows(printed, printed_from, j, next_j, allowed)
+    (i, j) = (next_i, next_j)
   }
 
   (i, j)
 }
 
+proof fn seen_grows(chars: [Char], from: Int, at: Int, next: Int, allowed: Allowances) {
+  require 0 <= from <= at < next <= chars.size
+  require is_seen(chars[at], allowed) and seen(chars[at + 1..next], allowed).is_empty()
+  claim seen(chars[from..next], allowed)
+    == seen(chars[from..at], allowed) + [seen_as(chars[at], allowed)]
+
+  prove chars[from..next] == chars[from..at] + [chars[at]] + chars[at + 1..next]
+}
+
 fn next_char(chars: [Char], from: Int, allowed: Allowances) -> Int {
+  require 0 <= from <= chars.size
+  claim from <= result <= chars.size and seen(chars[from..result], allowed).is_empty()
+  claim result == chars.size or is_seen(chars[result], allowed)
+
   if allowed.has(:hidden_marks) { next_visible(chars, from) } else { from }
 }
 

@@ -1,7 +1,7 @@
 // Finds the first difference that the allowances don't excuse.
 import ./allowances { Allowance, Allowances }
 import ./columns
-import ./exactness { names_right_lines }
+import ./exactness { is_first_difference, names_right_lines }
 import ./lines { Line }
 import ./matching { matches }
 import ./rows { Row, is_ascending, is_first_stray, is_in_excess, left_over, rows_of, rows_shared }
@@ -28,7 +28,7 @@ pub data Difference {
 
 pub fn first_difference(expected: [Line], actual: [Line], allowed: Allowances) -> Difference? {
   claim (result is none) == matches(expected, actual, allowed)
-  claim if result is some(found) { names_right_lines(expected, actual, allowed, found) }
+  claim is_first_difference(expected, actual, allowed, result)
 
   if matches(expected, actual, allowed) { return none }
   found = locate(expected, actual, allowed)

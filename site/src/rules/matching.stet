@@ -57,7 +57,7 @@ pub fn line_counts(line: [Token], allowed: Allowances) -> Bool {
   not allowed.has(:blank_lines) or line.any(token => token.kind != :space)
 }
 
-spec fn is_content(token: Token) -> Bool { token.kind is :word | :number | :symbol }
+pub spec fn is_content(token: Token) -> Bool { token.kind is :word | :number | :symbol }
 
 pub fn gist(line: [Token], allowed: Allowances) -> Gist {
   line.filter(token => token_counts(token, allowed)).map(token => relax(token, allowed))
