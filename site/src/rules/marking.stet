@@ -1,9 +1,10 @@
 // Marks a whole class.
 import ./allowances { Allowance, Allowances, lenient, strict }
 import ./difference { Difference, first_difference }
+import ./exactness { is_first_difference }
 import ./exercise { Exercise, Student }
 import ./lines { Line }
-import ./matching { matches }
+import ./matching { allowing_more_keeps_a_match, matches }
 import ./search { suffices }
 
 // A `near` output fails as things stand, but more allowances would pass it.
@@ -33,6 +34,8 @@ pub fn Mark.to_show(self) -> Difference? {
 
 // A real mistake that a smaller slip stands in front of.
 pub fn Mark.deeper(self) -> Difference? {
+  claim result is none or result == @lasting
+
   (first, lasting) = (try @first, try @lasting)
 
   // A missing line has no one place in the student's text, so it's known by the expected line.
@@ -53,6 +56,8 @@ pub fn mark_class(work: Exercise) -> List<Mark> {
       and result[i].outcome.is_pass == deserves_pass(work, work.students[i])
   }
 
+  claim every i in 0..result.size { is_mark_of(result[i], work, work.students[i]) }
+
   places = work.places()
   expected = lines.read(work.expected, places)
   work.students.map(student => match student.output {
@@ -72,10 +77,62 @@ spec fn deserves_pass(work: Exercise, student: Student) -> Bool {
     )
 }
 
+spec fn is_mark_of(given: Mark, work: Exercise, student: Student) -> Bool {
+  match student.output {
+    some(output) if not work.expected.is_empty() => is_fair(
+      given,
+      lines.read(work.expected, work.places()),
+      lines.read(output, work.places()),
+      work.allowed,
+    )
+    else => given == Mark { name: student.name }
+  }
+}
+
+// All that a mark says about two outputs is true of them.
+spec fn is_fair(given: Mark, expected: [Line], actual: [Line], allowed: Allowances) -> Bool {
+  shown_under = if given.outcome.is_pass { strict } else { allowed }
+  given.outcome == deserved(expected, actual, allowed)
+    and given.remedies.is_empty() == (given.outcome == :wrong)
+    and every remedy in given.remedies { matches(expected, actual, remedy) }
+    and every tried: Allowances {
+      if matches(expected, actual, tried) returns true { suffices(tried, given.remedies) }
+    }
+    and is_first_difference(expected, actual, allowed, given.first)
+    and is_first_difference(expected, actual, shown_under, given.to_show())
+    and if given.outcome == :wrong {
+      is_real_mistake(expected, actual, allowed, given.lasting)
+    } else {
+      given.lasting is none
+    }
+}
+
+spec fn deserved(expected: [Line], actual: [Line], allowed: Allowances) -> Outcome {
+  if matches(expected, actual, strict) { return :exact }
+  if matches(expected, actual, allowed) { return :accepted }
+  if matches(expected, actual, lenient) { :near } else { :wrong }
+}
+
+// The first difference with everything allowed, perhaps apart from line order if that's off.
+spec fn is_real_mistake(
+  expected: [Line],
+  actual: [Line],
+  allowed: Allowances,
+  found: Difference?,
+) -> Bool {
+  found is not none
+    and (is_first_difference(expected, actual, lenient, found)
+      or (not allowed.has(:line_order)
+        and is_first_difference(expected, actual, lenient.minus(:line_order), found)))
+}
+
 fn mark(name: Str, expected: [Line], actual: [Line], allowed: Allowances) -> Mark {
   claim result.name == name and result.outcome.is_pass == matches(expected, actual, allowed)
+  claim is_fair(result, expected, actual, allowed)
 
+  proof allowing_more_keeps_a_match(expected, actual, strict, allowed)
   remedies = search.remedies(expected, actual)
+  proof allowing_more_keeps_a_match(expected, actual, remedies.first() else strict, lenient)
   first = first_difference(expected, actual, allowed)
   if first is none {
     excused = first_difference(expected, actual, strict)
@@ -100,6 +157,58 @@ fn real_mistake(expected: [Line], actual: [Line], allowed: Allowances) -> Differ
   }
 
   first_difference(expected, actual, lenient)
+}
+
+// What the page works out from a mark. The fewest allowances that it lists would pass the student,
+// and so would adding those that it suggests. In each case, no smaller choice would.
+pub proof fn advice_is_best(
+  given: Mark,
+  expected: [Line],
+  actual: [Line],
+  allowed: Allowances,
+  rival: Allowances,
+) {
+  require is_fair(given, expected, actual, allowed)
+  require matches(expected, actual, rival) returns _
+
+  spec listed = search.fewest(given.remedies, allowed)
+  spec suggested = search.fewest_to_add(given.remedies, allowed)
+  claim (listed is none) == (given.outcome == :wrong)
+  claim if listed is some(best) { matches(expected, actual, best) }
+  claim if suggested is some(extra) and rival.includes(allowed) and rival.includes(extra) {
+    matches(expected, actual, rival)
+  }
+
+  claim if matches(expected, actual, rival) {
+    listed is some(best) and best.count() <= rival.count()
+  }
+
+  claim if matches(expected, actual, rival) {
+    suggested is some(extra) and extra.count() <= rival.without(allowed).count()
+  }
+
+  // The switches rely on this to say what they would change, without marking the class again.
+  claim suffices(rival, given.remedies) == matches(expected, actual, rival)
+
+  if given.remedies.first_where(one => rival.includes(one)) is some(remedy) {
+    allowing_more_keeps_a_match(expected, actual, remedy, rival)
+  }
+
+  prove every remedy in given.remedies {
+    if rival.includes(allowed) and rival.includes(remedy.without(allowed)) {
+      rival.includes(remedy)
+    }
+  }
+
+  prove every remedy in given.remedies {
+    if rival.includes(remedy) { remedy.count() <= rival.count() }
+  }
+
+  prove every remedy in given.remedies {
+    if rival.includes(remedy) {
+      remedy.without(allowed).count() <= rival.without(allowed).count()
+    }
+  }
 }
 
 // How many students' results would change if this one allowance were switched.

@@ -74,6 +74,12 @@ pub fn fewest(found: [Allowances], allowed: Allowances) -> Allowances? {
 
 // The fewest allowances that would have to be added to those that are allowed.
 pub fn fewest_to_add(found: [Allowances], allowed: Allowances) -> Allowances? {
+  claim (result is none) == found.is_empty()
+  claim if result is some(extra) {
+    any remedy in found { extra == remedy.without(allowed) }
+      and every other in found { extra.count() <= other.without(allowed).count() }
+  }
+
   found.map(remedy => remedy.without(allowed)).min_by(extra => extra.count())
 }
 
