@@ -1,7 +1,7 @@
 // Writes the message that a mentor sends to a student. It's plain text that doesn't rely on columns
 // lining up, so it survives being pasted into a chat.
 import ../rules/difference { Difference, Place }
-import ../rules/exercise { Exercise }
+import ../rules/exercise { Exercise, are_distinct }
 import ../rules/lines
 import ../rules/marking { Mark }
 import ./phrases { Language, Phrase }
@@ -11,6 +11,14 @@ import ./visible
 pub data Texts { expected: Text, actual: Text }
 
 pub fn texts_for(work: Exercise, name: Str) -> Texts {
+  // Nobody is quoted a classmate's output.
+  claim result.expected == work.expected
+  claim if are_distinct(work.students) {
+    every student in work.students {
+      if student.name == name { result.actual == (student.output else "") }
+    }
+  }
+
   Texts { expected: work.expected, actual: work.student(name)?.output else "" }
 }
 
@@ -87,4 +95,11 @@ fn quote(output: Str, place: Place) -> Text { visible.quote(line_at(output, plac
 // The line just past the end of the output is empty.
 pub fn line_at(output: Str, place: Place) -> List<Char> {
   (lines.split(output).get(place.line) else "").char_list()
+}
+
+// A place means the same line and character to feedback as it did to the marking.
+pub proof fn quotes_the_marked_line(output: Str, places: Size, place: Place) {
+  claim if lines.read(output, places).get(place.line) is some(marked) {
+    line_at(output, place) == marked.chars
+  }
 }

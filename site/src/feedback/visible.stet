@@ -58,6 +58,11 @@ pub fn quote(line: [Char], column: Int) -> Text {
 // Brackets inside a number would make right-to-left text draw its parts in reverse, so there they
 // go round the whole number.
 fn bracketed(line: [Char], column: Int) -> (Int, Int) {
+  require 0 <= column <= line.size
+  claim 0 <= result.0 <= column and min(column + 1, line.size) <= result.1 <= line.size
+  claim result == (column, min(column + 1, line.size))
+    or (line.any(is_arabic) and every at in result.0..result.1 { is_in_number(line[at]) })
+
   var start = column, end = min(column + 1, line.size)
   if line[start..end].any(is_in_number) and line.any(is_arabic) {
     while start > 0 and is_in_number(line[start - 1]) { start -= 1 }

@@ -34,10 +34,20 @@ pub fn Exercise.position_of(self, name: Str) -> Int? {
 
 pub fn Exercise.student(self, name: Str) -> Student? { @students[try @position_of(name)] }
 
+// Feedback finds a student's output by their name, so no two may share one.
+pub spec fn are_distinct(class: [Student]) -> Bool {
+  every later in 0..class.size {
+    every earlier in 0..later {
+      unicode.name_key(class[earlier].name) != unicode.name_key(class[later].name)
+    }
+  }
+}
+
 // Stores a student in place of the one called `former`, or else at the end of the class. Returns
 // false, and changes nothing, if another student already has the name.
 pub fn Exercise.put(edit self, take student: Student, former: Str = "") -> Bool {
   claim result or identical(self, old self)
+  claim if are_distinct(old @students) { are_distinct(@students) }
 
   position = @position_of(former)
   if @is_taken(student.name, former) { return false }
