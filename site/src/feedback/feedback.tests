@@ -65,6 +65,21 @@ expect problem("a\nb", "b\na")
 
 expect problem("a, b", "a، b") == `Line 1, character 2: expected ",", but found "،" (U+060C).`
 
+expect problem("a\na", "a")
+  == "Line 2, character 1: a line is missing. You printed it, but not enough times."
+
+test "a vowel sign is named on a dotted circle" {
+  expect problem("م!", "م\u{64E}!").ends_with("found \"◌\u{64E}\" (U+064E).")
+}
+
+test "a bracket isn't drawn backward in an Arabic sentence" {
+  expect told("a", "<", strict, :arabic)[4].ends_with("\u{2066}\"<\"\u{2069}.")
+}
+
+test "what a student prints can't pass for feedback's own signs" {
+  expect told("a", "b␣‹⟦⟧", strict, :english)[6] == "⟦b⟧‹U+2423›‹U+2039›‹U+27E6›‹U+27E7›"
+}
+
 // This goes by Unicode's lists, and not by the program's idea of what's hidden. It starts with the
 // others that Chromium draws no ink for, and those that Unicode names as blanks or fillers.
 fn all_invisible() -> List<Char> {

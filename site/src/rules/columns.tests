@@ -16,11 +16,14 @@ const partings: List<(Text, Text, List<Allowance>)> = [
   ("3^.00", "2^٫99\u{200B}9", [:rounding]),
   ("3.\u{200B}00^", "3.\u{200B}00^\u{200B}1", [:rounding]),
   ("3.00\u{200B}^", "3.00\u{200B}^1", [:rounding]),
+  ("3.0^0", "٢٫٩^\u{200B}٩٩", [:rounding, :digit_forms]),
+  ("1٢.50^", "1\u{200B}٢.49^٩", [:rounding, :hidden_marks]),
   ("-0.^5", "-0.^0", [:rounding]),
   ("-\u{200E}0.^5", "-\u{200E}0.^0", [:rounding]),
   ("0.^5", "-0.^0", [:rounding]),
   ("a^ -0.0", "a^-0.0", [:spacing]),
   ("a^  -0.0 x", "a^-0.0 y", [:spacing, :rounding]),
+  ("a^ \u{200E}-\u{200E}0.0", "a^-0.0", [:spacing, :hidden_marks]),
   ("a -0.^0", "a-0.^5", [:spacing]),
 ]
 

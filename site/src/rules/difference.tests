@@ -22,6 +22,7 @@ test "a changed line is pointed to in the original text, past all that's excused
 test "in order, lines can be missing, extra, repeated or misplaced" {
   expect found("a\nb\nc", "a\nc", []) == some((:missing(false), 2, 1))
   expect found("a\nb\na", "a\nb", []) == some((:missing(true), 3, 1))
+  expect found("a\n \n ", "a\n ", []) == some((:missing(false), 3, 1))
   expect found("a", "", []) == some((:missing(false), 1, 1))
   expect found("sum 5", "Enter a number\nsum 6", []) == some((:extra, 1, 1))
   expect found("a\n\nb", "a\n\n\nb", []) == some((:extra, 3, 1))

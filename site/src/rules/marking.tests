@@ -35,6 +35,11 @@ test "a mistake is found among lines that are out of order" {
   expect only.deeper()?.actual == difference.Place { line: 1, column: 4 }
 }
 
+test "a missing line is reported once, though allowing blank lines would move its place" {
+  only = mark_class(class_of("a\nb\nc\n\n", "a\n\n"))[0]
+  expect only.first?.problem == difference.Problem.missing(false) and only.deeper() is none
+}
+
 test "the swing is what really happens when an allowance is switched" {
   allowed = each(strict, lenient, Allowances([:digit_forms, :line_order]))
   allowance = Allowance.all[each(0..7)]

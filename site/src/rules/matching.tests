@@ -1,3 +1,4 @@
+import unicode
 import ./allowances { Allowance, lenient, strict }
 import ./helpers { Piece, Slip, all_texts, attempt_at, inserted, output_of }
 
@@ -39,6 +40,9 @@ test "nothing excuses a wrong answer" {
     ("7", "007"),
     ("1e9", "1.004e9"),
     ("1e9", "1.004\u{200F}e9"),
+    ("1E-9", "1.004E-9"),
+    ("élan", "Elan"),
+    ("مد", "مَد"),
     ("5 0.0", "5\u{200F}-0.0"),
     ("8.1.2027", "8.1.2028"),
     ("3", "٤"),
@@ -75,6 +79,25 @@ test "an allowed hidden mark changes nothing, wherever it's put in a short line"
     plain = gists(lines.read("{line}\n", 2), allowed)
     for at in 0..=line.char_count() {
       expect gists(lines.read(inserted("{line}\n", at, '\u{200F}'), 2), allowed) == plain
+    }
+  }
+}
+
+// The proofs take on trust which characters are spaces, hidden or alike, so this tries them all.
+test "no allowance drops a character that shows, or takes it for another" {
+  set_time_limit(120s)
+  forms = "٠١٢٣٤٥٦٧٨٩۰۱۲۳۴۵۶۷۸۹٪٫٬".char_list()
+  western = "01234567890123456789%.,".char_list()
+  for number in 0..=0x10FFFF {
+    c = Char.of(u32(number)) else continue
+    left = gist(lines.read("{c}", 2)[0].tokens, lenient).map(token => token.core)
+    category = unicode.category(c).label
+    if unicode.is_default_ignorable(c) or category is "Cc" | "Zs" | "Zl" | "Zp" {
+      expect left.is_empty()
+    } else if forms.find(c) is some(at) {
+      expect left == ["{western[at]}"]
+    } else {
+      expect left == ["{if category[0] is 'L' | 'M' { unicode.fold_char(c) } else { c }}"]
     }
   }
 }
