@@ -130,8 +130,10 @@ fn unlike_chars(
 
   var i = next_char(wanted, wanted_from, allowed), j = next_char(printed, printed_from, allowed)
   while i < wanted.size and j < printed.size {
-    invariant wanted_from <= i <= wanted.size and printed_from <= j <= printed.size
-    invariant seen(wanted[wanted_from..i], allowed) == seen(printed[printed_from..j], allowed)
+    // What has been passed over so far looks the same in both lines.
+    invariant wanted_from <= i <= wanted.size
+      and printed_from <= j <= printed.size
+      and seen(wanted[wanted_from..i], allowed) == seen(printed[printed_from..j], allowed)
     invariant i == wanted.size or is_seen(wanted[i], allowed)
     invariant j == printed.size or is_seen(printed[j], allowed)
 
@@ -150,8 +152,6 @@ proof fn seen_grows(chars: [Char], from: Int, at: Int, next: Int, allowed: Allow
   require is_seen(chars[at], allowed) and seen(chars[at + 1..next], allowed).is_empty()
   claim seen(chars[from..next], allowed)
     == seen(chars[from..at], allowed) + [seen_as(chars[at], allowed)]
-
-  prove chars[from..next] == chars[from..at] + [chars[at]] + chars[at + 1..next]
 }
 
 fn next_char(chars: [Char], from: Int, allowed: Allowances) -> Int {

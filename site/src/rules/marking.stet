@@ -132,7 +132,6 @@ fn mark(name: Str, expected: [Line], actual: [Line], allowed: Allowances) -> Mar
 
   proof allowing_more_keeps_a_match(expected, actual, strict, allowed)
   remedies = search.remedies(expected, actual)
-  proof allowing_more_keeps_a_match(expected, actual, remedies.first() else strict, lenient)
   first = first_difference(expected, actual, allowed)
   if first is none {
     excused = first_difference(expected, actual, strict)
