@@ -46,6 +46,8 @@ pub spec fn are_distinct(class: [Student]) -> Bool {
 // Stores a student in place of the one called `former`, or else at the end of the class. Returns
 // false, and changes nothing, if another student already has the name.
 pub fn Exercise.put(edit self, take student: Student, former: Str = "") -> Bool {
+  claim result == not (old self).is_taken(old student.name, former)
+  claim if result { @students.has(old student) }
   claim result or identical(self, old self)
   claim if are_distinct(old @students) { are_distinct(@students) }
 
