@@ -20,7 +20,7 @@ The page opens on an invented class. To mark your own:
 
 | Allowance | Overlooks | But not |
 |-|-|-|
-| Spacing | Spaces, tabs and no-break spaces | Split or joined words and numbers, such as `1 2` for `12` |
+| Spacing | Spaces, tabs and no-break spaces | Split or joined words and numbers, such as `1 2` for `12`, or a space that changes how a number is read (see below) |
 | Blank lines | Lines that are empty or only spaces | |
 | Hidden marks | Direction marks, zero-width and control characters | |
 | Arabic digits | Arabic and Persian digits, and the signs `٫` `٬` `٪` | An Arabic comma |
@@ -39,6 +39,9 @@ The brief leaves these open, so they're decided here:
 - CR LF and a last newline never count, since pasting doesn't preserve them. The page says so when they're the only difference.
 - Rounding is to as many places as the most precise expected number has, unless the mentor picks from 0 to 10. The search for the fewest allowances uses that setting, and tries no other.
 - Characters are Unicode code points, counted from 1 in the order that they were printed, so a hidden mark or a vowel sign counts as one.
+- With Hidden marks allowed, a mark anywhere inside a line changes no pass or fail. One after the last newline makes an extra blank line.
+- Spacing doesn't excuse a gap that decides whether a minus is the sign of a zero, as in `a-0.0` for `a -0.0`, or whether a number is rounded, as in `1.239 e9` for `1.239e9`. Otherwise, with Rounding too, `5 - 0.0` would pass for `5 0.0`.
+- Characters that a font may leave blank, such as the empty Braille cell and private or unassigned ones, are shown by their code. Unless they're spaces or hidden marks, no allowance excuses them.
 - A missing line is placed where it belongs, or just after the last line if order is ignored.
 - Feedback puts brackets round the character. On a line with Arabic in it, they go round a whole number, which would otherwise be drawn in the wrong order.
 - A student isn't marked until both outputs are there. Names in a class have to differ by more than case.
@@ -46,20 +49,50 @@ The brief leaves these open, so they're decided here:
 
 ## What's proved, and what's only tested
 
-Each output is first read into lines of words, numbers and other characters. **That reading is only tested,** and it includes rounding, digit forms, case and which characters are hidden. Given what it reads, these are proved, for calls that return:
+The proofs are about calls that return. That marking never panics is only tested.
 
-- Each student who has been marked passes exactly when their output matches under the exercise's one set of allowances.
+### Reading
+
+Each output is first read into lines of tokens: words, numbers and single other characters. These are proved:
+
+- Every line is there, in order, with all its characters but its line ending.
+- A line's tokens cover it from start to end, with no gap or overlap, and each holds the visible characters at its recorded place, with any digits in Western form. A token that an allowance can drop is just one space, hidden mark or minus.
+
+**Only tested:** where a word or a number ends, rounding, which minus is the sign of a zero, and how case, digit forms and marks inside a token are recorded. So it's only tested that each allowance overlooks just what the table says, and that only identical lines match with none. Which characters are spaces, hidden or alike is tested on every code point. An allowed hidden mark is tried at every place in thousands of short lines, and at random in whole outputs.
+
+### Marking
+
+Given the tokens, these are proved:
+
+- Each student is marked by the exercise's one set of allowances. They're Exact if their output matches with none, or else Accepted if it matches with the exercise's, Near miss if some other combination would do, and Wrong if none of the 128 would. They're unmarked just when an output is lacking.
 - In any match, each line occurs equally often in both outputs, once the allowances are applied. A line with a word, a number or a symbol is never skipped. Unless blank lines are allowed, both outputs have the same number of lines.
 - Allowing more never fails an output that passed.
-- The fewest allowances that the search finds do reconcile the outputs, and no smaller combination does. It finds none only if none of the 128 combinations would do.
-- A first difference is found exactly when the outputs don't match.
+- The fewest allowances for a student's mark do reconcile the outputs, and no smaller combination does. The same goes for those that are suggested as additions.
+- Saving a student never gives two the same name, and while names differ, feedback looks up the student's own output.
 
-The rest is only tested: which line and character that difference is at, the feedback, what the page suggests adding, the counts on the switches, saving, files and all that's drawn. Places are checked by examples, and against the raw text of generated outputs. When several lines are wrong, which expected line a student was aiming at is a guess, but it never affects the mark.
+**Only tested:** the automatic decimal places, and adding up the counts on the switches.
+
+### The place of a difference
+
+Given the tokens, these are proved under any allowances, of the difference that a student's mark gives the page to show. For an accepted student, that's the one with no allowances.
+
+- There's a difference exactly when the outputs don't match.
+- Its line is the first that couldn't be part of a matching output, after those above it, or else it's just past the end. The expected line beside it is the first that's unmatched or, if order is ignored, one that was printed too seldom. A line that's called a copy does match the earlier line that's named.
+- In a changed line, the character is the first that differs, counting from the first tokens that differ. It's never an allowed hidden mark, and unless a line has ended, the two characters differ by more than an allowed case or digit form.
+- Feedback looks up the same line that was marked. The span that it brackets is that character or, on a line with Arabic in it, digits and points that include it.
+
+**The proof of the character says less** at a minus, and between numbers that round alike when Rounding is on. There it doesn't say that the character is the first, but only that it's past every word, number and symbol that matched. Tests pin it down, with examples and with mistakes planted at known places among excused slips.
+
+**Only tested:** whether a wrong line is called changed, missing, extra or misplaced, and which line the student was aiming at. Those are guesses, and never affect the mark. So too the tips, and when a second difference is shown.
+
+### Feedback and the page
+
+The messages, saving, files and all that's drawn are only tested. Each space, control and ignorable character in Unicode's own lists is tested to get a visible stand-in in both languages, as are the few others that Chromium was seen to draw blank.
 
 The Arabic feedback hasn't been read by a native speaker. On the machine where it was built, remarking 40 students took about a quarter of a second at 100 lines each, and one to two seconds at 1,000.
 
 ## The code
 
-In site/src, rules/ does the marking and feedback/ writes the messages, and neither has vars or views. desk.stet holds the state, and views/ draws it.
+In site/src, rules/ does the marking and feedback/ writes the messages, and neither has vars or views. rules/exactness.stet defines the exact place of a difference, for the claims. desk.stet holds the state, and views/ draws it.
 
 It uses Stet's look, data table, code field, uploads, icons, dialog, toasts, tabs and menus. It leaves out extra/diff_view, which does its own comparing and so would mark differences that are allowed. It also leaves out code_view's read-only `Code` and `Lines`, which mark whole lines, and not one character.
