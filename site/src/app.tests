@@ -81,3 +81,12 @@ test "random use doesn't break the page" {
   set_time_limit(180s)
   open_tab("/").run_random_steps(60)
 }
+
+test "tabbing through the expected output leaves the marks alone" {
+  tab = open_tab("/")
+  tab.focus("New exercise")
+  tab.press("tab")
+  expect tab.is_focused(expected_field)
+  tab.press("tab")
+  expect passes(tab) == "2 of 8 pass"
+}
