@@ -1,5 +1,5 @@
 import test_tabs { css, open_tab, role }
-import ./helpers { expected_field, flip, names, passes }
+import ./helpers { expected_field, flip, names, output_field, passes }
 
 with test_tabs
 
@@ -89,4 +89,15 @@ test "tabbing through the expected output leaves the marks alone" {
   expect tab.is_focused(expected_field)
   tab.press("tab")
   expect passes(tab) == "2 of 8 pass"
+}
+
+test "an output field holds just what was entered, and Tab leaves it" {
+  tab = open_tab("/")
+  field = each(expected_field, output_field)
+  (key, added) = each(("tab", ""), ("shift+tab", ""), ("enter", "\n"), ("(", "("), ("\"", "\""))
+  if field == output_field { tab.click("Edit") }
+  tab.type(field, "  a:")
+  tab.press(key)
+  expect tab.value(field) == "  a:{added}"
+  expect tab.is_focused(field) == not key.ends_with("tab")
 }
