@@ -95,4 +95,4 @@ The Arabic feedback hasn't been read by a native speaker. On the machine where i
 
 In site/src, rules/ does the marking and feedback/ writes the messages, and neither has vars or views. rules/exactness.stet defines the exact place of a difference, for the claims. desk.stet holds the state, and views/ draws it.
 
-It uses Stet's look, data table, code field, uploads, icons, dialog, toasts, tabs and menus. It leaves out extra/diff_view, which does its own comparing and so would mark differences that are allowed. It also leaves out code_view's read-only `Code` and `Lines`, which mark whole lines, and not one character.
+It uses Stet's look, data table, uploads, icons, dialog, toasts, tabs and menus. It leaves out extra/diff_view, which does its own comparing and so would mark differences that are allowed. It also leaves out code_view's read-only `Code` and `Lines`, which mark whole lines, and not one character, and its `CodeField`, in which Tab and Enter type spaces that would be marked.

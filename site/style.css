@@ -68,7 +68,6 @@ html, body { background: var(--paper) }
 }
 
 .student-form { width: 36rem }
-.expected, .student-form { --code-min-height: 8.5rem; --code-max-height: 14rem }
 .both-outputs { display: flex; flex-wrap: wrap; gap: 0.5rem }
 
 /* Each line takes its own direction, as it will in a chat. */

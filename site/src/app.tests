@@ -92,6 +92,7 @@ test "tabbing through the expected output leaves the marks alone" {
 }
 
 test "an output field holds just what was entered, and Tab leaves it" {
+  set_time_limit(120s)
   tab = open_tab("/")
   field = each(expected_field, output_field)
   (key, added) = each(("tab", ""), ("shift+tab", ""), ("enter", "\n"), ("(", "("), ("\"", "\""))

@@ -1,5 +1,5 @@
-import extra/code_view
 import ../desk
+import ./output_field { OutputField }
 
 pub view ExpectedOutput() {
   var draft = desk.work.expected
@@ -14,7 +14,7 @@ pub view ExpectedOutput() {
     <header>
       <h2 id="expected-title">"Expected output"</h2>
     </header>
-    <code_view.CodeField
+    <OutputField
       id="expected"
       aria-label="What a correct program prints"
       placeholder="Paste what a correct program prints"

@@ -1,8 +1,8 @@
 // The dialog in which a mentor adds a student, or changes their name or output.
-import extra/code_view
 import widgets/dialog
 import ../desk
 import ../rules/exercise { Student }
+import ./output_field { OutputField }
 
 // The student as they were when the form opened. A new one has no name yet.
 var original: Student? = none
@@ -72,11 +72,7 @@ view Fields() {
   }
   <div>
     <label for="student-output">"What their program printed"</label>
-    <code_view.CodeField
-      id="student-output"
-      placeholder="Paste it just as it is"
-      value={edit @output}
-    />
+    <OutputField id="student-output" placeholder="Paste it just as it is" value={edit @output}/>
   </div>
   if @output.is_empty() {
     <label>
