@@ -1,5 +1,5 @@
 import test_tabs { css, open_tab }
-import ../helpers { expected_field, findings, inspect, names, passes }
+import ../helpers { expected_field, findings, inspect, names, output_field, passes }
 
 with test_tabs
 
@@ -33,4 +33,28 @@ test "a file replaces a student's output only if the mentor agrees" {
   tab.drop_files(css(".roster"), ["amal.txt"])
   tab.click("Replace")
   expect passes(tab) == "1 of 8 pass" and names(tab)[0] == "Amal"
+}
+
+test "a file doesn't replace output that the mentor wasn't asked about" {
+  (tab, other) = (open_tab("/"), open_tab("/"))
+  tab.add_file("Amal.txt", "text/plain", "5")
+  tab.add_file("Lina.txt", "text/plain", "5")
+  tab.drop_files(css(".roster"), ["Amal.txt", "Lina.txt"])
+  other.click("Add student")
+  other.type("Name", "Lina")
+  other.type(output_field, "pasted")
+  other.click("Save")
+  tab.click("Replace")
+  other.click("Edit")
+  expect other.value(output_field) == "pasted"
+}
+
+test "a new student doesn't take the place of one whose file had a blank name" {
+  tab = open_tab("/")
+  tab.add_file(" ", "text/plain", "5")
+  tab.drop_files(css(".roster"), [" "])
+  tab.click("Add student")
+  tab.type("Name", "Lina")
+  tab.click("Save")
+  expect passes(tab) == "2 of 10 pass"
 }

@@ -64,3 +64,14 @@ test "removing a student can be undone" {
   tab.click("Undo")
   expect passes(tab) == "2 of 8 pass" and inspected(tab) == "Bashir"
 }
+
+test "a form that was left open doesn't undo what another tab has pasted since" {
+  (tab, other) = (open_tab("/"), open_tab("/"))
+  tab.click("Edit")
+  other.click("Edit")
+  other.type(output_field, "second try")
+  other.click("Save")
+  tab.press_in("Name", "enter")
+  other.click("Edit")
+  expect other.value(output_field) == "second try"
+}
