@@ -68,7 +68,7 @@ pub fn set_allowed(allowance: Allowance, is_allowed: Bool) {
   )
 }
 
-pub fn save_student(student: Student, former: Str) {
+pub fn save_student(student: Student, former: Student?) {
   change(it => _ = it.put(student, former))
   @chosen_name = student.name
 }
@@ -85,11 +85,11 @@ pub action remove_student(name: Text) {
 }
 
 // A student who is already in the class keeps the spelling of their name.
-pub fn save_outputs(id: Int, students: [Student]) {
-  change_exercise(id, it => {
+pub fn save_outputs(seen: Exercise, students: [Student]) {
+  change_exercise(seen.id, it => {
     for student in students {
-      name = it.student(student.name)?.name else student.name
-      _ = it.put(Student { ..student, name }, former: name)
+      former = it.student(student.name)
+      _ = it.put(Student { ..student, name: former?.name else student.name }, former)
     }
   })
 }

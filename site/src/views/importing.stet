@@ -12,7 +12,7 @@ pub action open_files(files: List<File>) {
   students = await read_students(files)
   if students.is_empty() { return }
   if not await may_replace(work, students) { return }
-  desk.save_outputs(work.id, students)
+  desk.save_outputs(work, students)
   toasts.show("Opened {students.size.with_noun("output", "outputs")}", kind: :success)
 }
 

@@ -4,58 +4,56 @@ import ../desk
 import ../rules/exercise { Student }
 import ./output_field { OutputField }
 
-// The student as they were when the form opened. A new one has no name yet.
+var is_open = false
+
+// The student as they were when the form opened, or none for a new one.
 var original: Student? = none
 var name = ""
 var output = ""
 var printed_nothing = false
 
-live former: Text = @original?.name else ""
-live is_taken = desk.work.is_taken(@name, @former)
+live is_taken = desk.work.is_taken(@name, @original)
 live can_save = not @name.is_blank() and not @is_taken
 
 // Another tab may delete the exercise, and the form mustn't then save into a different one.
 task close_with_exercise {
   restart on desk.work.id
 
-  @original = none
+  @is_open = false
 }
 
-pub fn add() { open(Student { name: "" }) }
+pub fn add() { open(none) }
 
 pub fn change(student_name: Str) { open(desk.work.student(student_name) else return) }
 
-fn open(student: Student) {
+fn open(student: Student?) {
+  @is_open = true
   @original = student
-  @name = student.name
-  @output = student.output else ""
-  @printed_nothing = student.output == ""
-  Window.focus(if student.name.is_empty() { "student-name" } else { "student-output" })
+  @name = student?.name else ""
+  @output = student?.output else ""
+  @printed_nothing = student?.output == ""
+  Window.focus(if student is none { "student-name" } else { "student-output" })
 }
 
 fn save(goes_on: Bool) {
   if not @can_save { return }
   pasted = if @output.is_empty() and not @printed_nothing { none } else { some(@output) }
-  desk.save_student(Student { name: @name.trim(), output: pasted }, @former)
-  if goes_on {
-    open(desk.work.next_waiting(@name) else Student { name: "" })
-  } else {
-    @original = none
-  }
+  desk.save_student(Student { name: @name.trim(), output: pasted }, @original)
+  if goes_on { open(desk.work.next_waiting(@name)) } else { @is_open = false }
 }
 
 pub view StudentForm() {
-  if @original is none { return }
+  if not @is_open { return }
 
   // A stray click outside mustn't throw away what has been pasted.
-  <dialog.AlertDialog class="student-form" aria-labelledby="form-title" on.close={@original = none}>
+  <dialog.AlertDialog class="student-form" aria-labelledby="form-title" on.close={@is_open = false}>
     <h2 id="form-title">
-      if @former.is_empty() { "Add a student" } else { "Output from {@former}" }
+      if @original is some(student) { "Output from {student.name}" } else { "Add a student" }
     </h2>
     <form on.submit={save(false)}>
       <Fields/>
       <footer>
-        <button type="button" class="ghost" on.click={@original = none}>"Cancel"</button>
+        <button type="button" class="ghost" on.click={@is_open = false}>"Cancel"</button>
         <button type="button" disabled={not @can_save} on.click={save(true)}>
           "Save and next"
         </button>
