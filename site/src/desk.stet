@@ -45,10 +45,10 @@ pub fn remove_exercise(id: Int) {
   open(@work.id)
 }
 
-fn change(make_change: fn(edit Exercise)) { change_exercise(@work.id, make_change) }
+fn change(make_change: fn(edit Exercise)) { _ = change_exercise(@work.id, make_change) }
 
 // Code that has waited names its exercise, since another may have been opened meanwhile.
-fn change_exercise(id: Int, make_change: fn(edit Exercise)) {
+fn change_exercise<R: Owned>(id: Int, make_change: fn(edit Exercise) -> R) -> R? {
   @book.change(it => it.change(id, make_change))
 }
 
@@ -68,9 +68,10 @@ pub fn set_allowed(allowance: Allowance, is_allowed: Bool) {
   )
 }
 
-pub fn save_student(student: Student, former: Student?) {
-  change(it => _ = it.put(student, former))
+// Returns false if another tab has just taken the name, or deleted the exercise.
+pub fn save_student(student: Student, former: Student?) -> Bool {
   @chosen_name = student.name
+  change_exercise(@work.id, it => it.put(student, former)) else false
 }
 
 pub action remove_student(name: Text) {
@@ -80,16 +81,21 @@ pub action remove_student(name: Text) {
   student = @work.student(name) else return
   change(it => it.remove(name))
   if await toasts.show_with_button("Removed {name}", "Undo") {
-    change_exercise(id, it => _ = it.put(student))
+    _ = change_exercise(id, it => it.put(student))
   }
 }
 
-// A student who is already in the class keeps the spelling of their name.
-pub fn save_outputs(seen: Exercise, students: [Student]) {
+// Replaces only outputs that are still as they were in `seen`, and returns the names that it left
+// out. A student who is already in the class keeps the spelling of their name.
+pub fn save_outputs(seen: Exercise, students: [Student]) -> List<Text> {
   change_exercise(seen.id, it => {
+    var left_out = List<Text>()
     for student in students {
-      former = it.student(student.name)
-      _ = it.put(Student { ..student, name: former?.name else student.name }, former)
+      former = seen.student(student.name)
+      name = former?.name else student.name
+      if not it.put(Student { ..student, name }, former) { left_out.push(name) }
     }
-  })
+
+    left_out
+  }) else students.map(student => student.name)
 }

@@ -43,8 +43,8 @@ pub spec fn are_distinct(class: [Student]) -> Bool {
   }
 }
 
-// Stores a student in place of `former`, or else at the end of the class. Returns false, and
-// changes nothing, if another student already has the name.
+// Stores a student in place of `former`, if that one is still there unchanged, or else at the end
+// of the class. Returns false, and changes nothing, if anyone else has the name.
 pub fn Exercise.put(edit self, take student: Student, former: Student? = none) -> Bool {
   // No output is lost but the very one that the mentor chose to replace.
   claim every other in old @students { other == former or @students.has(other) }
@@ -54,14 +54,14 @@ pub fn Exercise.put(edit self, take student: Student, former: Student? = none) -
   claim result or identical(self, old self)
   claim if are_distinct(old @students) { are_distinct(@students) }
 
-  position = @position_of(former?.name else "")
+  position = @students.find_where(other => other == former)
   if @is_taken(student.name, former) { return false }
   if position is some(at) { @students[at] = student } else { @students.push(student) }
   true
 }
 
 pub fn Exercise.is_taken(self, name: Str, former: Student?) -> Bool {
-  @position_of(name) is some(holder) and @position_of(former?.name else "") != holder
+  @student(name) is some(holder) and holder != former
 }
 
 pub fn Exercise.remove(edit self, name: Str) { @students.retain(student => student.name != name) }

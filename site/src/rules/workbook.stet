@@ -28,7 +28,8 @@ pub fn Workbook.remove(edit self, id: Int) {
   _ = @exercises.remove(at)
 }
 
-pub fn Workbook.change(edit self, id: Int, make_change: fn(edit Exercise)) {
-  at = @exercises.find_where(work => work.id == id) else return
+// Returns none if the exercise has been deleted.
+pub fn Workbook.change<R: Owned>(edit self, id: Int, make_change: fn(edit Exercise) -> R) -> R? {
+  at = try @exercises.find_where(work => work.id == id)
   make_change(edit @exercises[at])
 }

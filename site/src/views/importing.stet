@@ -12,8 +12,15 @@ pub action open_files(files: List<File>) {
   students = await read_students(files)
   if students.is_empty() { return }
   if not await may_replace(work, students) { return }
-  desk.save_outputs(work, students)
-  toasts.show("Opened {students.size.with_noun("output", "outputs")}", kind: :success)
+  left_out = desk.save_outputs(work, students)
+  if not left_out.is_empty() {
+    warn("Left out {left_out.join(", ")}, since the class changed while the files were opening.")
+  }
+
+  opened = students.size - left_out.size
+  if opened > 0 {
+    toasts.show("Opened {opened.with_noun("output", "outputs")}", kind: :success)
+  }
 }
 
 fn read_students(files: [File]) -> List<Student> {

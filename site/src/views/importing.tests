@@ -47,6 +47,8 @@ test "a file doesn't replace output that the mentor wasn't asked about" {
   tab.click("Replace")
   other.click("Edit")
   expect other.value(output_field) == "pasted"
+  expect tab.is_visible("Left out Lina, since the class changed while the files were opening.")
+  expect tab.is_visible("Opened 1 output")
 }
 
 test "a new student doesn't take the place of one whose file had a blank name" {

@@ -12,6 +12,7 @@ var name = ""
 var output = ""
 var printed_nothing = false
 
+live is_outdated = @original is some(student) and not desk.work.students.has(student)
 live is_taken = desk.work.is_taken(@name, @original)
 live can_save = not @name.is_blank() and not @is_taken
 
@@ -38,7 +39,7 @@ fn open(student: Student?) {
 fn save(goes_on: Bool) {
   if not @can_save { return }
   pasted = if @output.is_empty() and not @printed_nothing { none } else { some(@output) }
-  desk.save_student(Student { name: @name.trim(), output: pasted }, @original)
+  if not desk.save_student(Student { name: @name.trim(), output: pasted }, @original) { return }
   if goes_on { open(desk.work.next_waiting(@name)) } else { @is_open = false }
 }
 
@@ -65,7 +66,11 @@ pub view StudentForm() {
 
 view Fields() {
   <label>"Name" <input id="student-name" dir="auto" autocomplete="off" value={edit @name}/></label>
-  if @is_taken {
+  if @is_taken and @is_outdated {
+    <p class="danger" role="alert">
+      "Another tab has changed this student. Cancel to see that, or save this under another name."
+    </p>
+  } else if @is_taken {
     <p class="danger" role="alert">"Another student has that name."</p>
   }
   <div>

@@ -74,4 +74,5 @@ test "a form that was left open doesn't undo what another tab has pasted since" 
   tab.press_in("Name", "enter")
   other.click("Edit")
   expect other.value(output_field) == "second try"
+  expect tab.screen().contains("Another tab has changed this student.")
 }
