@@ -76,3 +76,17 @@ test "a form that was left open doesn't undo what another tab has pasted since" 
   expect other.value(output_field) == "second try"
   expect tab.screen().contains("Another tab has changed this student.")
 }
+
+test "Undo brings an output back even if its student's name has been taken" {
+  tab = open_tab("/")
+  before = findings(tab)
+  tab.click("Remove Amal")
+  tab.click("Edit")
+  tab.type("Name", "Amal")
+  tab.click("Save")
+  tab.click("Undo")
+  expect passes(tab) == "2 of 8 pass" and outcome(tab) == "Exact"
+  expect tab.is_visible("Another student is now called Amal, so this one is back as Amal (2).")
+  inspect(tab, "Amal (2)")
+  expect findings(tab) == before
+}
