@@ -81,7 +81,7 @@ pub action remove_student(name: Text) {
   student = @work.student(name) else return
   change(it => it.remove(name))
   if await toasts.show_with_button("Removed {name}", "Undo") {
-    _ = change_exercise(id, it => it.put(student))
+    _ = change_exercise(id, it => it.restore(student))
   }
 }
 

@@ -66,6 +66,17 @@ pub fn Exercise.is_taken(self, name: Str, former: Student?) -> Bool {
 
 pub fn Exercise.remove(edit self, name: Str) { @students.retain(student => student.name != name) }
 
+// Puts back a student who was removed, and returns their name.
+pub fn Exercise.restore(edit self, student: Student) -> Text {
+  claim @students.has(Student { name: result, output: student.output })
+  claim every other in old @students { @students.has(other) }
+  claim if (old self).student(student.name) is none { result == student.name }
+  claim if are_distinct(old @students) { are_distinct(@students) }
+
+  _ = @put(student)
+  student.name
+}
+
 // The next student after this one whose output hasn't been pasted, going round the class.
 pub fn Exercise.next_waiting(self, name: Str) -> Student? {
   at = try @position_of(name)
