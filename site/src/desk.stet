@@ -80,8 +80,9 @@ pub action remove_student(name: Text) {
   id = @work.id
   student = @work.student(name) else return
   change(it => it.remove(name))
-  if await toasts.show_with_button("Removed {name}", "Undo") {
-    _ = change_exercise(id, it => it.restore(student))
+  if not await toasts.show_with_button("Removed {name}", "Undo") { return }
+  if change_exercise(id, it => it.restore(student)) is some(restored) and restored != name {
+    toasts.show("Another student is now called {name}, so this one is back as {restored}.")
   }
 }
 

@@ -66,15 +66,20 @@ pub fn Exercise.is_taken(self, name: Str, former: Student?) -> Bool {
 
 pub fn Exercise.remove(edit self, name: Str) { @students.retain(student => student.name != name) }
 
-// Puts back a student who was removed, and returns their name.
+// Puts back a student who was removed, and returns their name, which gets a number if it's taken.
 pub fn Exercise.restore(edit self, student: Student) -> Text {
   claim @students.has(Student { name: result, output: student.output })
   claim every other in old @students { @students.has(other) }
   claim if (old self).student(student.name) is none { result == student.name }
   claim if are_distinct(old @students) { are_distinct(@students) }
 
-  _ = @put(student)
-  student.name
+  var name = student.name, number = 1
+  while not @put(Student { ..student, name }) {
+    number += 1
+    name = "{student.name} ({number})"
+  }
+
+  name
 }
 
 // The next student after this one whose output hasn't been pasted, going round the class.
