@@ -90,3 +90,10 @@ test "Undo brings an output back even if its student's name has been taken" {
   inspect(tab, "Amal (2)")
   expect findings(tab) == before
 }
+
+test "a double click removes just the student who was chosen" {
+  tab = open_tab("/")
+  inspect(tab, "Bashir")
+  tab.double_click("Remove Bashir")
+  expect passes(tab) == "1 of 7 pass" and inspected(tab) == "Amal"
+}
