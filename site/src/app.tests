@@ -102,3 +102,20 @@ test "an output field holds just what was entered, and Tab leaves it" {
   expect tab.value(field) == "  a:{added}"
   expect tab.is_focused(field) == not key.ends_with("tab")
 }
+
+test "a double click on a button saves just what a single one does" {
+  set_time_limit(120s)
+  button = each("Remove Amal", "New exercise", "Save and next")
+  (once, twice) = (open_tab("/", browser: "once"), open_tab("/", browser: "twice"))
+  for tab in [once, twice] {
+    if button == "Save and next" {
+      tab.click("Add student")
+      tab.type("Name", "Lina")
+    }
+  }
+
+  once.click(button)
+  twice.double_click(button)
+  saved = once.stored(:local, "workbook") else panic("nothing was saved")
+  expect twice.stored(:local, "workbook") == saved
+}
