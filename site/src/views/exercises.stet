@@ -49,6 +49,8 @@ pub view ExerciseBar() {
       </menus.MenuItem>
       <menus.MenuItem on.click={delete_exercise()}>"Delete this exercise"</menus.MenuItem>
     </menus.Menu>
-    <button on.click={start([])}><Icon name={icons.plus}/>"New exercise"</button>
+    <button on.click={if event.click_count <= 1 { start([]) }}>
+      <Icon name={icons.plus}/>"New exercise"
+    </button>
   </div>
 }

@@ -51,7 +51,12 @@ view StudentButtons(name: Str) {
       <Icon name={icons.pencil}/>
       if @is_waiting { "Paste output" } else { "Edit" }
     </button>
-    <button class="ghost icon" aria-label="Remove {name}" on.click={desk.remove_student(name)}>
+    // By the second half of a double click, this is another student's button.
+    <button
+      class="ghost icon"
+      aria-label="Remove {name}"
+      on.click={if event.click_count <= 1 { desk.remove_student(name) }}
+    >
       <Icon name={icons.trash_2}/>
     </button>
   </div>
