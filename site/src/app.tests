@@ -119,3 +119,22 @@ test "a double click on a button saves just what a single one does" {
   saved = once.stored(:local, "workbook") else panic("nothing was saved")
   expect twice.stored(:local, "workbook") == saved
 }
+
+test "the page says that work is saved only while it is" {
+  tab = open_tab("/")
+  tab.set_storage_full(true)
+  flip(tab, "Rounding")
+  tab.click("Dismiss")
+  expect not tab.screen().contains("Your work is saved")
+  expect tab.texts(role(:alert)).any(notice => notice.contains("aren't saved"))
+  tab.set_storage_full(false)
+  flip(tab, "Spacing")
+  expect tab.screen().contains("Your work is saved") and tab.texts(role(:alert)).is_empty()
+}
+
+test "the mentor is told if their saved exercises can't be read" {
+  tab = open_tab("/")
+  tab.store(:local, "workbook", `{"exercises":5}`)
+  tab.reload()
+  expect tab.texts(role(:alert)).any(notice => notice.contains("couldn't be read"))
+}

@@ -97,3 +97,16 @@ test "a double click removes just the student who was chosen" {
   tab.double_click("Remove Bashir")
   expect passes(tab) == "1 of 7 pass" and inspected(tab) == "Amal"
 }
+
+test "Escape doesn't throw away a pasted output unless the mentor agrees" {
+  tab = open_tab("/")
+  tab.click("Add student")
+  tab.paste(output_field, "5")
+  tab.press("escape")
+  expect tab.is_visible("Discard your changes?")
+  tab.click("Keep editing")
+  expect tab.value(output_field) == "5"
+  tab.press("escape")
+  tab.click("Discard")
+  expect not tab.is_visible("Save") and passes(tab) == "2 of 8 pass"
+}
