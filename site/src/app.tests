@@ -138,3 +138,33 @@ test "the mentor is told if their saved exercises can't be read" {
   tab.reload()
   expect tab.texts(role(:alert)).any(notice => notice.contains("couldn't be read"))
 }
+
+test "leaving asks first just when something would be lost" {
+  set_time_limit(120s)
+  tab = open_tab("/")
+  change = each("nothing", "name", "output", "printed nothing")
+  tab.click("Exercises")
+  tab.click("New exercise for the same students")
+  tab.click("Paste output")
+  match change {
+    "name" => tab.type("Name", "Lina")
+    "output" => tab.type(output_field, " ")
+    "printed nothing" => tab.click("It printed nothing, so mark it as it is")
+    else => {}
+  }
+
+  if each("escape", "reload") == "escape" { tab.press("escape") } else { tab.reload() }
+  was_asked = tab.is_visible("Discard your changes?") or not tab.browser_messages().is_empty()
+  expect was_asked == (change != "nothing")
+}
+
+test "after Save, a reload asks first just when the browser couldn't store it" {
+  tab = open_tab("/")
+  is_full = each(false, true)
+  tab.set_storage_full(is_full)
+  tab.click("Edit")
+  tab.type(output_field, "5")
+  tab.click("Save")
+  tab.reload()
+  expect tab.browser_messages().has("Leave site?") == is_full
+}
