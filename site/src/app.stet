@@ -7,6 +7,7 @@ import ./desk
 import ./views/importing
 import ./views/inspector { Inspector }
 import ./views/roster { Roster }
+import ./views/saving { SavingProblem }
 import ./views/student_form { StudentForm }
 import ./views/switches { Switches }
 
@@ -21,13 +22,18 @@ view Page() {
       <ExerciseBar/>
     </header>
     <main>
+      <SavingProblem/>
       <div class="setup"><ExpectedOutput key={desk.work.id}/><Switches/></div>
       <div class="results">
         <uploads.DropZone on.files={importing.open_files(value)}><Roster/></uploads.DropZone>
         if desk.chosen is some(mark) { <Inspector mark={mark}/> }
       </div>
     </main>
-    <footer class="muted">"Your work is saved in this browser, and is never sent anywhere."</footer>
+    <footer class="muted">
+      if not desk.is_unsaved {
+        "Your work is saved in this browser, and is never sent anywhere."
+      }
+    </footer>
     <StudentForm/>
     <dialog.ConfirmDialog/>
     <toasts.ToastList/>

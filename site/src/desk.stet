@@ -10,6 +10,8 @@ import ./rules/workbook { Workbook }
 
 live book = storage.slot("workbook", Workbook { exercises: [sample.example] })
 pub live exercises = @book.value.exercises
+pub live is_unsaved = @book.has_failed
+pub live is_unreadable = @book.is_unreadable
 
 // Each tab has its own open exercise, so that another tab can't switch it under the mentor's hands.
 var open_id = @book.value.last_opened

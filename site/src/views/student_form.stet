@@ -1,4 +1,5 @@
 // The dialog in which a mentor adds a student, or changes their name or output.
+import router
 import widgets/dialog
 import ../desk
 import ../rules/exercise { Student }
@@ -12,6 +13,8 @@ var name = ""
 var output = ""
 var printed_nothing = false
 
+live pasted: Text? = if @output.is_empty() and not @printed_nothing { none } else { some(@output) }
+live has_changes = @is_open and (@name != (@original?.name else "") or @pasted != @original?.output)
 live is_outdated = @original is some(student) and not desk.work.students.has(student)
 live is_taken = desk.work.is_taken(@name, @original)
 live can_save = not @name.is_blank() and not @is_taken
@@ -21,6 +24,26 @@ task close_with_exercise {
   restart on desk.work.id
 
   @is_open = false
+}
+
+task ask_before_leaving {
+  run while @has_changes
+
+  await router.ask_before_leaving("Leave without saving this student?")
+}
+
+action dismiss() {
+  skip if running
+
+  if not @has_changes
+      or await dialog.confirm(
+        "Discard your changes?",
+        accept: "Discard",
+        decline: "Keep editing",
+        is_destructive: true,
+      ) {
+    @is_open = false
+  }
 }
 
 pub fn add() { open(none) }
@@ -38,8 +61,7 @@ fn open(student: Student?) {
 
 fn save(goes_on: Bool) {
   if not @can_save { return }
-  pasted = if @output.is_empty() and not @printed_nothing { none } else { some(@output) }
-  if not desk.save_student(Student { name: @name.trim(), output: pasted }, @original) { return }
+  if not desk.save_student(Student { name: @name.trim(), output: @pasted }, @original) { return }
   if goes_on { open(desk.work.next_waiting(@name)) } else { @is_open = false }
 }
 
@@ -47,7 +69,7 @@ pub view StudentForm() {
   if not @is_open { return }
 
   // A stray click outside mustn't throw away what has been pasted.
-  <dialog.AlertDialog class="student-form" aria-labelledby="form-title" on.close={@is_open = false}>
+  <dialog.AlertDialog class="student-form" aria-labelledby="form-title" on.close={dismiss()}>
     <h2 id="form-title">
       if @original is some(student) { "Output from {student.name}" } else { "Add a student" }
     </h2>
