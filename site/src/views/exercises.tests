@@ -71,3 +71,18 @@ test "a form closes if another tab deletes its exercise" {
   other.click("Delete")
   expect not tab.is_visible("Save")
 }
+
+fn delete(tab: BrowserTab, title: Str) {
+  pick(tab, title)
+  pick(tab, "Delete this exercise")
+  tab.click("Delete")
+}
+
+test "a tab whose exercise was deleted doesn't then follow another tab's new ones" {
+  (tab, other) = (open_tab("/"), open_tab("/"))
+  delete(other, example)
+  tab.click("Add student")
+  tab.type(output_field, "5")
+  other.click("New exercise")
+  expect tab.is_visible("Save") and tab.value(output_field) == "5"
+}
