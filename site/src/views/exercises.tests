@@ -86,3 +86,15 @@ test "a tab whose exercise was deleted doesn't then follow another tab's new one
   other.click("New exercise")
   expect tab.is_visible("Save") and tab.value(output_field) == "5"
 }
+
+test "whatever another tab adds or deletes, this one stays on its exercise while that exists" {
+  set_time_limit(180s)
+  (tab, other) = (open_tab("/"), open_tab("/"))
+  for step in 0..3 {
+    title = "Exercise {step}"
+    tab.type("Exercise title", title)
+    is_deleted = each(false, true)
+    if is_deleted { delete(other, title) } else { other.click("New exercise") }
+    expect (tab.value("Exercise title") == title) == not is_deleted
+  }
+}
