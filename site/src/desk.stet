@@ -17,6 +17,13 @@ pub live is_unreadable = @book.is_unreadable
 var open_id = @book.value.last_opened
 pub live work = @book.value.open(@open_id)
 
+// If the open exercise is deleted, the tab stays on the one that takes its place.
+task stay_on_exercise {
+  restart on @work.id
+
+  @open_id = @work.id
+}
+
 // Leaving out the title saves marking the class again at each letter that's typed in it.
 live untitled = Exercise { ..@work, title: "" }
 pub live marks = marking.mark_class(@untitled)
