@@ -1,5 +1,5 @@
 import test_tabs { css, open_tab }
-import ../helpers { flip, inspect }
+import ../helpers { expected_field, flip, inspect }
 
 with test_tabs
 
@@ -26,4 +26,17 @@ test "a student is ticked once their feedback is copied, until it changes" {
   expect tab.count(css(".copied")) == 8
   flip(tab, "Rounding")
   expect tab.texts(css("td:not(:has(.copied)) .row-link")) == ["Hamza"]
+}
+
+test "a tick belongs to its exercise, even if another has the very same feedback" {
+  tab = open_tab("/")
+  tab.add_file("Lina.txt", "text/plain", "5")
+  for _ in 0..2 {
+    tab.click("New exercise")
+    tab.type(expected_field, "5")
+    tab.drop_files(css(".roster"), ["Lina.txt"])
+    expect tab.count(css(".copied")) == 0
+    tab.click("Copy feedback")
+    expect tab.count(css(".copied")) == 1
+  }
 }
