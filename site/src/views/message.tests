@@ -1,5 +1,9 @@
-import test_tabs { css, open_tab }
+import json
+import test_tabs { css, open_tab, role }
 import ../helpers { expected_field, flip, inspect }
+import ../rules/exercise { Exercise }
+import ../rules/sample { example }
+import ../rules/workbook { Workbook }
 
 with test_tabs
 
@@ -39,4 +43,18 @@ test "a tick belongs to its exercise, even if another has the very same feedback
     tab.click("Copy feedback")
     expect tab.count(css(".copied")) == 1
   }
+}
+
+test "nothing that's done in one exercise shows in its twin" {
+  set_time_limit(120s)
+  tab = open_tab("/")
+  twin = Exercise { ..example, id: 1 }
+  tab.store(:local, "workbook", json.encode(Workbook { exercises: [example, twin], next_id: 2 }))
+  untouched = tab.texts(css("main"))
+  tab.click(
+    each("Copy feedback", "Copy all feedback", role(:button, "Nour"), role(:switch, "Rounding"))
+  )
+  tab.click("Exercises")
+  tab.click(css(`[role="menuitemradio"][aria-checked="false"]`))
+  expect tab.texts(css("main")) == untouched and tab.count(css(".copied")) == 0
 }
