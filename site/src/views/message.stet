@@ -6,11 +6,11 @@ import ../feedback/feedback
 import ../feedback/phrases { Language }
 import ../rules/marking { Mark }
 
-// The messages themselves are kept, so a student's tick goes as soon as their feedback changes.
-var copied = Set<Text>()
+// Each message is kept with its exercise's id, so a tick goes as soon as the feedback changes.
+var copied = Set<(Int, Text)>()
 
 pub fn is_copied(mark: Mark) -> Bool {
-  @copied.size > 0 and feedback_for(mark) is some(message) and @copied.has(message)
+  @copied.size > 0 and feedback_for(mark) is some(message) and @copied.has((desk.work.id, message))
 }
 
 fn feedback_for(mark: Mark) -> Text? { feedback.write(desk.work, mark, desk.language) }
@@ -18,6 +18,7 @@ fn feedback_for(mark: Mark) -> Text? { feedback.write(desk.work, mark, desk.lang
 pub action copy_feedback(marks: List<Mark>) {
   queue if running
 
+  id = desk.work.id
   messages = marks.filter_map(feedback_for)
   if not await Clipboard.write(messages.join("\n\n----------\n\n")) {
     toasts.show(
@@ -27,7 +28,7 @@ pub action copy_feedback(marks: List<Mark>) {
     return
   }
 
-  for message in messages { @copied.add(message) }
+  for message in messages { @copied.add((id, message)) }
   whom = if marks is [only] { only.name } else { messages.size.with_noun("student", "students") }
   toasts.show("Copied feedback for {whom}", kind: :success, duration: 2s)
 }
