@@ -60,3 +60,13 @@ test "a new student doesn't take the place of one whose file had a blank name" {
   tab.click("Save")
   expect passes(tab) == "2 of 10 pass"
 }
+
+test "a direction mark in a file's name doesn't make a second student" {
+  tab = open_tab("/")
+  tab.add_file("\u{200F}Amal.txt", "text/plain", "5")
+  tab.drop_files(css(".roster"), ["\u{200F}Amal.txt"])
+  expect names(tab).size == 8
+  tab.click("Replace")
+  expect names(tab).size == 8
+    and findings(tab) == [`Line 1, character 1: expected "B", but found "5".`]
+}
