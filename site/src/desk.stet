@@ -101,7 +101,7 @@ pub fn save_outputs(seen: Exercise, students: [Student]) -> List<Text> {
   change_exercise(seen.id, it => {
     var left_out = List<Text>()
     for student in students {
-      former = seen.student(student.name)
+      former = seen.namesakes(student.name).first()
       name = former?.name else student.name
       if not it.put(Student { ..student, name }, former) { left_out.push(name) }
     }

@@ -1,7 +1,7 @@
 // Writes the message that a mentor sends to a student. It's plain text that doesn't rely on columns
 // lining up, so it survives being pasted into a chat.
 import ../rules/difference { Difference, Place }
-import ../rules/exercise { Exercise, are_distinct }
+import ../rules/exercise { Exercise, Student, are_distinct }
 import ../rules/lines
 import ../rules/marking { Mark }
 import ./phrases { Language, Phrase }
@@ -13,6 +13,7 @@ pub data Texts { expected: Text, actual: Text }
 pub fn texts_for(work: Exercise, name: Str) -> Texts {
   // Nobody is quoted a classmate's output.
   claim result.expected == work.expected
+  claim result.actual.is_empty() or work.students.has(Student { name, output: result.actual })
   claim if are_distinct(work.students) {
     every student in work.students {
       if student.name == name { result.actual == (student.output else "") }

@@ -3,6 +3,7 @@
 import json { Json }
 import unicode
 import ./allowances { Allowances, strict }
+import ./characters { is_hidden }
 import ./lines
 
 pub const max_places = 10
@@ -28,18 +29,25 @@ pub Exercise is Json
 pub fn Exercise.places(self) -> Size { @chosen_places else lines.most_places(@expected) }
 
 pub fn Exercise.position_of(self, name: Str) -> Int? {
-  wanted = unicode.name_key(name)
-  @students.find_where(student => unicode.name_key(student.name) == wanted)
+  @students.find_where(student => student.name == name)
 }
 
 pub fn Exercise.student(self, name: Str) -> Student? { @students[try @position_of(name)] }
 
+// Names count as the same if they differ only in case, hidden marks or the spaces around them.
+fn name_key(name: Str) -> Text {
+  unicode.name_key(Text.from_chars(name.char_list().filter(c => not is_hidden(c))))
+}
+
+pub fn Exercise.namesakes(self, name: Str) -> List<Student> {
+  wanted = name_key(name)
+  @students.filter(student => name_key(student.name) == wanted)
+}
+
 // Feedback finds a student's output by their name, so no two may share one.
 pub spec fn are_distinct(class: [Student]) -> Bool {
   every later in 0..class.size {
-    every earlier in 0..later {
-      unicode.name_key(class[earlier].name) != unicode.name_key(class[later].name)
-    }
+    every earlier in 0..later { name_key(class[earlier].name) != name_key(class[later].name) }
   }
 }
 
@@ -61,7 +69,7 @@ pub fn Exercise.put(edit self, take student: Student, former: Student? = none) -
 }
 
 pub fn Exercise.is_taken(self, name: Str, former: Student?) -> Bool {
-  @student(name) is some(holder) and holder != former
+  @namesakes(name).any(holder => holder != former)
 }
 
 pub fn Exercise.remove(edit self, name: Str) { @students.retain(student => student.name != name) }
@@ -70,7 +78,7 @@ pub fn Exercise.remove(edit self, name: Str) { @students.retain(student => stude
 pub fn Exercise.restore(edit self, student: Student) -> Text {
   claim @students.has(Student { name: result, output: student.output })
   claim every other in old @students { @students.has(other) }
-  claim if (old self).student(student.name) is none { result == student.name }
+  claim if not (old self).is_taken(student.name, none) { result == student.name }
   claim if are_distinct(old @students) { are_distinct(@students) }
 
   var name = student.name, number = 1

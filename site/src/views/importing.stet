@@ -43,8 +43,9 @@ fn read_students(files: [File]) -> List<Student> {
 fn warn(problem: Str) { toasts.show(problem, kind: :warning, duration: 0s) }
 
 fn may_replace(work: Exercise, students: [Student]) -> Bool {
-  clashes =
-    students.map(student => student.name).filter(name => work.student(name)?.output is not none)
+  clashes = students
+    .map(student => student.name)
+    .filter(name => work.namesakes(name).first()?.output is not none)
   if clashes.is_empty() { return true }
   await dialog.confirm(
     "Replace earlier output?",

@@ -67,6 +67,6 @@ test "a direction mark in a file's name doesn't make a second student" {
   tab.drop_files(css(".roster"), ["\u{200F}Amal.txt"])
   expect names(tab).size == 8
   tab.click("Replace")
-  expect names(tab).size == 8
-    and findings(tab) == [`Line 1, character 1: expected "B", but found "5".`]
+  tab.click("Edit")
+  expect tab.value("Name") == "Amal" and tab.value(output_field) == "5"
 }
