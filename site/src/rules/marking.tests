@@ -82,3 +82,8 @@ test "allowed hidden marks in either output change neither the result nor the ad
   expect marked.first?.problem == plain.first?.problem
   expect marked.first?.actual.line == plain.first?.actual.line
 }
+
+test "a right line in the wrong place isn't called the real mistake" {
+  only = mark_class(class_of("tea 10\nrice 20", "{each("", " ")}rice 20\ntea 11"))[0]
+  expect only.deeper()?.actual == difference.Place { line: 1, column: 5 }
+}
