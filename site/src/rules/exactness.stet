@@ -78,8 +78,25 @@ pub spec fn is_within(part: [Gist], whole: [Gist]) -> Bool {
 spec fn is_due(expected: [Line], actual: [Line], allowed: Allowances, at: Int) -> Bool {
   if not 0 <= at < expected.size { return false }
   if not allowed.has(:line_order) { return is_first_wrong_line(actual, expected, allowed, at) }
-  line = gist(expected[at].tokens, allowed)
-  gists(actual, allowed).count_of(line) < gists(expected, allowed).count_of(line)
+  outnumbers(expected, at, actual, allowed)
+}
+
+// No reordering would mend this: the printed line is there too often, and the expected one too
+// seldom.
+pub spec fn is_wrong_in_any_order(
+  expected: [Line],
+  actual: [Line],
+  allowed: Allowances,
+  found: Difference,
+) -> Bool {
+  (found.problem is :missing(_) or outnumbers(actual, found.actual.line, expected, allowed))
+    and if found.expected is some(due) { outnumbers(expected, due.line, actual, allowed) }
+}
+
+spec fn outnumbers(output: [Line], at: Int, other: [Line], allowed: Allowances) -> Bool {
+  if not 0 <= at < output.size { return false }
+  line = gist(output[at].tokens, allowed)
+  gists(other, allowed).count_of(line) < gists(output, allowed).count_of(line)
 }
 
 // Two lines part at characters that really differ, from the first tokens that do.

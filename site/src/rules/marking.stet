@@ -1,7 +1,7 @@
 // Marks a whole class.
 import ./allowances { Allowance, Allowances, lenient, strict }
 import ./difference { Difference, first_difference }
-import ./exactness { is_first_difference }
+import ./exactness { is_first_difference, is_wrong_in_any_order }
 import ./exercise { Exercise, Student }
 import ./lines { Line }
 import ./matching { allowing_more_keeps_a_match, matches }
@@ -114,13 +114,15 @@ spec fn deserved(expected: [Line], actual: [Line], allowed: Allowances) -> Outco
 }
 
 // The first difference with everything allowed, perhaps apart from line order if that's off.
+// Either way, it's one that line order wouldn't excuse.
 spec fn is_real_mistake(
   expected: [Line],
   actual: [Line],
   allowed: Allowances,
   found: Difference?,
 ) -> Bool {
-  found is not none
+  found is some(mistake)
+    and is_wrong_in_any_order(expected, actual, lenient, mistake)
     and (is_first_difference(expected, actual, lenient, found)
       or (not allowed.has(:line_order)
         and is_first_difference(expected, actual, lenient.minus(:line_order), found)))
@@ -150,7 +152,12 @@ fn mark(name: Str, expected: [Line], actual: [Line], allowed: Allowances) -> Mar
 // Lines are compared in order if they can be. Otherwise one wrong "yes" among many would be blamed
 // on the last of them.
 fn real_mistake(expected: [Line], actual: [Line], allowed: Allowances) -> Difference? {
+  claim if not matches(expected, actual, lenient) {
+    is_real_mistake(expected, actual, allowed, result)
+  }
+
   if not allowed.has(:line_order) {
+    proof allowing_more_keeps_a_match(expected, actual, lenient.minus(:line_order), lenient)
     in_order = try first_difference(expected, actual, lenient.minus(:line_order))
     if in_order.problem is not :misplaced(_) { return in_order }
   }
