@@ -1,9 +1,9 @@
 // Finds the first difference that the allowances don't excuse.
-import ./allowances { Allowance, Allowances }
+import ./allowances { Allowance, Allowances, lenient }
 import ./columns
 import ./exactness { is_first_difference, names_right_lines }
 import ./lines { Line }
-import ./matching { matches }
+import ./matching { gist, matches }
 import ./rows { Row, is_ascending, is_first_stray, is_in_excess, left_over, rows_of, rows_shared }
 
 // A character in an original text. Both indexes count from 0, and either may be just past the end,
@@ -40,10 +40,18 @@ pub fn first_difference(expected: [Line], actual: [Line], allowed: Allowances) -
     problem: :changed,
     actual: Place { line: found.actual.line, column: right },
     expected: Place { line: aim.line, column: left },
-    cause: Allowance.all.first_where(
-      more => columns.parting(due, here, allowed.plus(more)) != (left, right)
-    ),
+    cause: cause_of(due, here, allowed),
   }
+}
+
+fn cause_of(due: Line, here: Line, allowed: Allowances) -> Allowance? {
+  parting = columns.parting(due, here, allowed)
+  for more in Allowance.all {
+    if columns.parting(due, here, allowed.plus(more)) != parting { return more }
+  }
+
+  is_blank = gist(due.tokens, lenient).is_empty() or gist(here.tokens, lenient).is_empty()
+  if is_blank { :blank_lines } else { none }
 }
 
 // Finds the line, and leaves the character to the caller.

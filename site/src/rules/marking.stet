@@ -4,7 +4,7 @@ import ./difference { Difference, first_difference }
 import ./exactness { is_first_difference, is_wrong_in_any_order }
 import ./exercise { Exercise, Student }
 import ./lines { Line }
-import ./matching { allowing_more_keeps_a_match, matches }
+import ./matching { Gist, allowing_more_keeps_a_match, gist, gists, matches }
 import ./search { suffices }
 
 // A `near` output fails as things stand, but more allowances would pass it.
@@ -38,11 +38,13 @@ pub fn Mark.deeper(self) -> Difference? {
 
   (first, lasting) = (try @first, try @lasting)
 
-  // A missing line has no one place in the student's text, so it's known by the expected line.
-  is_same = if first.problem is :missing(_) {
-    first.expected == lasting.expected
-  } else {
-    first.actual == lasting.actual
+  is_same = match first.problem {
+    // A missing line has no one place in the student's text, so it's known by the expected line.
+    :missing(_) => first.expected == lasting.expected
+    // A student who prints 2, 3, 4 for 1, 2, 3 is asked for the 1 once, and not again at the 4.
+    :changed if first.cause is none =>
+      first.actual == lasting.actual or first.expected == lasting.expected
+    else => first.actual == lasting.actual
   }
 
   if is_same { none } else { lasting }
@@ -159,10 +161,25 @@ fn real_mistake(expected: [Line], actual: [Line], allowed: Allowances) -> Differ
   if not allowed.has(:line_order) {
     proof allowing_more_keeps_a_match(expected, actual, lenient.minus(:line_order), lenient)
     in_order = try first_difference(expected, actual, lenient.minus(:line_order))
-    if in_order.problem is not :misplaced(_) { return in_order }
+    if outlasts_reordering(in_order, expected, actual) { return in_order }
   }
 
   first_difference(expected, actual, lenient)
+}
+
+fn outlasts_reordering(found: Difference, expected: [Line], actual: [Line]) -> Bool {
+  (wanted, printed) = (gists(expected, lenient), gists(actual, lenient))
+  if found.expected is some(due) and excess(expected[due.line], wanted, printed) >= 0 {
+    return false
+  }
+
+  found.problem is :missing(_) or excess(actual[found.actual.line], wanted, printed) > 0
+}
+
+// How many more times a line was printed than it's wanted.
+fn excess(line: Line, wanted: [Gist], printed: [Gist]) -> Int {
+  said = gist(line.tokens, lenient)
+  printed.count(other => other == said) - wanted.count(other => other == said)
 }
 
 // What the page works out from a mark. The fewest allowances that it lists would pass the student,

@@ -87,3 +87,8 @@ test "a right line in the wrong place isn't called the real mistake" {
   only = mark_class(class_of("tea 10\nrice 20", "{each("", " ")}rice 20\ntea 11"))[0]
   expect only.deeper()?.actual == difference.Place { line: 1, column: 5 }
 }
+
+test "a count that's off by one is reported once, but a mistake behind a blank line still shows" {
+  expect mark_class(class_of("1\n2\n3", "2\n3\n4"))[0].deeper() is none
+  expect mark_class(class_of("5", "\n6"))[0].deeper()?.actual == difference.Place { line: 1 }
+}
