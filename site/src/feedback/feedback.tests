@@ -68,6 +68,11 @@ expect problem("a, b", "a، b") == `Line 1, character 2: expected ",", but found
 expect problem("a\na", "a")
   == "Line 2, character 1: a line is missing. You printed it, but not enough times."
 
+test "a line that only resembles the expected one isn't said to be it" {
+  expect problem("  *\n *\n*", "  *\n *") == "Line 3, character 1: a line is missing."
+  expect problem("a\nA\nb", "b\nA\na").ends_with("Your line 3 belongs here.")
+}
+
 test "a vowel sign is named on a dotted circle" {
   expect problem("م!", "م\u{64E}!").ends_with("found \"◌\u{64E}\" (U+064E).")
 }
