@@ -1,5 +1,5 @@
 import ./allowances { strict }
-import ./helpers { Piece, Slip, attempt_at, output_of }
+import ./helpers { Piece, Slip, all_texts, attempt_at, output_of }
 
 // The problem, with its line and character counted from 1, as the student is told them.
 fn found(expected: Str, actual: Str, allowed: [Allowance]) -> (Problem, Int, Int)? {
@@ -37,6 +37,28 @@ test "in any order, each line still has to be there just as often" {
   expect found("a\nb\nc", "c\na\nc", [:line_order]) == some((:repeated(0), 3, 1))
   expect found("a\nsum 5", "debug\nsum 6\na", [:line_order]) == some((:extra, 1, 1))
   expect found("tea 10\nrice 20", "rice 21\ntea 11", [:line_order]) == some((:changed, 1, 7))
+}
+
+test "what's said of a student's other lines is true under the exercise's own allowances" {
+  allowed = Allowances(each([], [Allowance.letter_case]) + each([], [Allowance.line_order]))
+  outputs = all_texts(["a\n", "A\n", " a\n", "b\n"], 3)
+  for expected in outputs {
+    for actual in outputs {
+      first =
+        first_difference(lines.read(expected, 2), lines.read(actual, 2), allowed) else continue
+      place = first.expected else continue
+      (due, printed) = (lines_under(expected, allowed)[place.line], lines_under(actual, allowed))
+      match first.problem {
+        :missing(has_a_copy) => expect has_a_copy == printed.has(due)
+        :misplaced(later) if printed[first.actual.line..].has(due) => expect printed[later] == due
+        else => {}
+      }
+    }
+  }
+}
+
+fn lines_under(output: Str, allowed: Allowances) -> List<Text> {
+  output.lines().map(line => if allowed.has(:letter_case) { line.lower_ascii() } else { "{line}" })
 }
 
 test "with no allowances, the place is where the raw texts first part" (
