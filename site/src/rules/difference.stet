@@ -97,8 +97,9 @@ fn in_order(wanted: [Row], printed: [Row], at: Int, end: Int) -> Difference {
   is_spare = copies(here, printed) > copies(here, wanted)
   is_lacking = copies(due, printed) < copies(due, wanted)
   if not is_spare and not is_lacking {
-    later =
-      printed[at..].first_where(row => row.essence == due.essence) else panic("it's not lacking")
+    later = printed[at + 1..].first_where(row => row.gist == due.gist)
+      else printed[at + 1..].first_where(row => row.essence == due.essence)
+      else panic("it's not lacking")
     return Difference { ..changed(due, here), problem: :misplaced(later.line) }
   }
 
@@ -158,7 +159,7 @@ fn changed(due: Row, here: Row) -> Difference {
 }
 
 fn missing(due: Row, line: Int, printed: [Row]) -> Difference {
-  problem = Problem.missing(not due.essence.is_empty() and copies(due, printed) > 0)
+  problem = Problem.missing(not due.essence.is_empty() and printed.any(row => row.gist == due.gist))
   Difference { problem, actual: Place { line }, expected: Place { line: due.line } }
 }
 
