@@ -81,6 +81,11 @@ test "a bracket isn't drawn backward in an Arabic sentence" {
   expect told("a", "<", strict, :arabic)[4].ends_with("\u{2066}\"<\"\u{2069}.")
 }
 
+test "nor is any other sign that right-to-left text would mirror" {
+  sign = each("≤", "≥", "«", "»", "∈", "（")
+  expect told("a", sign, strict, :arabic)[4].contains("\u{2066}\"{sign}\"\u{2069}")
+}
+
 test "what a student prints can't pass for feedback's own signs" {
   expect told("a", "b␣‹⟦⟧", strict, :english)[6] == "⟦b⟧‹U+2423›‹U+2039›‹U+27E6›‹U+27E7›"
 }
