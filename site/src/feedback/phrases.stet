@@ -1,5 +1,6 @@
 // All that feedback can say, in English and in Arabic.
 import json { Json }
+import unicode
 import ../rules/allowances { Allowance }
 import ../rules/characters
 import ./visible
@@ -97,13 +98,16 @@ fn describe(character: Char?) -> Phrase {
   match characters.numerals_of(c) {
     some(:arabic) => Phrase("the Arabic digit {quoted}{code}", "الرقم المشرقي {quoted}{code}")
     some(:persian) => Phrase("the Persian digit {quoted}{code}", "الرقم الفارسي {quoted}{code}")
-    else => Phrase("{quoted}{code}", "{unmirrored(quoted)}{code}")
+    none if is_mirrored(c) => Phrase("{quoted}{code}", "\u{2066}{quoted}\u{2069}{code}")
+    else => Phrase("{quoted}{code}", "{quoted}{code}")
   }
 }
 
+const mirrored = unicode.property_ranges("Bidi_Mirrored") else panic("it's in Unicode")
+
 // In an Arabic sentence, "<" would be drawn as ">" unless it's set apart as left-to-right text.
-fn unmirrored(quoted: Str) -> Text {
-  if quoted.find_in(ascii_set(`()[]{}<>`)) is none { quoted } else { "\u{2066}{quoted}\u{2069}" }
+fn is_mirrored(c: Char) -> Bool {
+  mirrored.chunks(2).any(range => range[0] <= Int(c) <= range[1])
 }
 
 pub fn tip(cause: Allowance) -> Phrase? {
