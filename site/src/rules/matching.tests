@@ -9,6 +9,7 @@ fn passes(expected: Str, actual: Str, allowed: Allowances) -> Bool {
 const excusable: List<(Allowance, Text, Text)> = [
   (:spacing, "Total: 5", "  Total:\t5 "),
   (:spacing, "[1, 2] 5 - 3", "[1,2]\u{A0}5-3"),
+  (:spacing, "3... 2... 1", "3...2...1"),
   (:blank_lines, "a\n\nb", "\na\nb\n  \n"),
   (:hidden_marks, "hello 12", "\u{FEFF}hel\u{200B}lo \u{200F}1\u{200E}2"),
   (:hidden_marks, "1.239e+9", "1.239\u{200F}e\u{200F}+\u{200F}9"),
@@ -19,6 +20,7 @@ const excusable: List<(Allowance, Text, Text)> = [
   (:rounding, "3.14 5 10.00", "3.14159 5.0 9.999"),
   (:rounding, "٣٫١٤", "٣٫١٤١٥٩"),
   (:rounding, "x = 0.00", "x = -0.001"),
+  (:rounding, "Bread x 4....1.40", "Bread x 4....1.4"),
   (:line_order, "a\nb\na", "a\na\nb"),
 ]
 
