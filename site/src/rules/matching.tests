@@ -30,6 +30,15 @@ test "each difference is excused by its own allowance, and by none of the others
   expect not passes(expected, actual, lenient.minus(allowance))
 }
 
+test "two numbers are each rounded and spaced, whatever but a lone point is between them" {
+  for between in all_texts([".", "٫", ",", ":", "-", "/", "x"], 3) {
+    if between is "" | "." | "٫" { continue }
+    expected = "4.50{between}1.40"
+    expect passes(expected, "4.5{between}1.399", Allowances([:rounding]))
+    expect passes(expected, "4.50 {between} 1.40", Allowances([:spacing]))
+  }
+}
+
 test "nothing excuses a wrong answer" {
   (expected, actual) = each(
     ("12", "1 2"),
