@@ -111,16 +111,19 @@ fn kind_of(first: Char) -> Kind {
   if is_in_word(first) { :word } else { :symbol }
 }
 
-// A word or a number runs on across hidden marks, and a number across decimal points, but neither
-// ends with one.
+// A word or a number runs on across hidden marks, and a number across one point at a time, but
+// neither ends with one.
 fn end_of(kind: Kind, chars: [Char], start: Int) -> Int {
   claim if start < chars.size { start < result <= chars.size }
 
-  var end = start + 1
+  var end = start + 1, is_after_point = false
   for at in start + 1..chars.size {
     if kind_of(chars[at]) == kind {
       end = at + 1
-    } else if not is_hidden(chars[at]) and not (kind == :number and is_point(chars[at])) {
+      is_after_point = false
+    } else if kind == :number and is_point(chars[at]) and not is_after_point {
+      is_after_point = true
+    } else if not is_hidden(chars[at]) {
       break
     }
   }
