@@ -19,6 +19,7 @@ const excusable: List<(Allowance, Text, Text)> = [
   (:letter_case, "Élan Total", "éLAN TOTAL"),
   (:rounding, "3.14 5 10.00", "3.14159 5.0 9.999"),
   (:rounding, "٣٫١٤", "٣٫١٤١٥٩"),
+  (:rounding, "٥ ١٠.٠٠", "٥.٠ ٩.٩٩٩"),
   (:rounding, "x = 0.00", "x = -0.001"),
   (:rounding, "Bread x 4....1.40", "Bread x 4....1.4"),
   (:line_order, "a\nb\na", "a\na\nb"),
