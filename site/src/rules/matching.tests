@@ -40,6 +40,26 @@ test "two numbers are each rounded and spaced, whatever but a lone point is betw
   }
 }
 
+test "numbers round alike in any digits just when they do in Western ones" {
+  (digits, point) =
+    each(("٠١٢٣٤٥٦٧٨٩", '٫'), ("٠١٢٣٤٥٦٧٨٩", '.'), ("۰۱۲۳۴۵۶۷۸۹", '٫'), ("۰۱۲۳۴۵۶۷۸۹", '.'))
+  allowed = each(strict, Allowances([:rounding]))
+  numbers =
+    "0 -0.001 5 5.0 5.004 5.005 5.01 5.5 5.50 9.999 10 10.00 99.995 100 8.1.2027".words().list()
+  for expected in numbers {
+    for actual in numbers {
+      expect passes(written_in(expected, digits, point), written_in(actual, digits, point), allowed)
+        == passes(expected, actual, allowed)
+    }
+  }
+}
+
+fn written_in(number: Str, digits: Str, point: Char) -> Text {
+  var written = number.replace(".", "{point}")
+  for value, digit in digits.char_list() { written = written.replace("{value}", "{digit}") }
+  written
+}
+
 test "nothing excuses a wrong answer" {
   (expected, actual) = each(
     ("12", "1 2"),
