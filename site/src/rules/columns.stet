@@ -56,8 +56,10 @@ fn where_to_look(
   wanted = expected.tokens.get(left) else return (i, j)
   printed = actual.tokens.get(right) else return (i, j)
   if allowed.has(:rounding) and wanted.kind == :number and wanted.core == printed.core {
+    // Forms that agree aren't to blame, though rounding may have moved the point.
+    excused = if wanted.forms == printed.forms { allowed.plus(:digit_forms) } else { allowed }
     (in_wanted, in_printed) =
-      unlike_quirks(expected.chars_of(left), actual.chars_of(right), allowed)
+      unlike_quirks(expected.chars_of(left), actual.chars_of(right), excused)
     return (i + in_wanted, j + in_printed)
   }
 

@@ -18,6 +18,9 @@ const partings: List<(Text, Text, List<Allowance>)> = [
   ("3.00\u{200B}^", "3.00\u{200B}^1", [:rounding]),
   ("3.0^0", "٢٫٩^\u{200B}٩٩", [:rounding, :digit_forms]),
   ("1٢.50^", "1\u{200B}٢.49^٩", [:rounding, :hidden_marks]),
+  ("١٠.^٠٠", "٩.٩^\u{200B}٩٩", [:rounding]),
+  ("٥^.٥", "٥^٫٥٠", [:rounding]),
+  ("٥^.٠", "٥^٫٠", []),
   ("-0.^5", "-0.^0", [:rounding]),
   ("-\u{200E}0.^5", "-\u{200E}0.^0", [:rounding]),
   ("0.^5", "-0.^0", [:rounding]),

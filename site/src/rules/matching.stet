@@ -80,6 +80,9 @@ pub fn relax(token: Token, allowed: Allowances) -> Token {
     cased: if allowed.has(:letter_case) { "" } else { token.cased },
     unrounded: if allowed.has(:rounding) { "" } else { token.unrounded },
     forms: if allowed.has(:digit_forms) { "" } else { token.forms },
+    has_spare_stop: token.has_spare_stop
+      and not allowed.has(:digit_forms)
+      and not allowed.has(:rounding),
     marks: if allowed.has(:hidden_marks) { "" } else { token.marks },
   }
 }

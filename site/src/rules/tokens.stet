@@ -17,6 +17,8 @@ pub data Token {
   unrounded: Text = "",
   // Which forms of digit and separator were used.
   forms: Text = "",
+  // The full stop in ٥.٠ is a matter of form, but rounding drops it, so either allowance excuses it.
+  has_spare_stop: Bool = false,
   // The hidden marks inside a word or a number, and their positions.
   marks: Text = "",
 }
@@ -61,7 +63,9 @@ pub fn Token.new(kind: Kind, chars: [Char], places: Size) -> Token {
     :number => {
       unrounded = Text.from_chars(visible.map(to_western))
       core = rounding.round(unrounded, places)
-      Token { kind, core, unrounded, forms: forms_in(visible), marks: marks_in(chars) }
+      has_spare_stop = not core.has('.') and visible.has('.') and numerals_of(visible[0]) != :western
+      forms = forms_in(visible, has_spare_stop)
+      Token { kind, core, unrounded, forms, has_spare_stop, marks: marks_in(chars) }
     }
     else => Token {
       kind,
@@ -85,14 +89,18 @@ fn marks_in(chars: [Char]) -> Text {
   marks
 }
 
-// Names the numerals that a number starts in, and then each character that strays from them. So
-// two numbers that are written in the same way agree, however many digits each one has.
-fn forms_in(number: [Char]) -> Text {
+// Names the numerals that a number starts in, each digit that strays from them, and its points if
+// any of those does. So two numbers that are written in the same way agree, however many digits
+// each one has.
+fn forms_in(number: [Char], has_spare_stop: Bool) -> Text {
   usual = numerals_of(number[0]) else panic("a number starts with a digit")
   var forms: Text = usual.name
   for at, c in number {
-    if is_point(c) and c != usual.point { forms.add(" {at}{c}") }
     if numerals_of(c) is some(numerals) and numerals != usual { forms.add(" {at}{numerals.name}") }
+  }
+
+  if not has_spare_stop and number.any(c => is_point(c) and c != usual.point) {
+    forms.add(Text.from_chars(number.filter(is_point)))
   }
 
   forms
