@@ -17,7 +17,8 @@ pub data Token {
   unrounded: Text = "",
   // Which forms of digit and separator were used.
   forms: Text = "",
-  // The full stop in ٥.٠ is a matter of form, but rounding drops it, so either allowance excuses it.
+  // The full stop in ٥.٠ is a matter of form, but rounding drops it, so either allowance excuses
+  // it.
   has_spare_stop: Bool = false,
   // The hidden marks inside a word or a number, and their positions.
   marks: Text = "",
@@ -63,7 +64,8 @@ pub fn Token.new(kind: Kind, chars: [Char], places: Size) -> Token {
     :number => {
       unrounded = Text.from_chars(visible.map(to_western))
       core = rounding.round(unrounded, places)
-      has_spare_stop = not core.has('.') and visible.has('.') and numerals_of(visible[0]) != :western
+      has_spare_stop =
+        not core.has('.') and visible.has('.') and numerals_of(visible[0]) != :western
       forms = forms_in(visible, has_spare_stop)
       Token { kind, core, unrounded, forms, has_spare_stop, marks: marks_in(chars) }
     }

@@ -61,8 +61,9 @@ fn open(student: Student?) {
 
 fn save(goes_on: Bool) {
   if not @can_save { return }
-  if not desk.save_student(Student { name: @name.trim(), output: @pasted }, @original) { return }
-  if goes_on { open(desk.work.next_waiting(@name)) } else { @is_open = false }
+  student = Student { name: @name.trim(), output: @pasted }
+  if not desk.save_student(student, @original) { return }
+  if goes_on { open(desk.work.next_waiting(student.name)) } else { @is_open = false }
 }
 
 pub view StudentForm() {

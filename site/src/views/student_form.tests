@@ -110,3 +110,13 @@ test "Escape doesn't throw away a pasted output unless the mentor agrees" {
   tab.click("Discard")
   expect not tab.is_visible("Save") and passes(tab) == "2 of 8 pass"
 }
+
+test "Save and next goes on through the class, though a name was typed with a space after it" {
+  tab = open_tab("/")
+  tab.click("Exercises")
+  tab.click("New exercise for the same students")
+  tab.click("Paste output")
+  tab.type("Name", "Amal K ")
+  tab.click("Save and next")
+  expect tab.value("Name") == "Bashir"
+}
