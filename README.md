@@ -20,7 +20,7 @@ The page opens on an invented class. To mark your own:
 
 | Allowance | Overlooks | But not |
 |-|-|-|
-| Spacing | Spaces, tabs and no-break spaces | Split or joined words and numbers, such as `1 2` for `12`, or a space that changes how a number is read (see below) |
+| Spacing | Spaces, tabs and no-break spaces | Split or joined words and numbers, such as `1 2` for `12`, or a few gaps beside a minus or an exponent (see below) |
 | Blank lines | Lines that are empty or only spaces | |
 | Hidden marks | Direction marks, zero-width and control characters | |
 | Arabic digits | Arabic and Persian digits, and the signs `٫` `٬` `٪` | An Arabic comma |
@@ -40,12 +40,27 @@ The brief leaves these open, so they're decided here:
 - Rounding is to as many places as the most precise expected number has, unless the mentor picks from 0 to 10. The search for the fewest allowances uses that setting, and tries no other.
 - Characters are Unicode code points, counted from 1 in the order that they were printed, so a hidden mark or a vowel sign counts as one.
 - With Hidden marks allowed, a mark anywhere inside a line changes no pass or fail. One after the last newline makes an extra blank line.
-- Spacing doesn't excuse a gap that decides whether a minus is the sign of a zero, as in `a-0.0` for `a -0.0`, or whether a number is rounded, as in `1.239 e9` for `1.239e9`. Otherwise, with Rounding too, `5 - 0.0` would pass for `5 0.0`.
+- Spacing doesn't excuse a gap that decides whether a minus is the sign of a zero, as in `a-0.0` for `a -0.0`, or whether a number is rounded, as in `1.239 e9` for `1.239e9` at 2 places. Otherwise, with Rounding too, `5 - 0.0` would pass for `5 0.0`. Which numbers those are depends on the decimal places, even while Rounding is off.
+- A number is digits, with single points between them. A comma, a row of dots or an exponent's `e` ends it.
+- Rounding drops the point of a whole number, so it excuses both `٥.٠` and `٥٫٠` for `٥`, and for each other.
 - Characters that a font may leave blank, such as the empty Braille cell and private or unassigned ones, are shown by their code. Unless they're spaces or hidden marks, no allowance excuses them.
 - A missing line is placed where it belongs, or just after the last line if order is ignored.
 - Feedback puts brackets round the character. On a line with Arabic in it, they go round a whole number, which would otherwise be drawn in the wrong order.
-- A student isn't marked until both outputs are there. Names in a class have to differ by more than case.
+- A student isn't marked until both outputs are there. Names in a class have to differ by more than case and hidden marks.
+- A form or a file replaces an output only if it's still the one that the mentor saw. If a removed student's name has been taken, Undo brings them back with a number after it.
+- Escape and leaving the page ask first if the student form has changes. If the browser can't save, the page says so until it can, and asks before it's left.
 - Files may be UTF-8, whose byte order mark counts as a hidden mark, or UTF-16 as PowerShell writes it.
+
+## Questions for the owner
+
+Each of these can harm a student or a mentor, and the brief doesn't settle it.
+
+- **Should Rounding excuse `7.4` for `7`?** When every expected number is whole, Auto rounds to 0 places, so it does, and with Rounding off the student is told that only the printing differs. Auto could accept just `7.0` there.
+- **Should Rounding read more ways to write a number?** It excuses none of `-0` or `5.55e-17` for `0`, `.250` for `.25`, or `1,999.999` for `2,000.00`. Spacing does excuse `1, 250` for `1,250`, and `1.5 e9` for `1.5e9`. Taking a comma as part of a number would misread lists such as `[1,250]`.
+- **Which matters more, `x-0.0` for `x -0.0`, or `x -0.0` for `x 0.0`?** Only the second is excused, as explained above. At 0 places, that also fails `x-0.4` for `x -0.4`.
+- **Should Hidden marks excuse a mark after the last newline?** It needs Blank lines too. Excusing it would change what counts as a line. It does excuse a line break that isn't LF or CR LF, so `1‹CR›2` passes for `12`.
+- **Does the school's checker mind line endings or a last newline?** If so, a student whom it fails can be sent "Well done!", since only the mentor sees the note about them.
+- **Is one browser's storage enough?** It holds about 5 MB, has no backup, and can lose the last minute of work if the browser is killed. There's no limit on an output's size, so one from an endless loop can stop all saving, and slow the page, until it's removed.
 
 ## What's proved, and what's only tested
 
@@ -69,8 +84,9 @@ Given the tokens, these are proved:
 - Allowing more never fails an output that passed.
 - The fewest allowances for a student's mark do reconcile the outputs, and no smaller combination does. The same goes for those that are suggested as additions.
 - Saving a student never gives two the same name, and while names differ, feedback looks up the student's own output.
+- Saving a student keeps everyone in the class but the one that it's told to replace, and keeps that one too if their output has changed. Putting a removed student back restores their output, and keeps everyone else.
 
-**Only tested:** the automatic decimal places, and adding up the counts on the switches.
+**Only tested:** which names count as the same, that the form and the files name the right student to replace, the automatic decimal places, and adding up the counts on the switches.
 
 ### The place of a difference
 
@@ -79,11 +95,12 @@ Given the tokens, these are proved under any allowances, of the difference that 
 - There's a difference exactly when the outputs don't match.
 - Its line is the first that couldn't be part of a matching output, after those above it, or else it's just past the end. The expected line beside it is the first that's unmatched or, if order is ignored, one that was printed too seldom. A line that's called a copy does match the earlier line that's named.
 - In a changed line, the character is the first that differs, counting from the first tokens that differ. It's never an allowed hidden mark, and unless a line has ended, the two characters differ by more than an allowed case or digit form.
+- A second difference, which the page says no allowance would excuse, remains with all of them on: its printed line is there too often, and its expected line too seldom.
 - Feedback looks up the same line that was marked. The span that it brackets is that character or, on a line with Arabic in it, digits and points that include it.
 
 **The proof of the character says less** at a minus, and between numbers that round alike when Rounding is on. There it doesn't say that the character is the first, but only that it's past every word, number and symbol that matched. Tests pin it down, with examples and with mistakes planted at known places among excused slips.
 
-**Only tested:** whether a wrong line is called changed, missing, extra or misplaced, and which line the student was aiming at. Those are guesses, and never affect the mark. So too the tips, and when a second difference is shown.
+**Only tested:** whether a wrong line is called changed, missing, extra or misplaced, and which line the student was aiming at. Those are guesses, and never affect the mark. So too the tips, whether a missing line is said to have been printed elsewhere, and when a second difference is shown.
 
 ### Feedback and the page
 
