@@ -1,0 +1,34 @@
+import test_tabs { BrowserTab, css, open_tab }
+import ../helpers { expected_field, findings, flip, inspect }
+
+with test_tabs
+
+// Starts an exercise whose students are called S0, S1 and so on.
+fn open_class(expected: Str, outputs: [Text]) -> BrowserTab {
+  tab = open_tab("/")
+  tab.click("New exercise")
+  tab.type(expected_field, expected)
+  var files = List<Text>()
+  for at, output in outputs {
+    files.push("S{at}.txt")
+    tab.add_file(files[at], "text/plain", output)
+  }
+
+  tab.drop_files(css(".roster"), files)
+  tab
+}
+
+fn outcomes(tab: BrowserTab) -> List<Text> { tab.texts(css("td .outcome")) }
+
+fn automatic(tab: BrowserTab) -> Text { tab.texts(css("option[value=auto]")).join("") }
+
+test "the wrong kind of division is Wrong on Auto, with Rounding on or off" {
+  tab = open_class("Each gets 3", ["Each gets 3.3333333333333335", "Each gets 2.5"])
+  if each(false, true) { flip(tab, "Rounding") }
+  expect outcomes(tab) == ["Wrong", "Wrong"]
+  expect tab.texts(css("#effect-rounding")) == ["Changes no result"]
+  expect automatic(tab) == "Auto: same value"
+  inspect(tab, "S1")
+  expect findings(tab) == [`Line 1, character 11: expected "3", but found "2".`]
+  expect tab.has_text(css(".message"), "Your output does not match yet.")
+}
