@@ -60,3 +60,9 @@ pub fn inserted(text: Str, at: Int, added: Char) -> Text {
   chars.insert(at, added)
   Text.from_chars(chars)
 }
+
+pub fn written_in(number: Str, digits: Str, point: Char) -> Text {
+  var written = number.replace(".", "{point}")
+  for value, digit in digits.char_list() { written = written.replace("{value}", "{digit}") }
+  written
+}

@@ -1,4 +1,4 @@
-import ./helpers { Piece, Slip, attempt_at, inserted, output_of }
+import ./helpers { Piece, Slip, attempt_at, inserted, output_of, written_in }
 import ./sample { example }
 
 fn outcomes(work: Exercise) -> List<Outcome> { mark_class(work).map(one => one.outcome) }
@@ -91,4 +91,34 @@ test "a right line in the wrong place isn't called the real mistake" {
 test "a count that's off by one is reported once, but a mistake behind a blank line still shows" {
   expect mark_class(class_of("1\n2\n3", "2\n3\n4"))[0].deeper() is none
   expect mark_class(class_of("5", "\n6"))[0].deeper()?.actual == difference.Place { line: 1 }
+}
+
+const trillion = 1_000_000_000_000
+
+fn with_12_places(trillionths: Int) -> Text {
+  (sign, size) = (if trillionths < 0 { "-" } else { "" }, trillionths.abs())
+  "{sign}{size / trillion}.{(size % trillion).zero_pad(12)}"
+}
+
+// In units of the tenth place, with halves going away from zero.
+fn value_at_10_places(trillionths: Int) -> Int {
+  (trillionths + if trillionths < 0 { -50 } else { 50 }) / 100
+}
+
+test "on Auto, a whole number can be matched just by one with its value at 10 places" (
+  whole: i16,
+  allowed: Allowances,
+  is_arabic: Bool,
+) {
+  due = Int(each(whole, 0)) * trillion
+  (digits, point) = if is_arabic { ("٠١٢٣٤٥٦٧٨٩", '٫') } else { ("0123456789", '.') }
+  for power in 0..=12 {
+    for error in [-51, -50, -49, -1, 0, 1, 49, 50, 51] {
+      printed = due + error * 10.pow(power)
+      output = written_in("2 get {with_12_places(printed)}", digits, point)
+      work = Exercise { ..class_of("2 get {due / trillion}", output), allowed }
+      is_different = value_at_10_places(printed) != value_at_10_places(due)
+      expect (outcomes(work) == [:wrong]) == is_different
+    }
+  }
 }

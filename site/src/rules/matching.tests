@@ -1,6 +1,6 @@
 import unicode
 import ./allowances { Allowance, lenient, strict }
-import ./helpers { Piece, Slip, all_texts, attempt_at, inserted, output_of }
+import ./helpers { Piece, Slip, all_texts, attempt_at, inserted, output_of, written_in }
 
 fn passes(expected: Str, actual: Str, allowed: Allowances) -> Bool {
   matches(lines.read(expected, 2), lines.read(actual, 2), allowed)
@@ -52,12 +52,6 @@ test "numbers round alike in any digits just when they do in Western ones" {
         == passes(expected, actual, allowed)
     }
   }
-}
-
-fn written_in(number: Str, digits: Str, point: Char) -> Text {
-  var written = number.replace(".", "{point}")
-  for value, digit in digits.char_list() { written = written.replace("{value}", "{digit}") }
-  written
 }
 
 test "nothing excuses a wrong answer" {
