@@ -37,7 +37,7 @@ The page opens on an invented class. To mark your own:
 The brief leaves these open, so they're decided here:
 
 - CR LF and a last newline never count, since pasting doesn't preserve them. The page says so when they're the only difference.
-- Rounding is to as many places as the most precise expected number has, unless the mentor picks from 0 to 10. The search for the fewest allowances uses that setting, and tries no other.
+- Rounding is to as many places as the most precise expected number has, unless the mentor picks from 0 to 10. If no expected number is written with decimals, Auto uses 10 places and reads "Auto: same value", so it excuses `7.0` for `7`, but not `7.4`. The search for the fewest allowances uses that setting, and tries no other.
 - Characters are Unicode code points, counted from 1 in the order that they were printed, so a hidden mark or a vowel sign counts as one.
 - With Hidden marks allowed, a mark anywhere inside a line changes no pass or fail. One after the last newline makes an extra blank line.
 - Spacing doesn't excuse a gap that decides whether a minus is the sign of a zero, as in `a-0.0` for `a -0.0`, or whether a number is rounded, as in `1.239 e9` for `1.239e9` at 2 places. Otherwise, with Rounding too, `5 - 0.0` would pass for `5 0.0`. Which numbers those are depends on the decimal places, even while Rounding is off.
@@ -86,7 +86,7 @@ Given the tokens, these are proved:
 - Saving a student never gives two the same name, and while names differ, feedback looks up the student's own output.
 - Saving a student keeps everyone in the class but the one that it's told to replace, and keeps that one too if their output has changed. Putting a removed student back restores their output, and keeps everyone else.
 
-**Only tested:** which names count as the same, that the form and the files name the right student to replace, the automatic decimal places, and adding up the counts on the switches.
+**Only tested:** which names count as the same, that the form and the files name the right student to replace, the automatic decimal places, and adding up the counts on the switches. That Auto excuses just the same value for a whole number is tested against arithmetic, with drawn numbers and allowances.
 
 ### The place of a difference
 

@@ -26,7 +26,13 @@ pub data Exercise {
 
 pub Exercise is Json
 
-pub fn Exercise.places(self) -> Size { @chosen_places else lines.most_places(@expected) }
+pub fn Exercise.places(self) -> Size { @chosen_places else @expected_places() else max_places }
+
+// This is none if every expected number is whole, since a 7 doesn't say that 7.4 is near enough.
+pub fn Exercise.expected_places(self) -> Size? {
+  most = lines.most_places(@expected)
+  if most == 0 { none } else { most }
+}
 
 pub fn Exercise.position_of(self, name: Str) -> Int? {
   @students.find_where(student => student.name == name)

@@ -2,7 +2,6 @@
 import ../desk
 import ../rules/allowances { Allowance }
 import ../rules/exercise { Places, max_places }
-import ../rules/lines
 import ../rules/marking
 
 table illustration(allowance: Allowance) -> (Str, Str) {
@@ -73,7 +72,8 @@ view Effect(allowance: Allowance) {
 }
 
 view PlacesField() {
-  live automatic = lines.most_places(desk.work.expected)
+  live automatic: Text =
+    desk.work.expected_places().map(places => places.with_noun("place", "places")) else "same value"
   live chosen: Text = desk.work.chosen_places.map(places => "{places}") else "auto"
 
   <select
@@ -81,7 +81,7 @@ view PlacesField() {
     value={@chosen}
     on.change={desk.set_places(read_places(value))}
   >
-    <option value="auto">"Auto: {@automatic.with_noun("place", "places")}"</option>
+    <option value="auto">"Auto: {@automatic}"</option>
     for places in 0..=max_places {
       <option value="{places}">{places.with_noun("place", "places")}</option>
     }

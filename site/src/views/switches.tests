@@ -32,3 +32,30 @@ test "the wrong kind of division is Wrong on Auto, with Rounding on or off" {
   expect findings(tab) == [`Line 1, character 11: expected "3", but found "2".`]
   expect tab.has_text(css(".message"), "Your output does not match yet.")
 }
+
+test "Auto excuses just the same value for a whole number" {
+  tab = open_class("7", ["7.0", "6.999999999999999", "7.00000000004", "7.00000000005", "7.4"])
+  expect outcomes(tab) == ["Near miss", "Near miss", "Near miss", "Wrong", "Wrong"]
+  expect tab.texts(css("td .need")) == ["Rounding", "Rounding", "Rounding"]
+  expect tab.texts(css("#effect-rounding")) == ["3 more would pass"]
+  flip(tab, "Rounding")
+  expect outcomes(tab) == ["Accepted", "Accepted", "Accepted", "Wrong", "Wrong"]
+}
+
+test "a mentor can still pick 0 places, which outlasts a reload" {
+  tab = open_class("0", ["-0.0", "-0.4"])
+  flip(tab, "Rounding")
+  expect outcomes(tab) == ["Accepted", "Wrong"]
+  tab.type("Decimal places", "0 places")
+  expect outcomes(tab) == ["Accepted", "Accepted"]
+  tab.reload()
+  expect outcomes(tab) == ["Accepted", "Accepted"] and tab.value("Decimal places") == "0"
+}
+
+test "Auto follows an expected number that has decimal places" {
+  tab = open_class("7.0", ["7.04"])
+  flip(tab, "Rounding")
+  expect automatic(tab) == "Auto: 1 place" and outcomes(tab) == ["Accepted"]
+  tab.type(expected_field, "7.0000000000")
+  expect automatic(tab) == "Auto: 10 places" and outcomes(tab) == ["Wrong"]
+}
