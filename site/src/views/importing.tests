@@ -70,3 +70,14 @@ test "a direction mark in a file's name doesn't make a second student" {
   tab.click("Edit")
   expect tab.value("Name") == "Amal" and tab.value(output_field) == "5"
 }
+
+test "an endless loop's file doesn't stop the rest of the class from being saved" {
+  set_time_limit(120s)
+  tab = open_tab("/")
+  tab.add_file("loop.txt", "text/plain", "Bread x 4: 1.40\n".repeat(400_000))
+  tab.add_file("Zaid.txt", "text/plain", "7")
+  tab.drop_files(css(".roster"), ["loop.txt", "Zaid.txt"])
+  expect not tab.screen().contains("aren't saved")
+  tab.reload()
+  expect names(tab).has("Zaid") and not names(tab).has("loop")
+}
