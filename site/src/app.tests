@@ -1,5 +1,6 @@
-import test_tabs { css, open_tab, role }
-import ./helpers { expected_field, flip, names, output_field, passes }
+import json
+import test_tabs { BrowserTab, css, open_tab, role }
+import ./helpers { expected_field, flip, names, output_field, passes, paste_over, saved }
 
 with test_tabs
 
@@ -116,8 +117,7 @@ test "a double click on a button saves just what a single one does" {
 
   once.click(button)
   twice.double_click(button)
-  saved = once.stored(:local, "workbook") else panic("nothing was saved")
-  expect twice.stored(:local, "workbook") == saved
+  expect saved(once) is not none and saved(twice) == saved(once)
 }
 
 test "the page says that work is saved only while it is" {
@@ -167,4 +167,41 @@ test "after Save, a reload asks first just when the browser couldn't store it" {
   tab.click("Save")
   tab.reload()
   expect tab.browser_messages().has("Leave site?") == is_full
+}
+
+type Route = file | new_student | edited_student | expected
+
+fn offer(tab: BrowserTab, route: Route, output: Str) {
+  match route {
+    :file => {
+      tab.add_file("Lina.txt", "text/plain", output)
+      tab.drop_files(css(".roster"), ["Lina.txt"])
+    }
+    :new_student | :edited_student => {
+      tab.click(if route == :new_student { "Add student" } else { "Edit" })
+      tab.type("Name", "Lina")
+      paste_over(tab, output_field, output)
+      tab.press_in("Name", "enter")
+    }
+    :expected => paste_over(tab, expected_field, output)
+  }
+}
+
+test "by every route, an output is saved whole if it fits, and otherwise nothing is saved" {
+  set_time_limit(180s)
+  tab = open_tab("/")
+  count = each(100_000, 100_001)
+
+  // These five code points are another number of bytes, of UTF-16 units and of drawn letters.
+  output: Text = "😀مَ\u{200F}\n{"x".repeat(count - 5)}"
+  offer(tab, Route.all[each(0..Route.all.size)], output)
+  if count == 100_000 {
+    expect (saved(tab) else "").contains(json.encode(output))
+  } else {
+    expect saved(tab) is none
+  }
+
+  for part in ["at most 100,000 characters", "may be stuck in a loop", "just its first lines"] {
+    expect tab.screen().contains(part) == (count > 100_000)
+  }
 }

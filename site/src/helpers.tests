@@ -17,3 +17,10 @@ pub const output_field = "What their program printed"
 pub fn names(tab: BrowserTab) -> List<Text> { tab.texts(css("td .row-link")) }
 
 pub fn outcome(tab: BrowserTab) -> Text { tab.texts(css(".inspector .outcome")).join("") }
+
+pub fn paste_over(tab: BrowserTab, field: Str, text: Str) {
+  tab.press_in(field, "ctrl+a")
+  tab.paste(field, text)
+}
+
+pub fn saved(tab: BrowserTab) -> Text? { tab.stored(:local, "workbook") }

@@ -4,6 +4,7 @@ import json { Json }
 import unicode
 import ./allowances { Allowances, strict }
 import ./characters { is_hidden }
+import ./length { fits }
 import ./lines
 
 pub const max_places = 10
@@ -62,6 +63,13 @@ pub spec fn are_distinct(class: [Student]) -> Bool {
 pub fn Exercise.put(edit self, take student: Student, former: Student? = none) -> Bool {
   // No output is lost but the very one that the mentor chose to replace.
   claim every other in old @students { other == former or @students.has(other) }
+
+  // No output that's over the limit gets in, even as a second copy of one that's already there.
+  claim every output: Text {
+    fits(output)
+      or @students.count(one => one.output == output)
+        <= (old @students).count(one => one.output == output)
+  }
 
   claim result == not (old self).is_taken(old student.name, former)
   claim if result { @students.has(old student) }
