@@ -51,6 +51,15 @@ The brief leaves these open, so they're decided here:
 - Escape and leaving the page ask first if the student form has changes. If the browser can't save, the page says so until it can, and asks before it's left.
 - Files may be UTF-8, whose byte order mark counts as a hidden mark, or UTF-16 as PowerShell writes it.
 
+### Outputs that are too long
+
+An output may have at most 100,000 characters, with each CR and LF counting as one. A longer one is refused whole, and never cut short. The browser turns a pasted CR LF into LF before it's counted.
+
+- A file is left out and named, and the others open as usual. Only the first 400 KB of a larger one are read, to tell a long output from a file that isn't text.
+- The student form keeps the text, and can't be saved until it's shortened.
+- The expected output's field keeps the text, whatever another tab saves there, until a reload or a change of exercise. Meanwhile the last one that fitted stays saved, and marks the class.
+- A longer output that was saved before the limit still opens and is marked, and its student can be renamed, removed and brought back by Undo. An edit to its text is saved only once it fits.
+
 ## Questions for the owner
 
 Each of these can harm a student or a mentor, and the brief doesn't settle it.
@@ -87,6 +96,15 @@ Given the tokens, these are proved:
 - Saving a student keeps everyone in the class but the one that it's told to replace, and keeps that one too if their output has changed. Putting a removed student back restores their output, and keeps everyone else.
 
 **Only tested:** which names count as the same, that the form and the files name the right student to replace, the automatic decimal places, and adding up the counts on the switches. That Auto excuses just the same value for a whole number is tested against arithmetic, with drawn numbers and allowances.
+
+### The limit on length
+
+These are proved:
+
+- Saving a student never adds an output that's over the limit, not even a second copy of an old one. A refusal leaves the exercise as it was, and an output that fits is only refused if the name is taken.
+- Reading a file never gives an output that's over the limit.
+
+**Only tested:** the limit on the expected output, that a file which fits is read whole, that an old long output can be renamed, and that the page has no way round these checks. Files, the form and the expected output's field are each tried at the limit and one past it.
 
 ### The place of a difference
 

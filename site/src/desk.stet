@@ -4,6 +4,7 @@ import widgets/toasts
 import ./feedback/phrases { Language }
 import ./rules/allowances { Allowance }
 import ./rules/exercise { Exercise, Places, Student }
+import ./rules/length { fits }
 import ./rules/marking
 import ./rules/sample
 import ./rules/workbook { Workbook }
@@ -63,7 +64,12 @@ fn change_exercise<R: Owned>(id: Int, make_change: fn(edit Exercise) -> R) -> R?
 
 pub fn set_title(title: Text) { change(it => it.title = copy title) }
 
-pub fn set_expected(expected: Text) { change(it => it.expected = copy expected) }
+// Returns false, and saves nothing, for a new output that's too long.
+pub fn set_expected(expected: Text) -> Bool {
+  if not fits(expected) { return expected == @work.expected }
+  change(it => it.expected = copy expected)
+  true
+}
 
 pub fn set_places(places: Places?) { change(it => it.chosen_places = places) }
 
@@ -77,7 +83,7 @@ pub fn set_allowed(allowance: Allowance, is_allowed: Bool) {
   )
 }
 
-// Returns false if another tab has just taken the name, or deleted the exercise.
+// Returns false if `put` refuses the student, or another tab has just deleted the exercise.
 pub fn save_student(student: Student, former: Student?) -> Bool {
   @chosen_name = student.name
   change_exercise(@work.id, it => it.put(student, former)) else false

@@ -1,4 +1,7 @@
-import test_tabs { BrowserTab, css, role }
+import json
+import test_tabs { BrowserTab, css, open_tab, role }
+import ./rules/exercise { Exercise }
+import ./rules/workbook { Workbook }
 
 pub const expected_field = "What a correct program prints"
 
@@ -24,3 +27,14 @@ pub fn paste_over(tab: BrowserTab, field: Str, text: Str) {
 }
 
 pub fn saved(tab: BrowserTab) -> Text? { tab.stored(:local, "workbook") }
+
+pub fn open_saved(work: Exercise) -> BrowserTab {
+  tab = open_tab("/")
+  tab.store(:local, "workbook", json.encode(Workbook { exercises: [work] }))
+  tab.reload()
+  tab
+}
+
+pub fn says_too_long(tab: BrowserTab) -> Bool {
+  tab.texts(role(:alert)).any(notice => notice.contains("too long"))
+}

@@ -59,7 +59,8 @@ pub spec fn are_distinct(class: [Student]) -> Bool {
 }
 
 // Stores a student in place of `former`, if that one is still there unchanged, or else at the end
-// of the class. Returns false, and changes nothing, if anyone else has the name.
+// of the class. Returns false, and changes nothing, if anyone else has the name or the output is
+// too long.
 pub fn Exercise.put(edit self, take student: Student, former: Student? = none) -> Bool {
   // No output is lost but the very one that the mentor chose to replace.
   claim every other in old @students { other == former or @students.has(other) }
@@ -71,13 +72,15 @@ pub fn Exercise.put(edit self, take student: Student, former: Student? = none) -
         <= (old @students).count(one => one.output == output)
   }
 
-  claim result == not (old self).is_taken(old student.name, former)
+  claim result
+    == not ((old self).is_taken(old student.name, former)
+      or (old self).is_too_long(old student.output, former))
   claim if result { @students.has(old student) }
   claim result or identical(self, old self)
   claim if are_distinct(old @students) { are_distinct(@students) }
 
   position = @students.find_where(other => other == former)
-  if @is_taken(student.name, former) { return false }
+  if @is_taken(student.name, former) or @is_too_long(student.output, former) { return false }
   if position is some(at) { @students[at] = student } else { @students.push(student) }
   true
 }
@@ -86,9 +89,18 @@ pub fn Exercise.is_taken(self, name: Str, former: Student?) -> Bool {
   @namesakes(name).any(holder => holder != former)
 }
 
+// An output from before there was a limit may stay with its student, even under a new name.
+pub fn Exercise.is_too_long(self, output: Text?, former: Student?) -> Bool {
+  claim if result { output is some(text) and not fits(text) }
+
+  if former is some(kept) and kept.output == output and @students.has(kept) { return false }
+  output is some(text) and not fits(text)
+}
+
 pub fn Exercise.remove(edit self, name: Str) { @students.retain(student => student.name != name) }
 
 // Puts back a student who was removed, and returns their name, which gets a number if it's taken.
+// Their output isn't new, so it may be of any length.
 pub fn Exercise.restore(edit self, student: Student) -> Text {
   claim @students.has(Student { name: result, output: student.output })
   claim every other in old @students { @students.has(other) }
@@ -96,11 +108,12 @@ pub fn Exercise.restore(edit self, student: Student) -> Text {
   claim if are_distinct(old @students) { are_distinct(@students) }
 
   var name = student.name, number = 1
-  while not @put(Student { ..student, name }) {
+  while @is_taken(name, none) {
     number += 1
     name = "{student.name} ({number})"
   }
 
+  @students.push(Student { ..student, name })
   name
 }
 

@@ -3,3 +3,6 @@
 pub const max_characters = 100_000
 
 pub fn fits(output: Str) -> Bool { output.char_count() <= max_characters }
+
+pub const advice = "An output may have at most {max_characters.with_commas()} characters. "
+  + "The program may be stuck in a loop, so try pasting just its first lines."

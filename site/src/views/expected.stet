@@ -1,13 +1,15 @@
 import ../desk
+import ../rules/length
 import ./output_field { OutputField }
 
 pub view ExpectedOutput() {
   var draft = desk.work.expected
+  var is_refused = false
 
   task follow_other_tabs {
     restart on desk.work.expected
 
-    @draft = desk.work.expected
+    if not @is_refused { @draft = desk.work.expected }
   }
 
   <section class="panel expected" aria-labelledby="expected-title">
@@ -19,8 +21,14 @@ pub view ExpectedOutput() {
       aria-label="What a correct program prints"
       placeholder="Paste what a correct program prints"
       value={edit @draft}
-      on.input={desk.set_expected(@draft)}
+      on.input={@is_refused = not desk.set_expected(@draft)}
     />
+    if @is_refused {
+      <p class="danger" role="alert">
+        "This is too long to save. {length.advice} "
+        "The class is still marked against the last expected output that fitted, which stays saved."
+      </p>
+    }
     <small class="muted">
       "Windows line endings and a last newline never count, since pasting loses them."
     </small>

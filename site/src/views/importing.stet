@@ -3,7 +3,8 @@ import widgets/dialog
 import widgets/toasts
 import ../desk
 import ../rules/exercise { Exercise, Student }
-import ../rules/output_files
+import ../rules/length
+import ../rules/output_files { Refusal, max_bytes }
 
 pub action open_files(files: List<File>) {
   queue if running
@@ -27,17 +28,28 @@ fn read_students(files: [File]) -> List<Student> {
   var batch = Exercise {}
   for file in files {
     name = Files.name(file)
-    bytes = await Files.read_bytes(file)
-    if bytes is some(content) and output_files.student_from(name, content) is some(student) {
-      if not batch.put(student) {
-        warn("Left out {name}, since another file is for the same student.")
-      }
-    } else {
-      warn("Left out {name}, which couldn't be read as text.")
+    student = await read_student(file) catch refusal {
+      warn(match refusal {
+        :not_text => "Left out {name}, which couldn't be read as text."
+        :too_long => "Left out {name}, which is too long. {length.advice}"
+      })
+
+      continue
+    }
+
+    if not batch.put(student) {
+      warn("Left out {name}, since another file is for the same student.")
     }
   }
 
   batch.students
+}
+
+// The start of a huge file is enough to refuse it, and reading it all could freeze the page.
+fn read_student(file: File) -> Student {
+  part = if Files.size(file) > max_bytes { Files.slice(file, 0, max_bytes + 1) } else { file }
+  bytes = await Files.read_bytes(part) else fail Refusal.not_text
+  output_files.student_from(Files.name(file), bytes)
 }
 
 fn warn(problem: Str) { toasts.show(problem, kind: :warning, duration: 0s) }

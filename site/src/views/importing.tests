@@ -1,5 +1,8 @@
+import json
 import test_tabs { css, open_tab }
-import ../helpers { expected_field, findings, inspect, names, output_field, passes }
+import ../helpers { expected_field, findings, inspect, names, output_field, passes, saved }
+import ../rules/sample { example }
+import ../rules/workbook { Workbook }
 
 with test_tabs
 
@@ -80,4 +83,33 @@ test "an endless loop's file doesn't stop the rest of the class from being saved
   expect not tab.screen().contains("aren't saved")
   tab.reload()
   expect names(tab).has("Zaid") and not names(tab).has("loop")
+}
+
+test "files that are too long are named and replace nothing, and the others open as usual" {
+  set_time_limit(120s)
+  tab = open_tab("/")
+  tab.add_file("Amal.txt", "text/plain", "x".repeat(100_001))
+  tab.add_file("loop.txt", "text/plain", "Bread x 4: 1.40\n".repeat(400_000))
+  tab.add_file("Zaid.txt", "text/plain", "٧".repeat(100_000))
+  tab.drop_files(css(".roster"), ["Amal.txt", "loop.txt", "Zaid.txt"])
+  expect tab.is_visible("Opened 1 output") and not tab.is_visible("Replace")
+  for file in ["Amal.txt", "loop.txt"] {
+    expect tab.screen().contains("Left out {file}, which is too long.")
+  }
+
+  tab.reload()
+  expect names(tab).has("Zaid")
+  expect json.decode<Workbook>(saved(tab) else "").exercises[0].students
+    == example.students + [Student { name: "Zaid", output: "٧".repeat(100_000) }]
+}
+
+test "a 17 MB output is too long, and a large photo isn't blamed on a loop" {
+  set_time_limit(120s)
+  tab = open_tab("/")
+  tab.add_file("loop.txt", "text/plain", "٧".repeat(8_500_000))
+  tab.add_file("photo.jpg", "image/jpeg", List.filled(500_000, u8(0xFF)))
+  tab.drop_files(css(".roster"), ["loop.txt", "photo.jpg"])
+  expect tab.screen().contains("Left out loop.txt, which is too long.")
+  expect tab.is_visible("Left out photo.jpg, which couldn't be read as text.")
+  expect saved(tab) is none
 }

@@ -3,6 +3,7 @@ import router
 import widgets/dialog
 import ../desk
 import ../rules/exercise { Student }
+import ../rules/length
 import ./output_field { OutputField }
 
 var is_open = false
@@ -17,7 +18,8 @@ live pasted: Text? = if @output.is_empty() and not @printed_nothing { none } els
 live has_changes = @is_open and (@name != (@original?.name else "") or @pasted != @original?.output)
 live is_outdated = @original is some(student) and not desk.work.students.has(student)
 live is_taken = desk.work.is_taken(@name, @original)
-live can_save = not @name.is_blank() and not @is_taken
+live is_too_long = desk.work.is_too_long(@pasted, @original)
+live can_save = not @name.is_blank() and not @is_taken and not @is_too_long
 
 // Another tab may delete the exercise, and the form mustn't then save into a different one.
 task close_with_exercise {
@@ -100,6 +102,9 @@ view Fields() {
     <label for="student-output">"What their program printed"</label>
     <OutputField id="student-output" placeholder="Paste it just as it is" value={edit @output}/>
   </div>
+  if @is_too_long {
+    <p class="danger" role="alert">"This is too long to save. {length.advice}"</p>
+  }
   if @output.is_empty() {
     <label>
       <input type="checkbox" checked={edit @printed_nothing}/>

@@ -1,7 +1,10 @@
+import json
 import test_tabs { open_tab }
 import ../helpers {
-  expected_field, findings, inspect, inspected, names, outcome, output_field, passes,
+  expected_field, findings, inspect, inspected, names, open_saved, outcome, output_field, passes,
+  paste_over, saved, says_too_long,
 }
+import ../rules/exercise { Exercise }
 
 with test_tabs
 
@@ -119,4 +122,57 @@ test "Save and next goes on through the class, though a name was typed with a sp
   tab.type("Name", "Amal K ")
   tab.click("Save and next")
   expect tab.value("Name") == "Bashir"
+}
+
+test "an overlong output stays in the form, and can't be saved until it's shortened" {
+  tab = open_tab("/")
+  tab.click("Add student")
+  tab.type("Name", "Lina")
+  tab.paste(output_field, "x".repeat(100_001))
+  expect says_too_long(tab) and tab.is_disabled("Save") and tab.is_disabled("Save and next")
+  tab.press_in("Name", "enter")
+  expect tab.value(output_field) == "x".repeat(100_001) and saved(tab) is none
+  tab.press_in(output_field, "backspace")
+  expect not says_too_long(tab)
+  tab.click("Save")
+  expect inspected(tab) == "Lina" and outcome(tab) == "Wrong"
+}
+
+// These 150,000 characters include line endings that a text field would change.
+const old_output = "{"x".repeat(998)}\r\n".repeat(150)
+
+const old_exercise = Exercise {
+  expected: "7",
+  students: [Student { name: "Lina", output: old_output }],
+}
+
+test "a longer output that's already saved is marked, and outlasts a new name, Remove and Undo" {
+  set_time_limit(120s)
+  tab = open_saved(old_exercise)
+  expect outcome(tab) == "Wrong"
+  tab.click("Edit")
+  tab.type("Name", "Lina K")
+  expect not says_too_long(tab)
+  tab.click("Save")
+  tab.click("Remove Lina K")
+  expect names(tab).is_empty()
+  tab.click("Undo")
+  expect names(tab) == ["Lina K"] and (saved(tab) else "").contains(json.encode(old_output))
+}
+
+test "a longer output that's already saved can't be edited or copied into another" {
+  set_time_limit(120s)
+  (tab, other) = (open_saved(old_exercise), open_tab("/"))
+  tab.click("Edit")
+  if each("edited", "copied") == "edited" {
+    tab.press_in(output_field, "y")
+  } else {
+    other.click("Edit")
+    other.type("Name", "Lina K")
+    other.click("Save")
+  }
+
+  before = saved(tab)
+  tab.press_in("Name", "enter")
+  expect says_too_long(tab) and saved(tab) == before
 }
