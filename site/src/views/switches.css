@@ -25,6 +25,10 @@ label::before { content: ""; position: absolute; inset: 0 }
 input, select { position: relative }
 select { justify-self: start; width: auto; max-width: 100%; min-height: 0; height: 1.6rem; padding-block: 0; font-size: 0.8rem }
 
+@media (max-width: 26rem) {
+  select { padding-inline: 0.25rem 1.4rem; font-size: 0.75rem }
+}
+
 .illustration, .effect, .fair-note { color: var(--muted-foreground); font-size: 0.8rem }
 .illustration bdi { padding: 0.1rem 0.25rem; border-radius: 0.25rem; background: var(--secondary); color: var(--foreground); font: 0.75rem var(--mono) }
 .on .illustration bdi { background: var(--card) }
