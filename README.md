@@ -34,13 +34,13 @@ The page opens on an invented class. To mark your own:
 - Ignoring line order never excuses a missing or repeated line.
 - Feedback points to the exact line and character in the student's original text, with invisible characters made visible.
 
-The brief leaves these open, so they're decided here:
+Beyond the brief:
 
-- CR LF and a last newline never count, since pasting doesn't preserve them. The page says so when they're the only difference.
+- CR LF and a last newline never count, since pasting doesn't preserve them. When they're the only difference, just the mentor gets a note, since a warning to the student would often be false.
 - Rounding is to as many places as the most precise expected number has, unless the mentor picks from 0 to 10. If no expected number is written with decimals, Auto uses 10 places and reads "Auto: same value", so it excuses `7.0` for `7`, but not `7.4`. The search for the fewest allowances uses that setting, and tries no other.
 - Characters are Unicode code points, counted from 1 in the order that they were printed, so a hidden mark or a vowel sign counts as one.
-- With Hidden marks allowed, a mark anywhere inside a line changes no pass or fail. One after the last newline makes an extra blank line.
-- Spacing doesn't excuse a gap that decides whether a minus is the sign of a zero, as in `a-0.0` for `a -0.0`, or whether a number is rounded, as in `1.239 e9` for `1.239e9` at 2 places. Otherwise, with Rounding too, `5 - 0.0` would pass for `5 0.0`. Which numbers those are depends on the decimal places, even while Rounding is off.
+- With Hidden marks allowed, a mark anywhere inside a line changes no pass or fail. One after the last newline makes an extra blank line, so it needs Blank lines too. A lone CR is a hidden mark, so `1‹CR›2` can pass for `12`.
+- Rounding excuses `x -0.0` for `x 0.0`, at a cost to Spacing. That doesn't excuse a gap that decides whether a minus is the sign of a zero, as in `a-0.0` for `a -0.0`, or whether a number is rounded, as in `1.239 e9` for `1.239e9` at 2 places. Otherwise, with Rounding too, `5 - 0.0` would pass for `5 0.0`. Which numbers those are depends on the decimal places, even while Rounding is off: with "0 places" picked, `x-0.4` fails for `x -0.4`.
 - A number is digits, with single points between them. A comma, a row of dots or an exponent's `e` ends it.
 - Rounding drops the point of a whole number, so it excuses both `٥.٠` and `٥٫٠` for `٥`, and for each other.
 - Characters that a font may leave blank, such as the empty Braille cell and private or unassigned ones, are shown by their code. Unless they're spaces or hidden marks, no allowance excuses them.
@@ -60,16 +60,11 @@ An output may have at most 100,000 characters, with each CR and LF counting as o
 - The expected output's field keeps the text, whatever another tab saves there, until a reload or a change of exercise. Meanwhile the last one that fitted stays saved, and marks the class.
 - A longer output that was saved before the limit still opens and is marked, and its student can be renamed, removed and brought back by Undo. An edit to its text is saved only once it fits.
 
-## Questions for the owner
+## Its limits
 
-Each of these can harm a student or a mentor, and the brief doesn't settle it.
-
-- **Should Rounding excuse `7.4` for `7`?** When every expected number is whole, Auto rounds to 0 places, so it does, and with Rounding off the student is told that only the printing differs. Auto could accept just `7.0` there.
-- **Should Rounding read more ways to write a number?** It excuses none of `-0` or `5.55e-17` for `0`, `.250` for `.25`, or `1,999.999` for `2,000.00`. Spacing does excuse `1, 250` for `1,250`, and `1.5 e9` for `1.5e9`. Taking a comma as part of a number would misread lists such as `[1,250]`.
-- **Which matters more, `x-0.0` for `x -0.0`, or `x -0.0` for `x 0.0`?** Only the second is excused, as explained above. At 0 places, that also fails `x-0.4` for `x -0.4`.
-- **Should Hidden marks excuse a mark after the last newline?** It needs Blank lines too. Excusing it would change what counts as a line. It does excuse a line break that isn't LF or CR LF, so `1‹CR›2` passes for `12`.
-- **Does the school's checker mind line endings or a last newline?** If so, a student whom it fails can be sent "Well done!", since only the mentor sees the note about them.
-- **Is one browser's storage enough?** It holds about 5 MB, has no backup, and can lose the last minute of work if the browser is killed. There's no limit on an output's size, so one from an endless loop can stop all saving, and slow the page, until it's removed.
+- No other way of writing a number is read. Rounding excuses none of `-0` or `5.55e-17` for `0`, `.250` for `.25`, or `1,999.999` for `2,000.00`. Spacing does excuse `1, 250` for `1,250`, and `1.5 e9` for `1.5e9`.
+- There's no export or backup. The browser's storage holds about 5 MB for all exercises together, so some 50 outputs at the limit would fill it. It can lose the last minute of work if the browser is killed.
+- A field is slow with a huge paste in it: 400,000 lines took about ten seconds to show. As a file, they're refused at once.
 
 ## What's proved, and what's only tested
 
