@@ -33,11 +33,14 @@ The page opens on an invented class. To mark your own:
 - The same allowances apply to every student in an exercise.
 - Ignoring line order never excuses a missing or repeated line.
 - Feedback points to the exact line and character in the student's original text, with invisible characters made visible.
+- A student passes only if every test that counts passes, under the exercise's one set of allowances.
+- An output is only ever marked against, and quoted for, the test that it was given for, even if another tab removes tests meanwhile.
+- Adding, editing or removing a test never changes another test's result.
 
 Beyond the brief:
 
 - CR LF and a last newline never count, since pasting doesn't preserve them. When they're the only difference, just the mentor gets a note, since a warning to the student would often be false.
-- Rounding is to as many places as the most precise expected number has, unless the mentor picks from 0 to 10. If no expected number is written with decimals, Auto uses 10 places and reads "Auto: same value", so it excuses `7.0` for `7`, but not `7.4`. The search for the fewest allowances uses that setting, and tries no other.
+- Rounding is to as many places as the test's most precise expected number has, unless the mentor picks from 0 to 10. If no expected number is written with decimals, Auto uses 10 places and reads "Auto: same value", so it excuses `7.0` for `7`, but not `7.4`. It reads "Auto: by test" if the tests that count differ in this. The search for the fewest allowances uses that setting, and tries no other.
 - Characters are Unicode code points, counted from 1 in the order that they were printed, so a hidden mark or a vowel sign counts as one.
 - With Hidden marks allowed, a mark anywhere inside a line changes no pass or fail. One after the last newline makes an extra blank line, so it needs Blank lines too. A lone CR is a hidden mark, so `1‹CR›2` can pass for `12`.
 - Rounding excuses `x -0.0` for `x 0.0`, at a cost to Spacing. That doesn't excuse a gap that decides whether a minus is the sign of a zero, as in `a-0.0` for `a -0.0`, or whether a number is rounded, as in `1.239 e9` for `1.239e9` at 2 places. Otherwise, with Rounding too, `5 - 0.0` would pass for `5 0.0`. Which numbers those are depends on the decimal places, even while Rounding is off: with "0 places" picked, `x-0.4` fails for `x -0.4`.
@@ -46,10 +49,32 @@ Beyond the brief:
 - Characters that a font may leave blank, such as the empty Braille cell and private or unassigned ones, are shown by their code. Unless they're spaces or hidden marks, no allowance excuses them.
 - A missing line is placed where it belongs, or just after the last line if order is ignored.
 - Feedback puts brackets round the character. On a line with Arabic in it, they go round a whole number, which would otherwise be drawn in the wrong order.
-- A student isn't marked until both outputs are there. Names in a class have to differ by more than case and hidden marks.
+- The close-up of an Arabic line runs from the right, but its numbers and Latin words read from the left.
+- A test isn't marked until both outputs are there. Names in a class have to differ by more than case and hidden marks.
 - A form or a file replaces an output only if it's still the one that the mentor saw. If a removed student's name has been taken, Undo brings them back with a number after it.
 - Escape and leaving the page ask first if the student form has changes. If the browser can't save, the page says so until it can, and asks before it's left.
 - Files may be UTF-8, whose byte order mark counts as a hidden mark, or UTF-16 as PowerShell writes it.
+
+### Tests
+
+An exercise has 1 to 10 tests, numbered in order. Each has an expected output and an optional input, which is never compared. An input of over 1,000 characters stays in its field, and isn't saved. A test with no expected output doesn't count, but keeps its number and its outputs. Removing a test asks first, drops its outputs and renumbers the rest. The only test can't be removed.
+
+A student's result is the first of these that applies:
+
+1. Not marked, if none of their tests is marked.
+2. Wrong, if any test is.
+3. Incomplete, if any test lacks their output.
+4. Near miss, if any test is.
+5. Accepted, if any test is.
+6. Exact.
+
+- Their fewest allowances are the smallest single combination that reconciles all their tests, and suggested additions work likewise. An Incomplete student gets neither. The tally and the switches count students, by this result.
+- Picking a student shows the first marked test that they fail, or else the first that needs an allowance. It doesn't change which expected output is showing.
+- A student gets one message, with their verdict and how many tests passed. It takes each failed test in order, with its number, input and difference, and names any that lacks an output. An Accepted student hears only of the first overlooked difference. If only test 1 counts, and it has no input, the message doesn't mention tests.
+- **Save and next** goes to the next student who lacks an output for a test that counts, or for any test while none counts.
+- `amal_haddad.2.txt` is for test 2. The number comes just before the extension, and may be in Arabic digits. A file with none is for the test whose expected output was showing when it was dropped. If its test doesn't exist, a file is left out and named. A drop asks once about replacing.
+- If another tab removes a test, an open form still saves the other outputs to their own tests. It keeps a new output for the removed test, and can't be saved until that's cleared.
+- Undo brings back a student's outputs for the tests that remain. An exercise for the same students starts with one empty test, and one that was saved before there were tests opens with one.
 
 ### Outputs that are too long
 
