@@ -13,7 +13,7 @@ test "the example class is marked, with the fewest allowances and the first diff
   expect tab.texts(css("td .need")).join(", ")
     == "Hidden marks, Arabic digits, Spacing, Rounding, Blank lines, Line order, Arabic digits"
   expect tab.texts(css("td .need.on")) == ["Spacing"]
-  expect tab.texts(css("td .needs.muted")) == ["None needed", "None is enough", "None is enough"]
+  expect tab.texts(css("td .needs.muted")) == ["None needed", "None would help", "None would help"]
   expect tab.texts(css("td .place")) == [
     "Line 4, char. 8", "–", "–", "Line 1, char. 15", "Line 1, char. 1", "Line 1, char. 9",
     "Line 1, char. 1", "Line 4, char. 1",

@@ -127,7 +127,7 @@ view Fewest(mark: Mark) {
     some(best) if best.count() > 0 => <AllowanceChips needed={best}/>
     some(_) => <span class="needs muted">"None needed"</span>
     none => <span class="needs muted">
-      if mark.outcome == :wrong { "None is enough" } else { "–" }
+      if mark.outcome == :wrong { "None would help" } else { "–" }
     </span>
   }
 }
