@@ -85,6 +85,10 @@ html, body { background: var(--paper) }
   tr:not(:hover, :has([aria-current])) { --row-background: var(--card) }
   :is(th, td) { text-align: start }
   th button { flex-direction: row; justify-content: start }
-  .marks { max-height: 36rem }
   .row-link { font-weight: 600 }
+}
+
+/* A phone draws no scroll bar, so the list only scrolls by itself when the details are beside it. */
+@media (min-width: 70rem) {
+  .roster .marks { max-height: 36rem }
 }

@@ -1,6 +1,9 @@
 import json
 import test_tabs { BrowserTab, css, open_tab, role }
-import ./helpers { expected_field, flip, names, output_field, passes, paste_over, saved }
+import ./helpers {
+  expected_field, flip, names, open_saved, output_field, passes, paste_over, saved,
+}
+import ./rules/exercise { Exercise, Student }
 
 with test_tabs
 
@@ -62,6 +65,15 @@ test "the page fits a phone, even with a long line" {
   expect not tab.overflows_horizontally(css("html"))
   tab.click("Both outputs")
   expect not tab.overflows_horizontally(css("html"))
+}
+
+test "on a phone, the class list has room for every student" {
+  students = List.filled_by(40, at => Student { name: "S{at.zero_pad(2)}" })
+  tab = open_saved(Exercise { students })
+  tab.resize(each(360, 800), 740)
+  expect names(tab).size == 40
+  (list, last) = (tab.bounding_box(css(".marks")), tab.bounding_box(role(:button, "S39")))
+  expect last.y + last.height <= list.y + list.height
 }
 
 test "the class can be sorted by result" {
