@@ -66,8 +66,8 @@ pub fn set_title(title: Text) { change(it => it.title = copy title) }
 
 // Returns false, and saves nothing, for a new output that's too long.
 pub fn set_expected(expected: Text) -> Bool {
-  if not fits(expected) { return expected == @work.expected }
-  change(it => it.expected = copy expected)
+  if not fits(expected) { return expected == @work.tests[0].expected }
+  change(it => it.tests[0].expected = copy expected)
   true
 }
 
@@ -107,7 +107,7 @@ pub fn save_outputs(seen: Exercise, students: [Student]) -> List<Text> {
   change_exercise(seen.id, it => {
     var left_out = List<Text>()
     for student in students {
-      former = seen.namesakes(student.name).first()
+      former = copy seen.namesakes(student.name).first()
       name = former?.name else student.name
       if not it.put(Student { ..student, name }, former) { left_out.push(name) }
     }

@@ -12,15 +12,21 @@ pub data Texts { expected: Text, actual: Text }
 
 pub fn texts_for(work: Exercise, name: Str) -> Texts {
   // Nobody is quoted a classmate's output.
-  claim result.expected == work.expected
-  claim result.actual.is_empty() or work.students.has(Student { name, output: result.actual })
+  claim result.expected == work.tests[0].expected
+  claim result.actual.is_empty() or any student in work.students {
+    student.name == name and student.output(work.tests[0].id) == result.actual
+  }
+
   claim if are_distinct(work.students) {
     every student in work.students {
-      if student.name == name { result.actual == (student.output else "") }
+      if student.name == name { result.actual == (student.output(work.tests[0].id) else "") }
     }
   }
 
-  Texts { expected: work.expected, actual: work.student(name)?.output else "" }
+  Texts {
+    expected: work.tests[0].expected,
+    actual: work.student(name)?.output(work.tests[0].id) else "",
+  }
 }
 
 // Returns none for a student who hasn't been marked.

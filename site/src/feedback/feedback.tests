@@ -1,6 +1,6 @@
 import unicode
 import ../rules/allowances { Allowances, strict }
-import ../rules/exercise { Student }
+import ../rules/exercise { Student, Test }
 import ../rules/helpers { Piece, Slip, attempt_at, output_of }
 import ../rules/sample { example }
 
@@ -10,7 +10,7 @@ fn message(work: Exercise, name: Str, language: Language = :english) -> Text {
 }
 
 fn told(expected: Str, actual: Str, allowed: Allowances, language: Language) -> List<Text> {
-  work = Exercise { expected, allowed, students: [Student { name: "Lina", output: actual }] }
+  work = Exercise { tests: [Test { expected }], allowed, students: [Student("Lina", actual)] }
   message(work, "Lina", language).lines().map(line => "{line}")
 }
 

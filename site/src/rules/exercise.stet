@@ -1,5 +1,5 @@
-// An exercise has one expected output and one set of allowances. A student has no allowances of
-// their own, so there's no way to treat one differently from the rest.
+// An exercise has some tests and one set of allowances. Neither a student nor a test has allowances
+// of its own, so there's no way to treat one differently from the rest.
 import json { Json }
 import unicode
 import ./allowances { Allowances, strict }
@@ -8,30 +8,83 @@ import ./length { fits }
 import ./lines
 
 pub const max_places = 10
+pub const max_tests = 10
 
 pub type Places = Int where 0 <= it <= max_places
 
-// `output` is none until it has been pasted, and empty if the program printed nothing.
-pub data Student { key name: Text, output: Text? = none }
-pub Student is Json
+// A test keeps its id when it's renumbered, and an id is never used again in its exercise.
+pub data Test { key id: Int = 0, expected: Text = "" }
+pub Test is Json
+
+pub type Tests = List<Test> where 1 <= it.size <= max_tests
+
+// Each output is kept under its test's id. It's absent until it has been pasted, and empty if the
+// program printed nothing.
+pub data Student { key name: Text, outputs: Map<Int, Text> = Map() }
+
+pub Student is Json {
+  version = 2
+  fn upgrade(take old: StudentV1) -> Student { Student(old.name, old.output) }
+}
 
 pub data Exercise {
   key id: Int = 0,
   title: Text = "",
-  expected: Text = "",
+  tests: Tests = [Test {}],
+  next_test_id: Int = 1,
   allowed: Allowances = strict,
-  // If this is none, rounding follows the expected output.
+  // If this is none, rounding follows each test's expected output.
   chosen_places: Places? = none,
   students: List<Student> = [],
 }
 
-pub Exercise is Json
+pub Exercise is Json {
+  version = 2
+  fn upgrade(take old: ExerciseV1) -> Exercise {
+    Exercise {
+      id: old.id,
+      title: old.title,
+      tests: [Test { expected: old.expected }],
+      allowed: old.allowed,
+      chosen_places: old.chosen_places,
+      students: old.students,
+    }
+  }
+}
 
-pub fn Exercise.places(self) -> Size { @chosen_places else @expected_places() else max_places }
+// These are what was saved before there were tests.
+data StudentV1 { key name: Text, output: Text? = none }
+pub StudentV1 is Json
+
+data ExerciseV1 {
+  key id: Int = 0,
+  title: Text = "",
+  expected: Text = "",
+  allowed: Allowances = strict,
+  chosen_places: Places? = none,
+  students: List<Student> = [],
+}
+
+pub ExerciseV1 is Json
+
+// The output is for the test that an exercise starts with.
+pub fn Student.new(name: Str, output: Text?) -> Student {
+  var student = Student { name }
+  if output is some(text) { student.outputs[0] = text }
+  student
+}
+
+pub fn Student.output(self, test_id: Int) -> Text? { @outputs.get(test_id) }
+
+pub fn Test.counts(self) -> Bool { not @expected.is_empty() }
+
+pub fn places_for(expected: Str, chosen: Places?) -> Size {
+  chosen else expected_places(expected) else max_places
+}
 
 // This is none if every expected number is whole, since a 7 doesn't say that 7.4 is near enough.
-pub fn Exercise.expected_places(self) -> Size? {
-  most = lines.most_places(@expected)
+pub fn expected_places(expected: Str) -> Size? {
+  most = lines.most_places(expected)
   if most == 0 { none } else { most }
 }
 
@@ -59,30 +112,35 @@ pub spec fn are_distinct(class: [Student]) -> Bool {
 }
 
 // Stores a student in place of `former`, if that one is still there unchanged, or else at the end
-// of the class. Returns false, and changes nothing, if anyone else has the name or the output is
+// of the class. Returns false, and changes nothing, if anyone else has the name or an output is
 // too long.
 pub fn Exercise.put(edit self, take student: Student, former: Student? = none) -> Bool {
   // No output is lost but the very one that the mentor chose to replace.
   claim every other in old @students { other == former or @students.has(other) }
 
   // No output that's over the limit gets in, even as a second copy of one that's already there.
-  claim every output: Text {
-    fits(output)
-      or @students.count(one => one.output == output)
-        <= (old @students).count(one => one.output == output)
+  claim every test_id: Int {
+    every output: Text {
+      fits(output)
+        or @students.count(one => one.output(test_id) == output)
+          <= (old @students).count(one => one.output(test_id) == output)
+    }
   }
 
-  claim result
-    == not ((old self).is_taken(old student.name, former)
-      or (old self).is_too_long(old student.output, former))
+  claim result == (old self).accepts(old student, former)
   claim if result { @students.has(old student) }
   claim result or identical(self, old self)
   claim if are_distinct(old @students) { are_distinct(@students) }
 
   position = @students.find_where(other => other == former)
-  if @is_taken(student.name, former) or @is_too_long(student.output, former) { return false }
+  if not @accepts(student, former) { return false }
   if position is some(at) { @students[at] = student } else { @students.push(student) }
   true
+}
+
+pub fn Exercise.accepts(self, student: Student, former: Student?) -> Bool {
+  not @is_taken(student.name, former)
+    and student.outputs.all((test_id, output) => not @is_too_long(test_id, output, former))
 }
 
 pub fn Exercise.is_taken(self, name: Str, former: Student?) -> Bool {
@@ -90,11 +148,14 @@ pub fn Exercise.is_taken(self, name: Str, former: Student?) -> Bool {
 }
 
 // An output from before there was a limit may stay with its student, even under a new name.
-pub fn Exercise.is_too_long(self, output: Text?, former: Student?) -> Bool {
-  claim if result { output is some(text) and not fits(text) }
+pub fn Exercise.is_too_long(self, test_id: Int, output: Str, former: Student?) -> Bool {
+  claim if result { not fits(output) }
 
-  if former is some(kept) and kept.output == output and @students.has(kept) { return false }
-  output is some(text) and not fits(text)
+  if former is some(kept) and kept.output(test_id) == output and @students.has(kept) {
+    return false
+  }
+
+  not fits(output)
 }
 
 pub fn Exercise.remove(edit self, name: Str) { @students.retain(student => student.name != name) }
@@ -102,7 +163,7 @@ pub fn Exercise.remove(edit self, name: Str) { @students.retain(student => stude
 // Puts back a student who was removed, and returns their name, which gets a number if it's taken.
 // Their output isn't new, so it may be of any length.
 pub fn Exercise.restore(edit self, student: Student) -> Text {
-  claim @students.has(Student { name: result, output: student.output })
+  claim @students.has(Student { name: result, outputs: student.outputs })
   claim every other in old @students { @students.has(other) }
   claim if not (old self).is_taken(student.name, none) { result == student.name }
   claim if are_distinct(old @students) { are_distinct(@students) }
@@ -120,5 +181,5 @@ pub fn Exercise.restore(edit self, student: Student) -> Text {
 // The next student after this one whose output hasn't been pasted, going round the class.
 pub fn Exercise.next_waiting(self, name: Str) -> Student? {
   at = try @position_of(name)
-  (@students[at + 1..] + @students[..at]).first_where(student => student.output is none)
+  (@students[at + 1..] + @students[..at]).first_where(student => student.outputs.is_empty())
 }

@@ -2,7 +2,7 @@
 import ./allowances { Allowance, Allowances, lenient, strict }
 import ./difference { Difference, first_difference }
 import ./exactness { is_first_difference, is_wrong_in_any_order }
-import ./exercise { Exercise, Student }
+import ./exercise { Exercise, Student, places_for }
 import ./lines { Line }
 import ./matching { Gist, allowing_more_keeps_a_match, gist, gists, matches }
 import ./search { suffices }
@@ -60,31 +60,31 @@ pub fn mark_class(work: Exercise) -> List<Mark> {
 
   claim every i in 0..result.size { is_mark_of(result[i], work, work.students[i]) }
 
-  places = work.places()
-  expected = lines.read(work.expected, places)
-  work.students.map(student => match student.output {
-    some(output) if not work.expected.is_empty() =>
+  places = places_for(work.tests[0].expected, work.chosen_places)
+  expected = lines.read(work.tests[0].expected, places)
+  work.students.map(student => match student.output(work.tests[0].id) {
+    some(output) if not work.tests[0].expected.is_empty() =>
       mark(student.name, expected, lines.read(output, places), work.allowed)
     else => Mark { name: student.name }
   })
 }
 
 spec fn deserves_pass(work: Exercise, student: Student) -> Bool {
-  not work.expected.is_empty()
-    and student.output is some(output)
+  not work.tests[0].expected.is_empty()
+    and student.output(work.tests[0].id) is some(output)
     and matches(
-      lines.read(work.expected, work.places()),
-      lines.read(output, work.places()),
+      lines.read(work.tests[0].expected, places_for(work.tests[0].expected, work.chosen_places)),
+      lines.read(output, places_for(work.tests[0].expected, work.chosen_places)),
       work.allowed,
     )
 }
 
 spec fn is_mark_of(given: Mark, work: Exercise, student: Student) -> Bool {
-  match student.output {
-    some(output) if not work.expected.is_empty() => is_fair(
+  match student.output(work.tests[0].id) {
+    some(output) if not work.tests[0].expected.is_empty() => is_fair(
       given,
-      lines.read(work.expected, work.places()),
-      lines.read(output, work.places()),
+      lines.read(work.tests[0].expected, places_for(work.tests[0].expected, work.chosen_places)),
+      lines.read(output, places_for(work.tests[0].expected, work.chosen_places)),
       work.allowed,
     )
     else => given == Mark { name: student.name }

@@ -1,3 +1,4 @@
+import ./exercise { Test }
 import ./helpers { Piece, Slip, attempt_at, inserted, output_of, written_in }
 import ./sample { example }
 
@@ -5,9 +6,9 @@ fn outcomes(work: Exercise) -> List<Outcome> { mark_class(work).map(one => one.o
 
 fn class_of(expected: Str, output: Text?) -> Exercise {
   Exercise {
-    expected,
+    tests: [Test { expected }],
     allowed: Allowances([:rounding]),
-    students: [Student { name: "Lina", output }],
+    students: [Student("Lina", output)],
   }
 }
 

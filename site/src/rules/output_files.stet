@@ -12,7 +12,7 @@ pub const max_bytes = 2 + 4 * max_characters
 pub fn student_from(file_name: Str, bytes: [u8]) -> Student {
   // So a file that was only partly read never gets in, cut short.
   claim if bytes.size > max_bytes { fails }
-  claim if succeeds { result.output is some(output) and fits(output) }
+  claim if succeeds { result.output(0) is some(output) and fits(output) }
 
   if bytes.size > max_bytes {
     fail if starts_as_text(bytes) { Refusal.too_long } else { Refusal.not_text }
@@ -21,7 +21,7 @@ pub fn student_from(file_name: Str, bytes: [u8]) -> Student {
   output = decode(bytes) else fail Refusal.not_text
   if not fits(output) { fail Refusal.too_long }
   stem = file_name.cut_last('.').0.replace("_", " ")
-  Student { name: if stem.is_blank() { file_name } else { stem.trim() }, output }
+  Student(if stem.is_blank() { file_name } else { stem.trim() }, output)
 }
 
 // This tells a loop's output from a photo. The bytes may end partway through a character.
@@ -37,7 +37,7 @@ fn decode(bytes: [u8]) -> Text? {
   Text.from_utf16(units)
 }
 
-expect student_from("amal_h.txt", "\u{FEFF}5") == Student { name: "amal h", output: "\u{FEFF}5" }
-expect student_from(".out", "") == Student { name: ".out", output: "" }
+expect student_from("amal_h.txt", "\u{FEFF}5") == Student("amal h", "\u{FEFF}5")
+expect student_from(".out", "") == Student(".out", "")
 expect decode([0xFF, 0xFE, 0x65, 0x06]) == "٥"
 expect decode([0xFF, 0xD8, 0xFF]) is none

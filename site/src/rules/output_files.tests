@@ -12,7 +12,7 @@ test "a file's length is counted in code points, whatever their size in bytes" {
   for output in [full, "{full}\n"] {
     bytes = if is_utf16 { in_utf16(output) } else { output.bytes }
     if output == full {
-      expect student_from("Zaid.txt", bytes).output == full
+      expect student_from("Zaid.txt", bytes).output(0) == full
     } else {
       expect student_from("Zaid.txt", bytes) fails Refusal.too_long
     }

@@ -1,30 +1,21 @@
 // An invented class, for a first visit. Each student has a different slip.
 import ./allowances { Allowances }
-import ./exercise { Exercise, Student }
+import ./exercise { Exercise, Student, Test }
 
 const receipt = "Bread x 4: 1.40\nOlives x 1: 2.75\nZa'atar x 3: 3.30\nTotal: 7.45 JOD\n"
 
 pub const example = Exercise {
   title: "Market receipt (example)",
-  expected: receipt,
+  tests: [Test { expected: receipt }],
   allowed: Allowances([:spacing]),
   students: [
-    Student { name: "Amal", output: receipt.replace("7.45", "\u{200F}٧٫٤٥") },
-    Student { name: "Bashir", output: receipt },
-    Student { name: "Dalia", output: receipt.replace(": 2", ":\u{A0}2").replace("1.40", "1.40 ") },
-    Student {
-      name: "Hamza",
-      output: receipt.replace("1.40", "1.4").replace("3.30", "3.3000000000000003"),
-    },
-    Student {
-      name: "Idris",
-      output: "Olives x 1: 2.75\nBread x 4: 1.40\nZa'atar x 3: 3.30\n\nTotal: 7.45 JOD\n",
-    },
-    Student {
-      name: "Maryam",
-      output: "Bread x ٤: ١٫٤٠\nOlives x ١: ٢٫٧٥\nZa'atar x ٣: ٣٫٣٠\nTotal: ٧٫٤٥ JOD\n",
-    },
-    Student { name: "Nour", output: receipt.replace("Bread", "bread").replace("7.45", "7.54") },
-    Student { name: "Yusuf", output: receipt.replace("Total", "Za'atar x 3: 3.30\nTotal") },
+    Student("Amal", receipt.replace("7.45", "\u{200F}٧٫٤٥")),
+    Student("Bashir", receipt),
+    Student("Dalia", receipt.replace(": 2", ":\u{A0}2").replace("1.40", "1.40 ")),
+    Student("Hamza", receipt.replace("1.40", "1.4").replace("3.30", "3.3000000000000003")),
+    Student("Idris", "Olives x 1: 2.75\nBread x 4: 1.40\nZa'atar x 3: 3.30\n\nTotal: 7.45 JOD\n"),
+    Student("Maryam", "Bread x ٤: ١٫٤٠\nOlives x ١: ٢٫٧٥\nZa'atar x ٣: ٣٫٣٠\nTotal: ٧٫٤٥ JOD\n"),
+    Student("Nour", receipt.replace("Bread", "bread").replace("7.45", "7.54")),
+    Student("Yusuf", receipt.replace("Total", "Za'atar x 3: 3.30\nTotal")),
   ],
 }

@@ -6,7 +6,7 @@ pub type Exercises = List<Exercise> where it.size > 0
 
 // An id is never used again, so a late change can't land in the wrong exercise.
 pub data Workbook { exercises: Exercises, last_opened: Int = 0, next_id: Int = 1 }
-pub Workbook is Json
+pub Workbook is Json { is_saved = true }
 
 // Returns the newest exercise if this one has been deleted.
 pub fn Workbook.open(self, id: Int) -> Exercise {

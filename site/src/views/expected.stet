@@ -3,13 +3,13 @@ import ../rules/length
 import ./output_field { OutputField }
 
 pub view ExpectedOutput() {
-  var draft = desk.work.expected
+  var draft = desk.work.tests[0].expected
   var is_refused = false
 
   task follow_other_tabs {
-    restart on desk.work.expected
+    restart on desk.work.tests[0].expected
 
-    if not @is_refused { @draft = desk.work.expected }
+    if not @is_refused { @draft = desk.work.tests[0].expected }
   }
 
   <section class="panel expected" aria-labelledby="expected-title">

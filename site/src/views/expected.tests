@@ -1,10 +1,10 @@
 import test_tabs { open_tab }
 import ../helpers { expected_field, flip, open_saved, outcome, paste_over, saved, says_too_long }
-import ../rules/exercise { Exercise, Student }
+import ../rules/exercise { Exercise, Student, Test }
 
 with test_tabs
 
-const seven = Exercise { expected: "7", students: [Student { name: "Lina", output: "7" }] }
+const seven = Exercise { tests: [Test { expected: "7" }], students: [Student("Lina", "7")] }
 
 test "an overlong expected output stays in its field, and the last that fitted stays in force" {
   tab = open_saved(seven)
@@ -38,7 +38,7 @@ test "a refused expected output outlasts changes in either tab, but stays with i
 test "a longer expected output that's already saved is used, and only one that fits replaces it" {
   set_time_limit(120s)
   long = "x".repeat(150_000)
-  tab = open_saved(Exercise { expected: long, students: [Student { name: "Lina", output: long }] })
+  tab = open_saved(Exercise { tests: [Test { expected: long }], students: [Student("Lina", long)] })
   expect outcome(tab) == "Exact" and not says_too_long(tab)
   tab.press_in(expected_field, "y")
   expect outcome(tab) == "Exact" and says_too_long(tab)

@@ -57,7 +57,7 @@ fn warn(problem: Str) { toasts.show(problem, kind: :warning, duration: 0s) }
 fn may_replace(work: Exercise, students: [Student]) -> Bool {
   clashes = students
     .map(student => student.name)
-    .filter(name => work.namesakes(name).first()?.output is not none)
+    .filter(name => work.namesakes(name).first()?.output(0) is not none)
   if clashes.is_empty() { return true }
   await dialog.confirm(
     "Replace earlier output?",

@@ -100,7 +100,7 @@ test "files that are too long are named and replace nothing, and the others open
   tab.reload()
   expect names(tab).has("Zaid")
   expect json.decode<Workbook>(saved(tab) else "").exercises[0].students
-    == example.students + [Student { name: "Zaid", output: "٧".repeat(100_000) }]
+    == example.students + [Student("Zaid", "٧".repeat(100_000))]
 }
 
 test "a 17 MB output is too long, and a large photo isn't blamed on a loop" {

@@ -41,7 +41,7 @@ pub view Inspector(mark: Mark) {
 }
 
 view StudentButtons(name: Str) {
-  live is_waiting = desk.work.student(name)?.output is none
+  live is_waiting = desk.work.student(name)?.output(0) is none
 
   <div class="row">
     <button
@@ -74,7 +74,8 @@ view Advice(mark: Mark) {
         }
       }
       :wrong => "No combination of allowances reconciles this output."
-      :unmarked if desk.work.expected.is_empty() => "Paste the expected output to start marking."
+      :unmarked
+        if desk.work.tests[0].expected.is_empty() => "Paste the expected output to start marking."
       :unmarked => "This student's output hasn't been pasted yet."
     }
   </p>

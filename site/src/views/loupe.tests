@@ -1,6 +1,6 @@
 import test_tabs { BrowserTab, css }
 import ../helpers { open_saved }
-import ../rules/exercise { Exercise, Student }
+import ../rules/exercise { Exercise, Student, Test }
 
 // A strip's characters as they lie on the screen, from left to right.
 fn as_drawn(tab: BrowserTab, side: Str) -> Text {
@@ -14,8 +14,8 @@ fn as_drawn(tab: BrowserTab, side: Str) -> Text {
 }
 
 test "on an Arabic line, words read from the right and numbers from the left" with test_tabs {
-  students = [Student { name: "Lina", output: "ثمن  12.5" }]
-  tab = open_saved(Exercise { expected: "ثمن 12.5", students })
+  students = [Student("Lina", "ثمن  12.5")]
+  tab = open_saved(Exercise { tests: [Test { expected: "ثمن 12.5" }], students })
   expect as_drawn(tab, "printed") == "end12.5␣␣نمث"
   expect as_drawn(tab, "wanted") == "end12.5␣نمث"
   expect tab.texts(css(".cell.here > *")) == ["␣", "5", "1", "5"]

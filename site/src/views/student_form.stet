@@ -15,10 +15,13 @@ var output = ""
 var printed_nothing = false
 
 live pasted: Text? = if @output.is_empty() and not @printed_nothing { none } else { some(@output) }
-live has_changes = @is_open and (@name != (@original?.name else "") or @pasted != @original?.output)
+
+live has_changes =
+  @is_open and (@name != (@original?.name else "") or @pasted != @original?.output(0))
+
 live is_outdated = @original is some(student) and not desk.work.students.has(student)
 live is_taken = desk.work.is_taken(@name, @original)
-live is_too_long = desk.work.is_too_long(@pasted, @original)
+live is_too_long = desk.work.is_too_long(0, @output, @original)
 live can_save = not @name.is_blank() and not @is_taken and not @is_too_long
 
 // Another tab may delete the exercise, and the form mustn't then save into a different one.
@@ -56,14 +59,14 @@ fn open(student: Student?) {
   @is_open = true
   @original = student
   @name = student?.name else ""
-  @output = student?.output else ""
-  @printed_nothing = student?.output == ""
+  @output = student?.output(0) else ""
+  @printed_nothing = student?.output(0) == ""
   Window.focus(if student is none { "student-name" } else { "student-output" })
 }
 
 fn save(goes_on: Bool) {
   if not @can_save { return }
-  student = Student { name: @name.trim(), output: @pasted }
+  student = Student(@name.trim(), @pasted)
   if not desk.save_student(student, @original) { return }
   if goes_on { open(desk.work.next_waiting(student.name)) } else { @is_open = false }
 }

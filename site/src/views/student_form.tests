@@ -4,7 +4,7 @@ import ../helpers {
   expected_field, findings, inspect, inspected, names, open_saved, outcome, output_field, passes,
   paste_over, saved, says_too_long,
 }
-import ../rules/exercise { Exercise }
+import ../rules/exercise { Exercise, Test }
 
 with test_tabs
 
@@ -142,8 +142,8 @@ test "an overlong output stays in the form, and can't be saved until it's shorte
 const old_output = "{"x".repeat(998)}\r\n".repeat(150)
 
 const old_exercise = Exercise {
-  expected: "7",
-  students: [Student { name: "Lina", output: old_output }],
+  tests: [Test { expected: "7" }],
+  students: [Student("Lina", old_output)],
 }
 
 test "a longer output that's already saved is marked, and outlasts a new name, Remove and Undo" {

@@ -72,8 +72,9 @@ view Effect(allowance: Allowance) {
 }
 
 view PlacesField() {
-  live automatic: Text =
-    desk.work.expected_places().map(places => places.with_noun("place", "places")) else "same value"
+  live automatic: Text = exercise.expected_places(desk.work.tests[0].expected)
+      .map(places => places.with_noun("place", "places"))
+    else "same value"
   live chosen: Text = desk.work.chosen_places.map(places => "{places}") else "auto"
 
   <select

@@ -1,0 +1,21 @@
+import ./allowances { Allowances }
+import ./exercise { Test }
+
+test "all that was saved before there were tests is kept, and reads back once it's saved again" {
+  book = json.decode<Workbook>(
+    `{"exercises":[{"id":3,"title":"Sums","expected":"7","allowed":{"bits":32},"chosen_places":0,`
+      + `"students":[{"name":"A","output":"7.4"},{"name":"B","output":""},{"name":"C"}]},{"id":4}],`
+      + `"last_opened":3,"next_id":5}`
+  )
+  sums = Exercise {
+    id: 3,
+    title: "Sums",
+    tests: [Test { expected: "7" }],
+    allowed: Allowances([:rounding]),
+    chosen_places: 0,
+    students: [Student("A", "7.4"), Student("B", ""), Student("C", none)],
+  }
+
+  expect book == Workbook { exercises: [sums, Exercise { id: 4 }], last_opened: 3, next_id: 5 }
+  expect json.decode<Workbook>(json.encode(book)) == book
+}
