@@ -17,6 +17,7 @@ html, body { background: var(--paper) }
 .is-exact { --ink: var(--success); --fill: light-dark(#1c7546, #3da56c); --soft: var(--success-soft) }
 .is-accepted { --ink: var(--success); --fill: #7cc596; --soft: var(--success-soft) }
 .is-near { --ink: var(--warning); --fill: #eeb443; --soft: var(--warning-soft) }
+.is-incomplete { --ink: light-dark(#2b5797, #9fc1f2); --fill: #7fa3d6; --soft: light-dark(#e6eefa, #1c2a3f) }
 .is-wrong { --ink: var(--destructive); --fill: #d4574a; --soft: var(--destructive-soft) }
 .is-unmarked { --ink: var(--muted-foreground); --fill: var(--accent); --soft: var(--secondary) }
 

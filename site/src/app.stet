@@ -26,7 +26,7 @@ view Page() {
       <div class="setup"><ExpectedOutput key={desk.work.id}/><Switches/></div>
       <div class="results">
         <uploads.DropZone on.files={importing.open_files(value)}><Roster/></uploads.DropZone>
-        if desk.chosen is some(mark) { <Inspector mark={mark}/> }
+        if desk.chosen is some(standing) { <Inspector standing={standing}/> }
       </div>
     </main>
     <footer class="muted">

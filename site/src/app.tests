@@ -3,6 +3,7 @@ import test_tabs { BrowserTab, css, open_tab, role }
 import ./helpers {
   expected_field, flip, names, open_saved, output_field, passes, paste_over, saved,
 }
+import ./rules/classes { means }
 import ./rules/exercise { Exercise, Student }
 
 with test_tabs
@@ -35,6 +36,20 @@ test "each switch says what it would do, and then does it to the whole class" {
   expect passes(tab) == "4 of 8 pass"
   flip(tab, "Spacing")
   expect passes(tab) == "3 of 8 pass"
+}
+
+test "the tally and the switches count students, by their result over all the tests" {
+  tab = open_saved(means())
+  expect tab.texts(css("td .outcome"))
+    == ["Exact", "Near miss", "Wrong", "Incomplete", "Not marked"]
+  expect tab.texts(css("td .need")) == ["Letter case", "Rounding"]
+  expect tab.texts(css("td .needs.muted")) == ["None needed", "None would help", "–", "–"]
+  expect passes(tab) == "1 of 5 pass" and tab.texts(css("#effect-rounding")) == ["Helps 1 student"]
+  flip(tab, "Letter case")
+  expect tab.texts(css("#effect-rounding")) == ["1 more would pass"]
+  flip(tab, "Rounding")
+  expect tab.texts(css("td .outcome")) == ["Exact", "Accepted", "Wrong", "Incomplete", "Not marked"]
+  expect passes(tab) == "2 of 5 pass"
 }
 
 test "the decimal places decide what rounding excuses" {

@@ -5,8 +5,8 @@ import ./feedback/phrases { Language }
 import ./rules/allowances { Allowance }
 import ./rules/exercise { Exercise, Places, Student }
 import ./rules/length { fits }
-import ./rules/marking
 import ./rules/sample
+import ./rules/standing
 import ./rules/workbook { Workbook }
 
 live book = storage.slot("workbook", Workbook { exercises: [sample.example] })
@@ -27,10 +27,10 @@ task stay_on_exercise {
 
 // Leaving out the title saves marking the class again at each letter that's typed in it.
 live untitled = Exercise { ..@work, title: "" }
-pub live marks = marking.mark_class(@untitled)
+pub live standings = standing.mark_class(@untitled)
 
 var chosen_name = ""
-pub live chosen = @marks.get(@marks.find_where(mark => mark.name == @chosen_name) else 0)
+pub live chosen = @standings.get(@standings.find_where(one => one.name == @chosen_name) else 0)
 
 pub fn choose(name: Str) { @chosen_name = name }
 

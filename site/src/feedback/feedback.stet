@@ -1,46 +1,44 @@
 // Writes the message that a mentor sends to a student. It's plain text that doesn't rely on columns
 // lining up, so it survives being pasted into a chat.
 import ../rules/difference { Difference, Place }
-import ../rules/exercise { Exercise, Student, are_distinct }
+import ../rules/exercise { Exercise, Test, are_distinct }
 import ../rules/lines
-import ../rules/marking { Mark }
+import ../rules/standing { Standing }
 import ./phrases { Language, Phrase }
 import ./visible
 
 // The two original texts that a difference points into.
 pub data Texts { expected: Text, actual: Text }
 
-pub fn texts_for(work: Exercise, name: Str) -> Texts {
-  // Nobody is quoted a classmate's output.
-  claim result.expected == work.tests[0].expected
+pub fn texts_for(work: Exercise, name: Str, test: Test) -> Texts {
+  // Nobody is quoted a classmate's output, or their own for another test.
+  claim result.expected == test.expected
   claim result.actual.is_empty() or any student in work.students {
-    student.name == name and student.output(work.tests[0].id) == result.actual
+    student.name == name and student.output(test.id) == result.actual
   }
 
   claim if are_distinct(work.students) {
     every student in work.students {
-      if student.name == name { result.actual == (student.output(work.tests[0].id) else "") }
+      if student.name == name { result.actual == (student.output(test.id) else "") }
     }
   }
 
-  Texts {
-    expected: work.tests[0].expected,
-    actual: work.student(name)?.output(work.tests[0].id) else "",
-  }
+  Texts { expected: test.expected, actual: work.student(name)?.output(test.id) else "" }
 }
 
 // Returns none for a student who hasn't been marked.
-pub fn write(work: Exercise, mark: Mark, language: Language) -> Text? {
-  verdict = match mark.outcome {
+pub fn write(work: Exercise, standing: Standing, language: Language) -> Text? {
+  verdict = match standing.outcome {
     :exact => phrases.exact
     :accepted => phrases.accepted
     :near => phrases.nearly
     :wrong => phrases.not_yet
-    :unmarked => return none
+    :incomplete | :unmarked => return none
   }
 
-  texts = texts_for(work, mark.name)
-  var paragraphs: List<Text> = [heading(mark.name, work.title, language), verdict.say(language)]
+  mark = try standing.foremost()
+  texts = texts_for(work, standing.name, try work.test(mark.test_id))
+  var paragraphs: List<Text> = [heading(standing.name, work.title, language), verdict.say(language)]
   if mark.to_show() is some(first) {
     paragraphs.push(explain(first, texts, language))
     if mark.deeper() is some(lasting) {

@@ -5,8 +5,8 @@ import ../rules/helpers { Piece, Slip, attempt_at, output_of }
 import ../rules/sample { example }
 
 fn message(work: Exercise, name: Str, language: Language = :english) -> Text {
-  mark = marking.mark_class(work)[work.position_of(name) else panic("no such student")]
-  write(work, mark, language) else ""
+  given = standing.mark_class(work)[work.position_of(name) else panic("no such student")]
+  write(work, given, language) else ""
 }
 
 fn told(expected: Str, actual: Str, allowed: Allowances, language: Language) -> List<Text> {

@@ -88,6 +88,17 @@ pub fn expected_places(expected: Str) -> Size? {
   if most == 0 { none } else { most }
 }
 
+pub fn Exercise.counted(self) -> List<Test> { @tests.filter(test => test.counts()) }
+
+pub fn Exercise.has_several_tests(self) -> Bool { @tests.size > 1 }
+
+pub fn Exercise.test(self, test_id: Int) -> Test? { @tests.first_where(test => test.id == test_id) }
+
+// Returns none for a test that has been removed.
+pub fn Exercise.number_of(self, test_id: Int) -> Int? {
+  (try @tests.find_where(test => test.id == test_id)) + 1
+}
+
 pub fn Exercise.position_of(self, name: Str) -> Int? {
   @students.find_where(student => student.name == name)
 }

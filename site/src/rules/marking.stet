@@ -1,23 +1,25 @@
-// Marks a whole class.
-import ./allowances { Allowance, Allowances, lenient, strict }
+// Marks a whole class on one test.
+import ./allowances { Allowances, lenient, strict }
 import ./difference { Difference, first_difference }
 import ./exactness { is_first_difference, is_wrong_in_any_order }
-import ./exercise { Exercise, Student, places_for }
+import ./exercise { Exercise, Student, Test, places_for }
 import ./lines { Line }
 import ./matching { Gist, allowing_more_keeps_a_match, gist, gists, matches }
 import ./search { suffices }
 
-// A `near` output fails as things stand, but more allowances would pass it.
+// A `near` output fails as things stand, but more allowances would pass it. Only a student can be
+// `incomplete`, and never one output.
 pub table Outcome | label: Str   | is_pass: Bool {
   exact           | "Exact"      | true
   accepted        | "Accepted"   | true
   near            | "Near miss"  | false
+  incomplete      | "Incomplete" | false
   wrong           | "Wrong"      | false
   unmarked        | "Not marked" | false
 }
 
 pub data Mark {
-  key name: Text,
+  key test_id: Int,
   outcome: Outcome = :unmarked,
   remedies: List<Allowances> = [],
   // The first difference under the exercise's allowances.
@@ -50,44 +52,25 @@ pub fn Mark.deeper(self) -> Difference? {
   if is_same { none } else { lasting }
 }
 
-pub fn mark_class(work: Exercise) -> List<Mark> {
+pub fn mark_test(work: Exercise, test: Test) -> List<Mark> {
   // Every student is marked by the exercise's allowances, whoever else is in the class.
   claim result.size == work.students.size
-  claim every i in 0..result.size {
-    result[i].name == work.students[i].name
-      and result[i].outcome.is_pass == deserves_pass(work, work.students[i])
-  }
+  claim every i in 0..result.size { is_mark_of(result[i], work, test, work.students[i]) }
 
-  claim every i in 0..result.size { is_mark_of(result[i], work, work.students[i]) }
-
-  places = places_for(work.tests[0].expected, work.chosen_places)
-  expected = lines.read(work.tests[0].expected, places)
-  work.students.map(student => match student.output(work.tests[0].id) {
-    some(output) if not work.tests[0].expected.is_empty() =>
-      mark(student.name, expected, lines.read(output, places), work.allowed)
-    else => Mark { name: student.name }
+  places = places_for(test.expected, work.chosen_places)
+  expected = lines.read(test.expected, places)
+  work.students.map(student => match student.output(test.id) {
+    some(output) => mark(test.id, expected, lines.read(output, places), work.allowed)
+    none => Mark { test_id: test.id }
   })
 }
 
-spec fn deserves_pass(work: Exercise, student: Student) -> Bool {
-  not work.tests[0].expected.is_empty()
-    and student.output(work.tests[0].id) is some(output)
-    and matches(
-      lines.read(work.tests[0].expected, places_for(work.tests[0].expected, work.chosen_places)),
-      lines.read(output, places_for(work.tests[0].expected, work.chosen_places)),
-      work.allowed,
-    )
-}
-
-spec fn is_mark_of(given: Mark, work: Exercise, student: Student) -> Bool {
-  match student.output(work.tests[0].id) {
-    some(output) if not work.tests[0].expected.is_empty() => is_fair(
-      given,
-      lines.read(work.tests[0].expected, places_for(work.tests[0].expected, work.chosen_places)),
-      lines.read(output, places_for(work.tests[0].expected, work.chosen_places)),
-      work.allowed,
-    )
-    else => given == Mark { name: student.name }
+pub spec fn is_mark_of(given: Mark, work: Exercise, test: Test, student: Student) -> Bool {
+  places = places_for(test.expected, work.chosen_places)
+  given.test_id == test.id and match student.output(test.id) {
+    some(output) =>
+      is_fair(given, lines.read(test.expected, places), lines.read(output, places), work.allowed)
+    none => given == Mark { test_id: test.id }
   }
 }
 
@@ -130,8 +113,8 @@ spec fn is_real_mistake(
         and is_first_difference(expected, actual, lenient.minus(:line_order), found)))
 }
 
-fn mark(name: Str, expected: [Line], actual: [Line], allowed: Allowances) -> Mark {
-  claim result.name == name and result.outcome.is_pass == matches(expected, actual, allowed)
+fn mark(test_id: Int, expected: [Line], actual: [Line], allowed: Allowances) -> Mark {
+  claim result.test_id == test_id and result.outcome.is_pass == matches(expected, actual, allowed)
   claim is_fair(result, expected, actual, allowed)
 
   proof allowing_more_keeps_a_match(expected, actual, strict, allowed)
@@ -140,15 +123,15 @@ fn mark(name: Str, expected: [Line], actual: [Line], allowed: Allowances) -> Mar
   if first is none {
     excused = first_difference(expected, actual, strict)
     return Mark {
-      name,
+      test_id,
       outcome: if excused is none { :exact } else { :accepted },
       remedies,
       excused,
     }
   }
 
-  if not remedies.is_empty() { return Mark { name, outcome: :near, remedies, first } }
-  Mark { name, outcome: :wrong, first, lasting: real_mistake(expected, actual, allowed) }
+  if not remedies.is_empty() { return Mark { test_id, outcome: :near, remedies, first } }
+  Mark { test_id, outcome: :wrong, first, lasting: real_mistake(expected, actual, allowed) }
 }
 
 // Lines are compared in order if they can be. Otherwise one wrong "yes" among many would be blamed
@@ -232,17 +215,4 @@ pub proof fn advice_is_best(
       remedy.without(allowed).count() <= rival.without(allowed).count()
     }
   }
-}
-
-// How many students' results would change if this one allowance were switched.
-pub fn swing(marks: [Mark], allowed: Allowances, allowance: Allowance) -> Int {
-  marks.count(
-    one => suffices(allowed.plus(allowance), one.remedies)
-      and not suffices(allowed.minus(allowance), one.remedies)
-  )
-}
-
-// How many students have this allowance among their fewest.
-pub fn demand(marks: [Mark], allowed: Allowances, allowance: Allowance) -> Int {
-  marks.count(one => search.fewest(one.remedies, allowed) is some(best) and best.has(allowance))
 }

@@ -62,6 +62,20 @@ pub fn suffices(allowed: Allowances, found: [Allowances]) -> Bool {
   found.any(remedy => allowed.includes(remedy))
 }
 
+// The ways to reconcile several outputs at once, given each one's remedies. Joining the fewest for
+// each wouldn't do, since one allowance may stand in for two.
+pub fn shared(each_found: [List<Allowances>]) -> List<Allowances> {
+  var found = List<Allowances>()
+  if each_found.is_empty() { return found }
+  for bits in 0..combination_count {
+    candidate = Allowances { bits: u8(bits) }
+    if suffices(candidate, found) { continue }
+    if each_found.all(own => suffices(candidate, own)) { found.push(candidate) }
+  }
+
+  found
+}
+
 // The remedy with the fewest allowances. A tie goes to the one that asks least of the mentor.
 pub fn fewest(found: [Allowances], allowed: Allowances) -> Allowances? {
   claim (result is none) == found.is_empty()

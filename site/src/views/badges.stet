@@ -9,6 +9,7 @@ pub view OutcomeBadge(outcome: Outcome) {
       :exact => <Icon name={icons.check_check}/>
       :accepted => <Icon name={icons.check}/>
       :near => <Icon name={icons.equal_approximately}/>
+      :incomplete => <Icon name={icons.circle_dashed}/>
       :wrong => <Icon name={icons.x}/>
       :unmarked => <Icon name={icons.minus}/>
     }

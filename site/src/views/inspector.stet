@@ -5,6 +5,7 @@ import ../desk
 import ../feedback/feedback
 import ../rules/marking { Mark }
 import ../rules/search
+import ../rules/standing { Standing }
 import ./badges { AllowanceChips, OutcomeBadge }
 import ./listing { Listing }
 import ./loupe { Loupe }
@@ -16,28 +17,33 @@ table Detail | label: Str {
   outputs    | "Both outputs"
 }
 
-pub view Inspector(mark: Mark) {
-  live texts = feedback.texts_for(desk.work, mark.name)
-
+pub view Inspector(standing: Standing) {
   <section id="inspector" class="panel inspector" aria-labelledby="student-title">
     <header>
-      <h2 id="student-title"><bdi>{mark.name}</bdi></h2>
-      <OutcomeBadge outcome={mark.outcome}/>
-      <StudentButtons name={mark.name}/>
+      <h2 id="student-title"><bdi>{standing.name}</bdi></h2>
+      <OutcomeBadge outcome={standing.outcome}/>
+      <StudentButtons name={standing.name}/>
     </header>
-    <Advice mark={mark}/>
-    if mark.to_show() is some(first) { <Loupe found={first} texts={@texts}/> }
-    if mark.deeper() is some(lasting) {
-      <p>"Beyond that, no allowance would excuse this:"</p>
-      <Loupe found={lasting} texts={@texts}/>
-    }
-    if mark.outcome == :exact and @texts.actual != @texts.expected {
-      <p class="muted">"Only the line endings differ. A very strict checker may mind that."</p>
-    }
-    if mark.outcome != :unmarked {
-      <Details mark={mark} texts={@texts}/>
+    <Advice standing={standing}/>
+    if standing.outcome != :unmarked and standing.foremost() is some(mark) {
+      <Findings standing={standing} mark={mark}/>
     }
   </section>
+}
+
+view Findings(standing: Standing, mark: Mark) {
+  test = desk.work.test(mark.test_id) else return
+  texts = feedback.texts_for(desk.work, standing.name, test)
+
+  if mark.to_show() is some(first) { <Loupe found={first} texts={texts}/> }
+  if mark.deeper() is some(lasting) {
+    <p>"Beyond that, no allowance would excuse this:"</p>
+    <Loupe found={lasting} texts={texts}/>
+  }
+  if mark.outcome == :exact and texts.actual != texts.expected {
+    <p class="muted">"Only the line endings differ. A very strict checker may mind that."</p>
+  }
+  <Details standing={standing} mark={mark} texts={texts}/>
 }
 
 view StudentButtons(name: Str) {
@@ -62,26 +68,26 @@ view StudentButtons(name: Str) {
   </div>
 }
 
-view Advice(mark: Mark) {
+view Advice(standing: Standing) {
   <p class="advice">
-    match mark.outcome {
+    match standing.outcome {
       :exact => "Every character matches, with no allowances."
       :accepted => "This passes with your allowances. The first thing that they overlook is:"
       :near => {
         "This would pass if you also allowed "
-        if search.fewest_to_add(mark.remedies, desk.work.allowed) is some(extra) {
+        if search.fewest_to_add(standing.remedies, desk.work.allowed) is some(extra) {
           <AllowanceChips needed={extra}/>
         }
       }
+      :incomplete => "This student has no output yet for some tests."
       :wrong => "No combination of allowances reconciles this output."
-      :unmarked
-        if desk.work.tests[0].expected.is_empty() => "Paste the expected output to start marking."
+      :unmarked if standing.marks.is_empty() => "Paste the expected output to start marking."
       :unmarked => "This student's output hasn't been pasted yet."
     }
   </p>
 }
 
-view Details(mark: Mark, texts: feedback.Texts) {
+view Details(standing: Standing, mark: Mark, texts: feedback.Texts) {
   var shown = Detail.feedback
 
   <div class="row">
@@ -94,12 +100,12 @@ view Details(mark: Mark, texts: feedback.Texts) {
     >
       view label(detail) { {detail.label} }
     </tabs.Tabs>
-    <CopyControls mark={mark}/>
+    <CopyControls standing={standing}/>
   </div>
   <tabs.Panel id="details">
     match @shown {
-      :feedback => <Message mark={mark}/>
-      :outputs => <BothOutputs key={mark.name} mark={mark} texts={texts}/>
+      :feedback => <Message standing={standing}/>
+      :outputs => <BothOutputs key={(standing.name, mark.test_id)} mark={mark} texts={texts}/>
     }
   </tabs.Panel>
 }

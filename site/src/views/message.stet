@@ -4,22 +4,24 @@ import widgets/toasts
 import ../desk
 import ../feedback/feedback
 import ../feedback/phrases { Language }
-import ../rules/marking { Mark }
+import ../rules/standing { Standing }
 
 // Each message is kept with its exercise's id, so a tick goes as soon as the feedback changes.
 var copied = Set<(Int, Text)>()
 
-pub fn is_copied(mark: Mark) -> Bool {
-  @copied.size > 0 and feedback_for(mark) is some(message) and @copied.has((desk.work.id, message))
+pub fn is_copied(standing: Standing) -> Bool {
+  @copied.size > 0
+    and feedback_for(standing) is some(message)
+    and @copied.has((desk.work.id, message))
 }
 
-fn feedback_for(mark: Mark) -> Text? { feedback.write(desk.work, mark, desk.language) }
+fn feedback_for(standing: Standing) -> Text? { feedback.write(desk.work, standing, desk.language) }
 
-pub action copy_feedback(marks: List<Mark>) {
+pub action copy_feedback(standings: List<Standing>) {
   queue if running
 
   id = desk.work.id
-  messages = marks.filter_map(feedback_for)
+  messages = standings.filter_map(feedback_for)
   if not await Clipboard.write(messages.join("\n\n----------\n\n")) {
     toasts.show(
       "This browser wouldn't copy it. Select the feedback and copy it yourself.",
@@ -29,11 +31,16 @@ pub action copy_feedback(marks: List<Mark>) {
   }
 
   for message in messages { @copied.add((id, message)) }
-  whom = if marks is [only] { only.name } else { messages.size.with_noun("student", "students") }
+  whom = if standings is [only] {
+    only.name
+  } else {
+    messages.size.with_noun("student", "students")
+  }
+
   toasts.show("Copied feedback for {whom}", kind: :success, duration: 2s)
 }
 
-pub view CopyControls(mark: Mark) {
+pub view CopyControls(standing: Standing) {
   <div class="row end">
     <div class="segmented" role="group" aria-label="Language of the feedback">
       for language in Language.all {
@@ -42,14 +49,14 @@ pub view CopyControls(mark: Mark) {
         </button>
       }
     </div>
-    <button class="primary" on.click={copy_feedback([mark])}>
+    <button class="primary" on.click={copy_feedback([standing])}>
       <Icon name={icons.clipboard}/>"Copy feedback"
     </button>
   </div>
 }
 
-pub view Message(mark: Mark) {
+pub view Message(standing: Standing) {
   <pre class="message" lang={if desk.language == :arabic { "ar" } else { "en" }}>
-    {feedback_for(mark) else ""}
+    {feedback_for(standing) else ""}
   </pre>
 }

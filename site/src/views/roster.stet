@@ -4,23 +4,24 @@ import icons { Icon }
 import uploads
 import extra/data_table
 import ../desk
-import ../rules/marking { Mark, Outcome }
+import ../rules/marking { Outcome }
 import ../rules/search
+import ../rules/standing { Standing }
 import ./badges { AllowanceChips, OutcomeBadge }
 import ./importing
 import ./message
 import ./student_form
 
-// What the table sorts by. Its cells are drawn from the student's mark.
+// What the table sorts by. Its cells are drawn from the student's standing.
 data Row { name: Text, outcome: Outcome, fewest: Int?, line: Int? }
 pub Row is fields.Fields
 
-fn row_for(mark: Mark) -> Row {
+fn row_for(standing: Standing) -> Row {
   Row {
-    name: mark.name,
-    outcome: mark.outcome,
-    fewest: search.fewest(mark.remedies, desk.work.allowed).map(best => best.count()),
-    line: mark.first?.actual.line,
+    name: standing.name,
+    outcome: standing.outcome,
+    fewest: search.fewest(standing.remedies, desk.work.allowed).map(best => best.count()),
+    line: standing.first_failed()?.first?.actual.line,
   }
 }
 
@@ -30,7 +31,7 @@ pub view Roster() {
       <h2 id="class-title">"Class"</h2>
       <ClassButtons/>
     </header>
-    if desk.marks.is_empty() {
+    if desk.standings.is_empty() {
       <div class="empty">
         <Icon name={icons.users}/>
         "No students yet. Add one, or drop a text file named after each student here."
@@ -50,7 +51,7 @@ view Marks() {
     data_table.column("line", "First difference", width: 135, cell_class: "wide-only"),
   ]
   live table = data_table.table(
-    desk.marks.map(row_for),
+    desk.standings.map(row_for),
     row => row.name,
     @columns,
     default_sort: "name",
@@ -59,8 +60,8 @@ view Marks() {
 
   <data_table.Table table={@table} label="Marks" class="marks">
     view cell(row, field) {
-      mark = desk.marks.first_where(one => one.name == row.name) else return
-      <Cell mark={mark} field={field}/>
+      standing = desk.standings.first_where(one => one.name == row.name) else return
+      <Cell standing={standing} field={field}/>
     }
   </data_table.Table>
 }
@@ -69,8 +70,8 @@ view ClassButtons() {
   <div class="row">
     <button
       class="ghost"
-      disabled={desk.marks.all(mark => mark.outcome == :unmarked)}
-      on.click={message.copy_feedback(desk.marks)}
+      disabled={desk.standings.all(standing => standing.outcome == :unmarked)}
+      on.click={message.copy_feedback(desk.standings)}
     >
       <Icon name={icons.clipboard_list}/>"Copy all feedback"
     </button>
@@ -81,21 +82,21 @@ view ClassButtons() {
   </div>
 }
 
-view Cell(mark: Mark, field: Str) {
+view Cell(standing: Standing, field: Str) {
   match field {
     "name" => {
-      <NameButton name={mark.name}/>
-      if message.is_copied(mark) {
+      <NameButton name={standing.name}/>
+      if message.is_copied(standing) {
         <span class="copied" role="img" aria-label="Feedback copied">
           <Icon name={icons.clipboard_check}/>
         </span>
       }
     }
-    "outcome" => <OutcomeBadge outcome={mark.outcome}/>
-    "fewest" => <Fewest mark={mark}/>
+    "outcome" => <OutcomeBadge outcome={standing.outcome}/>
+    "fewest" => <Fewest standing={standing}/>
     else => {
       <span class="place">
-        if mark.first is some(first) {
+        if standing.first_failed()?.first is some(first) {
           "Line {first.actual.line + 1}, char. {first.actual.column + 1}"
         } else {
           "–"
@@ -122,24 +123,24 @@ view NameButton(name: Str) {
   </button>
 }
 
-view Fewest(mark: Mark) {
-  match search.fewest(mark.remedies, desk.work.allowed) {
+view Fewest(standing: Standing) {
+  match search.fewest(standing.remedies, desk.work.allowed) {
     some(best) if best.count() > 0 => <AllowanceChips needed={best}/>
     some(_) => <span class="needs muted">"None needed"</span>
     none => <span class="needs muted">
-      if mark.outcome == :wrong { "None would help" } else { "–" }
+      if standing.outcome == :wrong { "None would help" } else { "–" }
     </span>
   }
 }
 
 view Tally() {
-  live passes = desk.marks.count(mark => mark.outcome.is_pass)
+  live passes = desk.standings.count(standing => standing.outcome.is_pass)
 
   <div class="tally">
-    <p role="status"><strong>"{@passes} of {desk.marks.size}"</strong>" pass"</p>
+    <p role="status"><strong>"{@passes} of {desk.standings.size}"</strong>" pass"</p>
     <ul>
       for outcome in Outcome.all {
-        count = desk.marks.count(mark => mark.outcome == outcome)
+        count = desk.standings.count(standing => standing.outcome == outcome)
         if count > 0 { <li class="is-{outcome.name}">"{outcome.label} {count}"</li> }
       }
     </ul>
@@ -147,7 +148,7 @@ view Tally() {
       for outcome in Outcome.all {
         <span
           class="is-{outcome.name}"
-          style.flex-grow={desk.marks.count(mark => mark.outcome == outcome)}
+          style.flex-grow={desk.standings.count(standing => standing.outcome == outcome)}
         ></span>
       }
     </div>

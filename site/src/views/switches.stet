@@ -2,7 +2,7 @@
 import ../desk
 import ../rules/allowances { Allowance }
 import ../rules/exercise { Places, max_places }
-import ../rules/marking
+import ../rules/standing
 
 table illustration(allowance: Allowance) -> (Str, Str) {
   :spacing      => ("a␣␣b␣", "a␣b")
@@ -55,8 +55,8 @@ view Switch(allowance: Allowance) {
 }
 
 view Effect(allowance: Allowance) {
-  live swing = marking.swing(desk.marks, desk.work.allowed, allowance)
-  live demand = marking.demand(desk.marks, desk.work.allowed, allowance)
+  live swing = standing.swing(desk.standings, desk.work.allowed, allowance)
+  live demand = standing.demand(desk.standings, desk.work.allowed, allowance)
 
   <p class="effect" class.decisive={@swing > 0} id="effect-{allowance.name}">
     if @swing > 0 and desk.work.allowed.has(allowance) {
@@ -72,9 +72,13 @@ view Effect(allowance: Allowance) {
 }
 
 view PlacesField() {
-  live automatic: Text = exercise.expected_places(desk.work.tests[0].expected)
-      .map(places => places.with_noun("place", "places"))
-    else "same value"
+  live choices = Set.of(desk.work.counted().map(test => exercise.expected_places(test.expected)))
+  live automatic: Text = match @choices.keys() {
+    [] | [none] => "same value"
+    [some(places)] => places.with_noun("place", "places")
+    else => "by test"
+  }
+
   live chosen: Text = desk.work.chosen_places.map(places => "{places}") else "auto"
 
   <select

@@ -1,5 +1,6 @@
 import test_tabs { BrowserTab, css, open_tab }
-import ../helpers { expected_field, findings, flip, inspect }
+import ../helpers { expected_field, findings, flip, inspect, open_saved }
+import ../rules/classes { exercise_with }
 
 with test_tabs
 
@@ -58,4 +59,9 @@ test "Auto follows an expected number that has decimal places" {
   expect automatic(tab) == "Auto: 1 place" and outcomes(tab) == ["Accepted"]
   tab.type(expected_field, "7.0000000000")
   expect automatic(tab) == "Auto: 10 places" and outcomes(tab) == ["Wrong"]
+}
+
+test "Auto reads \"by test\" just when the tests that count differ" {
+  (second, label) = each(("1.33", "by test"), ("4", "by test"), ("7.1", "1 place"), ("", "1 place"))
+  expect automatic(open_saved(exercise_with(["2.5", second], []))) == "Auto: {label}"
 }

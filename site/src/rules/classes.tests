@@ -1,0 +1,32 @@
+// Exercises with several tests, for the tests of the rules and of the page.
+import ./exercise { Exercise, Student, Test }
+
+// No test's id is its number or its position, so that a test can tell if they're confused.
+pub fn id_at(position: Int) -> Int { 10 * position + 20 }
+
+pub fn student_with(name: Str, outputs: [Text?]) -> Student {
+  var student = Student { name }
+  for at, output in outputs {
+    if output is some(text) { student.outputs[id_at(at)] = text }
+  }
+
+  student
+}
+
+pub fn exercise_with(expected: [Text], students: List<Student>) -> Exercise {
+  tests = List.filled_by(expected.size, at => Test { id: id_at(at), expected: expected[at] })
+  Exercise { tests, next_test_id: id_at(expected.size), students }
+}
+
+pub fn means() -> Exercise {
+  exercise_with(
+    ["Mean: 2.5", "Mean: 1.33", "Mean: 4"],
+    [
+      student_with("Amal", ["Mean: 2.5", "Mean: 1.33", "Mean: 4"]),
+      student_with("Bashir", ["mean: 2.5", "Mean: 1.3333", "Mean: 4.0"]),
+      student_with("Dalia", ["Mean: 2.5", "Mean: 1.0", "Mean: 4.0"]),
+      student_with("Hamza", ["Mean: 2.5", "Mean: 1.33", none]),
+      student_with("Idris", []),
+    ],
+  )
+}

@@ -1,0 +1,96 @@
+// Each student's result over all the tests that count.
+import ./allowances { Allowance, Allowances }
+import ./exercise { Exercise, Student, Test, places_for }
+import ./lines
+import ./marking { Mark, Outcome, is_mark_of }
+import ./matching { matches }
+import ./search { suffices }
+
+pub data Standing {
+  key name: Text,
+  outcome: Outcome,
+  // The combinations of allowances that reconcile all the tests at once.
+  remedies: List<Allowances>,
+  // One for each test that counts, in order.
+  marks: List<Mark>,
+}
+
+fn Standing.new(name: Str, marks: [Mark]) -> Standing {
+  remedies = search.shared(marks.map(mark => mark.remedies))
+  Standing { name, outcome: overall(marks), remedies, marks }
+}
+
+fn overall(marks: [Mark]) -> Outcome {
+  outcomes = marks.map(mark => mark.outcome)
+  if outcomes.all(outcome => outcome == :unmarked) { return :unmarked }
+  if outcomes.has(:wrong) { return :wrong }
+  if outcomes.has(:unmarked) { return :incomplete }
+  if outcomes.has(:near) { return :near }
+  if outcomes.has(:accepted) { :accepted } else { :exact }
+}
+
+pub fn Standing.passed(self) -> Int { @marks.count(mark => mark.outcome.is_pass) }
+
+pub fn Standing.first_failed(self) -> Mark? { @marks.first_where(mark => mark.first is not none) }
+
+// The mark that most needs a look. This is none only if no test counts.
+pub fn Standing.foremost(self) -> Mark? {
+  @marks.min_by(mark => match mark.outcome {
+    :wrong | :near => 0
+    :accepted => 1
+    :exact => 2
+    :incomplete | :unmarked => 3
+  })
+}
+
+pub fn mark_class(work: Exercise) -> List<Standing> {
+  // Every student is marked by the exercise's allowances, whoever else is in the class.
+  claim result.size == work.students.size
+  claim every i in 0..result.size {
+    result[i].name == work.students[i].name
+      and result[i].outcome.is_pass == deserves_pass(work, work.students[i], work.allowed)
+  }
+
+  claim every i in 0..result.size { are_marks_of(result[i].marks, work, work.students[i]) }
+
+  by_test = work.counted().map(test => marking.mark_test(work, test))
+  List.filled_by(
+    work.students.size,
+    at => Standing(work.students[at].name, by_test.map(marks => marks[at])),
+  )
+}
+
+spec fn are_marks_of(marks: [Mark], work: Exercise, student: Student) -> Bool {
+  marks.size == work.counted().size
+    and every at, test in work.counted() { is_mark_of(marks[at], work, test, student) }
+}
+
+spec fn deserves_pass(work: Exercise, student: Student, allowed: Allowances) -> Bool {
+  any test in work.tests { not test.expected.is_empty() } and every test in work.tests {
+    test.expected.is_empty() or passes(work, test, student, allowed)
+  }
+}
+
+spec fn passes(work: Exercise, test: Test, student: Student, allowed: Allowances) -> Bool {
+  places = places_for(test.expected, work.chosen_places)
+  student.output(test.id) is some(output)
+    and matches(lines.read(test.expected, places), lines.read(output, places), allowed)
+}
+
+// How many students pass this one test.
+pub fn passes_of(class: [Standing], test_id: Int) -> Int {
+  class.count(one => one.marks.any(mark => mark.test_id == test_id and mark.outcome.is_pass))
+}
+
+// How many students' results would change if this one allowance were switched.
+pub fn swing(class: [Standing], allowed: Allowances, allowance: Allowance) -> Int {
+  class.count(
+    one => suffices(allowed.plus(allowance), one.remedies)
+      and not suffices(allowed.minus(allowance), one.remedies)
+  )
+}
+
+// How many students have this allowance among their fewest.
+pub fn demand(class: [Standing], allowed: Allowances, allowance: Allowance) -> Int {
+  class.count(one => search.fewest(one.remedies, allowed) is some(best) and best.has(allowance))
+}
