@@ -3,6 +3,7 @@
 import ../rules/difference { Difference, Place }
 import ../rules/exercise { Exercise, Test, are_distinct }
 import ../rules/lines
+import ../rules/marking { Mark }
 import ../rules/standing { Standing }
 import ./phrases { Language, Phrase }
 import ./visible
@@ -33,22 +34,53 @@ pub fn write(work: Exercise, standing: Standing, language: Language) -> Text? {
     :accepted => phrases.accepted
     :near => phrases.nearly
     :wrong => phrases.not_yet
-    :incomplete | :unmarked => return none
+    :incomplete => phrases.incomplete
+    :unmarked => return none
   }
 
-  mark = try standing.foremost()
-  texts = texts_for(work, standing.name, try work.test(mark.test_id))
-  var paragraphs: List<Text> = [heading(standing.name, work.title, language), verdict.say(language)]
-  if mark.to_show() is some(first) {
-    paragraphs.push(explain(first, texts, language))
-    if mark.deeper() is some(lasting) {
-      paragraphs.extend([phrases.also.say(language), explain(lasting, texts, language)])
+  // A lone test with no input has nothing to be told apart by.
+  names_tests = work.counted() != [Test { ..work.tests[0], input: "" }]
+  var paragraphs: List<Text> = [heading(standing.name, work.title, language)]
+  if names_tests {
+    paragraphs.push(phrases.passed(standing.passed(), standing.marks.size).say(language))
+  }
+
+  paragraphs.push(verdict.say(language))
+  reported = worth_reporting(standing)
+  for mark in reported {
+    number = work.number_of(mark.test_id) else panic("a mark is for one of its exercise's tests")
+    test = work.tests[number - 1]
+    if mark.to_show() is none {
+      paragraphs.push(phrases.lacking(number).say(language))
+      continue
     }
 
+    if names_tests { paragraphs.push(introduce(test, number, language)) }
+    paragraphs.extend(differences(mark, texts_for(work, standing.name, test), language))
+  }
+
+  if reported.any(mark => mark.to_show() is not none) {
     paragraphs.push(phrases.legend.say(language))
   }
 
   paragraphs.join("\n\n")
+}
+
+fn worth_reporting(standing: Standing) -> List<Mark> {
+  if standing.outcome == :accepted and standing.foremost() is some(first) { return [first] }
+  standing.marks.filter(mark => not mark.outcome.is_pass)
+}
+
+fn introduce(test: Test, number: Int, language: Language) -> Text {
+  title = phrases.test_title(number).say(language)
+  if test.input.is_empty() { return title }
+  "{title}\n{phrases.input.say(language)}\n{visible.show_lines(test.input)}"
+}
+
+fn differences(mark: Mark, texts: Texts, language: Language) -> List<Text> {
+  first = mark.to_show() else return []
+  lasting = mark.deeper() else return [explain(first, texts, language)]
+  [explain(first, texts, language), phrases.also.say(language), explain(lasting, texts, language)]
 }
 
 fn heading(name: Str, title: Str, language: Language) -> Text {

@@ -1,5 +1,6 @@
 import unicode
 import ../rules/allowances { Allowances, strict }
+import ../rules/classes { exercise_with, means, student_with }
 import ../rules/exercise { Student, Test }
 import ../rules/helpers { Piece, Slip, attempt_at, output_of }
 import ../rules/sample { example }
@@ -54,6 +55,88 @@ test "Arabic feedback points to the same place" {
   said = message(example, "Maryam", :arabic).lines().map(line => "{line}")
   expect said.has(`السطر 1، الحرف 9: المتوقع "4"، لكن الموجود الرقم المشرقي "٤" (U+0664).`)
   expect said.has("Bread␣x␣⟦٤⟧:␣١٫٤٠")
+}
+
+test "one message takes each failed test in order, with its input" {
+  expect message(means(), "Dalia") == """
+    Hello Dalia,
+
+    You passed 1 of 3 tests.
+
+    Your output does not match yet.
+
+    Test 2
+    Input:
+    1␣1␣2
+
+    Line 1, character 9: expected "3", but found "0".
+    Your line:
+    Mean:␣1.⟦0⟧
+    Expected:
+    Mean:␣1.⟦3⟧3
+
+    Test 3
+    Input:
+    4␣4
+
+    Line 1, character 8: expected the end of the line, but found ".".
+    Your line:
+    Mean:␣4⟦.⟧0
+    Expected:
+    Mean:␣4⟦⟧
+    Tip: print the number with the same decimal places as the expected one.
+
+    The place is inside ⟦ ⟧. Each ␣ is a space.
+    """
+}
+
+// The first line of each paragraph after the greeting, up to any colon.
+fn outline(said: Str) -> List<Text> {
+  said.split_text("\n\n").list()[1..].map(part => "{part.cut('\n').0.cut(':').0}")
+}
+
+test "the Arabic message gives the same tests and places" {
+  said = message(means(), "Dalia", :arabic)
+  expect outline(said)[2..6] == ["الاختبار 2", "السطر 1، الحرف 9", "الاختبار 3", "السطر 1، الحرف 8"]
+  expect said.contains("1 من 3") and said.contains("\n1␣1␣2\n")
+  expect message(means(), "Hamza", :arabic).ends_with("لا يوجد ناتج للاختبار 3 بعد.")
+}
+
+test "a student who only lacks an output is neither praised nor told that they're wrong" {
+  expect outline(message(means(), "Hamza")) == [
+    "You passed 2 of 3 tests.",
+    "Some of your output is still missing.",
+    "Test 3 has no output yet.",
+  ]
+  expect message(means(), "Idris") == ""
+}
+
+test "a failing student hears of tests that are failed or lacking, by the numbers on the page" {
+  work = exercise_with(["", "a", "b", "c"], [student_with("Lina", ["x", none, "b ", "d"])])
+  expect outline(message(Exercise { ..work, allowed: Allowances([:spacing]) }, "Lina")) == [
+    "You passed 1 of 3 tests.",
+    "Your output does not match yet.",
+    "Test 2 has no output yet.",
+    "Test 4",
+    "Line 1, character 1",
+    "The place is inside ⟦ ⟧. Each ␣ is a space.",
+  ]
+}
+
+test "an accepted student hears only of the first overlooked difference, and its test" {
+  work = exercise_with(["a", "b", "c"], [student_with("Lina", ["a", "b ", " c"])])
+  said = outline(message(Exercise { ..work, allowed: Allowances([:spacing]) }, "Lina"))
+  expect said.size == 5 and said[0] == "You passed 3 of 3 tests." and said[1].contains("accepted")
+  expect said[2..4] == ["Test 2", "Line 1, character 2"]
+}
+
+test "a lone test is named only if it has an input, whose invisible characters are shown" {
+  var work = exercise_with(["a", ""], [student_with("Lina", ["b"])])
+  work.tests[1].input = "doesn't count"
+  expect message(work, "Lina").lines().map(line => "{line}") == told("a", "b", strict, :english)
+  work.tests[0].input = "\u{200F}2\n3\t"
+  expect message(work, "Lina").contains("You passed 0 of 1 test.")
+  expect message(work, "Lina").contains("Test 1\nInput:\n‹RLM›2↵\n3‹TAB›\n")
 }
 
 expect problem("a\nb", "a") == "Line 2, character 1: a line is missing."

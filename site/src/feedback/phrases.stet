@@ -32,6 +32,23 @@ pub const nearly = Phrase(
 
 pub const not_yet = Phrase("Your output does not match yet.", "الناتج غير مطابق بعد.")
 
+pub const incomplete = Phrase("Some of your output is still missing.", "بعض النواتج لم تصل بعد.")
+
+pub fn passed(count: Int, total: Int) -> Phrase {
+  Phrase(
+    "You passed {count} of {total.with_noun("test", "tests")}.",
+    "الاختبارات الناجحة: {count} من {total}.",
+  )
+}
+
+pub fn test_title(number: Int) -> Phrase { Phrase("Test {number}", "الاختبار {number}") }
+
+pub fn lacking(number: Int) -> Phrase {
+  Phrase("Test {number} has no output yet.", "لا يوجد ناتج للاختبار {number} بعد.")
+}
+
+pub const input = Phrase("Input:", "المدخلات:")
+
 pub const also =
   Phrase("There is also a difference in the answer itself.", "يوجد أيضًا اختلاف في الإجابة نفسها.")
 

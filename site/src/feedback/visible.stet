@@ -43,6 +43,11 @@ fn show_char(c: Char) -> Text {
   if c == ' ' { "␣" } else if needs_stand_in(c) { "‹{short_name(c)}›" } else { "{c}" }
 }
 
+// A line break gets a sign too, or an empty line would look like the end of the text.
+pub fn show_lines(text: Str) -> Text {
+  text.split('\n').list().map(line => show(line.char_list())).join("↵\n").trim_suffix("\n")
+}
+
 const quoted_reach = 40
 
 // The part of a line around one character, which is put in brackets. At the end of the line, the
@@ -80,3 +85,4 @@ expect quote("ab".char_list(), 2) == "ab⟦⟧"
 expect quote("x".repeat(100).char_list(), 50) == "…{"x".repeat(40)}⟦x⟧{"x".repeat(40)}…"
 expect quote("sum 12.5".char_list(), 5) == "sum␣1⟦2⟧.5"
 expect quote("sum ١٢٫٥".char_list(), 5) == "sum␣⟦١٢٫٥⟧"
+expect show_lines("2 3\n\n\t4\n") == "2␣3↵\n↵\n‹TAB›4↵"

@@ -19,7 +19,7 @@ pub fn exercise_with(expected: [Text], students: List<Student>) -> Exercise {
 }
 
 pub fn means() -> Exercise {
-  exercise_with(
+  var work = exercise_with(
     ["Mean: 2.5", "Mean: 1.33", "Mean: 4"],
     [
       student_with("Amal", ["Mean: 2.5", "Mean: 1.33", "Mean: 4"]),
@@ -29,4 +29,6 @@ pub fn means() -> Exercise {
       student_with("Idris", []),
     ],
   )
+  (work.tests[0].input, work.tests[1].input, work.tests[2].input) = ("2 3", "1 1 2", "4 4")
+  work
 }

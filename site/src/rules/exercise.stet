@@ -9,11 +9,15 @@ import ./lines
 
 pub const max_places = 10
 pub const max_tests = 10
+pub const max_input = 1000
 
 pub type Places = Int where 0 <= it <= max_places
 
+// What a program was run with, for people to read. It's empty if there's none.
+pub type Input = Text where it.char_count() <= max_input
+
 // A test keeps its id when it's renumbered, and an id is never used again in its exercise.
-pub data Test { key id: Int = 0, expected: Text = "" }
+pub data Test { key id: Int = 0, input: Input = "", expected: Text = "" }
 pub Test is Json
 
 pub type Tests = List<Test> where 1 <= it.size <= max_tests
