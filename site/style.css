@@ -68,6 +68,8 @@ html, body { background: var(--paper) }
   h2 { margin: 0; font: 700 1.25rem var(--font-heading); overflow-wrap: anywhere }
 }
 
+.test-tabs { flex-wrap: wrap; gap: 0 0.6rem }
+.test-panel { display: grid; grid-template-columns: minmax(0, 1fr); gap: 0.75rem; margin: 0; padding: 0 }
 .student-form { width: 36rem }
 .both-outputs { display: flex; flex-wrap: wrap; gap: 0.5rem }
 

@@ -1,7 +1,7 @@
 import json
 import test_tabs { BrowserTab, css, open_tab, role }
 import ./helpers {
-  expected_field, flip, names, open_saved, output_field, passes, paste_over, saved,
+  expected_field, flip, names, open_saved, output_field, passes, paste_over, results, saved,
 }
 import ./rules/classes { means }
 import ./rules/exercise { Exercise, Student }
@@ -40,15 +40,14 @@ test "each switch says what it would do, and then does it to the whole class" {
 
 test "the tally and the switches count students, by their result over all the tests" {
   tab = open_saved(means())
-  expect tab.texts(css("td .outcome"))
-    == ["Exact", "Near miss", "Wrong", "Incomplete", "Not marked"]
+  expect results(tab) == ["Exact", "Near miss", "Wrong", "Incomplete", "Not marked"]
   expect tab.texts(css("td .need")) == ["Letter case", "Rounding"]
   expect tab.texts(css("td .needs.muted")) == ["None needed", "None would help", "–", "–"]
   expect passes(tab) == "1 of 5 pass" and tab.texts(css("#effect-rounding")) == ["Helps 1 student"]
   flip(tab, "Letter case")
   expect tab.texts(css("#effect-rounding")) == ["1 more would pass"]
   flip(tab, "Rounding")
-  expect tab.texts(css("td .outcome")) == ["Exact", "Accepted", "Wrong", "Incomplete", "Not marked"]
+  expect results(tab) == ["Exact", "Accepted", "Wrong", "Incomplete", "Not marked"]
   expect passes(tab) == "2 of 5 pass"
 }
 

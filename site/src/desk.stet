@@ -5,8 +5,9 @@ import ./feedback/phrases { Language }
 import ./rules/allowances { Allowance }
 import ./rules/exercise { Exercise, Places, Student }
 import ./rules/length { fits }
+import ./rules/marking { Mark }
 import ./rules/sample
-import ./rules/standing
+import ./rules/standing { Standing }
 import ./rules/workbook { Workbook }
 
 live book = storage.slot("workbook", Workbook { exercises: [sample.example] })
@@ -32,7 +33,23 @@ pub live standings = standing.mark_class(@untitled)
 var chosen_name = ""
 pub live chosen = @standings.get(@standings.find_where(one => one.name == @chosen_name) else 0)
 
-pub fn choose(name: Str) { @chosen_name = name }
+// The test that the mentor asked to see for a student, in place of their foremost one.
+var looked_at: (Text, Int)? = none
+
+pub fn mark_to_show(student: Standing) -> Mark? {
+  for mark in student.marks {
+    if @looked_at == (student.name, mark.test_id) { return mark }
+  }
+
+  student.foremost()
+}
+
+pub fn choose(name: Str) {
+  @chosen_name = name
+  @looked_at = none
+}
+
+pub fn look_at(name: Str, test_id: Int) { @looked_at = (name, test_id) }
 
 live saved_language = storage.slot("feedback-language", Language.english)
 pub live language = @saved_language.value
@@ -41,7 +58,7 @@ pub fn set_language(chosen_language: Language) { @saved_language.set(chosen_lang
 
 pub fn open(id: Int) {
   @open_id = id
-  @chosen_name = ""
+  choose("")
   @book.change(it => it.last_opened = id)
 }
 
@@ -85,7 +102,7 @@ pub fn set_allowed(allowance: Allowance, is_allowed: Bool) {
 
 // Returns false if `put` refuses the student, or another tab has just deleted the exercise.
 pub fn save_student(student: Student, former: Student?) -> Bool {
-  @chosen_name = student.name
+  choose(student.name)
   change_exercise(@work.id, it => it.put(student, former)) else false
 }
 

@@ -38,3 +38,7 @@ pub fn open_saved(work: Exercise) -> BrowserTab {
 pub fn says_too_long(tab: BrowserTab) -> Bool {
   tab.texts(role(:alert)).any(notice => notice.contains("too long"))
 }
+
+pub fn results(tab: BrowserTab) -> List<Text> { tab.texts(css("td .outcome")) }
+
+pub fn tests_passed(tab: BrowserTab) -> List<Text> { tab.texts(css("td .passed")) }

@@ -1,19 +1,34 @@
 import icons { Icon }
 import ../desk
 import ../rules/allowances { Allowances }
-import ../rules/marking { Outcome }
+import ../rules/marking { Mark, Outcome }
 
 pub view OutcomeBadge(outcome: Outcome) {
-  <span class="outcome is-{outcome.name}">
-    match outcome {
-      :exact => <Icon name={icons.check_check}/>
-      :accepted => <Icon name={icons.check}/>
-      :near => <Icon name={icons.equal_approximately}/>
-      :incomplete => <Icon name={icons.circle_dashed}/>
-      :wrong => <Icon name={icons.x}/>
-      :unmarked => <Icon name={icons.minus}/>
-    }
-    {outcome.label}
+  <span class="outcome is-{outcome.name}"><OutcomeIcon outcome={outcome}/>{outcome.label}</span>
+}
+
+view OutcomeIcon(outcome: Outcome) {
+  match outcome {
+    :exact => <Icon name={icons.check_check}/>
+    :accepted => <Icon name={icons.check}/>
+    :near => <Icon name={icons.equal_approximately}/>
+    :incomplete => <Icon name={icons.circle_dashed}/>
+    :wrong => <Icon name={icons.x}/>
+    :unmarked => <Icon name={icons.minus}/>
+  }
+}
+
+// A test's number, and how one student did on it.
+pub view TestBadge(mark: Mark) {
+  number = desk.work.number_of(mark.test_id) else return
+
+  <span
+    class="test-badge is-{mark.outcome.name}"
+    role="img"
+    aria-label="Test {number}: {mark.outcome.label}"
+    title="Test {number}: {mark.outcome.label}"
+  >
+    "{number}"<OutcomeIcon outcome={mark.outcome}/>
   </span>
 }
 

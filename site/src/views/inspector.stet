@@ -6,11 +6,12 @@ import ../feedback/feedback
 import ../rules/marking { Mark }
 import ../rules/search
 import ../rules/standing { Standing }
-import ./badges { AllowanceChips, OutcomeBadge }
+import ./badges { AllowanceChips, OutcomeBadge, TestBadge }
 import ./listing { Listing }
 import ./loupe { Loupe }
 import ./message { CopyControls, Message }
 import ./student_form
+import ./test_input { TestInput }
 
 table Detail | label: Str {
   feedback   | "Feedback"
@@ -25,16 +26,54 @@ pub view Inspector(standing: Standing) {
       <StudentButtons name={standing.name}/>
     </header>
     <Advice standing={standing}/>
-    if standing.outcome != :unmarked and standing.foremost() is some(mark) {
-      <Findings standing={standing} mark={mark}/>
+    if standing.outcome != :unmarked and desk.mark_to_show(standing) is some(mark) {
+      if desk.work.has_several_tests() {
+        <TestTabs standing={standing} mark={mark}/>
+      } else {
+        <Findings name={standing.name} mark={mark}/>
+      }
+      <Details standing={standing} mark={mark}/>
     }
   </section>
 }
 
-view Findings(standing: Standing, mark: Mark) {
-  test = desk.work.test(mark.test_id) else return
-  texts = feedback.texts_for(desk.work, standing.name, test)
+view TestTabs(standing: Standing, mark: Mark) {
+  <tabs.Tabs
+    id="marked-tests"
+    class="test-tabs"
+    aria-label="This student's tests"
+    items={standing.marks}
+    selected={mark}
+    on.select={desk.look_at(standing.name, value.test_id)}
+  >
+    view label(one) { <TestBadge mark={one}/> }
+  </tabs.Tabs>
+  <tabs.Panel id="marked-tests" class="test-panel">
+    <TestVerdict mark={mark}/>
+    <Findings name={standing.name} mark={mark}/>
+  </tabs.Panel>
+}
 
+view TestVerdict(mark: Mark) {
+  number = desk.work.number_of(mark.test_id) else return
+
+  <p class="test-verdict">
+    <strong>"Test {number} "</strong>
+    match mark.outcome {
+      :exact => "matches with no allowances."
+      :accepted => "passes with your allowances. The first thing that they overlook is:"
+      :near => "differs only in how it's printed."
+      :wrong => "is wrong under any allowances."
+      :incomplete | :unmarked => "has no output from this student yet."
+    }
+  </p>
+}
+
+view Findings(name: Str, mark: Mark) {
+  test = desk.work.test(mark.test_id) else return
+  texts = feedback.texts_for(desk.work, name, test)
+
+  <TestInput input={test.input}/>
   if mark.to_show() is some(first) { <Loupe found={first} texts={texts}/> }
   if mark.deeper() is some(lasting) {
     <p>"Beyond that, no allowance would excuse this:"</p>
@@ -43,11 +82,10 @@ view Findings(standing: Standing, mark: Mark) {
   if mark.outcome == :exact and texts.actual != texts.expected {
     <p class="muted">"Only the line endings differ. A very strict checker may mind that."</p>
   }
-  <Details standing={standing} mark={mark} texts={texts}/>
 }
 
 view StudentButtons(name: Str) {
-  live is_waiting = desk.work.student(name)?.output(0) is none
+  live is_waiting = desk.work.student(name) is some(student) and student.outputs.is_empty()
 
   <div class="row">
     <button
@@ -72,6 +110,7 @@ view Advice(standing: Standing) {
   <p class="advice">
     match standing.outcome {
       :exact => "Every character matches, with no allowances."
+      :accepted if desk.work.has_several_tests() => "Every test passes with your allowances."
       :accepted => "This passes with your allowances. The first thing that they overlook is:"
       :near => {
         "This would pass if you also allowed "
@@ -80,6 +119,8 @@ view Advice(standing: Standing) {
         }
       }
       :incomplete => "This student has no output yet for some tests."
+      :wrong
+        if desk.work.has_several_tests() => "No combination of allowances reconciles all these outputs."
       :wrong => "No combination of allowances reconciles this output."
       :unmarked if standing.marks.is_empty() => "Paste the expected output to start marking."
       :unmarked => "This student's output hasn't been pasted yet."
@@ -87,7 +128,7 @@ view Advice(standing: Standing) {
   </p>
 }
 
-view Details(standing: Standing, mark: Mark, texts: feedback.Texts) {
+view Details(standing: Standing, mark: Mark) {
   var shown = Detail.feedback
 
   <div class="row">
@@ -105,12 +146,17 @@ view Details(standing: Standing, mark: Mark, texts: feedback.Texts) {
   <tabs.Panel id="details">
     match @shown {
       :feedback => <Message standing={standing}/>
-      :outputs => <BothOutputs key={(standing.name, mark.test_id)} mark={mark} texts={texts}/>
+      :outputs => <BothOutputs
+        key={(standing.name, mark.test_id)}
+        name={standing.name}
+        mark={mark}
+      />
     }
   </tabs.Panel>
 }
 
-view BothOutputs(mark: Mark, texts: feedback.Texts) {
+view BothOutputs(name: Str, mark: Mark) {
+  texts = feedback.texts_for(desk.work, name, desk.work.test(mark.test_id) else return)
   shown = mark.to_show()
 
   <div class="both-outputs">

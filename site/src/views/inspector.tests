@@ -1,5 +1,6 @@
-import test_tabs { css, open_tab }
-import ../helpers { expected_field, findings, flip, inspect, inspected }
+import test_tabs { BrowserTab, css, open_tab, role }
+import ../helpers { expected_field, findings, flip, inspect, inspected, open_saved }
+import ../rules/classes { exercise_with, means, student_with }
 
 with test_tabs
 
@@ -66,4 +67,30 @@ test "a long output is listed around its difference, until all of it is asked fo
   expect tab.count(css(".wanted .listed")) == 13
   tab.click("Show all 40 lines")
   expect tab.count(css(".wanted .listed")) == 40
+}
+
+fn shown_test(tab: BrowserTab) -> Text { tab.texts(css(".test-verdict strong")).join("") }
+
+test "picking a student shows the first test that they fail, and the others can be looked at" {
+  tab = open_saved(means())
+  inspect(tab, "Dalia")
+  expect shown_test(tab) == "Test 2" and tab.texts(css(".test-input samp")) == ["1␣1␣2"]
+  expect findings(tab) == [`Line 1, character 9: expected "3", but found "0".`]
+  tab.click(role(:tab, "Test 3: Near miss"))
+  expect findings(tab) == [`Line 1, character 8: expected the end of the line, but found ".".`]
+  tab.click("Both outputs")
+  expect tab.texts(css(".listed samp")) == ["Mean:␣4.0", "Mean:␣4↵"]
+  inspect(tab, "Bashir")
+  expect shown_test(tab) == "Test 1"
+    and tab.texts(css(".advice .need")) == ["Letter case", "Rounding"]
+  inspect(tab, "Dalia")
+  expect shown_test(tab) == "Test 2"
+}
+
+test "a test that lacks an output is passed over, and its student gets no suggestion" {
+  tab = open_saved(exercise_with(["a", "b", "c"], [student_with("Lina", [none, "b", "C"])]))
+  expect shown_test(tab) == "Test 3" and tab.count(css(".need")) == 0
+  tab.click(role(:tab, "Test 1: Not marked"))
+  expect tab.texts(css(".test-verdict")) == ["Test 1 has no output from this student yet."]
+  expect findings(tab).is_empty()
 }

@@ -1,6 +1,7 @@
 import json
 import test_tabs { css, open_tab, role }
-import ../helpers { expected_field, flip, inspect }
+import ../helpers { expected_field, flip, inspect, open_saved }
+import ../rules/classes { means }
 import ../rules/exercise { Exercise }
 import ../rules/sample { example }
 import ../rules/workbook { Workbook }
@@ -30,6 +31,13 @@ test "a student is ticked once their feedback is copied, until it changes" {
   expect tab.count(css(".copied")) == 8
   flip(tab, "Rounding")
   expect tab.texts(css("td:not(:has(.copied)) .row-link")) == ["Hamza"]
+}
+
+test "with several tests, each student who has been marked still gets one message" {
+  tab = open_saved(means())
+  tab.click("Copy all feedback")
+  expect (tab.copied() else "").lines().filter(line => line.starts_with("Hello"))
+    == ["Hello Amal,", "Hello Bashir,", "Hello Dalia,", "Hello Hamza,"]
 }
 
 test "a tick belongs to its exercise, even if another has the very same feedback" {

@@ -4,25 +4,39 @@ import icons { Icon }
 import uploads
 import extra/data_table
 import ../desk
+import ../rules/difference { Place }
 import ../rules/marking { Outcome }
 import ../rules/search
-import ../rules/standing { Standing }
-import ./badges { AllowanceChips, OutcomeBadge }
+import ../rules/standing { Standing, passes_of }
+import ./badges { AllowanceChips, OutcomeBadge, TestBadge }
 import ./importing
 import ./message
 import ./student_form
 
 // What the table sorts by. Its cells are drawn from the student's standing.
-data Row { name: Text, outcome: Outcome, fewest: Int?, line: Int? }
+data Row { name: Text, outcome: Outcome, passed: Int?, fewest: Int?, place: Int? }
 pub Row is fields.Fields
 
-fn row_for(standing: Standing) -> Row {
-  Row {
+// The number of the first failed test, and the place of its first difference.
+fn first_place(standing: Standing) -> (Int, Place)? {
+  mark = try standing.first_failed()
+  (try desk.work.number_of(mark.test_id), (try mark.first).actual)
+}
+
+fn line_of(standing: Standing) -> (Int, Int)? {
+  (number, place) = try first_place(standing)
+  (number, place.line)
+}
+
+fn rows_for(class: [Standing]) -> List<Row> {
+  in_order = class.filter_map(line_of).sorted()
+  class.map(standing => Row {
     name: standing.name,
     outcome: standing.outcome,
+    passed: if standing.outcome == :unmarked { none } else { standing.passed() },
     fewest: search.fewest(standing.remedies, desk.work.allowed).map(best => best.count()),
-    line: standing.first_failed()?.first?.actual.line,
-  }
+    place: if line_of(standing) is some(line) { in_order.find(line) } else { none },
+  })
 }
 
 pub view Roster() {
@@ -38,20 +52,35 @@ pub view Roster() {
       </div>
     } else {
       <Tally/>
+      if desk.work.has_several_tests() { <PassesByTest/> }
       <Marks/>
     }
   </section>
 }
 
-view Marks() {
-  live columns = [
+fn columns_for(has_several_tests: Bool) -> List<data_table.Column> {
+  var columns: List<data_table.Column> = [
     data_table.column("name", "Student", cell_class: "wrap"),
     data_table.column("outcome", "Result", width: 130, cell_class: "card-top"),
-    data_table.column("fewest", "Fewest allowances", width: 245, cell_class: "wrap"),
-    data_table.column("line", "First difference", width: 135, cell_class: "wide-only"),
+    data_table.column(
+      "fewest",
+      "Fewest allowances",
+      width: if has_several_tests { 135 } else { 245 },
+      cell_class: "wrap",
+    ),
+    data_table.column("place", "First difference", width: 135, cell_class: "wide-only"),
   ]
+  if has_several_tests {
+    columns.insert(2, data_table.column("passed", "Tests passed", width: 135, cell_class: "wrap"))
+  }
+
+  columns
+}
+
+view Marks() {
+  live columns = columns_for(desk.work.has_several_tests())
   live table = data_table.table(
-    desk.standings.map(row_for),
+    rows_for(desk.standings),
     row => row.name,
     @columns,
     default_sort: "name",
@@ -93,11 +122,13 @@ view Cell(standing: Standing, field: Str) {
       }
     }
     "outcome" => <OutcomeBadge outcome={standing.outcome}/>
+    "passed" => <TestsPassed standing={standing}/>
     "fewest" => <Fewest standing={standing}/>
     else => {
       <span class="place">
-        if standing.first_failed()?.first is some(first) {
-          "Line {first.actual.line + 1}, char. {first.actual.column + 1}"
+        if first_place(standing) is some((number, place)) {
+          if desk.work.has_several_tests() { <span class="of-test">"Test {number} "</span> }
+          "Line {place.line + 1}, char. {place.column + 1}"
         } else {
           "–"
         }
@@ -121,6 +152,17 @@ view NameButton(name: Str) {
   >
     <bdi>{name}</bdi>
   </button>
+}
+
+view TestsPassed(standing: Standing) {
+  if standing.outcome == :unmarked {
+    <span class="passed muted">"–"</span>
+  } else {
+    <span class="passed">"{standing.passed()} of {standing.marks.size}"</span>
+    <span class="test-badges">
+      for mark in standing.marks { <TestBadge mark={mark}/> }
+    </span>
+  }
 }
 
 view Fewest(standing: Standing) {
@@ -153,4 +195,14 @@ view Tally() {
       }
     </div>
   </div>
+}
+
+view PassesByTest() {
+  <ul class="by-test" aria-label="Students who pass each test">
+    for at, test in desk.work.tests {
+      if test.counts() {
+        <li>"Test {at + 1}: "<strong>"{passes_of(desk.standings, test.id)}"</strong>" pass"</li>
+      }
+    }
+  </ul>
 }
