@@ -70,6 +70,7 @@ html, body { background: var(--paper) }
 
 .test-tabs { flex-wrap: wrap; gap: 0 0.6rem }
 .test-panel { display: grid; grid-template-columns: minmax(0, 1fr); gap: 0.75rem; margin: 0; padding: 0 }
+#test-input { min-height: 2.25rem; max-height: 6rem }
 .student-form { width: 36rem }
 .both-outputs { display: flex; flex-wrap: wrap; gap: 0.5rem }
 

@@ -3,7 +3,7 @@ import storage
 import widgets/toasts
 import ./feedback/phrases { Language }
 import ./rules/allowances { Allowance }
-import ./rules/exercise { Exercise, Places, Student }
+import ./rules/exercise { Exercise, Input, Places, Student, Test }
 import ./rules/length { fits }
 import ./rules/marking { Mark }
 import ./rules/sample
@@ -25,6 +25,12 @@ task stay_on_exercise {
 
   @open_id = @work.id
 }
+
+// The test whose expected output is showing.
+var shown_id: Int? = none
+pub live shown_test = @work.tests[@work.tests.find_where(test => test.id == @shown_id) else 0]
+
+pub fn show_test(test_id: Int) { @shown_id = test_id }
 
 // Leaving out the title saves marking the class again at each letter that's typed in it.
 live untitled = Exercise { ..@work, title: "" }
@@ -58,6 +64,7 @@ pub fn set_language(chosen_language: Language) { @saved_language.set(chosen_lang
 
 pub fn open(id: Int) {
   @open_id = id
+  @shown_id = none
   choose("")
   @book.change(it => it.last_opened = id)
 }
@@ -81,10 +88,21 @@ fn change_exercise<R: Owned>(id: Int, make_change: fn(edit Exercise) -> R) -> R?
 
 pub fn set_title(title: Text) { change(it => it.title = copy title) }
 
+pub fn add_test() {
+  if change_exercise(@work.id, it => it.add_test()) is some(some(id)) { @shown_id = id }
+}
+
 // Returns false, and saves nothing, for a new output that's too long.
-pub fn set_expected(expected: Text) -> Bool {
-  if not fits(expected) { return expected == @work.tests[0].expected }
-  change(it => it.tests[0].expected = copy expected)
+pub fn set_expected(test_id: Int, expected: Text) -> Bool {
+  if not fits(expected) { return expected == @work.test(test_id)?.expected }
+  change(it => it.set_test(Test { ..(it.test(test_id) else return), expected }))
+  true
+}
+
+// Returns false, and saves nothing, for an input that's too long.
+pub fn set_input(test_id: Int, text: Text) -> Bool {
+  input = Input.of(text) else return false
+  change(it => it.set_test(Test { ..(it.test(test_id) else return), input }))
   true
 }
 

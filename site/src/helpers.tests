@@ -5,6 +5,8 @@ import ./rules/workbook { Workbook }
 
 pub const expected_field = "What a correct program prints"
 
+pub const input_field = "Input (optional)"
+
 pub fn passes(tab: BrowserTab) -> Text { tab.texts(css(".tally p")).join("") }
 
 pub fn flip(tab: BrowserTab, allowance: Str) { tab.click(role(:switch, allowance)) }

@@ -40,6 +40,13 @@ pub data Exercise {
   // If this is none, rounding follows each test's expected output.
   chosen_places: Places? = none,
   students: List<Student> = [],
+} where are_ids_in_order(tests, next_test_id)
+
+// So no two tests share an id, and a new test can't inherit an old one's outputs.
+fn are_ids_in_order(tests: [Test], next_id: Int) -> Bool {
+  every later in 0..tests.size {
+    tests[later].id < next_id and every earlier in 0..later { tests[earlier].id < tests[later].id }
+  }
 }
 
 pub Exercise is Json {
@@ -101,6 +108,31 @@ pub fn Exercise.test(self, test_id: Int) -> Test? { @tests.first_where(test => t
 // Returns none for a test that has been removed.
 pub fn Exercise.number_of(self, test_id: Int) -> Int? {
   (try @tests.find_where(test => test.id == test_id)) + 1
+}
+
+// Returns the new test's id, or none if there's no room for it.
+pub fn Exercise.add_test(edit self) -> Int? {
+  claim (result is none) == ((old @tests).size == max_tests)
+  claim result is not none or identical(self, old self)
+  claim if result is some(id) {
+    id == old @next_test_id and @tests == old @tests + [Test { id }]
+      and identical(self, Exercise { ..old self, tests: @tests, next_test_id: id + 1 })
+  }
+
+  if @tests.size == max_tests { return none }
+  id = @next_test_id
+  @next_test_id += 1
+  @tests.push(Test { id })
+  id
+}
+
+// Stores a test in place of the one that has its id, unless that has been removed.
+pub fn Exercise.set_test(edit self, changed: Test) {
+  claim @tests == (old @tests).map(test => if test.id == changed.id { changed } else { test })
+  claim identical(self, Exercise { ..old self, tests: @tests })
+
+  at = @tests.find_where(test => test.id == changed.id) else return
+  @tests[at] = changed
 }
 
 pub fn Exercise.position_of(self, name: Str) -> Int? {

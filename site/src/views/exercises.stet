@@ -19,7 +19,7 @@ action delete_exercise() {
 
   id = desk.work.id
   question = "Delete “{title_of(desk.work)}”?"
-  detail = "Its expected output and all its students' outputs will be lost."
+  detail = "Its tests and all its students' outputs will be lost."
   if await dialog.confirm(question, detail, accept: "Delete", is_destructive: true) {
     desk.remove_exercise(id)
   }

@@ -1,5 +1,6 @@
 import test_tabs { BrowserTab, open_tab }
-import ../helpers { expected_field, flip, names, output_field, passes }
+import ../helpers { expected_field, flip, input_field, names, open_saved, output_field, passes }
+import ../rules/classes { means }
 
 with test_tabs
 
@@ -29,6 +30,15 @@ test "each exercise keeps its own outputs and allowances, across a reload" {
   expect passes(tab) == "1 of 8 pass"
   pick(tab, example)
   expect passes(tab) == "3 of 8 pass" and tab.value(expected_field).starts_with("Bread")
+}
+
+test "an exercise for the same students starts with one empty test" {
+  tab = open_saved(means())
+  pick(tab, "New exercise for the same students")
+  expect not tab.is_visible("Test 1") and not tab.is_visible(input_field)
+  expect tab.value(expected_field) == ""
+  tab.type(expected_field, "Mean: 2.5")
+  expect passes(tab) == "0 of 5 pass"
 }
 
 test "Undo puts a student back in the exercise that they were removed from" {

@@ -1,36 +1,138 @@
+// The exercise's tests, one at a time.
+import icons { Icon }
+import widgets/tabs
 import ../desk
+import ../rules/exercise { Test, max_input, max_tests }
 import ../rules/length
 import ./output_field { OutputField }
 
+fn add_test() {
+  desk.add_test()
+  Window.focus("test-input")
+}
+
 pub view ExpectedOutput() {
-  var draft = desk.work.tests[0].expected
-  var is_refused = false
+  var wants_input = false
+  live has_input =
+    @wants_input or desk.work.has_several_tests() or not desk.shown_test.input.is_empty()
 
-  task follow_other_tabs {
-    restart on desk.work.tests[0].expected
-
-    if not @is_refused { @draft = desk.work.tests[0].expected }
+  fn add_input() {
+    @wants_input = true
+    Window.focus("test-input")
   }
 
   <section class="panel expected" aria-labelledby="expected-title">
     <header>
-      <h2 id="expected-title">"Expected output"</h2>
+      <h2 id="expected-title">
+        if desk.work.has_several_tests() { "Tests" } else { "Expected output" }
+      </h2>
     </header>
+    if desk.work.has_several_tests() { <TestTabs/> }
+    <div
+      role={if desk.work.has_several_tests() { "tabpanel" } else { none }}
+      id="tests-panel"
+      class="test-panel"
+      key={desk.shown_test.id}
+    >
+      if @has_input {
+        <InputField test={desk.shown_test} on.edit={@wants_input = true}/>
+      }
+      <ExpectedField test={desk.shown_test} has_label={@has_input}/>
+    </div>
+    <div class="row">
+      <button
+        class="ghost small"
+        disabled={desk.work.tests.size == max_tests}
+        on.click={if event.click_count <= 1 { add_test() }}
+      >
+        <Icon name={icons.plus}/>"Add test"
+      </button>
+      if not @has_input {
+        <button class="ghost small" on.click={add_input()}>
+          <Icon name={icons.plus}/>"Add input"
+        </button>
+      }
+    </div>
+  </section>
+}
+
+view TestTabs() {
+  <tabs.Tabs
+    id="tests"
+    class="test-tabs"
+    aria-label="Tests"
+    items={desk.work.tests.map(test => test.id)}
+    selected={desk.shown_test.id}
+    on.select={desk.show_test(value)}
+  >
+    view label(test_id) {
+      if desk.work.number_of(test_id) is some(number) { "Test {number}" }
+    }
+  </tabs.Tabs>
+}
+
+view InputField(test: Test, on.edit) {
+  var draft: Text = test.input
+  var is_refused = false
+
+  task follow_other_tabs {
+    restart on test.input
+
+    if not @is_refused { @draft = test.input }
+  }
+
+  fn save() {
+    on.edit()
+    @is_refused = not desk.set_input(test.id, @draft)
+  }
+
+  <div>
+    <label for="test-input">"Input (optional)"</label>
+    <OutputField
+      id="test-input"
+      placeholder="What the program is run with. It's never compared."
+      value={edit @draft}
+      on.input={save()}
+    />
+  </div>
+  if @is_refused {
+    <p class="danger" role="alert">
+      "This is too long to save. An input may have at most {max_input.with_commas()} characters. "
+      "The last one that fitted stays saved."
+    </p>
+  }
+}
+
+view ExpectedField(test: Test, has_label: Bool) {
+  var draft = test.expected
+  var is_refused = false
+
+  task follow_other_tabs {
+    restart on test.expected
+
+    if not @is_refused { @draft = test.expected }
+  }
+
+  <div>
+    <label for="expected" class.sr-only={not has_label}>"What a correct program prints"</label>
     <OutputField
       id="expected"
-      aria-label="What a correct program prints"
       placeholder="Paste what a correct program prints"
       value={edit @draft}
-      on.input={@is_refused = not desk.set_expected(@draft)}
+      on.input={@is_refused = not desk.set_expected(test.id, @draft)}
     />
-    if @is_refused {
-      <p class="danger" role="alert">
-        "This is too long to save. {length.advice} "
-        "The class is still marked against the last expected output that fitted, which stays saved."
-      </p>
-    }
-    <small class="muted">
+  </div>
+  if @is_refused {
+    <p class="danger" role="alert">
+      "This is too long to save. {length.advice} "
+      "The class is still marked against the last expected output that fitted, which stays saved."
+    </p>
+  }
+  <small class="muted">
+    if desk.work.has_several_tests() and not test.counts() {
+      "This test doesn't count until it has an expected output."
+    } else {
       "Windows line endings and a last newline never count, since pasting loses them."
-    </small>
-  </section>
+    }
+  </small>
 }

@@ -1,5 +1,9 @@
-import test_tabs { open_tab }
-import ../helpers { expected_field, flip, open_saved, outcome, paste_over, saved, says_too_long }
+import test_tabs { css, open_tab, role }
+import ../helpers {
+  expected_field, flip, input_field, open_saved, outcome, passes, paste_over, results, saved,
+  says_too_long, tests_passed,
+}
+import ../rules/classes { means }
 import ../rules/exercise { Exercise, Student, Test }
 
 with test_tabs
@@ -46,4 +50,58 @@ test "a longer expected output that's already saved is used, and only one that f
   expect outcome(tab) == "Exact" and not says_too_long(tab)
   paste_over(tab, expected_field, "7")
   expect outcome(tab) == "Wrong"
+}
+
+test "a test with no expected output changes nothing, until it's given one" {
+  tab = open_saved(means())
+  tab.click("Copy all feedback")
+  before = (results(tab), tests_passed(tab), tab.texts(css(".effect, .by-test, option")))
+  tab.click("Add test")
+  tab.type(input_field, "0")
+  expect (results(tab), tests_passed(tab), tab.texts(css(".effect, .by-test, option"))) == before
+  expect passes(tab) == "1 of 5 pass" and tab.count(css(".copied")) == 4
+  tab.type(expected_field, "Mean: 0")
+  expect tests_passed(tab) == ["3 of 4", "0 of 4", "1 of 4", "2 of 4", "–"]
+}
+
+test "each test keeps its own input and expected output, across a reload" {
+  tab = open_saved(means())
+  tab.click(role(:tab, "Test 2"))
+  expect tab.value(input_field) == "1 1 2" and tab.value(expected_field) == "Mean: 1.33"
+  tab.type(input_field, "1 1")
+  tab.type(expected_field, "Mean: 1.0")
+  tab.reload()
+  expect tab.value(input_field) == "2 3" and tab.value(expected_field) == "Mean: 2.5"
+  expect tab.texts(css(".by-test strong")) == ["3", "1", "1"]
+  tab.click(role(:tab, "Test 2"))
+  expect tab.value(input_field) == "1 1" and tab.value(expected_field) == "Mean: 1.0"
+}
+
+test "there's room for ten tests, which fit a phone" {
+  set_time_limit(120s)
+  tab = open_saved(seven)
+  tab.resize(360, 740)
+  for _ in 2..=10 {
+    tab.click("Add test")
+    tab.paste(expected_field, "7")
+  }
+
+  expect tab.is_disabled("Add test") and tests_passed(tab) == ["1 of 10"]
+  expect not tab.overflows_horizontally(css("html"))
+}
+
+test "an input is out of the way until it's wanted, and is refused past 1,000 characters" {
+  tab = open_saved(seven)
+  expect not tab.is_visible(input_field)
+  tab.click("Add input")
+  expect tab.is_focused(input_field)
+  full = "😀".repeat(1000)
+  tab.paste(input_field, full)
+  expect not says_too_long(tab) and outcome(tab) == "Exact"
+  tab.press("x")
+  expect says_too_long(tab) and tab.value(input_field) == "{full}x"
+  tab.reload()
+  expect tab.value(input_field) == full
+  tab.type(input_field, "")
+  expect tab.is_focused(input_field)
 }
