@@ -72,6 +72,9 @@ html, body { background: var(--paper) }
 .test-panel { display: grid; grid-template-columns: minmax(0, 1fr); gap: 0.75rem; margin: 0; padding: 0 }
 #test-input { min-height: 2.25rem; max-height: 6rem }
 .student-form { width: 36rem }
+.draft { display: grid; grid-template-columns: minmax(0, 1fr); gap: 0.4rem }
+.draft p { margin: 0 }
+.student-form:has(.draft + .draft) .output-field { min-height: 4rem }
 .both-outputs { display: flex; flex-wrap: wrap; gap: 0.5rem }
 
 /* Each line takes its own direction, as it will in a chat. */

@@ -19,6 +19,8 @@ pub fn findings(tab: BrowserTab) -> List<Text> { tab.texts(css(".loupe figcaptio
 
 pub const output_field = "What their program printed"
 
+pub fn field_for(number: Int) -> Text { "{output_field} for test {number}" }
+
 pub fn names(tab: BrowserTab) -> List<Text> { tab.texts(css("td .row-link")) }
 
 pub fn outcome(tab: BrowserTab) -> Text { tab.texts(css(".inspector .outcome")).join("") }

@@ -225,8 +225,14 @@ pub fn Exercise.restore(edit self, student: Student) -> Text {
   name
 }
 
-// The next student after this one whose output hasn't been pasted, going round the class.
+// The first test that still needs this student's output. Until some test counts, any test does.
+pub fn Exercise.first_lacking(self, student: Student) -> Test? {
+  any_counts = @tests.any(test => test.counts())
+  @tests.first_where(test => (test.counts() or not any_counts) and student.output(test.id) is none)
+}
+
+// The next student after this one who lacks an output, going round the class.
 pub fn Exercise.next_waiting(self, name: Str) -> Student? {
   at = try @position_of(name)
-  (@students[at + 1..] + @students[..at]).first_where(student => student.outputs.is_empty())
+  (@students[at + 1..] + @students[..at]).first_where(student => @first_lacking(student) is not none)
 }

@@ -1,28 +1,38 @@
-// The dialog in which a mentor adds a student, or changes their name or output.
+// The dialog in which a mentor adds a student, or changes their name or outputs.
 import router
 import widgets/dialog
 import ../desk
 import ../rules/exercise { Student }
 import ../rules/length
 import ./output_field { OutputField }
+import ./test_input { TestInput }
+
+// What's in the form for one test.
+data Draft { key test_id: Int, text: Text, printed_nothing: Bool }
+
+fn Draft.new(test_id: Int, output: Text?) -> Draft {
+  Draft { test_id, text: output else "", printed_nothing: output == "" }
+}
+
+fn Draft.pasted(self) -> Text? {
+  if @text.is_empty() and not @printed_nothing { none } else { some(@text) }
+}
 
 var is_open = false
 
 // The student as they were when the form opened, or none for a new one.
 var original: Student? = none
 var name = ""
-var output = ""
-var printed_nothing = false
+var drafts = List<Draft>()
 
-live pasted: Text? = if @output.is_empty() and not @printed_nothing { none } else { some(@output) }
+fn is_changed(draft: Draft) -> Bool { draft.pasted() != @original?.output(draft.test_id) }
 
-live has_changes =
-  @is_open and (@name != (@original?.name else "") or @pasted != @original?.output(0))
+fn is_too_long(draft: Draft) -> Bool { desk.work.is_too_long(draft.test_id, draft.text, @original) }
 
+live has_changes = @is_open and (@name != (@original?.name else "") or @drafts.any(is_changed))
 live is_outdated = @original is some(student) and not desk.work.students.has(student)
 live is_taken = desk.work.is_taken(@name, @original)
-live is_too_long = desk.work.is_too_long(0, @output, @original)
-live can_save = not @name.is_blank() and not @is_taken and not @is_too_long
+live can_save = not @name.is_blank() and not @is_taken and not @drafts.any(is_too_long)
 
 // Another tab may delete the exercise, and the form mustn't then save into a different one.
 task close_with_exercise {
@@ -59,14 +69,21 @@ fn open(student: Student?) {
   @is_open = true
   @original = student
   @name = student?.name else ""
-  @output = student?.output(0) else ""
-  @printed_nothing = student?.output(0) == ""
-  Window.focus(if student is none { "student-name" } else { "student-output" })
+  @drafts = desk.work.tests.map(test => Draft(test.id, student?.output(test.id)))
+  if student is some(known) {
+    Window.focus("student-output-{desk.work.first_lacking(known)?.id else desk.shown_test.id}")
+  } else {
+    Window.focus("student-name")
+  }
 }
 
 fn save(goes_on: Bool) {
   if not @can_save { return }
-  student = Student(@name.trim(), @pasted)
+  var student = Student { name: @name.trim() }
+  for draft in @drafts {
+    if draft.pasted() is some(output) { student.outputs[draft.test_id] = output }
+  }
+
   if not desk.save_student(student, @original) { return }
   if goes_on { open(desk.work.next_waiting(student.name)) } else { @is_open = false }
 }
@@ -101,17 +118,44 @@ view Fields() {
   } else if @is_taken {
     <p class="danger" role="alert">"Another student has that name."</p>
   }
-  <div>
-    <label for="student-output">"What their program printed"</label>
-    <OutputField id="student-output" placeholder="Paste it just as it is" value={edit @output}/>
-  </div>
-  if @is_too_long {
-    <p class="danger" role="alert">"This is too long to save. {length.advice}"</p>
+  for at, draft in @drafts {
+    <DraftFields draft={edit @drafts[at]} is_alone={@drafts.size == 1}/>
   }
-  if @output.is_empty() {
-    <label>
-      <input type="checkbox" checked={edit @printed_nothing}/>
-      "It printed nothing, so mark it as it is"
+}
+
+view DraftFields(edit draft: Draft, is_alone: Bool) {
+  live test_name: Text? = if is_alone {
+    none
+  } else {
+    desk.work.number_of(@draft.test_id).map(number => "test {number}")
+  }
+
+  <div class="draft">
+    <label for="student-output-{@draft.test_id}">
+      if @test_name is some(test) {
+        "What their program printed for {test}"
+      } else {
+        "What their program printed"
+      }
     </label>
-  }
+    <TestInput input={desk.work.test(@draft.test_id)?.input else ""}/>
+    <OutputField
+      id="student-output-{@draft.test_id}"
+      placeholder="Paste it just as it is"
+      value={edit @draft.text}
+    />
+    if is_too_long(@draft) {
+      <p class="danger" role="alert">"This is too long to save. {length.advice}"</p>
+    }
+    if @draft.text.is_empty() {
+      <label>
+        <input type="checkbox" checked={edit @draft.printed_nothing}/>
+        if @test_name is some(test) {
+          "It printed nothing for {test}"
+        } else {
+          "It printed nothing, so mark it as it is"
+        }
+      </label>
+    }
+  </div>
 }

@@ -1,9 +1,10 @@
 import json
 import test_tabs { open_tab }
 import ../helpers {
-  expected_field, findings, inspect, inspected, names, open_saved, outcome, output_field, passes,
-  paste_over, saved, says_too_long,
+  expected_field, field_for, findings, inspect, inspected, names, open_saved, outcome, output_field,
+  passes, paste_over, saved, says_too_long, tests_passed,
 }
+import ../rules/classes { means }
 import ../rules/exercise { Exercise, Test }
 
 with test_tabs
@@ -175,4 +176,40 @@ test "a longer output that's already saved can't be edited or copied into anothe
   before = saved(tab)
   tab.press_in("Name", "enter")
   expect says_too_long(tab) and saved(tab) == before
+}
+
+test "the form takes all of a student's outputs, each with its own printed nothing" {
+  tab = open_saved(means())
+  inspect(tab, "Hamza")
+  tab.click("Paste output")
+  expect tab.value(field_for(2)) == "Mean: 1.33" and tab.is_focused(field_for(3))
+  tab.click("It printed nothing for test 3")
+  tab.click("Save and next")
+  expect tab.value("Name") == "Idris" and not tab.is_checked("It printed nothing for test 3")
+  tab.type(field_for(1), "Mean: 2.5")
+  tab.type(field_for(3), "Mean: 4")
+  tab.click("Save")
+  expect outcome(tab) == "Incomplete" and tests_passed(tab)[3..] == ["2 of 3", "2 of 3"]
+  inspect(tab, "Hamza")
+  expect outcome(tab) == "Wrong"
+}
+
+test "Save and next goes to a student who lacks an output for a test that counts" {
+  tab = open_saved(means())
+  tab.click("Add test")
+  tab.click("Edit")
+  tab.click("Save and next")
+  expect tab.value("Name") == "Hamza" and tab.is_focused(field_for(3))
+}
+
+test "the limit is on each of a student's outputs, and not on their sum" {
+  set_time_limit(120s)
+  tab = open_saved(means())
+  tab.click("Edit")
+  paste_over(tab, field_for(1), "x".repeat(100_000))
+  paste_over(tab, field_for(3), "x".repeat(100_001))
+  expect says_too_long(tab) and tab.is_disabled("Save")
+  tab.press("backspace")
+  tab.click("Save")
+  expect tests_passed(tab)[0] == "1 of 3"
 }
