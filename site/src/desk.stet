@@ -3,7 +3,7 @@ import storage
 import widgets/toasts
 import ./feedback/phrases { Language }
 import ./rules/allowances { Allowance }
-import ./rules/exercise { Exercise, Input, Places, Student, Test }
+import ./rules/exercise { Exercise, Input, Places, Student, Submission, Test }
 import ./rules/length { fits }
 import ./rules/marking { Mark }
 import ./rules/sample
@@ -136,17 +136,14 @@ pub action remove_student(name: Text) {
   }
 }
 
-// Replaces only outputs that are still as they were in `seen`, and returns the names that it left
-// out. A student who is already in the class keeps the spelling of their name.
-pub fn save_outputs(seen: Exercise, students: [Student]) -> List<Text> {
+// Replaces only outputs that are still as they were in `seen`, and returns those that it left out.
+pub fn save_outputs(seen: Exercise, batch: [Submission]) -> List<Submission> {
   change_exercise(seen.id, it => {
-    var left_out = List<Text>()
-    for student in students {
-      former = copy seen.namesakes(student.name).first()
-      name = former?.name else student.name
-      if not it.put(Student { ..student, name }, former) { left_out.push(name) }
+    var left_out = List<Submission>()
+    for given in batch {
+      if not it.submit(given, seen.earlier(given)) { left_out.push(given) }
     }
 
     left_out
-  }) else students.map(student => student.name)
+  }) else copy batch
 }

@@ -31,6 +31,9 @@ pub Student is Json {
   fn upgrade(take old: StudentV1) -> Student { Student(old.name, old.output) }
 }
 
+// One student's output for one test, on its way in.
+pub data Submission { name: Text, test_id: Int, output: Text }
+
 pub data Exercise {
   key id: Int = 0,
   title: Text = "",
@@ -115,7 +118,8 @@ pub fn Exercise.add_test(edit self) -> Int? {
   claim (result is none) == ((old @tests).size == max_tests)
   claim result is not none or identical(self, old self)
   claim if result is some(id) {
-    id == old @next_test_id and @tests == old @tests + [Test { id }]
+    id == old @next_test_id
+      and @tests == old @tests + [Test { id }]
       and identical(self, Exercise { ..old self, tests: @tests, next_test_id: id + 1 })
   }
 
@@ -205,6 +209,34 @@ pub fn Exercise.is_too_long(self, test_id: Int, output: Str, former: Student?) -
   not fits(output)
 }
 
+pub fn Submission.is_rival_of(self, other: Submission) -> Bool {
+  @test_id == other.test_id and name_key(@name) == name_key(other.name)
+}
+
+// The output that a submission would replace.
+pub fn Exercise.earlier(self, given: Submission) -> Text? {
+  @namesakes(given.name).first()?.output(given.test_id)
+}
+
+// Stores one output, and keeps the student's others and the spelling of their name. Returns false,
+// and changes nothing, if that would replace any output but `seen`, or if `put` refuses it.
+pub fn Exercise.submit(edit self, given: Submission, seen: Text? = none) -> Bool {
+  claim result or identical(self, old self)
+  claim if result {
+    any one in @students { one.output(given.test_id) == given.output }
+  }
+
+  claim if result {
+    (old self).earlier(given) is none or (old self).earlier(given) == seen
+  }
+
+  if @earlier(given) is some(output) and output != seen { return false }
+  former = copy @namesakes(given.name).first()
+  var student = former else Student { name: given.name }
+  student.outputs[given.test_id] = given.output
+  @put(student, former)
+}
+
 pub fn Exercise.remove(edit self, name: Str) { @students.retain(student => student.name != name) }
 
 // Puts back a student who was removed, and returns their name, which gets a number if it's taken.
@@ -234,5 +266,7 @@ pub fn Exercise.first_lacking(self, student: Student) -> Test? {
 // The next student after this one who lacks an output, going round the class.
 pub fn Exercise.next_waiting(self, name: Str) -> Student? {
   at = try @position_of(name)
-  (@students[at + 1..] + @students[..at]).first_where(student => @first_lacking(student) is not none)
+  (@students[at + 1..] + @students[..at]).first_where(
+    student => @first_lacking(student) is not none
+  )
 }

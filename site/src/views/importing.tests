@@ -1,6 +1,11 @@
 import json
-import test_tabs { css, open_tab }
-import ../helpers { expected_field, findings, inspect, names, output_field, passes, saved }
+import test_tabs { BrowserTab, css, open_tab, role }
+import ../helpers {
+  expected_field, findings, inspect, names, open_saved, output_field, passes, results, saved,
+  tests_passed,
+}
+import ../rules/classes { means }
+import ../rules/exercise { Student }
 import ../rules/sample { example }
 import ../rules/workbook { Workbook }
 
@@ -112,4 +117,48 @@ test "a 17 MB output is too long, and a large photo isn't blamed on a loop" {
   expect tab.screen().contains("Left out loop.txt, which is too long.")
   expect tab.is_visible("Left out photo.jpg, which couldn't be read as text.")
   expect saved(tab) is none
+}
+
+fn drop_all(tab: BrowserTab, files: [(Text, Text)]) {
+  for (name, output) in files { tab.add_file(name, "text/plain", output) }
+  tab.drop_files(css(".roster"), files.map(file => file.0))
+}
+
+test "each file goes to its own test, and one question covers the whole drop" {
+  set_time_limit(120s)
+  tab = open_saved(means())
+  drop_all(tab, [
+    ("hamza.3.txt", "Mean: 4"), ("Dalia.2.txt", "Mean: 1.33"), ("Idris.txt", "Mean: 2.5"),
+    ("Idris.2.txt", "x".repeat(100_001)), ("Idris.3.txt", "Mean: 4"), ("Zaid.4.txt", "Mean: 4"),
+  ])
+  expect tab.is_visible("You already have output from Dalia (test 2).")
+  tab.click("Replace")
+  expect tab.screen().contains("Left out Idris.2.txt, which is too long.")
+  expect tab.is_visible("Left out Zaid.4.txt, since there's no test with that number.")
+  expect tab.is_visible("Opened 4 outputs")
+  if each(false, true) { tab.reload() }
+  expect names(tab) == ["Amal", "Bashir", "Dalia", "Hamza", "Idris"]
+  expect results(tab) == ["Exact", "Near miss", "Near miss", "Exact", "Incomplete"]
+  expect tests_passed(tab) == ["3 of 3", "0 of 3", "2 of 3", "3 of 3", "2 of 3"]
+}
+
+test "a file with no number is for the test that's showing, whichever student is picked" {
+  tab = open_saved(means())
+  tab.click(role(:tab, "Test 3"))
+  inspect(tab, "Dalia")
+  expect tab.has_text(css(".file-names"), "no number is for test 3")
+  drop_all(tab, [("Lina.txt", "Mean: 4"), ("lina.3.txt", "oops"), ("LINA.1.txt", "Mean: 2.5")])
+  expect tab.is_visible("Left out lina.3.txt, since another file is for the same student and test.")
+  expect names(tab)[5..] == ["Lina"] and tests_passed(tab)[5] == "2 of 3"
+}
+
+test "the question names each student and test, and Cancel keeps them all" {
+  tab = open_saved(means())
+  before = saved(tab)
+  drop_all(tab, [("Amal.txt", ""), ("Amal.3.txt", ""), ("Hamza.2.txt", ""), ("Hamza.3.txt", "")])
+  expect tab.is_visible(
+    "You already have output from Amal (test 1), Amal (test 3), Hamza (test 2)."
+  )
+  tab.click("Cancel")
+  expect saved(tab) == before
 }

@@ -85,7 +85,8 @@ view Findings(name: Str, mark: Mark) {
 }
 
 view StudentButtons(name: Str) {
-  live is_waiting = desk.work.student(name) is some(student) and desk.work.first_lacking(student) is not none
+  live is_waiting =
+    desk.work.student(name) is some(student) and desk.work.first_lacking(student) is not none
 
   <div class="row">
     <button

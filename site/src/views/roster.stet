@@ -55,6 +55,12 @@ pub view Roster() {
       if desk.work.has_several_tests() { <PassesByTest/> }
       <Marks/>
     }
+    if desk.work.has_several_tests() and desk.work.number_of(desk.shown_test.id) is some(shown) {
+      <small class="muted file-names">
+        "A file such as amal.2.txt is for test 2. One with no number is for test {shown}, whose "
+        "expected output is showing."
+      </small>
+    }
   </section>
 }
 
