@@ -92,6 +92,11 @@ pub fn add_test() {
   if change_exercise(@work.id, it => it.add_test()) is some(some(id)) { @shown_id = id }
 }
 
+// Returns false if another tab has left it as the only test.
+pub fn remove_test(exercise_id: Int, test_id: Int) -> Bool {
+  change_exercise(exercise_id, it => it.remove_test(test_id)) != false
+}
+
 // Returns false, and saves nothing, for a new output that's too long.
 pub fn set_expected(test_id: Int, expected: Text) -> Bool {
   if not fits(expected) { return expected == @work.test(test_id)?.expected }

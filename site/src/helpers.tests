@@ -46,3 +46,9 @@ pub fn says_too_long(tab: BrowserTab) -> Bool {
 pub fn results(tab: BrowserTab) -> List<Text> { tab.texts(css("td .outcome")) }
 
 pub fn tests_passed(tab: BrowserTab) -> List<Text> { tab.texts(css("td .passed")) }
+
+pub fn remove_test(tab: BrowserTab, number: Int) {
+  tab.click(role(:tab, "Test {number}"))
+  tab.click("Remove this test")
+  tab.click("Remove")
+}

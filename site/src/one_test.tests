@@ -1,7 +1,7 @@
 // before_tests/ has what the page saved and said for the example class while an exercise held just
 // one expected output. Don't write those files again from a later build.
 import test_tabs { BrowserTab, open_tab }
-import ./helpers { passes }
+import ./helpers { expected_field, passes, remove_test, results }
 
 with test_tabs
 
@@ -30,4 +30,13 @@ fn is_as_before(tab: BrowserTab) -> Bool {
 
 test "a class that was saved before there were tests gets the same marks and messages" {
   expect is_as_before(open_old())
+}
+
+test "a second test leaves that class incomplete, and removing it brings back all as before" {
+  tab = open_old()
+  tab.click("Add test")
+  tab.type(expected_field, "Total: 0.00 JOD")
+  expect results(tab) == List<Text>.filled(6, "Incomplete") + ["Wrong", "Wrong"]
+  remove_test(tab, 2)
+  expect is_as_before(tab)
 }

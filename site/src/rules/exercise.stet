@@ -108,6 +108,8 @@ pub fn Exercise.has_several_tests(self) -> Bool { @tests.size > 1 }
 
 pub fn Exercise.test(self, test_id: Int) -> Test? { @tests.first_where(test => test.id == test_id) }
 
+pub fn Exercise.has_test(self, test_id: Int) -> Bool { @tests.any(test => test.id == test_id) }
+
 // Returns none for a test that has been removed.
 pub fn Exercise.number_of(self, test_id: Int) -> Int? {
   (try @tests.find_where(test => test.id == test_id)) + 1
@@ -128,6 +130,37 @@ pub fn Exercise.add_test(edit self) -> Int? {
   @next_test_id += 1
   @tests.push(Test { id })
   id
+}
+
+// Drops a test and its outputs. Returns false, and changes nothing, if it's the only one.
+pub fn Exercise.remove_test(edit self, test_id: Int) -> Bool {
+  claim result == (old @tests).any(test => test.id != test_id)
+  claim result or identical(self, old self)
+  claim if result { @tests == (old @tests).filter(test => test.id != test_id) }
+  claim identical(self, Exercise { ..old self, tests: @tests, students: @students })
+  claim @students.size == (old @students).size
+  claim if result {
+    every at, student in @students { is_trimmed(student, (old @students)[at], @tests) }
+  }
+
+  @tests = Tests.of(@tests.filter(test => test.id != test_id)) else return false
+  @students = @students.map(student => @trimmed(student))
+  true
+}
+
+// The student without their outputs for any tests that have been removed.
+pub fn Exercise.trimmed(self, student: Student) -> Student {
+  claim is_trimmed(result, student, @tests)
+
+  var kept = copy student
+  kept.outputs.retain((test_id, _) => @has_test(test_id))
+  kept
+}
+
+pub spec fn is_trimmed(kept: Student, student: Student, tests: [Test]) -> Bool {
+  kept.name == student.name and every id: Int {
+    kept.output(id) == if tests.any(test => test.id == id) { student.output(id) } else { none }
+  }
 }
 
 // Stores a test in place of the one that has its id, unless that has been removed.
@@ -164,7 +197,7 @@ pub spec fn are_distinct(class: [Student]) -> Bool {
 
 // Stores a student in place of `former`, if that one is still there unchanged, or else at the end
 // of the class. Returns false, and changes nothing, if anyone else has the name or an output is
-// too long.
+// too long or is for a test that has been removed.
 pub fn Exercise.put(edit self, take student: Student, former: Student? = none) -> Bool {
   // No output is lost but the very one that the mentor chose to replace.
   claim every other in old @students { other == former or @students.has(other) }
@@ -191,7 +224,7 @@ pub fn Exercise.put(edit self, take student: Student, former: Student? = none) -
 
 pub fn Exercise.accepts(self, student: Student, former: Student?) -> Bool {
   not @is_taken(student.name, former)
-    and student.outputs.all((test_id, output) => not @is_too_long(test_id, output, former))
+    and student.outputs.all((test_id, output) => @has_test(test_id) and not @is_too_long(test_id, output, former))
 }
 
 pub fn Exercise.is_taken(self, name: Str, former: Student?) -> Bool {
@@ -240,9 +273,9 @@ pub fn Exercise.submit(edit self, given: Submission, seen: Text? = none) -> Bool
 pub fn Exercise.remove(edit self, name: Str) { @students.retain(student => student.name != name) }
 
 // Puts back a student who was removed, and returns their name, which gets a number if it's taken.
-// Their output isn't new, so it may be of any length.
+// They keep their outputs for the tests that remain. Those aren't new, so may be of any length.
 pub fn Exercise.restore(edit self, student: Student) -> Text {
-  claim @students.has(Student { name: result, outputs: student.outputs })
+  claim any back in @students { is_trimmed(back, Student { ..student, name: result }, @tests) }
   claim every other in old @students { @students.has(other) }
   claim if not (old self).is_taken(student.name, none) { result == student.name }
   claim if are_distinct(old @students) { are_distinct(@students) }
@@ -253,7 +286,7 @@ pub fn Exercise.restore(edit self, student: Student) -> Text {
     name = "{student.name} ({number})"
   }
 
-  @students.push(Student { ..student, name })
+  @students.push(@trimmed(Student { ..student, name }))
   name
 }
 

@@ -1,6 +1,8 @@
 // The exercise's tests, one at a time.
 import icons { Icon }
+import widgets/dialog
 import widgets/tabs
+import widgets/toasts
 import ../desk
 import ../rules/exercise { Test, max_input, max_tests }
 import ../rules/length
@@ -9,6 +11,19 @@ import ./output_field { OutputField }
 fn add_test() {
   desk.add_test()
   Window.focus("test-input")
+}
+
+action remove_test() {
+  skip if running
+
+  (exercise_id, test_id) = (desk.work.id, desk.shown_test.id)
+  question = "Remove test {desk.work.number_of(test_id) else return}?"
+  detail = "Its input, its expected output and the students' outputs for it will be lost. "
+    + "Any later tests will be renumbered."
+  if not await dialog.confirm(question, detail, accept: "Remove", is_destructive: true) { return }
+  if not desk.remove_test(exercise_id, test_id) {
+    toasts.show("This is now the only test, so it can't be removed.", kind: :warning)
+  }
 }
 
 pub view ExpectedOutput() {
@@ -47,6 +62,9 @@ pub view ExpectedOutput() {
       >
         <Icon name={icons.plus}/>"Add test"
       </button>
+      if desk.work.has_several_tests() {
+        <button class="ghost small" on.click={remove_test()}><Icon name={icons.trash_2}/>"Remove this test"</button>
+      }
       if not @has_input {
         <button class="ghost small" on.click={add_input()}>
           <Icon name={icons.plus}/>"Add input"

@@ -25,14 +25,29 @@ var original: Student? = none
 var name = ""
 var drafts = List<Draft>()
 
+// Removing a test in another tab takes its output from the student, which is no clash with this
+// form.
+live former = @original.map(student => desk.work.trimmed(student))
+
 fn is_changed(draft: Draft) -> Bool { draft.pasted() != @original?.output(draft.test_id) }
 
-fn is_too_long(draft: Draft) -> Bool { desk.work.is_too_long(draft.test_id, draft.text, @original) }
+fn is_too_long(draft: Draft) -> Bool {
+  desk.work.has_test(draft.test_id) and desk.work.is_too_long(draft.test_id, draft.text, @former)
+}
+
+// Saving would lose a new output whose test has been removed.
+fn is_stranded(draft: Draft) -> Bool {
+  not desk.work.has_test(draft.test_id) and draft.pasted() is not none and is_changed(draft)
+}
 
 live has_changes = @is_open and (@name != (@original?.name else "") or @drafts.any(is_changed))
-live is_outdated = @original is some(student) and not desk.work.students.has(student)
-live is_taken = desk.work.is_taken(@name, @original)
-live can_save = not @name.is_blank() and not @is_taken and not @drafts.any(is_too_long)
+live is_outdated = @former is some(student) and not desk.work.students.has(student)
+live is_taken = desk.work.is_taken(@name, @former)
+
+live can_save = not @name.is_blank()
+  and not @is_taken
+  and not @drafts.any(is_too_long)
+  and not @drafts.any(is_stranded)
 
 // Another tab may delete the exercise, and the form mustn't then save into a different one.
 task close_with_exercise {
@@ -84,7 +99,7 @@ fn save(goes_on: Bool) {
     if draft.pasted() is some(output) { student.outputs[draft.test_id] = output }
   }
 
-  if not desk.save_student(student, @original) { return }
+  if not desk.save_student(desk.work.trimmed(student), @former) { return }
   if goes_on { open(desk.work.next_waiting(student.name)) } else { @is_open = false }
 }
 
@@ -124,10 +139,10 @@ view Fields() {
 }
 
 view DraftFields(edit draft: Draft, is_alone: Bool) {
-  live test_name: Text? = if is_alone {
-    none
-  } else {
-    desk.work.number_of(@draft.test_id).map(number => "test {number}")
+  live test_name: Text? = match desk.work.number_of(@draft.test_id) {
+    none => some("a removed test")
+    some(_) if is_alone and not desk.work.has_several_tests() => none
+    some(number) => some("test {number}")
   }
 
   <div class="draft">
@@ -146,6 +161,11 @@ view DraftFields(edit draft: Draft, is_alone: Bool) {
     />
     if is_too_long(@draft) {
       <p class="danger" role="alert">"This is too long to save. {length.advice}"</p>
+    }
+    if is_stranded(@draft) {
+      <p class="danger" role="alert">
+        "Another tab has removed this test, so this output can't be saved. Clear it to save the rest."
+      </p>
     }
     if @draft.text.is_empty() {
       <label>
