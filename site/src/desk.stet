@@ -5,7 +5,7 @@ import ./feedback/phrases { Language }
 import ./rules/allowances { Allowance }
 import ./rules/exercise { Exercise, Input, Places, Student, Submission, Test }
 import ./rules/length { fits }
-import ./rules/marking { Mark }
+import ./rules/marking { Mark, Sheet }
 import ./rules/sample
 import ./rules/standing { Standing }
 import ./rules/workbook { Workbook }
@@ -32,9 +32,16 @@ pub live shown_test = @work.tests[@work.tests.find_where(test => test.id == @sho
 
 pub fn show_test(test_id: Int) { @shown_id = test_id }
 
-// Leaving out the title saves marking the class again at each letter that's typed in it.
-live untitled = Exercise { ..@work, title: "" }
-pub live standings = standing.mark_class(@untitled)
+// Keeping the last marks saves marking every test again at each letter that's typed in one.
+var last_sheets = List<Sheet>()
+live sheets = standing.sheets_for(@work, @last_sheets)
+pub live standings = standing.mark_class(@work, @sheets)
+
+task keep_sheets {
+  restart on @sheets
+
+  @last_sheets = @sheets
+}
 
 var chosen_name = ""
 pub live chosen = @standings.get(@standings.find_where(one => one.name == @chosen_name) else 0)

@@ -2,7 +2,7 @@
 import ./allowances { Allowances, lenient, strict }
 import ./difference { Difference, first_difference }
 import ./exactness { is_first_difference, is_wrong_in_any_order }
-import ./exercise { Exercise, Student, Test, places_for }
+import ./exercise { Exercise, Places, Student, Test, places_for }
 import ./lines { Line }
 import ./matching { Gist, allowing_more_keeps_a_match, gist, gists, matches }
 import ./search { suffices }
@@ -52,25 +52,51 @@ pub fn Mark.deeper(self) -> Difference? {
   if is_same { none } else { lasting }
 }
 
-pub fn mark_test(work: Exercise, test: Test) -> List<Mark> {
+// All that an output's mark depends on. There's nothing here of any other test, or of the input.
+data Terms { test_id: Int, expected: Text, chosen_places: Places?, allowed: Allowances }
+
+// One test's marks, kept with what they were worked out from, so that they can be used again.
+pub type Sheet { terms: Terms, outputs: List<Text?>, pub readonly marks: List<Mark> }
+  claim @marks.size == @outputs.size
+  claim every at in 0..@marks.size { is_mark_under(@marks[at], @terms, @outputs[at]) }
+
+// `earlier` only saves work, so it may have any sheets at all.
+pub fn mark_test(work: Exercise, test: Test, earlier: [Sheet]) -> Sheet {
   // Every student is marked by the exercise's allowances, whoever else is in the class.
-  claim result.size == work.students.size
-  claim every i in 0..result.size { is_mark_of(result[i], work, test, work.students[i]) }
+  claim result.marks.size == work.students.size
+  claim every i in 0..work.students.size { is_mark_of(result.marks[i], work, test, work.students[i]) }
+
+  terms = Terms { test_id: test.id, expected: test.expected, chosen_places: work.chosen_places, allowed: work.allowed }
+  outputs = work.students.map(student => student.output(test.id))
+  known: read Sheet? = earlier.first_where(sheet => sheet.terms == terms)
+  if known is some(sheet) and sheet.outputs == outputs { return sheet }
 
   places = places_for(test.expected, work.chosen_places)
   expected = lines.read(test.expected, places)
-  work.students.map(student => match student.output(test.id) {
-    some(output) => mark(test.id, expected, lines.read(output, places), work.allowed)
-    none => Mark { test_id: test.id }
+  marks = outputs.map(output => {
+    if known is some(sheet) and sheet.outputs.find(output) is some(at) { return sheet.marks[at] }
+    printed = output else return Mark { test_id: test.id }
+    mark(test.id, expected, lines.read(printed, places), work.allowed)
   })
+  Sheet { terms, outputs, marks }
 }
 
 pub spec fn is_mark_of(given: Mark, work: Exercise, test: Test, student: Student) -> Bool {
-  places = places_for(test.expected, work.chosen_places)
-  given.test_id == test.id and match student.output(test.id) {
-    some(output) =>
-      is_fair(given, lines.read(test.expected, places), lines.read(output, places), work.allowed)
-    none => given == Mark { test_id: test.id }
+  terms = Terms {
+    test_id: test.id,
+    expected: test.expected,
+    chosen_places: work.chosen_places,
+    allowed: work.allowed,
+  }
+  is_mark_under(given, terms, student.output(test.id))
+}
+
+spec fn is_mark_under(given: Mark, terms: Terms, output: Text?) -> Bool {
+  places = places_for(terms.expected, terms.chosen_places)
+  given.test_id == terms.test_id and match output {
+    some(printed) =>
+      is_fair(given, lines.read(terms.expected, places), lines.read(printed, places), terms.allowed)
+    none => given == Mark { test_id: terms.test_id }
   }
 }
 

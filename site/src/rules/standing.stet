@@ -2,7 +2,7 @@
 import ./allowances { Allowance, Allowances }
 import ./exercise { Exercise, Student, Test, places_for }
 import ./lines
-import ./marking { Mark, Outcome, is_mark_of }
+import ./marking { Mark, Outcome, Sheet, is_mark_of }
 import ./matching { matches }
 import ./search { suffices }
 
@@ -43,7 +43,11 @@ pub fn Standing.foremost(self) -> Mark? {
   })
 }
 
-pub fn mark_class(work: Exercise) -> List<Standing> {
+pub fn sheets_for(work: Exercise, earlier: [Sheet]) -> List<Sheet> {
+  work.counted().map(test => marking.mark_test(work, test, earlier))
+}
+
+pub fn mark_class(work: Exercise, earlier: [Sheet] = []) -> List<Standing> {
   // Every student is marked by the exercise's allowances, whoever else is in the class.
   claim result.size == work.students.size
   claim every i in 0..result.size {
@@ -53,10 +57,10 @@ pub fn mark_class(work: Exercise) -> List<Standing> {
 
   claim every i in 0..result.size { are_marks_of(result[i].marks, work, work.students[i]) }
 
-  by_test = work.counted().map(test => marking.mark_test(work, test))
+  sheets = sheets_for(work, earlier)
   List.filled_by(
     work.students.size,
-    at => Standing(work.students[at].name, by_test.map(marks => marks[at])),
+    at => Standing(work.students[at].name, sheets.map(sheet => sheet.marks[at])),
   )
 }
 

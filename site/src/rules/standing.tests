@@ -83,3 +83,23 @@ test "the fewest allowances are those that trying every combination would find" 
   expect search.fewest_to_add(remedies, allowed)?.count()
     == passing.map(tried => tried.without(allowed).count()).min()
 }
+
+test "marks that are used again are those that marking afresh would give" (
+  pairs: Pairs,
+  allowed: Allowances,
+  other: Allowances,
+  pick: Pick,
+) {
+  before = drawn(pairs, allowed, none)
+  var work = copy before
+  match each("expected", "output", "allowed", "places", "student", "test") {
+    "expected" => work.tests[0].expected = texts[pick]
+    "output" => work.students[0].outputs[id_at(0)] = texts[pick]
+    "allowed" => work.allowed = other
+    "places" => work.chosen_places = pick
+    "student" => work.students.insert(0, student_with("Omar", [texts[pick], "a"]))
+    else => _ = work.remove_test(id_at(0))
+  }
+
+  expect mark_class(work, sheets_for(before, [])) == mark_class(work)
+}
