@@ -26,7 +26,9 @@ html, body { background: var(--paper) }
 
 @media (min-width: 70rem) {
   .setup { grid-template-columns: minmax(0, 1fr) minmax(0, 2.2fr) }
+  .setup:has(.test-tabs) { grid-template-columns: minmax(0, 1fr) minmax(46rem, 1.3fr) }
   .results { grid-template-columns: minmax(43rem, 1.15fr) minmax(0, 1fr); align-items: start }
+  .results:has(.by-test) { grid-template-columns: minmax(46rem, 1.3fr) minmax(0, 1fr) }
   .results > :only-child { grid-column: 1 / -1 }
 }
 
@@ -70,6 +72,7 @@ html, body { background: var(--paper) }
 
 .test-tabs { flex-wrap: wrap; gap: 0 0.6rem }
 .test-panel { display: grid; grid-template-columns: minmax(0, 1fr); gap: 0.75rem; margin: 0; padding: 0 }
+#tests-panel:has(#test-input) #expected { min-height: 5rem }
 #test-input { min-height: 2.25rem; max-height: 6rem }
 .student-form { width: 36rem }
 .draft { display: grid; grid-template-columns: minmax(0, 1fr); gap: 0.4rem }

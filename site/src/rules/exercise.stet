@@ -224,7 +224,9 @@ pub fn Exercise.put(edit self, take student: Student, former: Student? = none) -
 
 pub fn Exercise.accepts(self, student: Student, former: Student?) -> Bool {
   not @is_taken(student.name, former)
-    and student.outputs.all((test_id, output) => @has_test(test_id) and not @is_too_long(test_id, output, former))
+    and student.outputs.all(
+      (test_id, output) => @has_test(test_id) and not @is_too_long(test_id, output, former)
+    )
 }
 
 pub fn Exercise.is_taken(self, name: Str, former: Student?) -> Bool {
@@ -275,7 +277,10 @@ pub fn Exercise.remove(edit self, name: Str) { @students.retain(student => stude
 // Puts back a student who was removed, and returns their name, which gets a number if it's taken.
 // They keep their outputs for the tests that remain. Those aren't new, so may be of any length.
 pub fn Exercise.restore(edit self, student: Student) -> Text {
-  claim any back in @students { is_trimmed(back, Student { ..student, name: result }, @tests) }
+  claim any back in @students {
+    is_trimmed(back, Student { ..student, name: result }, @tests)
+  }
+
   claim every other in old @students { @students.has(other) }
   claim if not (old self).is_taken(student.name, none) { result == student.name }
   claim if are_distinct(old @students) { are_distinct(@students) }

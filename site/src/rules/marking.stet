@@ -64,9 +64,17 @@ pub type Sheet { terms: Terms, outputs: List<Text?>, pub readonly marks: List<Ma
 pub fn mark_test(work: Exercise, test: Test, earlier: [Sheet]) -> Sheet {
   // Every student is marked by the exercise's allowances, whoever else is in the class.
   claim result.marks.size == work.students.size
-  claim every i in 0..work.students.size { is_mark_of(result.marks[i], work, test, work.students[i]) }
+  claim every i in 0..work.students.size {
+    is_mark_of(result.marks[i], work, test, work.students[i])
+  }
 
-  terms = Terms { test_id: test.id, expected: test.expected, chosen_places: work.chosen_places, allowed: work.allowed }
+  terms = Terms {
+    test_id: test.id,
+    expected: test.expected,
+    chosen_places: work.chosen_places,
+    allowed: work.allowed,
+  }
+
   outputs = work.students.map(student => student.output(test.id))
   known: read Sheet? = earlier.first_where(sheet => sheet.terms == terms)
   if known is some(sheet) and sheet.outputs == outputs { return sheet }
@@ -78,6 +86,7 @@ pub fn mark_test(work: Exercise, test: Test, earlier: [Sheet]) -> Sheet {
     printed = output else return Mark { test_id: test.id }
     mark(test.id, expected, lines.read(printed, places), work.allowed)
   })
+
   Sheet { terms, outputs, marks }
 }
 
@@ -88,6 +97,7 @@ pub spec fn is_mark_of(given: Mark, work: Exercise, test: Test, student: Student
     chosen_places: work.chosen_places,
     allowed: work.allowed,
   }
+
   is_mark_under(given, terms, student.output(test.id))
 }
 

@@ -41,8 +41,8 @@ pub view ExpectedOutput() {
       <h2 id="expected-title">
         if desk.work.has_several_tests() { "Tests" } else { "Expected output" }
       </h2>
+      if desk.work.has_several_tests() { <TestTabs/> }
     </header>
-    if desk.work.has_several_tests() { <TestTabs/> }
     <div
       role={if desk.work.has_several_tests() { "tabpanel" } else { none }}
       id="tests-panel"
@@ -63,7 +63,9 @@ pub view ExpectedOutput() {
         <Icon name={icons.plus}/>"Add test"
       </button>
       if desk.work.has_several_tests() {
-        <button class="ghost small" on.click={remove_test()}><Icon name={icons.trash_2}/>"Remove this test"</button>
+        <button class="ghost small" on.click={remove_test()}>
+          <Icon name={icons.trash_2}/>"Remove this test"
+        </button>
       }
       if not @has_input {
         <button class="ghost small" on.click={add_input()}>
@@ -108,7 +110,7 @@ view InputField(test: Test, on.edit) {
     <label for="test-input">"Input (optional)"</label>
     <OutputField
       id="test-input"
-      placeholder="What the program is run with. It's never compared."
+      placeholder="What the program is run with"
       value={edit @draft}
       on.input={save()}
     />

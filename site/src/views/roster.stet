@@ -71,13 +71,13 @@ fn columns_for(has_several_tests: Bool) -> List<data_table.Column> {
     data_table.column(
       "fewest",
       "Fewest allowances",
-      width: if has_several_tests { 135 } else { 245 },
+      width: if has_several_tests { 160 } else { 245 },
       cell_class: "wrap",
     ),
     data_table.column("place", "First difference", width: 135, cell_class: "wide-only"),
   ]
   if has_several_tests {
-    columns.insert(2, data_table.column("passed", "Tests passed", width: 135, cell_class: "wrap"))
+    columns.insert(2, data_table.column("passed", "Tests passed", width: 145, cell_class: "wrap"))
   }
 
   columns

@@ -33,6 +33,13 @@ test "first differences sort by test and then by line" {
   expect names(tab) == ["Dalia", "Bashir", "Amal"]
 }
 
+test "the extra column fits beside a student's details" {
+  tab = open_saved(means())
+  tab.resize(each(1120, 1400), 800)
+  expect not tab.overflows_horizontally(css(".marks"))
+    and not tab.overflows_horizontally(css("html"))
+}
+
 test "with one test, nothing is counted by test" {
   expect open_tab("/").count(css(".passed, .by-test, .test-badge, .test-tabs, .test-input")) == 0
 }
