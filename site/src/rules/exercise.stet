@@ -212,17 +212,31 @@ pub fn Exercise.put(edit self, take student: Student, former: Student? = none) -
   }
 
   claim result == (old self).accepts(old student, former)
+  claim identical(self, Exercise { ..old self, students: @students })
   claim if result { @students.has(old student) }
   claim result or identical(self, old self)
   claim if are_distinct(old @students) { are_distinct(@students) }
 
   position = @students.find_where(other => other == former)
   if not @accepts(student, former) { return false }
+  prove every test_id: Int {
+    if student.output(test_id) is some(output) and not fits(output) {
+      position is some(at) and @students[at].output(test_id) == output
+    }
+  }
+
   if position is some(at) { @students[at] = student } else { @students.push(student) }
   true
 }
 
 pub fn Exercise.accepts(self, student: Student, former: Student?) -> Bool {
+  claim result
+    == (not @is_taken(student.name, former) and every test_id: Int {
+      if student.output(test_id) is some(output) {
+        @has_test(test_id) and not @is_too_long(test_id, output, former)
+      }
+    })
+
   not @is_taken(student.name, former)
     and student.outputs.all(
       (test_id, output) => @has_test(test_id) and not @is_too_long(test_id, output, former)
@@ -263,6 +277,14 @@ pub fn Exercise.submit(edit self, given: Submission, seen: Text? = none) -> Bool
 
   claim if result {
     (old self).earlier(given) is none or (old self).earlier(given) == seen
+  }
+
+  // Everyone keeps their outputs for the other tests.
+  claim every other in old @students {
+    any now in @students {
+      now.name == other.name
+        and every id: Int { id == given.test_id or now.output(id) == other.output(id) }
+    }
   }
 
   if @earlier(given) is some(output) and output != seen { return false }

@@ -60,6 +60,29 @@ pub type Sheet { terms: Terms, outputs: List<Text?>, pub readonly marks: List<Ma
   claim @marks.size == @outputs.size
   claim every at in 0..@marks.size { is_mark_under(@marks[at], @terms, @outputs[at]) }
 
+fn Sheet.new(terms: Terms, outputs: List<Text?>, known: read Sheet?) -> Sheet {
+  proved require if known is some(sheet) { sheet.terms == terms }
+  claim result.terms == terms and result.outputs == outputs
+
+  places = places_for(terms.expected, terms.chosen_places)
+  expected = lines.read(terms.expected, places)
+  var marks = List<Mark>()
+  for at, output in outputs {
+    invariant marks.size == at
+    invariant every done in 0..at { is_mark_under(marks[done], terms, outputs[done]) }
+
+    if known is some(sheet) and sheet.outputs.find(output) is some(same) {
+      marks.push(sheet.marks[same])
+    } else if output is some(printed) {
+      marks.push(mark(terms.test_id, expected, lines.read(printed, places), terms.allowed))
+    } else {
+      marks.push(Mark { test_id: terms.test_id })
+    }
+  }
+
+  Sheet { terms, outputs, marks }
+}
+
 // `earlier` only saves work, so it may have any sheets at all.
 pub fn mark_test(work: Exercise, test: Test, earlier: [Sheet]) -> Sheet {
   // Every student is marked by the exercise's allowances, whoever else is in the class.
@@ -78,16 +101,7 @@ pub fn mark_test(work: Exercise, test: Test, earlier: [Sheet]) -> Sheet {
   outputs = work.students.map(student => student.output(test.id))
   known: read Sheet? = earlier.first_where(sheet => sheet.terms == terms)
   if known is some(sheet) and sheet.outputs == outputs { return sheet }
-
-  places = places_for(test.expected, work.chosen_places)
-  expected = lines.read(test.expected, places)
-  marks = outputs.map(output => {
-    if known is some(sheet) and sheet.outputs.find(output) is some(at) { return sheet.marks[at] }
-    printed = output else return Mark { test_id: test.id }
-    mark(test.id, expected, lines.read(printed, places), work.allowed)
-  })
-
-  Sheet { terms, outputs, marks }
+  Sheet(terms, outputs, known)
 }
 
 pub spec fn is_mark_of(given: Mark, work: Exercise, test: Test, student: Student) -> Bool {
@@ -101,12 +115,26 @@ pub spec fn is_mark_of(given: Mark, work: Exercise, test: Test, student: Student
   is_mark_under(given, terms, student.output(test.id))
 }
 
+// The mark is just what `mark` would give afresh, so all that `mark` claims is true of it.
 spec fn is_mark_under(given: Mark, terms: Terms, output: Text?) -> Bool {
   places = places_for(terms.expected, terms.chosen_places)
-  given.test_id == terms.test_id and match output {
-    some(printed) =>
-      is_fair(given, lines.read(terms.expected, places), lines.read(printed, places), terms.allowed)
-    none => given == Mark { test_id: terms.test_id }
+  printed = output else return given == Mark { test_id: terms.test_id }
+  (expected, actual) = (lines.read(terms.expected, places), lines.read(printed, places))
+  given == mark(terms.test_id, expected, actual, terms.allowed)
+    and given.test_id == terms.test_id
+    and given.outcome != :incomplete
+    and given.outcome.is_pass == matches(expected, actual, terms.allowed)
+}
+
+// A mark tells the truth about its own test's two outputs.
+pub proof fn marks_are_fair(given: Mark, work: Exercise, test: Test, student: Student) {
+  require is_mark_of(given, work, test, student)
+  claim if student.output(test.id) is some(output)
+      and places_for(test.expected, work.chosen_places) returns places
+      and lines.read(test.expected, places) returns expected
+      and lines.read(output, places) returns actual
+      and mark(test.id, expected, actual, work.allowed) returns _ {
+    is_fair(given, expected, actual, work.allowed)
   }
 }
 

@@ -65,9 +65,24 @@ pub fn suffices(allowed: Allowances, found: [Allowances]) -> Bool {
 // The ways to reconcile several outputs at once, given each one's remedies. Joining the fewest for
 // each wouldn't do, since one allowance may stand in for two.
 pub fn shared(each_found: [List<Allowances>]) -> List<Allowances> {
+  claim every allowed: Allowances {
+    suffices(allowed, result)
+      == (not each_found.is_empty() and every own in each_found { suffices(allowed, own) })
+  }
+
   var found = List<Allowances>()
   if each_found.is_empty() { return found }
   for bits in 0..combination_count {
+    invariant every remedy in found {
+      every own in each_found { suffices(remedy, own) }
+    }
+
+    invariant every tried: Allowances {
+      if tried.bits < bits and every own in each_found { suffices(tried, own) } {
+        suffices(tried, found)
+      }
+    }
+
     candidate = Allowances { bits: u8(bits) }
     if suffices(candidate, found) { continue }
     if each_found.all(own => suffices(candidate, own)) { found.push(candidate) }

@@ -16,8 +16,30 @@ pub data Standing {
 }
 
 fn Standing.new(name: Str, marks: [Mark]) -> Standing {
+  claim result.name == name and result.marks == marks and sums_up(result)
+
   remedies = search.shared(marks.map(mark => mark.remedies))
   Standing { name, outcome: overall(marks), remedies, marks }
+}
+
+// A student's result and remedies follow from their marks.
+spec fn sums_up(given: Standing) -> Bool {
+  given.outcome == deserved(given.marks) and every tried: Allowances {
+    suffices(tried, given.remedies) == reconciles_all(tried, given.marks)
+  }
+}
+
+spec fn deserved(marks: [Mark]) -> Outcome {
+  if every mark in marks { mark.outcome == :unmarked } { return :unmarked }
+  if any mark in marks { mark.outcome == :wrong } { return :wrong }
+  if any mark in marks { mark.outcome == :unmarked } { return :incomplete }
+  if any mark in marks { mark.outcome == :near } { return :near }
+  if any mark in marks { mark.outcome == :accepted } { :accepted } else { :exact }
+}
+
+// advice_is_best shows that a mark's remedies suffice just when its outputs match.
+spec fn reconciles_all(tried: Allowances, marks: [Mark]) -> Bool {
+  not marks.is_empty() and every mark in marks { suffices(tried, mark.remedies) }
 }
 
 fn overall(marks: [Mark]) -> Outcome {
@@ -44,6 +66,13 @@ pub fn Standing.foremost(self) -> Mark? {
 }
 
 pub fn sheets_for(work: Exercise, earlier: [Sheet]) -> List<Sheet> {
+  claim result.size == work.counted().size
+  claim every at in 0..result.size {
+    result[at].marks.size == work.students.size and every i in 0..work.students.size {
+      is_mark_of(result[at].marks[i], work, work.counted()[at], work.students[i])
+    }
+  }
+
   work.counted().map(test => marking.mark_test(work, test, earlier))
 }
 
@@ -55,13 +84,30 @@ pub fn mark_class(work: Exercise, earlier: [Sheet] = []) -> List<Standing> {
       and result[i].outcome.is_pass == deserves_pass(work, work.students[i], work.allowed)
   }
 
-  claim every i in 0..result.size { are_marks_of(result[i].marks, work, work.students[i]) }
+  claim every i in 0..result.size {
+    are_marks_of(result[i].marks, work, work.students[i]) and sums_up(result[i])
+  }
 
   sheets = sheets_for(work, earlier)
-  List.filled_by(
-    work.students.size,
-    at => Standing(work.students[at].name, sheets.map(sheet => sheet.marks[at])),
-  )
+  List.filled_by(work.students.size, i => {
+    marks = sheets.map(sheet => sheet.marks[i])
+    prove are_marks_of(marks, work, work.students[i])
+    proof passes_every_test(marks, work, work.students[i])
+    Standing(work.students[i].name, marks)
+  })
+}
+
+proof fn passes_every_test(marks: [Mark], work: Exercise, student: Student) {
+  require are_marks_of(marks, work, student)
+  claim deserved(marks).is_pass == deserves_pass(work, student, work.allowed)
+
+  prove every at, test in work.counted() {
+    marks[at].outcome != :incomplete
+      and marks[at].outcome.is_pass == passes(work, test, student, work.allowed)
+  }
+
+  prove deserved(marks).is_pass
+    == (not marks.is_empty() and every mark in marks { mark.outcome.is_pass })
 }
 
 spec fn are_marks_of(marks: [Mark], work: Exercise, student: Student) -> Bool {
@@ -79,6 +125,45 @@ spec fn passes(work: Exercise, test: Test, student: Student, allowed: Allowances
   places = places_for(test.expected, work.chosen_places)
   student.output(test.id) is some(output)
     and matches(lines.read(test.expected, places), lines.read(output, places), allowed)
+}
+
+// The fewest allowances that the page lists would reconcile all of a student's tests at once, and
+// so would adding those that it suggests. In each case, no smaller choice would. It has neither
+// just when no combination would do, as when an output is lacking.
+pub proof fn shared_advice_is_best(given: Standing, allowed: Allowances, rival: Allowances) {
+  require sums_up(given)
+
+  spec listed = search.fewest(given.remedies, allowed)
+  spec suggested = search.fewest_to_add(given.remedies, allowed)
+  claim (listed is none) == (suggested is none)
+  claim if listed is some(best) { reconciles_all(best, given.marks) }
+  claim if suggested is some(extra) and rival.includes(allowed) and rival.includes(extra) {
+    reconciles_all(rival, given.marks)
+  }
+
+  claim if reconciles_all(rival, given.marks) {
+    listed is some(best) and best.count() <= rival.count()
+  }
+
+  claim if reconciles_all(rival, given.marks) {
+    suggested is some(extra) and extra.count() <= rival.without(allowed).count()
+  }
+
+  prove every remedy in given.remedies {
+    if rival.includes(allowed) and rival.includes(remedy.without(allowed)) {
+      rival.includes(remedy)
+    }
+  }
+
+  prove every remedy in given.remedies {
+    if rival.includes(remedy) { remedy.count() <= rival.count() }
+  }
+
+  prove every remedy in given.remedies {
+    if rival.includes(remedy) {
+      remedy.without(allowed).count() <= rival.without(allowed).count()
+    }
+  }
 }
 
 // How many students pass this one test.
