@@ -150,12 +150,6 @@ pub proof fn shared_advice_is_best(given: Standing, allowed: Allowances, rival: 
   }
 
   prove every remedy in given.remedies {
-    if rival.includes(allowed) and rival.includes(remedy.without(allowed)) {
-      rival.includes(remedy)
-    }
-  }
-
-  prove every remedy in given.remedies {
     if rival.includes(remedy) { remedy.count() <= rival.count() }
   }
 
