@@ -1,6 +1,6 @@
 # Expected Output Marking Aid
 
-A page for mentors whose students fail automatic checks over details that they can't see. It compares each student's printed output with the expected one, finds the fewest allowances that would reconcile them, and shows the first difference that remains.
+A page for mentors whose students fail automatic checks over details that they can't see. It compares each student's printed output with the expected one, on up to ten tests, finds the fewest allowances that would reconcile them, and shows the first difference that remains.
 
 It's written in Stet, whose pages are experimental, and has only been tried in Chromium. It has no server, and keeps its exercises in the browser.
 
@@ -13,8 +13,8 @@ It's written in Stet, whose pages are experimental, and has only been tried in C
 
 The page opens on an invented class. To mark your own:
 
-1. Choose **New exercise**, and paste the expected output. **Exercises** can also start one for the same students.
-2. Choose **Add student** and paste their output, or drop text files on the class, each named after its student.
+1. Choose **New exercise**, and paste the expected output. Choose **Add test** for each further input. **Exercises** can also start one for the same students.
+2. Choose **Add student** and paste their outputs, or drop text files on the class, each named after its student and test, as in `amal_haddad.2.txt`.
 3. Switch on the allowances that suit the exercise. Each says how many results it would change.
 4. Pick a student to see their difference up close, and **Copy feedback** in English or Arabic.
 
@@ -82,13 +82,14 @@ An output may have at most 100,000 characters, with each CR and LF counting as o
 
 - A file is left out and named, and the others open as usual. Only the first 400 KB of a larger one are read, to tell a long output from a file that isn't text.
 - The student form keeps the text, and can't be saved until it's shortened.
-- The expected output's field keeps the text, whatever another tab saves there, until a reload or a change of exercise. Meanwhile the last one that fitted stays saved, and marks the class.
+- The expected output's field keeps the text, whatever another tab saves there, until a reload, or a change of exercise or test. Meanwhile the last one that fitted stays saved, and marks the class.
 - A longer output that was saved before the limit still opens and is marked, and its student can be renamed, removed and brought back by Undo. An edit to its text is saved only once it fits.
 
 ## Its limits
 
 - No other way of writing a number is read. Rounding excuses none of `-0` or `5.55e-17` for `0`, `.250` for `.25`, or `1,999.999` for `2,000.00`. Spacing does excuse `1, 250` for `1,250`, and `1.5 e9` for `1.5e9`.
 - There's no export or backup. The browser's storage holds about 5 MB for all exercises together, so some 50 outputs at the limit would fill it. It can lose the last minute of work if the browser is killed.
+- A tab that still runs the page from before there were tests can't read what this one saves, and shows the example class. Reload it before changing anything there.
 - A field is slow with a huge paste in it: 400,000 lines took about ten seconds to show. As a file, they're refused at once.
 
 ## What's proved, and what's only tested
@@ -108,27 +109,32 @@ Each output is first read into lines of tokens: words, numbers and single other 
 
 Given the tokens, these are proved:
 
-- Each student is marked by the exercise's one set of allowances. They're Exact if their output matches with none, or else Accepted if it matches with the exercise's, Near miss if some other combination would do, and Wrong if none of the 128 would. They're unmarked just when an output is lacking.
+- Each output is marked against its own test, by the exercise's one set of allowances and choice of places, and nothing else affects its mark. A mark that's kept to save time is the one that marking afresh would give. It's Exact if it matches with none, or else Accepted if it matches with the exercise's, Near miss if some other combination would do, and Wrong if none of the 128 would. It's unmarked just when the output is lacking.
+- A student passes just when some test counts, and they have a matching output for every one that does. Their result follows the six steps above.
 - In any match, each line occurs equally often in both outputs, once the allowances are applied. A line with a word, a number or a symbol is never skipped. Unless blank lines are allowed, both outputs have the same number of lines.
 - Allowing more never fails an output that passed.
-- The fewest allowances for a student's mark do reconcile the outputs, and no smaller combination does. The same goes for those that are suggested as additions.
-- Saving a student never gives two the same name, and while names differ, feedback looks up the student's own output.
-- Saving a student keeps everyone in the class but the one that it's told to replace, and keeps that one too if their output has changed. Putting a removed student back restores their output, and keeps everyone else.
+- The fewest allowances for a student do reconcile all their tests at once, and no smaller combination does. The same goes for those that are suggested as additions.
+- Saving a student never gives two the same name, and while names differ, feedback looks up the student's own output for the test that it's given.
+- Saving a student keeps everyone in the class but the one that it's told to replace, and keeps that one too if their outputs have changed. It refuses an output for a test that's gone. Putting a removed student back restores their outputs for the tests that remain, and keeps everyone else.
+- Saving a file's output keeps everyone's outputs for the other tests.
+- Adding, editing or removing a test leaves the other tests, their outputs and the allowances as they were. Removing one drops its outputs, and the only one is never removed.
 
-**Only tested:** which names count as the same, that the form and the files name the right student to replace, the automatic decimal places, and adding up the counts on the switches. That Auto excuses just the same value for a whole number is tested against arithmetic, with drawn numbers and allowances.
+That an exercise has 1 to 10 tests, each with an id of its own and an input that fits, is checked whenever one is read or changed.
+
+**Only tested:** which names count as the same, that the form and the files name the right student and test, the automatic decimal places, and adding up the tests passed and the counts on the switches. A form, a drop, an Undo and a removal are each tried with a test removed partway through. That Auto excuses just the same value for a whole number is tested against arithmetic, with drawn numbers and allowances.
 
 ### The limit on length
 
 These are proved:
 
-- Saving a student never adds an output that's over the limit, not even a second copy of an old one. A refusal leaves the exercise as it was, and an output that fits is only refused if the name is taken.
+- Saving a student never adds an output that's over the limit, not even a second copy of an old one. A refusal leaves the exercise as it was, and outputs that fit are only refused if the name is taken or a test is gone.
 - Reading a file never gives an output that's over the limit.
 
 **Only tested:** the limit on the expected output, that a file which fits is read whole, that an old long output can be renamed, and that the page has no way round these checks. Files, the form and the expected output's field are each tried at the limit and one past it.
 
 ### The place of a difference
 
-Given the tokens, these are proved under any allowances, of the difference that a student's mark gives the page to show. For an accepted student, that's the one with no allowances.
+Given the tokens, these are proved under any allowances, of the difference that a test's mark gives the page to show. For an accepted output, that's the one with no allowances.
 
 - There's a difference exactly when the outputs don't match.
 - Its line is the first that couldn't be part of a matching output, after those above it, or else it's just past the end. The expected line beside it is the first that's unmatched or, if order is ignored, one that was printed too seldom. A line that's called a copy does match the earlier line that's named.
@@ -142,12 +148,12 @@ Given the tokens, these are proved under any allowances, of the difference that 
 
 ### Feedback and the page
 
-The messages, saving, files and all that's drawn are only tested. Each space, control and ignorable character in Unicode's own lists is tested to get a visible stand-in in both languages, as are the few others that Chromium was seen to draw blank.
+The messages, saving, files and all that's drawn are only tested, including which tests a message reports and which one is shown first. The example class, as it was saved before there were tests, is tested to get the same messages as it did then. Each space, control and ignorable character in Unicode's own lists is tested to get a visible stand-in in both languages, as are the few others that Chromium was seen to draw blank.
 
-The Arabic feedback hasn't been read by a native speaker. On the machine where it was built, remarking 40 students took about a quarter of a second at 100 lines each, and one to two seconds at 1,000.
+The Arabic feedback hasn't been read by a native speaker. On the machine where it was built, a letter typed in an expected output took 0.1 to 0.15 seconds with 40 students at 100 lines each, whether there was one test or ten. Opening the page or flipping a switch marks every test again, which took about a second with ten.
 
 ## The code
 
-In site/src, rules/ does the marking and feedback/ writes the messages, and neither has vars or views. rules/exactness.stet defines the exact place of a difference, for the claims. desk.stet holds the state, and views/ draws it.
+In site/src, rules/ does the marking and feedback/ writes the messages, and neither has vars or views. rules/marking.stet marks one test, and rules/standing.stet sums up a student's tests. rules/exactness.stet defines the exact place of a difference, for the claims. desk.stet holds the state, and views/ draws it.
 
 It uses Stet's look, data table, uploads, icons, dialog, toasts, tabs and menus. It leaves out extra/diff_view, which does its own comparing and so would mark differences that are allowed. It also leaves out code_view's read-only `Code` and `Lines`, which mark whole lines, and not one character, and its `CodeField`, in which Tab and Enter type spaces that would be marked.
