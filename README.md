@@ -36,23 +36,26 @@ The page opens on an invented class. To mark your own:
 - A student passes only if every test that counts passes, under the exercise's one set of allowances.
 - An output is only ever marked against, and quoted for, the test that it was given for, even if another tab removes tests meanwhile.
 - Adding, editing or removing a test never changes another test's result.
+- Nothing is skipped but the listed prompts, and the line endings of lines that hold only those.
+- With no prompts listed, marks and feedback are just as they were before there were prompts.
 
 Beyond the brief:
 
 - CR LF and a last newline never count, since pasting doesn't preserve them. When they're the only difference, just the mentor gets a note, since a warning to the student would often be false.
 - Rounding is to as many places as the test's most precise expected number has, unless the mentor picks from 0 to 10. If no expected number is written with decimals, Auto uses 10 places and reads "Auto: same value", so it excuses `7.0` for `7`, but not `7.4`. It reads "Auto: by test" if the tests that count differ in this. The search for the fewest allowances uses that setting, and tries no other.
 - Characters are Unicode code points, counted from 1 in the order that they were printed, so a hidden mark or a vowel sign counts as one.
-- With Hidden marks allowed, a mark anywhere inside a line changes no pass or fail. One after the last newline makes an extra blank line, so it needs Blank lines too. A lone CR is a hidden mark, so `1‹CR›2` can pass for `12`.
+- With Hidden marks allowed, a mark anywhere inside a line changes no pass or fail, unless it breaks up a listed prompt or comes before one. One after the last newline makes an extra blank line, so it needs Blank lines too. A lone CR is a hidden mark, so `1‹CR›2` can pass for `12`.
 - Rounding excuses `x -0.0` for `x 0.0`, at a cost to Spacing. That doesn't excuse a gap that decides whether a minus is the sign of a zero, as in `a-0.0` for `a -0.0`, or whether a number is rounded, as in `1.239 e9` for `1.239e9` at 2 places. Otherwise, with Rounding too, `5 - 0.0` would pass for `5 0.0`. Which numbers those are depends on the decimal places, even while Rounding is off: with "0 places" picked, `x-0.4` fails for `x -0.4`.
 - A number is digits, with single points between them. A comma, a row of dots or an exponent's `e` ends it.
 - Rounding drops the point of a whole number, so it excuses both `٥.٠` and `٥٫٠` for `٥`, and for each other.
 - Characters that a font may leave blank, such as the empty Braille cell and private or unassigned ones, are shown by their code. Unless they're spaces or hidden marks, no allowance excuses them.
 - A missing line is placed where it belongs, or just after the last line if order is ignored.
 - Feedback puts brackets round the character. On a line with Arabic in it, they go round a whole number, which would otherwise be drawn in the wrong order.
-- The close-up of an Arabic line runs from the right, but its numbers and Latin words read from the left.
+- The close-up of an Arabic line runs from the right, but its numbers and Latin words read from the left. A difference in a number counts as on an Arabic line if, in either output, the line's first letter or the last one before the number is Arabic.
 - A test isn't marked until both outputs are there. Names in a class have to differ by more than case and hidden marks.
 - A form or a file replaces an output only if it's still the one that the mentor saw. If a removed student's name has been taken, Undo brings them back with a number after it.
 - Escape and leaving the page ask first if the student form has changes. If the browser can't save, the page says so until it can, and asks before it's left.
+- A drop's left-out files get one notice, with each reason once and its files named. It comes after any question about replacing, whatever the answer, and stays until it's closed.
 - Files may be UTF-8, whose byte order mark counts as a hidden mark, or UTF-16 as PowerShell writes it.
 
 ### Tests
@@ -76,6 +79,19 @@ A student's result is the first of these that applies:
 - If another tab removes a test, an open form still saves the other outputs to their own tests. It keeps a new output for the removed test, and can't be saved until that's cleared.
 - Undo brings back a student's outputs for the tests that remain. An exercise for the same students starts with one empty test, and one that was saved before there were tests opens with one.
 
+### Prompts
+
+An exercise has one list of prompts to skip, for all its tests, and starts with none. The list isn't an allowance, and has no switch. It holds up to 20 prompts of up to 100 characters, one to a line. An entry that's empty, or only spaces and hidden marks, is ignored. A list that's over a limit stays in its field with a message, and the last one that fitted stays saved and marks the class.
+
+- A listed prompt at the start of a student's line is skipped, and so is any that comes straight after it. Where several fit, the longest is taken.
+- It has to be printed character for character as it's listed, whatever is allowed.
+- A line that holds only prompts is skipped whole. One that was printed empty, or has a space left over, is still a blank line.
+- A test doesn't use a prompt that starts a line of its own expected output.
+- What's left is marked as any output is, and decides the fewest allowances.
+- Lines and characters are still counted, and quoted, with the prompts in them. A difference is never placed in a skipped prompt: an extra, missing or misplaced line is placed just after any that start the line, and a line that's missing at the end comes after the last that was printed.
+- An output that passes with a prompt skipped is Accepted, never Exact. The student's message then has one tip, that an automatic check counts prompts as output, even if they fail another test. An output that fails brings no such tip.
+- A skipped prompt isn't an overlooked difference, so a test that needs an allowance is shown and reported ahead of one that only has prompts.
+
 ### Outputs that are too long
 
 An output may have at most 100,000 characters, with each CR and LF counting as one. A longer one is refused whole, and never cut short. The browser turns a pasted CR LF into LF before it's counted.
@@ -87,6 +103,8 @@ An output may have at most 100,000 characters, with each CR and LF counting as o
 
 ## Its limits
 
+- Anything typed after a prompt isn't skipped. Output that's copied from a terminal, such as `Enter a: 5`, keeps its `5`, and a prompt after that is no longer at the start of the line.
+- A hidden mark in front of a prompt, such as a file's byte order mark, stops it from being skipped.
 - No other way of writing a number is read. Rounding excuses none of `-0` or `5.55e-17` for `0`, `.250` for `.25`, or `1,999.999` for `2,000.00`. Spacing does excuse `1, 250` for `1,250`, and `1.5 e9` for `1.5e9`.
 - There's no export or backup. The browser's storage holds about 5 MB for all exercises together, so some 50 outputs at the limit would fill it. It can lose the last minute of work if the browser is killed.
 - A tab that still runs the page from before there were tests can't read what this one saves, and shows the example class. Reload it before changing anything there.
