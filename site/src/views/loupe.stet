@@ -11,7 +11,7 @@ const cell_count = 13
 pub view Loupe(found: Difference, texts: Texts) {
   // Both strips have this many cells before the difference, so that it lines up.
   lead = min(max(found.actual.column, found.expected?.column else 0), cells_before)
-  is_leftward = is_amid_arabic(line_at(texts.actual, found.actual), found.actual.column)
+  is_leftward = runs_leftward(found, texts)
 
   <figure class="loupe" class.leftward={is_leftward}>
     <figcaption>
@@ -41,15 +41,33 @@ pub view Loupe(found: Difference, texts: Texts) {
   </figure>
 }
 
-// Arabic words read from the right, but numbers from the left, so the nearest of those decides.
-fn is_amid_arabic(line: [Char], column: Int) -> Bool {
-  nearest = line[..min(column + 1, line.size)].last_where(
-    c => characters.is_in_word(c) or characters.is_digit(c)
-  )
-  nearest is some(c) and characters.is_in_word(c) and characters.is_arabic(c)
+fn runs_leftward(found: Difference, texts: Texts) -> Bool {
+  printed = line_at(texts.actual, found.actual)
+  if word_at(printed, found.actual.column) is some(letter) and characters.is_arabic(letter) {
+    return true
+  }
+
+  is_number_in_arabic(printed, found.actual.column)
+    or (found.expected is some(due)
+      and is_number_in_arabic(line_at(texts.expected, due), due.column))
 }
 
-expect is_amid_arabic("مجموع  ١٢".char_list(), 6) and not is_amid_arabic("مجموع  ١٢".char_list(), 7)
+// The nearest letter up to this column, unless a digit is nearer.
+fn word_at(line: [Char], column: Int) -> Char? {
+  nearest = try line[..min(column + 1, line.size)].last_where(
+    c => characters.is_in_word(c) or characters.is_digit(c)
+  )
+  if characters.is_digit(nearest) { none } else { nearest }
+}
+
+// A number, or a sign that opens the line, has no direction of its own, so the words decide.
+fn is_number_in_arabic(line: [Char], column: Int) -> Bool {
+  first = line.first_where(characters.is_in_word) else return false
+  before = line[..column].last_where(characters.is_in_word) else first
+  word_at(line, column) is none and (characters.is_arabic(first) or characters.is_arabic(before))
+}
+
+expect word_at("مجموع  ١٢".char_list(), 6) == 'ع' and word_at("مجموع  ١٢".char_list(), 7) is none
 
 // The columns of a strip that runs from the right, with each number or Latin word turned round.
 fn from_the_right(line: [Char], columns: [Int]) -> List<Int> {

@@ -1,6 +1,7 @@
 import test_tabs { BrowserTab, css }
 import ../helpers { open_saved }
 import ../rules/exercise { Exercise, Student, Test }
+import ../rules/standing { mark_class }
 
 // A strip's characters as they lie on the screen, from left to right.
 fn as_drawn(tab: BrowserTab, side: Str) -> Text {
@@ -14,11 +15,41 @@ fn as_drawn(tab: BrowserTab, side: Str) -> Text {
 }
 
 test "on an Arabic line, words read from the right and numbers from the left" with test_tabs {
-  students = [Student("Lina", "ثمن  12.5")]
-  tab = open_saved(Exercise { tests: [Test { expected: "ثمن 12.5" }], students })
+  tab = open_pair("ثمن 12.5", "ثمن  12.5")
   expect as_drawn(tab, "printed") == "end12.5␣␣نمث"
   expect as_drawn(tab, "wanted") == "end12.5␣نمث"
   expect tab.texts(css(".cell.here > *")) == ["␣", "5", "1", "5"]
+}
+
+fn open_pair(expected: Str, printed: Str) -> BrowserTab {
+  open_saved(Exercise { tests: [Test { expected }], students: [Student("Lina", printed)] })
+}
+
+test "an Arabic line runs from the right when its difference is in a number" with test_tabs {
+  tab = open_pair("ثمن 12.5", "ثمن 12.6")
+  expect as_drawn(tab, "printed") == "end12.6␣نمث"
+  expect as_drawn(tab, "wanted") == "end12.5␣نمث"
+  expect tab.texts(css(".strip.printed .cell:first-child > *")) == ["ث", "1"]
+  expect tab.texts(css(".cell.here > *")) == ["6", "8", "5", "8"]
+}
+
+test "a number takes its direction from the words of its line" {
+  (expected, printed, is_leftward) = each(
+    ("ثمن ١٢٫٥", "ثمن ١٢٫٦", true),
+    ("ثمن 12.5", "ثمن 12", true),
+    ("12.5 دينار", "12.6 دينار", true),
+    ("12.5 دينار", "12.6", true),
+    ("5 دينار", "-5 دينار", true),
+    ("ثمن JOD 12.5", "ثمن JOD 12.6", true),
+    ("Name: أمل 12", "Name: أمل 13", true),
+    ("Total: 12.5 دينار", "Total: 12.6 دينار", false),
+    ("Total: ٧٫٤٥", "Total: ٧٫٤٦", false),
+    ("٧٫٤٥", "٧٫٤٦", false),
+    ("ثمن 5 JOD", "ثمن 5 USD", false),
+  )
+  work = Exercise { tests: [Test { expected }], students: [Student("Lina", printed)] }
+  found = mark_class(work)[0].marks[0].first else panic("they differ")
+  expect runs_leftward(found, Texts { expected, actual: printed }) == is_leftward
 }
 
 fn left_to_right(text: Str) -> Text {
