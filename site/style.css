@@ -13,6 +13,9 @@ html, body { background: var(--paper) }
 /* On the right, a toast would cover the button that copies feedback. */
 .toasts { --toasts-inset: auto auto 1rem 1rem }
 
+/* A drop's notice may name any number of files, so its text scrolls and its × stays in reach. */
+.toast > span { max-height: 55dvh; overflow-y: auto; white-space: pre-line; overflow-wrap: anywhere }
+
 /* Each outcome has a color for text, one for fills and a soft one for backgrounds. */
 .is-exact { --ink: var(--success); --fill: light-dark(#1c7546, #3da56c); --soft: var(--success-soft) }
 .is-accepted { --ink: var(--success); --fill: #7cc596; --soft: var(--success-soft) }

@@ -81,7 +81,7 @@ test "files stay with their tests when another tab removes one while the questio
   tab.click("Replace")
   expect outputs_of(tab, "Dalia") == ["Mean: 1.33 = Dalia.2.txt", "Mean: 4 = Mean: 4.0"]
   expect outputs_of(tab, "Idris") == ["Mean: 4 = Idris.3.txt"]
-  expect tab.screen().contains("Left out Dalia (test 1), since the class changed")
+  expect tab.screen().contains("Left out Dalia.txt, since the class changed")
 }
 
 test "two tabs that remove tests at once remove just those that they asked about, and never all" {

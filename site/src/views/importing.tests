@@ -11,6 +11,11 @@ import ../rules/workbook { Workbook }
 
 with test_tabs
 
+const notice = ".toast[data-kind=warning]"
+
+// A line break comes back as a space.
+fn notices(tab: BrowserTab) -> List<Text> { tab.texts(css("{notice} > span")) }
+
 test "each dropped file becomes a student, and one that can't is named" {
   tab = open_tab("/")
   tab.click("New exercise")
@@ -21,8 +26,10 @@ test "each dropped file becomes a student, and one that can't is named" {
   tab.add_file("photo.jpg", "image/jpeg", [0xFF, 0xD8])
   tab.drop_files(css(".roster"), ["Lina.txt", "lina.py", "Omar.txt", "photo.jpg"])
   expect names(tab) == ["Lina", "Omar"] and passes(tab) == "1 of 2 pass"
-  expect tab.is_visible("Left out photo.jpg, which couldn't be read as text.")
-  expect tab.is_visible("Left out lina.py, since another file is for the same student.")
+  expect notices(tab) == [
+    "Left out lina.py, since another file is for the same student. "
+      + "Left out photo.jpg, which couldn't be read as text.",
+  ]
   endings_note = "Only the line endings differ. A very strict checker may mind that."
   expect tab.is_visible(endings_note)
   inspect(tab, "Omar")
@@ -55,7 +62,7 @@ test "a file doesn't replace output that the mentor wasn't asked about" {
   tab.click("Replace")
   other.click("Edit")
   expect other.value(output_field) == "pasted"
-  expect tab.is_visible("Left out Lina, since the class changed while the files were opening.")
+  expect tab.is_visible("Left out Lina.txt, since the class changed while the files were opening.")
   expect tab.is_visible("Opened 1 output")
 }
 
@@ -98,10 +105,8 @@ test "files that are too long are named and replace nothing, and the others open
   tab.add_file("Zaid.txt", "text/plain", "٧".repeat(100_000))
   tab.drop_files(css(".roster"), ["Amal.txt", "loop.txt", "Zaid.txt"])
   expect tab.is_visible("Opened 1 output") and not tab.is_visible("Replace")
-  for file in ["Amal.txt", "loop.txt"] {
-    expect tab.screen().contains("Left out {file}, which is too long.")
-  }
-
+  expect notices(tab)
+    == ["Left out 2 files, which are too long. {length.advice} Amal.txt, loop.txt"]
   tab.reload()
   expect names(tab).has("Zaid")
   expect json.decode<Workbook>(saved(tab) else "").exercises[0].students
@@ -114,8 +119,10 @@ test "a 17 MB output is too long, and a large photo isn't blamed on a loop" {
   tab.add_file("loop.txt", "text/plain", "٧".repeat(8_500_000))
   tab.add_file("photo.jpg", "image/jpeg", List.filled(500_000, u8(0xFF)))
   tab.drop_files(css(".roster"), ["loop.txt", "photo.jpg"])
-  expect tab.screen().contains("Left out loop.txt, which is too long.")
-  expect tab.is_visible("Left out photo.jpg, which couldn't be read as text.")
+  expect notices(tab) == [
+    "Left out loop.txt, which is too long. {length.advice} "
+      + "Left out photo.jpg, which couldn't be read as text.",
+  ]
   expect saved(tab) is none
 }
 
@@ -133,8 +140,10 @@ test "each file goes to its own test, and one question covers the whole drop" {
   ])
   expect tab.is_visible("You already have output from Dalia (test 2).")
   tab.click("Replace")
-  expect tab.screen().contains("Left out Idris.2.txt, which is too long.")
-  expect tab.is_visible("Left out Zaid.4.txt, since there's no test with that number.")
+  expect notices(tab) == [
+    "Left out Idris.2.txt, which is too long. {length.advice} "
+      + "Left out Zaid.4.txt, since there's no test with that number.",
+  ]
   expect tab.is_visible("Opened 4 outputs")
   if each(false, true) { tab.reload() }
   expect names(tab) == ["Amal", "Bashir", "Dalia", "Hamza", "Idris"]
@@ -161,4 +170,47 @@ test "the question names each student and test, and Cancel keeps them all" {
   )
   tab.click("Cancel")
   expect saved(tab) == before
+}
+
+test "one notice names all of a drop's left-out files, fits a phone and closes with one click" {
+  set_time_limit(120s)
+  tab = open_tab("/")
+  tab.resize(360, 640)
+  tab.click("New exercise")
+  strays = List.filled_by(30, at => "student_number_{at}.2.txt")
+  files = List.filled_by(30, at => "student_number_{at}.1.txt") + strays
+  drop_all(tab, files.map(name => (name, "7")) + [("loop.txt", "x".repeat(100_001))])
+  expect tab.is_visible("Opened 30 outputs") and names(tab).size == 30
+  expect notices(tab) == [
+    "Left out loop.txt, which is too long. {length.advice} "
+      + "Left out 30 files, since there's no test with their number. {strays.join(", ")}",
+  ]
+  expect is_on_phone(tab, notice) and not tab.overflows_horizontally(css("{notice} > span"))
+  tab.click(css("{notice} button"))
+  expect notices(tab).is_empty()
+}
+
+fn is_on_phone(tab: BrowserTab, selector: Str) -> Bool {
+  box = tab.bounding_box(css(selector))
+  box.x >= 0.0 and box.y >= 0.0 and box.x + box.width <= 360.0 and box.y + box.height <= 640.0
+}
+
+test "a notice stays on a phone's screen, however long the files' names are" {
+  tab = open_tab("/")
+  tab.resize(360, 640)
+  drop_all(tab, List.filled_by(30, at => ("{"x".repeat(200)}{at}.2.txt", "7")))
+  expect is_on_phone(tab, notice) and not tab.overflows_horizontally(css("{notice} > span"))
+}
+
+test "the notice comes whatever the answer, and takes in files that the class's changes left out" {
+  (tab, other) = (open_tab("/"), open_tab("/"))
+  drop_all(tab, [("Amal.txt", "5"), ("Zaid.2.txt", "5")])
+  other.click("Edit")
+  other.type(output_field, "pasted")
+  other.click("Save")
+  answer = each("Cancel", "Replace")
+  tab.click(answer)
+  stray = "Left out Zaid.2.txt, since there's no test with that number."
+  late = "Left out Amal.txt, since the class changed while the files were opening."
+  expect notices(tab) == [if answer == "Cancel" { stray } else { "{stray} {late}" }]
 }
