@@ -77,6 +77,7 @@ html, body { background: var(--paper) }
 .test-panel { display: grid; grid-template-columns: minmax(0, 1fr); gap: 0.75rem; margin: 0; padding: 0 }
 #tests-panel:has(#test-input) #expected { min-height: 5rem }
 #test-input { min-height: 2.25rem; max-height: 6rem }
+#prompts { min-height: 3.6rem; max-height: 9rem }
 .student-form { width: 36rem }
 .draft { display: grid; grid-template-columns: minmax(0, 1fr); gap: 0.4rem }
 .draft p { margin: 0 }

@@ -6,6 +6,7 @@ import ./views/expected { ExpectedOutput }
 import ./desk
 import ./views/importing
 import ./views/inspector { Inspector }
+import ./views/prompt_list { PromptList }
 import ./views/roster { Roster }
 import ./views/saving { SavingProblem }
 import ./views/student_form { StudentForm }
@@ -24,6 +25,7 @@ view Page() {
     <main>
       <SavingProblem/>
       <div class="setup"><ExpectedOutput key={desk.work.id}/><Switches/></div>
+      <PromptList key={desk.work.id}/>
       <div class="results">
         <uploads.DropZone on.files={importing.open_files(value)}><Roster/></uploads.DropZone>
         if desk.chosen is some(standing) { <Inspector standing={standing}/> }

@@ -6,6 +6,7 @@ import ./rules/allowances { Allowance }
 import ./rules/exercise { Exercise, Input, Places, Student, Submission, Test }
 import ./rules/length { fits }
 import ./rules/marking { Mark, Sheet }
+import ./rules/prompts
 import ./rules/sample
 import ./rules/standing { Standing }
 import ./rules/workbook { Workbook }
@@ -116,6 +117,13 @@ pub fn set_input(test_id: Int, text: Text) -> Bool {
   input = Input.of(text) else return false
   change(it => it.set_test(Test { ..(it.test(test_id) else return), input }))
   true
+}
+
+// Returns why, and saves nothing, if the list is over a limit.
+pub fn set_prompts(typed: Str) -> prompts.Refusal? {
+  listed = prompts.parse(typed) catch refusal { return refusal }
+  change(it => it.prompts = copy listed)
+  none
 }
 
 pub fn set_places(places: Places?) { change(it => it.chosen_places = places) }

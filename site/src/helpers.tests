@@ -7,6 +7,8 @@ pub const expected_field = "What a correct program prints"
 
 pub const input_field = "Input (optional)"
 
+pub const prompts_field = "Prompts to skip"
+
 pub fn passes(tab: BrowserTab) -> Text { tab.texts(css(".tally p")).join("") }
 
 pub fn flip(tab: BrowserTab, allowance: Str) { tab.click(role(:switch, allowance)) }

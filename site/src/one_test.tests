@@ -1,7 +1,7 @@
 // before_tests/ has what the page saved and said for the example class while an exercise held just
 // one expected output. Don't write those files again from a later build.
 import test_tabs { BrowserTab, open_tab }
-import ./helpers { expected_field, passes, remove_test, results }
+import ./helpers { expected_field, passes, prompts_field, remove_test, results }
 
 with test_tabs
 
@@ -29,7 +29,8 @@ fn is_as_before(tab: BrowserTab) -> Bool {
 }
 
 test "a class that was saved before there were tests gets the same marks and messages" {
-  expect is_as_before(open_old())
+  tab = open_old()
+  expect is_as_before(tab) and tab.value(prompts_field) == ""
 }
 
 test "a second test leaves that class incomplete, and removing it brings back all as before" {

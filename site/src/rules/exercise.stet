@@ -6,6 +6,7 @@ import ./allowances { Allowances, strict }
 import ./characters { is_hidden }
 import ./length { fits }
 import ./lines
+import ./prompts { Prompts }
 
 pub const max_places = 10
 pub const max_tests = 10
@@ -42,6 +43,7 @@ pub data Exercise {
   allowed: Allowances = strict,
   // If this is none, rounding follows each test's expected output.
   chosen_places: Places? = none,
+  prompts: Prompts = [],
   students: List<Student> = [],
 } where are_ids_in_order(tests, next_test_id)
 

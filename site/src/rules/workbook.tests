@@ -19,3 +19,13 @@ test "all that was saved before there were tests is kept, and reads back once it
   expect book == Workbook { exercises: [sums, Exercise { id: 4 }], last_opened: 3, next_id: 5 }
   expect json.decode<Workbook>(json.encode(book)) == book
 }
+
+test "an exercise that was saved with tests, before there were prompts, opens with none" {
+  book = json.decode<Workbook>(
+    `{"exercises":[{"stet_version":2,"id":0,"title":"Sums","tests":[{"id":0,"input":"",`
+      + `"expected":"7"}],"next_test_id":1,"allowed":{"bits":0},"students":[{"stet_version":2,`
+      + `"name":"A","outputs":[[0,"7"]]}]}],"last_opened":0,"next_id":1}`
+  )
+  sums = Exercise { title: "Sums", tests: [Test { expected: "7" }], students: [Student("A", "7")] }
+  expect book == Workbook { exercises: [sums] } and book.exercises[0].prompts.is_empty()
+}
