@@ -80,7 +80,7 @@ pub fn most_places(output: Str) -> Size {
   most
 }
 
-fn read_line(take chars: List<Char>, places: Size) -> Line {
+pub fn read_line(take chars: List<Char>, places: Size) -> Line {
   claim result.chars == old chars and is_faithful(result)
 
   var found = List<Token>(), starts = List<Int>(), start = 0
