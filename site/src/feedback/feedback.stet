@@ -31,7 +31,11 @@ pub fn texts_for(work: Exercise, name: Str, test: Test) -> Texts {
 pub fn write(work: Exercise, standing: Standing, language: Language) -> Text? {
   verdict = match standing.outcome {
     :exact => phrases.exact
-    :accepted => phrases.accepted
+    :accepted => if standing.uses_allowances() {
+      phrases.accepted
+    } else {
+      phrases.accepted_plainly
+    }
     :near => phrases.nearly
     :wrong => phrases.not_yet
     :incomplete => phrases.incomplete
@@ -59,6 +63,10 @@ pub fn write(work: Exercise, standing: Standing, language: Language) -> Text? {
     paragraphs.extend(differences(mark, texts_for(work, standing.name, test), language))
   }
 
+  if standing.marks.any(mark => mark.outcome.is_pass and mark.has_skipped_prompts) {
+    paragraphs.push(phrases.prompts_tip.say(language))
+  }
+
   if reported.any(mark => mark.to_show() is not none) {
     paragraphs.push(phrases.legend.say(language))
   }
@@ -67,7 +75,10 @@ pub fn write(work: Exercise, standing: Standing, language: Language) -> Text? {
 }
 
 fn worth_reporting(standing: Standing) -> List<Mark> {
-  if standing.outcome == :accepted and standing.foremost() is some(first) { return [first] }
+  if standing.outcome == :accepted and standing.foremost() is some(first) {
+    return if first.excused is none { [] } else { [first] }
+  }
+
   standing.marks.filter(mark => not mark.outcome.is_pass)
 }
 

@@ -1,6 +1,6 @@
 import unicode
 import ../rules/allowances { Allowances, strict }
-import ../rules/classes { exercise_with, means, student_with }
+import ../rules/classes { exercise_with, means, prompted, student_with }
 import ../rules/exercise { Student, Test }
 import ../rules/helpers { Piece, Slip, attempt_at, output_of }
 import ../rules/sample { example }
@@ -246,3 +246,65 @@ test "the line and character that feedback names are those in its brackets" (
 type Few = List<Piece> where it.size <= 3
 
 fn number_in(word: Str) -> Int { word[..word.size - 1].to_int() else panic("no number") }
+
+const tip = phrases.prompts_tip.english
+
+test "a student who only needs their prompts skipped is praised, and given the tip" {
+  work = prompted(["Sum: 12"], [student_with("Lina", ["Enter a: Enter b: Sum: 12"])])
+  expect message(work, "Lina") == "Hello Lina,\n\nYour output is accepted. Well done!\n\n{tip}"
+}
+
+test "a difference after prompts is counted and quoted in the original line" {
+  work = prompted(["Sum: 12"], [student_with("Lina", ["Enter a: \nEnter b: Sum: 13"])])
+  expect message(work, "Lina") == """
+    Hello Lina,
+
+    Your output does not match yet.
+
+    Line 2, character 16: expected "2", but found "3".
+    Your line:
+    Enter␣b:␣Sum:␣1⟦3⟧
+    Expected:
+    Sum:␣1⟦2⟧
+
+    The place is inside ⟦ ⟧. Each ␣ is a space.
+    """
+}
+
+test "every line that a message names is counted with the lines of prompts" {
+  (output, said) = each(
+    (
+      "Enter a: \n1\nEnter b: 1\n2",
+      "Line 3, character 10: this line is an extra copy of your line 2.",
+    ),
+    (
+      "Enter a: 2\nEnter b: \n1",
+      "Line 1, character 10: the lines are out of order. Your line 3 belongs here.",
+    ),
+    ("Enter a: \nEnter b: 2", "Line 2, character 10: a line is missing."),
+    ("Enter a: \n1\nPress Enter to exit", "Line 4, character 1: a line is missing."),
+    ("Enter a: \nEnter b: ", "Line 3, character 1: a line is missing."),
+    ("Enter a: \n\n1\n2", "Line 2, character 1: this blank line is extra."),
+  )
+  expect message(prompted(["1\n2"], [student_with("Lina", [output])]), "Lina").lines()[4] == said
+}
+
+test "the first test that needs an allowance is reported, and the tip comes just once" {
+  work = prompted(["a", "b", "c"], [student_with("Lina", ["Enter a: a", "Enter a: B", "C"])])
+  said = message(Exercise { ..work, allowed: Allowances([:letter_case]) }, "Lina")
+  expect outline(said)[2..] == ["Test 2", "Line 1, character 10", "Tip", phrases.legend.english]
+  expect said.split_text(tip).list().size == 2
+}
+
+test "a student who fails or lacks one test gets the tip for another that passed with a prompt" {
+  (second, verdict) = each<(Text?, Text)>(("x", "Test 2"), (none, "Test 2 has no output yet."))
+  said = message(prompted(["a", "b"], [student_with("Lina", ["Enter a: a", second])]), "Lina")
+  expect outline(said)[2] == verdict and said.contains(tip)
+}
+
+test "listing prompts that nobody printed changes no message" {
+  for student in example.students {
+    expect message(Exercise { ..example, prompts: ["Enter a: ", "Bread"] }, student.name)
+      == message(example, student.name)
+  }
+}

@@ -78,6 +78,14 @@ pub const accepted = Phrase(
   "الناتج مقبول. عمل رائع! لكن الفحص الآلي الصارم سيتوقف هنا:",
 )
 
+// This is for a student whose only difference is their prompts, so there's no place to show.
+pub const accepted_plainly = Phrase("Your output is accepted. Well done!", "الناتج مقبول. عمل رائع!")
+
+pub const prompts_tip = Phrase(
+  "Tip: an automatic check counts prompts as output, so leave out any that the exercise does not ask for.",
+  "نصيحة: الفحص الآلي يعتبر رسائل طلب الإدخال جزءًا من الناتج، لذا يُرجى حذف ما لا يطلبه التمرين منها.",
+)
+
 pub fn place(line: Int, character: Int) -> Phrase {
   Phrase("Line {line}, character {character}", "السطر {line}، الحرف {character}")
 }

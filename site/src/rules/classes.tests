@@ -1,5 +1,6 @@
 // Exercises with several tests, for the tests of the rules and of the page.
 import ./exercise { Exercise, Student, Test }
+import ./prompts { Prompts }
 
 // No test's id is its number or its position, so that a test can tell if they're confused.
 pub fn id_at(position: Int) -> Int { 10 * position + 20 }
@@ -31,4 +32,10 @@ pub fn means() -> Exercise {
   )
   (work.tests[0].input, work.tests[1].input, work.tests[2].input) = ("2 3", "1 1 2", "4 4")
   work
+}
+
+pub const usual_prompts: Prompts = ["Enter a: ", "Enter b: ", "Press Enter to exit"]
+
+pub fn prompted(expected: [Text], students: List<Student>) -> Exercise {
+  Exercise { ..exercise_with(expected, students), prompts: usual_prompts }
 }

@@ -5,7 +5,9 @@ import ./exactness { is_first_difference, is_wrong_in_any_order }
 import ./exercise { Exercise, Places, Student, Test, places_for }
 import ./lines { Line }
 import ./matching { Gist, allowing_more_keeps_a_match, gist, gists, matches }
+import ./prompts { Prompts }
 import ./search { suffices }
+import ./skipping { Rest }
 
 // A `near` output fails as things stand, but more allowances would pass it. Only a student can be
 // `incomplete`, and never one output.
@@ -26,8 +28,9 @@ pub data Mark {
   first: Difference? = none,
   // The first difference that no allowance would excuse.
   lasting: Difference? = none,
-  // For an accepted output, the first difference that was overlooked.
+  // For an accepted output, the first difference that an allowance overlooked, if it needs one.
   excused: Difference? = none,
+  has_skipped_prompts: Bool = false,
 }
 
 pub fn Mark.to_show(self) -> Difference? {
@@ -52,8 +55,27 @@ pub fn Mark.deeper(self) -> Difference? {
   if is_same { none } else { lasting }
 }
 
+// Turns a mark of what's left into one of the whole output.
+fn Mark.in_original(self, rest: Rest) -> Mark {
+  if not rest.has_skipped { return self }
+  Mark {
+    ..self,
+    outcome: if @outcome == :exact { :accepted } else { @outcome },
+    first: @first.map(found => rest.in_original(found)),
+    lasting: @lasting.map(found => rest.in_original(found)),
+    excused: @excused.map(found => rest.in_original(found)),
+    has_skipped_prompts: true,
+  }
+}
+
 // All that an output's mark depends on. There's nothing here of any other test, or of the input.
-data Terms { test_id: Int, expected: Text, chosen_places: Places?, allowed: Allowances }
+data Terms {
+  test_id: Int,
+  expected: Text,
+  chosen_places: Places?,
+  allowed: Allowances,
+  prompts: Prompts,
+}
 
 // One test's marks, kept with what they were worked out from, so that they can be used again.
 pub type Sheet { terms: Terms, outputs: List<Text?>, pub readonly marks: List<Mark> }
@@ -66,6 +88,7 @@ fn Sheet.new(terms: Terms, outputs: List<Text?>, known: read Sheet?) -> Sheet {
 
   places = places_for(terms.expected, terms.chosen_places)
   expected = lines.read(terms.expected, places)
+  used = skipping.usable(terms.prompts, terms.expected)
   var marks = List<Mark>()
   for at, output in outputs {
     invariant marks.size == at
@@ -74,7 +97,8 @@ fn Sheet.new(terms: Terms, outputs: List<Text?>, known: read Sheet?) -> Sheet {
     if known is some(sheet) and sheet.outputs.find(output) is some(same) {
       marks.push(sheet.marks[same])
     } else if output is some(printed) {
-      marks.push(mark(terms.test_id, expected, lines.read(printed, places), terms.allowed))
+      rest = skipping.rest_of(printed, skipping.skips_in(printed, used), places)
+      marks.push(mark(terms.test_id, expected, rest.lines, terms.allowed).in_original(rest))
     } else {
       marks.push(Mark { test_id: terms.test_id })
     }
@@ -96,6 +120,7 @@ pub fn mark_test(work: Exercise, test: Test, earlier: [Sheet]) -> Sheet {
     expected: test.expected,
     chosen_places: work.chosen_places,
     allowed: work.allowed,
+    prompts: work.prompts,
   }
 
   outputs = work.students.map(student => student.output(test.id))
@@ -110,6 +135,7 @@ pub spec fn is_mark_of(given: Mark, work: Exercise, test: Test, student: Student
     expected: test.expected,
     chosen_places: work.chosen_places,
     allowed: work.allowed,
+    prompts: work.prompts,
   }
 
   is_mark_under(given, terms, student.output(test.id))
@@ -119,22 +145,23 @@ pub spec fn is_mark_of(given: Mark, work: Exercise, test: Test, student: Student
 spec fn is_mark_under(given: Mark, terms: Terms, output: Text?) -> Bool {
   places = places_for(terms.expected, terms.chosen_places)
   printed = output else return given == Mark { test_id: terms.test_id }
-  (expected, actual) = (lines.read(terms.expected, places), lines.read(printed, places))
-  given == mark(terms.test_id, expected, actual, terms.allowed)
+  expected = lines.read(terms.expected, places)
+  rest = skipping.left_for(terms.expected, terms.prompts, printed, places)
+  given == mark(terms.test_id, expected, rest.lines, terms.allowed).in_original(rest)
     and given.test_id == terms.test_id
     and given.outcome != :incomplete
-    and given.outcome.is_pass == matches(expected, actual, terms.allowed)
+    and given.outcome.is_pass == matches(expected, rest.lines, terms.allowed)
 }
 
-// A mark tells the truth about its own test's two outputs.
+// A mark tells the truth about its own test's expected output, and what's left of the student's.
 pub proof fn marks_are_fair(given: Mark, work: Exercise, test: Test, student: Student) {
   require is_mark_of(given, work, test, student)
   claim if student.output(test.id) is some(output)
       and places_for(test.expected, work.chosen_places) returns places
       and lines.read(test.expected, places) returns expected
-      and lines.read(output, places) returns actual
-      and mark(test.id, expected, actual, work.allowed) returns _ {
-    is_fair(given, expected, actual, work.allowed)
+      and skipping.left_for(test.expected, work.prompts, output, places) returns rest
+      and mark(test.id, expected, rest.lines, work.allowed) returns of_rest {
+    is_fair(of_rest, expected, rest.lines, work.allowed) and given == of_rest.in_original(rest)
   }
 }
 

@@ -1,4 +1,5 @@
 import ./allowances { Allowance }
+import ./classes { prompted, student_with }
 import ./helpers { Piece, Slip, attempt_at, inserted, output_of, written_in }
 import ./sample { example }
 import ./standing { mark_class, swing }
@@ -123,5 +124,69 @@ test "on Auto, a whole number can be matched just by one with its value at 10 pl
       is_different = value_at_10_places(printed) != value_at_10_places(due)
       expect (outcomes(work) == [:wrong]) == is_different
     }
+  }
+}
+
+fn prompted_mark(expected: Str, output: Str, allowed: Allowances = strict) -> Mark {
+  work = prompted([expected], [student_with("Lina", [output])])
+  mark_class(Exercise { ..work, allowed })[0].marks[0]
+}
+
+test "a prompt has to be just as it's listed, and at the start, whatever is allowed" {
+  output = each("enter a: Sum: 12", "Enter a:Sum: 12", "Sum: Enter a: 12", " Enter a: Sum: 12")
+  expect prompted_mark("Sum: 12", output, lenient).outcome == :wrong
+}
+
+test "the longest prompt is skipped, and none of the spaces after it" {
+  listed = each<Prompts>(["Rows", "Rows: "], ["Rows: ", "Rows"])
+  work = Exercise { ..class_of("  *\n ***", "Rows:   *\n ***"), prompts: listed, allowed: strict }
+  idris = mark_class(work)[0]
+  expect idris.outcome == :accepted and search.fewest(idris.remedies, strict) == strict
+}
+
+test "what's left is read afresh, though a prompt ends inside a word or before a minus" {
+  work = Exercise { ..class_of("Sum\n0.0", "nSum\nn-0.0"), prompts: ["n"] }
+  expect outcomes(work) == [:accepted]
+}
+
+test "skipping prompts never excuses a missing or repeated line, or a line of anything else" {
+  output =
+    each("Enter a: 1", "Enter a: 1\n2\nEnter b: 2", "Enter a: 5\n1\n2", "Enter a: \nEnter b: ")
+  expect prompted_mark("1\n2", output, lenient).outcome == :wrong
+}
+
+// Each pick puts nothing, a prompt, two prompts or a line of prompts in front of one line.
+test "prompts change nothing in a mark but Exact, and the count of lines and characters" (
+  chosen: List<Piece>,
+  slips: List<Slip>,
+  allowed: Allowances,
+  picks: [u8; 4],
+) {
+  (expected, plain) = (output_of(chosen), attempt_at(chosen, slips, each(false, true)))
+  var printed = "", starts = List<difference.Place>()
+  for at, line in plain.lines() {
+    fronts: List<Text> = ["", "Enter a: ", "Enter b: Enter a: ", "Enter b: \n"]
+    front: Text = if line.is_empty() { "" } else { fronts[picks[at % 4] % 4] }
+    printed.add(front)
+    column = if front.ends_with("\n") { 0 } else { front.size }
+    starts.push(difference.Place { line: printed.bytes.count(b => b == '\n'), column })
+    printed.add("{line}\n")
+  }
+
+  printed.add("Press Enter to exit")
+  starts.push(difference.Place { line: printed.lines().size })
+  if expected.is_empty() { return }
+  (without, given) =
+    (prompted_mark(expected, plain, allowed), prompted_mark(expected, printed, allowed))
+  expect given.outcome == if without.outcome == :exact { Outcome.accepted } else { without.outcome }
+  expect given.remedies == without.remedies
+  for (before, after) in [
+    (without.to_show(), given.to_show()), (without.deeper(), given.deeper()),
+  ] {
+    expect after?.expected == before?.expected and after?.cause == before?.cause
+    expect after?.actual == before.map(found => {
+      start = starts[found.actual.line]
+      difference.Place { line: start.line, column: start.column + found.actual.column }
+    })
   }
 }

@@ -55,6 +55,11 @@ pub fn rest_of(output: Str, skips: [Int], places: Size) -> Rest {
   Rest { lines: kept, starts, end: Place { line: skips.size }, has_skipped: skips.any(n => n > 0) }
 }
 
+// What's left of an output for a test that expects this.
+pub spec fn left_for(expected: Str, listed: [Prompt], output: Str, places: Size) -> Rest {
+  rest_of(output, skips_in(output, usable(listed, expected)), places)
+}
+
 pub fn Rest.in_original(self, found: Difference) -> Difference {
   start = @start_of(found.actual.line)
   Difference {

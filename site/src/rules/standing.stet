@@ -5,6 +5,7 @@ import ./lines
 import ./marking { Mark, Outcome, Sheet, is_mark_of }
 import ./matching { matches }
 import ./search { suffices }
+import ./skipping
 
 pub data Standing {
   key name: Text,
@@ -55,13 +56,16 @@ pub fn Standing.passed(self) -> Int { @marks.count(mark => mark.outcome.is_pass)
 
 pub fn Standing.first_failed(self) -> Mark? { @marks.first_where(mark => mark.first is not none) }
 
+pub fn Standing.uses_allowances(self) -> Bool { @marks.any(mark => mark.excused is not none) }
+
 // The mark that most needs a look. This is none only if no test counts.
 pub fn Standing.foremost(self) -> Mark? {
   @marks.min_by(mark => match mark.outcome {
     :wrong | :near => 0
-    :accepted => 1
-    :exact => 2
-    :incomplete | :unmarked => 3
+    :accepted if mark.excused is not none => 1
+    :accepted => 2
+    :exact => 3
+    :incomplete | :unmarked => 4
   })
 }
 
@@ -124,7 +128,11 @@ spec fn deserves_pass(work: Exercise, student: Student, allowed: Allowances) -> 
 spec fn passes(work: Exercise, test: Test, student: Student, allowed: Allowances) -> Bool {
   places = places_for(test.expected, work.chosen_places)
   student.output(test.id) is some(output)
-    and matches(lines.read(test.expected, places), lines.read(output, places), allowed)
+    and matches(
+      lines.read(test.expected, places),
+      skipping.left_for(test.expected, work.prompts, output, places).lines,
+      allowed,
+    )
 }
 
 // The fewest allowances that the page lists would reconcile all of a student's tests at once, and

@@ -92,11 +92,12 @@ test "marks that are used again are those that marking afresh would give" (
 ) {
   before = drawn(pairs, allowed, none)
   var work = copy before
-  match each("expected", "output", "allowed", "places", "student", "test") {
+  match each("expected", "output", "allowed", "places", "prompts", "student", "test") {
     "expected" => work.tests[0].expected = texts[pick]
     "output" => work.students[0].outputs[id_at(0)] = texts[pick]
     "allowed" => work.allowed = other
     "places" => work.chosen_places = pick
+    "prompts" => work.prompts = ["A", "1.5"]
     "student" => work.students.insert(0, student_with("Omar", [texts[pick], "a"]))
     else => _ = work.remove_test(id_at(0))
   }
