@@ -61,6 +61,7 @@ view TestVerdict(mark: Mark) {
     <strong>"Test {number} "</strong>
     match mark.outcome {
       :exact => "matches with no allowances."
+      :accepted if mark.excused is none => "needs no allowances, once its prompts are skipped."
       :accepted => "passes with your allowances. The first thing that they overlook is:"
       :near => "differs only in how it's printed."
       :wrong => "is wrong under any allowances."
@@ -78,6 +79,9 @@ view Findings(name: Str, mark: Mark) {
   if mark.deeper() is some(lasting) {
     <p>"Beyond that, no allowance would excuse this:"</p>
     <Loupe found={lasting} texts={texts}/>
+  }
+  if mark.has_skipped_prompts and mark.to_show() is not none {
+    <p class="muted">"Its prompts are skipped, but the line and character numbers count them."</p>
   }
   if mark.outcome == :exact and texts.actual != texts.expected {
     <p class="muted">"Only the line endings differ. A very strict checker may mind that."</p>
@@ -111,6 +115,8 @@ view Advice(standing: Standing) {
   <p class="advice">
     match standing.outcome {
       :exact => "Every character matches, with no allowances."
+      :accepted
+        if not standing.uses_allowances() => "This passes with no allowances, once the prompts are skipped."
       :accepted if desk.work.has_several_tests() => "Every test passes with your allowances."
       :accepted => "This passes with your allowances. The first thing that they overlook is:"
       :near => {

@@ -9,7 +9,8 @@ pub view PromptList() {
     <div>
       <h2 id="prompts-title">"Prompts to skip"</h2>
       <small id="prompts-hint" class="muted">
-        "One to a line, just as it's printed, spaces and all. They're skipped at the start of a line."
+        "One to a line, spaces and all. They're skipped at the start of a student's line, unless "
+        "they start a line of that test's expected output."
       </small>
     </div>
     <PromptsField/>
