@@ -7,7 +7,7 @@ import ./lines { Line }
 import ./matching { Gist, allowing_more_keeps_a_match, gist, gists, matches }
 import ./prompts { Prompts }
 import ./search { suffices }
-import ./skipping { Rest }
+import ./skipping { Rest, skips_in }
 
 // A `near` output fails as things stand, but more allowances would pass it. Only a student can be
 // `incomplete`, and never one output.
@@ -77,30 +77,41 @@ data Terms {
   prompts: Prompts,
 }
 
+fn Terms.equals_but_for_prompts(self, other: Terms) -> Bool {
+  Terms { ..self, prompts: other.prompts } == other
+}
+
 // One test's marks, kept with what they were worked out from, so that they can be used again.
 pub type Sheet { terms: Terms, outputs: List<Text?>, pub readonly marks: List<Mark> }
   claim @marks.size == @outputs.size
   claim every at in 0..@marks.size { is_mark_under(@marks[at], @terms, @outputs[at]) }
 
 fn Sheet.new(terms: Terms, outputs: List<Text?>, known: read Sheet?) -> Sheet {
-  proved require if known is some(sheet) { sheet.terms == terms }
+  proved require if known is some(sheet) { sheet.terms.equals_but_for_prompts(terms) }
   claim result.terms == terms and result.outputs == outputs
 
   places = places_for(terms.expected, terms.chosen_places)
   expected = lines.read(terms.expected, places)
   used = skipping.usable(terms.prompts, terms.expected)
+  used_before = skipping.usable(known?.terms.prompts else [], terms.expected)
   var marks = List<Mark>()
   for at, output in outputs {
     invariant marks.size == at
     invariant every done in 0..at { is_mark_under(marks[done], terms, outputs[done]) }
 
-    if known is some(sheet) and sheet.outputs.find(output) is some(same) {
-      marks.push(sheet.marks[same])
-    } else if output is some(printed) {
-      rest = skipping.rest_of(printed, skipping.skips_in(printed, used), places)
-      marks.push(mark(terms.test_id, expected, rest.lines, terms.allowed).in_original(rest))
-    } else {
+    printed = output else {
       marks.push(Mark { test_id: terms.test_id })
+      continue
+    }
+
+    // A letter that's typed in the list of prompts changes what's skipped in few outputs, if any.
+    if known is some(sheet)
+        and sheet.outputs.find(output) is some(same)
+        and (used == used_before or skips_in(printed, used) == skips_in(printed, used_before)) {
+      marks.push(sheet.marks[same])
+    } else {
+      rest = skipping.rest_of(printed, skips_in(printed, used), places)
+      marks.push(mark(terms.test_id, expected, rest.lines, terms.allowed).in_original(rest))
     }
   }
 
@@ -124,8 +135,8 @@ pub fn mark_test(work: Exercise, test: Test, earlier: [Sheet]) -> Sheet {
   }
 
   outputs = work.students.map(student => student.output(test.id))
-  known: read Sheet? = earlier.first_where(sheet => sheet.terms == terms)
-  if known is some(sheet) and sheet.outputs == outputs { return sheet }
+  known: read Sheet? = earlier.first_where(sheet => sheet.terms.equals_but_for_prompts(terms))
+  if known is some(sheet) and sheet.terms == terms and sheet.outputs == outputs { return sheet }
   Sheet(terms, outputs, known)
 }
 

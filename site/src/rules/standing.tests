@@ -1,6 +1,7 @@
 import ./allowances { combination_count, lenient, strict }
 import ./difference { Problem }
 import ./exercise { Places }
+import ./prompts { Prompts }
 import ./classes { exercise_with, id_at, means, student_with }
 
 fn outcomes_of(one: Standing) -> List<Outcome> { one.marks.map(mark => mark.outcome) }
@@ -90,7 +91,7 @@ test "marks that are used again are those that marking afresh would give" (
   other: Allowances,
   pick: Pick,
 ) {
-  before = drawn(pairs, allowed, none)
+  before = Exercise { ..drawn(pairs, allowed, none), prompts: each<Prompts>([], ["A"], ["1.5"]) }
   var work = copy before
   match each("expected", "output", "allowed", "places", "prompts", "student", "test") {
     "expected" => work.tests[0].expected = texts[pick]
