@@ -79,7 +79,8 @@ pub const accepted = Phrase(
 )
 
 // This is for a student whose only difference is their prompts, so there's no place to show.
-pub const accepted_plainly = Phrase("Your output is accepted. Well done!", "الناتج مقبول. عمل رائع!")
+pub const accepted_plainly =
+  Phrase("Your output is accepted. Well done!", "الناتج مقبول. عمل رائع!")
 
 pub const prompts_tip = Phrase(
   "Tip: an automatic check counts prompts as output, so leave out any that the exercise does not ask for.",

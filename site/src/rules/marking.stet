@@ -57,6 +57,16 @@ pub fn Mark.deeper(self) -> Difference? {
 
 // Turns a mark of what's left into one of the whole output.
 fn Mark.in_original(self, rest: Rest) -> Mark {
+  claim result.test_id == @test_id and result.remedies == @remedies
+  claim result.outcome == if rest.has_skipped and @outcome == :exact { :accepted } else { @outcome }
+  claim result.has_skipped_prompts == (rest.has_skipped or @has_skipped_prompts)
+  claim if rest.has_skipped {
+    result.to_show() == @to_show().map(found => rest.in_original(found))
+      and result.lasting == @lasting.map(found => rest.in_original(found))
+  } else {
+    result == self
+  }
+
   if not rest.has_skipped { return self }
   Mark {
     ..self,
@@ -176,6 +186,27 @@ pub proof fn marks_are_fair(given: Mark, work: Exercise, test: Test, student: St
   }
 }
 
+// With no prompts listed, a mark is that of the whole output, as it was before there were prompts.
+pub proof fn no_prompts_change_nothing(given: Mark, work: Exercise, test: Test, student: Student) {
+  require is_mark_of(given, work, test, student) and work.prompts.is_empty()
+  claim if student.output(test.id) is some(output)
+      and places_for(test.expected, work.chosen_places) returns places
+      and lines.read(test.expected, places) returns expected
+      and lines.read(output, places) returns actual
+      and skipping.rest_of(
+        output,
+        skips_in(output, skipping.usable(work.prompts, test.expected)),
+        places,
+      ) returns _
+      and mark(test.id, expected, actual, work.allowed) returns plain {
+    given == plain
+  }
+
+  output = student.output(test.id) else return
+  places = places_for(test.expected, work.chosen_places)
+  skipping.skips_nothing_unlisted(test.expected, work.prompts, output, places)
+}
+
 // All that a mark says about two outputs is true of them.
 spec fn is_fair(given: Mark, expected: [Line], actual: [Line], allowed: Allowances) -> Bool {
   shown_under = if given.outcome.is_pass { strict } else { allowed }
@@ -217,7 +248,7 @@ spec fn is_real_mistake(
 
 fn mark(test_id: Int, expected: [Line], actual: [Line], allowed: Allowances) -> Mark {
   claim result.test_id == test_id and result.outcome.is_pass == matches(expected, actual, allowed)
-  claim is_fair(result, expected, actual, allowed)
+  claim is_fair(result, expected, actual, allowed) and not result.has_skipped_prompts
 
   proof allowing_more_keeps_a_match(expected, actual, strict, allowed)
   remedies = search.remedies(expected, actual)

@@ -12,6 +12,13 @@ pub type Refusal = too_many | too_long
 
 // Reads a list that has one prompt to a line. Each is kept just as it was typed.
 pub fn parse(typed: Str) -> Prompts {
+  claim succeeds
+    == (entries(typed).size <= 20 and every entry in entries(typed) { entry.char_count() <= 100 })
+  claim if succeeds {
+    result.size == entries(typed).size
+      and every at, prompt in result { prompt == entries(typed)[at] }
+  }
+
   var listed = List<Prompt>()
   for entry in entries(typed) { listed.push(Prompt.of(entry) else fail Refusal.too_long) }
   Prompts.of(listed) else fail Refusal.too_many
