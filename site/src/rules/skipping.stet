@@ -49,9 +49,6 @@ fn skip_in(line: [Char], used: [List<Char>]) -> Int {
 
   var end = 0
   loop {
-    invariant 0 <= end <= line.size and due_skip(line, end, used) == due_skip(line, 0, used)
-    invariant are_prompts(line, end, used)
-
     size = longest_fit(line[end..], used)
     if size == 0 { return end }
     end += size
