@@ -44,7 +44,7 @@ Beyond the brief:
 - CR LF and a last newline never count, since pasting doesn't preserve them. When they're the only difference, just the mentor gets a note, since a warning to the student would often be false.
 - Rounding is to as many places as the test's most precise expected number has, unless the mentor picks from 0 to 10. If no expected number is written with decimals, Auto uses 10 places and reads "Auto: same value", so it excuses `7.0` for `7`, but not `7.4`. It reads "Auto: by test" if the tests that count differ in this. The search for the fewest allowances uses that setting, and tries no other.
 - Characters are Unicode code points, counted from 1 in the order that they were printed, so a hidden mark or a vowel sign counts as one.
-- With Hidden marks allowed, a mark anywhere inside a line changes no pass or fail, unless it breaks up a listed prompt or comes before one. One after the last newline makes an extra blank line, so it needs Blank lines too. A lone CR is a hidden mark, so `1‹CR›2` can pass for `12`.
+- With Hidden marks allowed, a mark anywhere inside a line changes no pass or fail. One after the last newline makes an extra blank line, so it needs Blank lines too. A lone CR is a hidden mark, so `1‹CR›2` can pass for `12`.
 - Rounding excuses `x -0.0` for `x 0.0`, at a cost to Spacing. That doesn't excuse a gap that decides whether a minus is the sign of a zero, as in `a-0.0` for `a -0.0`, or whether a number is rounded, as in `1.239 e9` for `1.239e9` at 2 places. Otherwise, with Rounding too, `5 - 0.0` would pass for `5 0.0`. Which numbers those are depends on the decimal places, even while Rounding is off: with "0 places" picked, `x-0.4` fails for `x -0.4`.
 - A number is digits, with single points between them. A comma, a row of dots or an exponent's `e` ends it.
 - Rounding drops the point of a whole number, so it excuses both `٥.٠` and `٥٫٠` for `٥`, and for each other.
@@ -84,11 +84,12 @@ A student's result is the first of these that applies:
 An exercise has one list of prompts to skip, for all its tests, and starts with none. The list isn't an allowance, and has no switch. It holds up to 20 prompts of up to 100 characters, one to a line. An entry that's empty, or only spaces and hidden marks, is ignored. A list that's over a limit stays in its field with a message, and the last one that fitted stays saved and marks the class.
 
 - A listed prompt at the start of a student's line is skipped, and so is any that comes straight after it. Where several fit, the longest is taken.
-- It has to be printed character for character as it's listed, whatever is allowed.
+- Each of its characters has to be printed just as it's listed, whatever is allowed. That includes its case, its spaces and any hidden mark that's listed in it.
+- Any other hidden mark before or inside a prompt, such as a file's byte order mark, doesn't stop the prompt from being skipped. The mark itself is left, so it needs Hidden marks. On a line that otherwise holds only prompts, it's marked with the next line that's left, or else the last, so it doesn't need Blank lines too.
 - A line that holds only prompts is skipped whole. One that was printed empty, or has a space left over, is still a blank line.
 - A test doesn't use a prompt that starts a line of its own expected output.
 - What's left is marked as any output is, and decides the fewest allowances.
-- Lines and characters are still counted, and quoted, with the prompts in them. A difference is never placed in a skipped prompt: an extra, missing or misplaced line is placed just after any that start the line, and a line that's missing at the end comes after the last that was printed.
+- Lines and characters are still counted, and quoted, with the prompts in them. An extra, missing or misplaced line is placed just after the prompts that start it, and a line that's missing at the end comes after the last that was printed.
 - An output that passes with a prompt skipped is Accepted, never Exact. The student's message then has one tip, that an automatic check counts prompts as output, even if they fail another test. An output that fails brings no such tip.
 - A skipped prompt isn't an overlooked difference, so a test that needs an allowance is shown and reported ahead of one that only has prompts.
 
@@ -104,7 +105,6 @@ An output may have at most 100,000 characters, with each CR and LF counting as o
 ## Its limits
 
 - Anything typed after a prompt isn't skipped. Output that's copied from a terminal, such as `Enter a: 5`, keeps its `5`, and a prompt after that is no longer at the start of the line.
-- A hidden mark in front of a prompt, such as a file's byte order mark, stops it from being skipped.
 - No other way of writing a number is read. Rounding excuses none of `-0` or `5.55e-17` for `0`, `.250` for `.25`, or `1,999.999` for `2,000.00`. Spacing does excuse `1, 250` for `1,250`, and `1.5 e9` for `1.5e9`.
 - There's no export or backup. The browser's storage holds about 5 MB for all exercises together, so some 50 outputs at the limit would fill it. It can lose the last minute of work if the browser is killed.
 - A tab that still runs the page from before there were tests can't read what this one saves, and shows the example class. Reload it before changing anything there.

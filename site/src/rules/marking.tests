@@ -1,5 +1,5 @@
 import ./allowances { Allowance }
-import ./classes { prompted, student_with }
+import ./classes { prompted, student_with, usual_prompts }
 import ./helpers { Piece, Slip, attempt_at, inserted, output_of, written_in }
 import ./sample { example }
 import ./standing { mark_class, swing }
@@ -189,4 +189,35 @@ test "prompts change nothing in a mark but Exact, and the count of lines and cha
       difference.Place { line: start.line, column: start.column + found.actual.column }
     })
   }
+}
+
+test "a hidden mark anywhere among prompts needs just Hidden marks, and is pointed to" {
+  plain = each("Enter a: Enter b: Sum: 12", "Enter a: \nEnter b: \nSum: 12\nPress Enter to exit")
+  hidden = Allowances([:hidden_marks])
+  for at in 0..=plain.size {
+    output = inserted(plain, at, '\u{200F}')
+    above = plain[..at].split('\n').list()
+    given = prompted_mark("Sum: 12", output)
+    expect given.outcome == :near and given.remedies == [hidden]
+    expect given.first?.actual
+      == difference.Place { line: above.size - 1, column: above[above.size - 1].size }
+    expect prompted_mark("Sum: 12", output, hidden).outcome == :accepted
+  }
+}
+
+test "allowed hidden marks change no pass or fail when there are prompts to skip" (
+  chosen: List<Piece>,
+  slips: List<Slip>,
+  others: Allowances,
+  in_expected: List<(u8, u8)>,
+  in_actual: List<(u8, u8)>,
+) {
+  allowed = others.plus(:hidden_marks)
+  expected = "1\n{output_of(chosen)}"
+  actual =
+    "Enter a: \nEnter b: 1\n{attempt_at(chosen, each([], slips), false)}\nPress Enter to exit"
+  work = Exercise { ..class_of(expected, actual), prompts: usual_prompts + ["a", "b-"], allowed }
+  marked = class_of(with_marks(expected, in_expected), with_marks(actual, in_actual))
+  expect outcomes(Exercise { ..marked, prompts: work.prompts, allowed })[0].is_pass
+    == outcomes(work)[0].is_pass
 }

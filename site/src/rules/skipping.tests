@@ -8,7 +8,16 @@ fn left_of(output: Str, listed: [Prompt], expected: Str = "x") -> List<Text> {
 expect left_of("a: b: a: 1 a: \n a: 2", ["a: ", "b: "]) == ["1 a: ", " a: 2"]
 expect left_of("a: \r\n\na: b: \na:  \nb: ", ["a: ", "b: "]) == ["", " "]
 expect left_of("a: 5b: 7", ["a: ", "b: "]) == ["5b: 7"]
-expect left_of("\u{FEFF}a: 1", ["a: "]) == ["\u{FEFF}a: 1"]
+
+test "hidden marks don't hide a prompt, and are left to be marked unless they're listed" {
+  (bom, rlm) = ("\u{FEFF}", "\u{200F}")
+  expect left_of("{bom}a: a{rlm}: 1", ["a: "]) == ["{bom}{rlm}1"]
+  expect left_of("{bom}a: \n1\n2\na: {rlm}", ["a: "]) == ["{bom}1", "2{rlm}"]
+  expect left_of("{bom}a: \na: ", ["a: "]) == [bom]
+  expect left_of("{rlm}a: 1\na: 2", ["{rlm}a: "]) == ["1", "a: 2"]
+  expect left_of("{rlm}a: 1", ["a: ", "{rlm}a: "]) == ["1"]
+  expect left_of("a: 1", ["a: "], "{rlm}a: 1") == ["a: 1"]
+}
 
 test "the longest prompt is taken, even if a shorter one would have let more be skipped" {
   expect left_of("abc", each<List<Prompt>>(["a", "ab", "bc"], ["bc", "ab", "a"])) == ["c"]
@@ -53,7 +62,10 @@ test "a place in what's left is counted again in the original's lines and code p
   output = "😀: \n😀: 😀: ab\nab\n😀: "
   rest = rest_of(output, skips_in(output, usable(["😀: "], "x")), 0)
   for (line, column, original) in [(0, 1, (1, 7)), (1, 2, (2, 2)), (2, 0, (4, 0))] {
-    found = rest.in_original(Difference { problem: :repeated(0), actual: Place { line, column } })
-    expect (found.actual.line, found.actual.column) == original and found.problem is :repeated(1)
+    found = rest.in_original(Difference { problem: :changed, actual: Place { line, column } })
+    expect (found.actual.line, found.actual.column) == original
   }
+
+  expect rest.in_original(Difference { problem: :repeated(0), actual: Place { line: 1 } })
+    == Difference { problem: :repeated(1), actual: Place { line: 2 } }
 }
