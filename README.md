@@ -15,7 +15,7 @@ The page opens on an invented class. To mark your own:
 
 1. Choose **New exercise**, and paste the expected output. Choose **Add test** for each further input. **Exercises** can also start one for the same students.
 2. Choose **Add student** and paste their outputs, or drop text files on the class, each named after its student and test, as in `amal_haddad.2.txt`.
-3. Switch on the allowances that suit the exercise. Each says how many results it would change.
+3. If the programs ask for their input, list their **Prompts to skip**. Switch on the allowances that suit the exercise. Each says how many results it would change.
 4. Pick a student to see their difference up close, and **Copy feedback** in English or Arabic.
 
 | Allowance | Overlooks | But not |
@@ -107,7 +107,7 @@ An output may have at most 100,000 characters, with each CR and LF counting as o
 - Anything typed after a prompt isn't skipped. Output that's copied from a terminal, such as `Enter a: 5`, keeps its `5`, and a prompt after that is no longer at the start of the line.
 - No other way of writing a number is read. Rounding excuses none of `-0` or `5.55e-17` for `0`, `.250` for `.25`, or `1,999.999` for `2,000.00`. Spacing does excuse `1, 250` for `1,250`, and `1.5 e9` for `1.5e9`.
 - There's no export or backup. The browser's storage holds about 5 MB for all exercises together, so some 50 outputs at the limit would fill it. It can lose the last minute of work if the browser is killed.
-- A tab that still runs the page from before there were tests can't read what this one saves, and shows the example class. Reload it before changing anything there.
+- A tab that still runs the page from before there were tests can't read what this one saves, and shows the example class. One from before there were prompts drops every list of them when it saves. Reload either before changing anything there.
 - A field is slow with a huge paste in it: 400,000 lines took about ten seconds to show. As a file, they're refused at once.
 
 ## What's proved, and what's only tested
@@ -123,11 +123,23 @@ Each output is first read into lines of tokens: words, numbers and single other 
 
 **Only tested:** where a word or a number ends, rounding, which minus is the sign of a zero, and how case, digit forms and marks inside a token are recorded. So it's only tested that each allowance overlooks just what the table says, and that only identical lines match with none. Which characters are spaces, hidden or alike is tested on every code point. An allowed hidden mark is tried at every place in thousands of short lines, and at random in whole outputs.
 
+### Skipping prompts
+
+These are proved:
+
+- A list is refused just when it has over 20 prompts or one over 100 characters, and otherwise each is kept as it was typed.
+- A test uses just those listed prompts that fit the start of no expected line. So nothing is skipped in an output that has only expected lines.
+- Whatever is skipped has just the visible characters of a prompt that the test uses. The skipped prompts run back to back from the start of a line, each is the longest that fits there, and none fits after the last. A prompt that's printed just as listed always fits.
+- Every other character is left to be marked, as is each hidden mark in a prompt that wasn't printed just as listed. The lines that are left are in order, and a line only goes if it has prompts and nothing else visible.
+- With no prompts listed, a mark is that of the whole output. With one skipped, it's that of what's left, with Accepted in place of Exact.
+
+**Only tested:** which entries are blank, that a prompt still fits with hidden marks in it, which line gets the marks from a skipped one, and that the characters left on a line keep their order. Skipping is compared with a plain version on every short output, and a hidden mark is tried at every place among some prompts.
+
 ### Marking
 
-Given the tokens, these are proved:
+From here on, a student's output means what's left of it. Given the tokens, these are proved:
 
-- Each output is marked against its own test, by the exercise's one set of allowances and choice of places, and nothing else affects its mark. A mark that's kept to save time is the one that marking afresh would give. It's Exact if it matches with none, or else Accepted if it matches with the exercise's, Near miss if some other combination would do, and Wrong if none of the 128 would. It's unmarked just when the output is lacking.
+- Each output is marked against its own test, by the exercise's one set of allowances, list of prompts and choice of places, and nothing else affects its mark. A mark that's kept to save time is the one that marking afresh would give. It's Exact if it matches with none and no prompt was skipped, or else Accepted if it matches with the exercise's, Near miss if some other combination would do, and Wrong if none of the 128 would. It's unmarked just when the output is lacking.
 - A student passes just when some test counts, and they have a matching output for every one that does. Their result follows the six steps above.
 - In any match, each line occurs equally often in both outputs, once the allowances are applied. A line with a word, a number or a symbol is never skipped. Unless blank lines are allowed, both outputs have the same number of lines.
 - Allowing more never fails an output that passed.
@@ -137,7 +149,7 @@ Given the tokens, these are proved:
 - Saving a file's output keeps everyone's outputs for the other tests.
 - Adding, editing or removing a test leaves the other tests, their outputs and the allowances as they were. Removing one drops its outputs, and the only one is never removed.
 
-That an exercise has 1 to 10 tests, each with an id of its own and an input that fits, is checked whenever one is read or changed.
+That an exercise has 1 to 10 tests, each with an id of its own and an input that fits, and a list of prompts that fits, is checked whenever one is read or changed.
 
 **Only tested:** which names count as the same, that the form and the files name the right student and test, the automatic decimal places, and adding up the tests passed and the counts on the switches. A form, a drop, an Undo and a removal are each tried with a test removed partway through. That Auto excuses just the same value for a whole number is tested against arithmetic, with drawn numbers and allowances.
 
@@ -158,20 +170,21 @@ Given the tokens, these are proved under any allowances, of the difference that 
 - Its line is the first that couldn't be part of a matching output, after those above it, or else it's just past the end. The expected line beside it is the first that's unmatched or, if order is ignored, one that was printed too seldom. A line that's called a copy does match the earlier line that's named.
 - In a changed line, the character is the first that differs, counting from the first tokens that differ. It's never an allowed hidden mark, and unless a line has ended, the two characters differ by more than an allowed case or digit form.
 - A second difference, which the page says no allowance would excuse, remains with all of them on: its printed line is there too often, and its expected line too seldom.
-- Feedback looks up the same line that was marked. The span that it brackets is that character or, on a line with Arabic in it, digits and points that include it.
+- If prompts were skipped, a changed character's place in the original holds that same character.
+- Feedback looks up a line of the original just as the marking reads it. The span that it brackets is that character or, on a line with Arabic in it, digits and points that include it.
 
 **The proof of the character says less** at a minus, and between numbers that round alike when Rounding is on. There it doesn't say that the character is the first, but only that it's past every word, number and symbol that matched. Tests pin it down, with examples and with mistakes planted at known places among excused slips.
 
-**Only tested:** whether a wrong line is called changed, missing, extra or misplaced, and which line the student was aiming at. Those are guesses, and never affect the mark. So too the tips, whether a missing line is said to have been printed elsewhere, and when a second difference is shown.
+**Only tested:** whether a wrong line is called changed, missing, extra or misplaced, and which line the student was aiming at. Those are guesses, and never affect the mark. So too the tips, whether a missing line is said to have been printed elsewhere, and when a second difference is shown. If prompts were skipped, so are the original's numbers for a whole line or the end of one.
 
 ### Feedback and the page
 
 The messages, saving, files and all that's drawn are only tested, including which tests a message reports and which one is shown first. The example class, as it was saved before there were tests, is tested to get the same messages as it did then. Each space, control and ignorable character in Unicode's own lists is tested to get a visible stand-in in both languages, as are the few others that Chromium was seen to draw blank.
 
-The Arabic feedback hasn't been read by a native speaker. On the machine where it was built, a letter typed in an expected output took 0.1 to 0.15 seconds with 40 students at 100 lines each, whether there was one test or ten. Opening the page or flipping a switch marks every test again, which took about a second with ten.
+The Arabic feedback hasn't been read by a native speaker. On the machine where it was built, a letter typed in an expected output took 0.1 to 0.15 seconds with 40 students at 100 lines each, whether there was one test or ten. A letter typed in the list of prompts took 0.2 to 0.4 seconds with ten. Opening the page or flipping a switch marks every test again, which took about a second with ten.
 
 ## The code
 
-In site/src, rules/ does the marking and feedback/ writes the messages, and neither has vars or views. rules/marking.stet marks one test, and rules/standing.stet sums up a student's tests. rules/exactness.stet defines the exact place of a difference, for the claims. desk.stet holds the state, and views/ draws it.
+In site/src, rules/ does the marking and feedback/ writes the messages, and neither has vars or views. rules/skipping.stet skips the prompts, rules/marking.stet marks one test, and rules/standing.stet sums up a student's tests. rules/exactness.stet defines the exact place of a difference, for the claims. desk.stet holds the state, and views/ draws it.
 
 It uses Stet's look, data table, uploads, icons, dialog, toasts, tabs and menus. It leaves out extra/diff_view, which does its own comparing and so would mark differences that are allowed. It also leaves out code_view's read-only `Code` and `Lines`, which mark whole lines, and not one character, and its `CodeField`, in which Tab and Enter type spaces that would be marked.
