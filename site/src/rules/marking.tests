@@ -1,4 +1,5 @@
 import ./allowances { Allowance }
+import ./characters { is_hidden }
 import ./classes { prompted, student_with, usual_prompts }
 import ./helpers { Piece, Slip, attempt_at, inserted, output_of, written_in }
 import ./sample { example }
@@ -166,7 +167,10 @@ test "prompts change nothing in a mark but Exact, and the count of lines and cha
   var printed = "", starts = List<difference.Place>()
   for at, line in plain.lines() {
     fronts: List<Text> = ["", "Enter a: ", "Enter b: Enter a: ", "Enter b: \n"]
-    front: Text = if line.is_empty() { "" } else { fronts[picks[at % 4] % 4] }
+
+    // With nothing visible after them, prompts would make a line that's skipped whole.
+    is_unseen = line.char_list().all(is_hidden)
+    front: Text = if is_unseen { "" } else { fronts[picks[at % 4] % 4] }
     printed.add(front)
     column = if front.ends_with("\n") { 0 } else { front.size }
     starts.push(difference.Place { line: printed.bytes.count(b => b == '\n'), column })
@@ -220,4 +224,11 @@ test "allowed hidden marks change no pass or fail when there are prompts to skip
   marked = class_of(with_marks(expected, in_expected), with_marks(actual, in_actual))
   expect outcomes(Exercise { ..marked, prompts: work.prompts, allowed })[0].is_pass
     == outcomes(work)[0].is_pass
+}
+
+test "a line of prompts and hidden marks is no more a blank line than one of just prompts" {
+  hidden = Allowances([:hidden_marks])
+  mark = each("", "\u{200F}")
+  expect prompted_mark("1\n2", "1\nEnter a: {mark}\n2", hidden).outcome == :accepted
+  expect prompted_mark("1\n{mark}\n2", "1\nEnter a: {mark}\n2", hidden).outcome == :near
 }

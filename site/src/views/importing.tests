@@ -30,6 +30,7 @@ test "each dropped file becomes a student, and one that can't is named" {
     "Left out lina.py, since another file is for the same student. "
       + "Left out photo.jpg, which couldn't be read as text.",
   ]
+  tab.click(css("{notice} button"))
   endings_note = "Only the line endings differ. A very strict checker may mind that."
   expect tab.is_visible(endings_note)
   inspect(tab, "Omar")
