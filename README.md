@@ -127,13 +127,13 @@ Each output is first read into lines of tokens: words, numbers and single other 
 
 These are proved:
 
-- A list is refused just when it has over 20 prompts or one over 100 characters, and otherwise each is kept as it was typed.
+- A list is refused just when it has over 20 prompts or one over 100 characters, and otherwise all its entries are kept.
 - A test uses just those listed prompts that fit the start of no expected line. So nothing is skipped in an output that has only expected lines.
 - Whatever is skipped has just the visible characters of a prompt that the test uses. The skipped prompts run back to back from the start of a line, each is the longest that fits there, and none fits after the last. A prompt that's printed just as listed always fits.
 - Every other character is left to be marked, as is each hidden mark in a prompt that wasn't printed just as listed. The lines that are left are in order, and a line only goes if it has prompts and nothing else visible.
 - With no prompts listed, a mark is that of the whole output. With one skipped, it's that of what's left, with Accepted in place of Exact.
 
-**Only tested:** which entries are blank, that a prompt still fits with hidden marks in it, which line gets the marks from a skipped one, and that the characters left on a line keep their order. Skipping is compared with a plain version on every short output, and a hidden mark is tried at every place among some prompts.
+**Only tested:** splitting the list into entries and leaving out the blank ones, that a prompt still fits with hidden marks in it, which line gets the marks from a skipped one, and that the characters left on a line keep their order. Skipping is compared with a plain version on every short output, and a hidden mark is tried at every place among some prompts.
 
 ### Marking
 
