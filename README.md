@@ -127,25 +127,28 @@ Each output is first read into lines of tokens: words, numbers and single other 
 
 These are proved:
 
-- A list is refused just when it has over 20 prompts or one over 100 characters, and otherwise all its entries are kept.
-- A test uses just those listed prompts that fit the start of no expected line. So nothing is skipped in an output that has only expected lines.
-- Whatever is skipped has just the visible characters of a prompt that the test uses. The skipped prompts run back to back from the start of a line, each is the longest that fits there, and none fits after the last. A prompt that's printed just as listed always fits.
-- Every other character is left to be marked, as is each hidden mark in a prompt that wasn't printed just as listed. The lines that are left are in order, and a line only goes if it has prompts and nothing else visible.
-- With no prompts listed, a mark is that of the whole output. With one skipped, it's that of what's left, with Accepted in place of Exact.
+- A list is refused just when it has over 20 prompts or one over 100 characters. Otherwise all its entries are kept.
+- A test uses every listed prompt but those that start one of its expected lines. So nothing is skipped in an output that has only expected lines.
+- Only those prompts are skipped, back to back from the start of a line, and the longest first. None is missed there if it's printed just as listed.
+- Every other character is left to be marked. That includes the hidden marks in a prompt that wasn't printed just as listed.
+- A line is only dropped if it has prompts and nothing else visible.
+- With no prompts listed, the whole output is marked. If one is skipped, what's left is marked, with Accepted in place of Exact.
 
-**Only tested:** splitting the list into entries and leaving out the blank ones, that a prompt still fits with hidden marks in it, which line gets the marks from a skipped one, and that the characters left on a line keep their order. Skipping is compared with a plain version on every short output, and a hidden mark is tried at every place among some prompts.
+**Only tested:** that what's left of a line stays on that line, in order and with nothing doubled. So it isn't proved that skipping never joins two lines. A test compares skipping with a simpler version, on thousands of short outputs. Also only tested are splitting the list into entries, leaving out the blank ones, recognizing a prompt that has hidden marks in it, and which line gets the marks from a dropped one.
 
 ### Marking
 
-From here on, a student's output means what's left of it. Given the tokens, these are proved:
+From here on, a student's output means what's left once its prompts are skipped. Taking the tokens as right, these are proved:
 
-- Each output is marked against its own test, by the exercise's one set of allowances, list of prompts and choice of places, and nothing else affects its mark. A mark that's kept to save time is the one that marking afresh would give. It's Exact if it matches with none and no prompt was skipped, or else Accepted if it matches with the exercise's, Near miss if some other combination would do, and Wrong if none of the 128 would. It's unmarked just when the output is lacking.
+- Each output is marked against its own test, by the exercise's one set of allowances, list of prompts and choice of places, and nothing else affects its mark. A mark that's kept to save time is the one that marking afresh would give.
+- An output is Exact if it matches with no allowances and no prompt was skipped, or else Accepted if it matches with the exercise's, Near miss if some other combination would do, and Wrong if none of the 128 would. It's unmarked just when the output is lacking.
 - A student passes just when some test counts, and they have a matching output for every one that does. Their result follows the six steps above.
-- In any match, each line occurs equally often in both outputs, once the allowances are applied. A line with a word, a number or a symbol is never skipped. Unless blank lines are allowed, both outputs have the same number of lines.
+- In any match, each line occurs equally often in both outputs, once the allowances are applied. No allowance drops a line that has a word, a number or a symbol. Unless blank lines are allowed, both outputs have the same number of lines.
 - Allowing more never fails an output that passed.
 - The fewest allowances for a student do reconcile all their tests at once, and no smaller combination does. The same goes for those that are suggested as additions.
 - Saving a student never gives two the same name, and while names differ, feedback looks up the student's own output for the test that it's given.
-- Saving a student keeps everyone in the class but the one that it's told to replace, and keeps that one too if their outputs have changed. It refuses an output for a test that's gone. Putting a removed student back restores their outputs for the tests that remain, and keeps everyone else.
+- Saving a student replaces only the one that was being edited, and only if they haven't changed meanwhile. It refuses an output for a test that's gone.
+- Putting a removed student back restores their outputs for the tests that remain, and keeps everyone else.
 - Saving a file's output keeps everyone's outputs for the other tests.
 - Adding, editing or removing a test leaves the other tests, their outputs and the allowances as they were. Removing one drops its outputs, and the only one is never removed.
 
@@ -164,22 +167,24 @@ These are proved:
 
 ### The place of a difference
 
-Given the tokens, these are proved under any allowances, of the difference that a test's mark gives the page to show. For an accepted output, that's the one with no allowances.
+Taking the tokens as right, these are proved of the difference that's reported for a test, under any allowances. For an accepted output, that's the first difference with no allowances.
 
 - There's a difference exactly when the outputs don't match.
 - Its line is the first that couldn't be part of a matching output, after those above it, or else it's just past the end. The expected line beside it is the first that's unmatched or, if order is ignored, one that was printed too seldom. A line that's called a copy does match the earlier line that's named.
 - In a changed line, the character is the first that differs, counting from the first tokens that differ. It's never an allowed hidden mark, and unless a line has ended, the two characters differ by more than an allowed case or digit form.
 - A second difference, which the page says no allowance would excuse, remains with all of them on: its printed line is there too often, and its expected line too seldom.
-- If prompts were skipped, a changed character's place in the original holds that same character.
+- If prompts were skipped and the student printed a wrong character, the place that's reported holds that character in the original.
 - Feedback looks up a line of the original just as the marking reads it. The span that it brackets is that character or, on a line with Arabic in it, digits and points that include it.
 
 **The proof of the character says less** at a minus, and between numbers that round alike when Rounding is on. There it doesn't say that the character is the first, but only that it's past every word, number and symbol that matched. Tests pin it down, with examples and with mistakes planted at known places among excused slips.
 
-**Only tested:** whether a wrong line is called changed, missing, extra or misplaced, and which line the student was aiming at. Those are guesses, and never affect the mark. So too the tips, whether a missing line is said to have been printed elsewhere, and when a second difference is shown. If prompts were skipped, so are the original's numbers for a whole line or the end of one.
+**With prompts skipped, "first" means first in what's left.** A hidden mark from a dropped line is marked with another line, so it can be reported ahead of a mistake above it. The line and character numbers of a missing, extra, repeated or misplaced line, or of a line that ends too soon, are then only tested.
+
+**Only tested:** whether a wrong line is called changed, missing, extra or misplaced, and which line the student was aiming at. Those are guesses, and never affect the mark. So too the tips, whether a missing line is said to have been printed elsewhere, and when a second difference is shown.
 
 ### Feedback and the page
 
-The messages, saving, files and all that's drawn are only tested, including which tests a message reports and which one is shown first. The example class, as it was saved before there were tests, is tested to get the same messages as it did then. Each space, control and ignorable character in Unicode's own lists is tested to get a visible stand-in in both languages, as are the few others that Chromium was seen to draw blank.
+The messages, files and all that's drawn are only tested, including which tests a message reports and which one is shown first. So is keeping work in the browser's storage: the proofs about saving cover only the change to the exercise. The example class, as it was saved before there were tests, is tested to get the same messages as it did then. Each space, control and ignorable character in Unicode's own lists is tested to get a visible stand-in in both languages, as are the few others that Chromium was seen to draw blank.
 
 The Arabic feedback hasn't been read by a native speaker. On the machine where it was built, a letter typed in an expected output took 0.1 to 0.15 seconds with 40 students at 100 lines each, whether there was one test or ten. A letter typed in the list of prompts took 0.2 to 0.4 seconds with ten. Opening the page or flipping a switch marks every test again, which took about a second with ten.
 
