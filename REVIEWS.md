@@ -48,3 +48,48 @@ README.md names most of these. I tried each one.
 - **Some right numbers are Wrong under every allowance:** `-0` or `5.55e-17` for `0`, `.250` for `.25`, and `1,999.999` for `2,000.00`. The other way round, Spacing passes `1, 250` for `1,250`, and Hidden marks passes `1‹CR›2` for `12`.
 - **A file with a number but no extension goes to the test that's showing.** `omar.2` became Omar's output for test 1, with no notice.
 - **A tab from before there were prompts erases them.** Flipping a switch there emptied the list in the newer tab, whose Accepted student became Wrong, with no warning in either.
+
+## 2027-01-08, at c409e42
+
+This second look went where the first didn't, again with the built site in Chromium. It doesn't repeat the findings above.
+
+- The messages of 4,000 random students, half of them the other half with prompts added. Each place moved by just its prompts, was the same in both languages, and held the character that was named. The switches' counts were right in 105 flips.
+- The order in which Arabic and mixed lines are drawn, in the message, the close-up and Both outputs.
+- A busy tab beside another, a frozen tab, Back, blocked or damaged storage, and killing the browser. A kill lost work that was 10 seconds old and kept work that was 70, as README.md says.
+- Eighteen kinds of output near the limit, of which the slowest step took 8 seconds. Also pasted control characters, double clicks in dialogs and menus, six Undos, and 60 exercises and 300 replaced files on a phone's screen.
+
+I found no wrong pass or fail, apart from the first two questions below. I tried no other browser, and no real chat app.
+
+### Bugs, worst first
+
+**1. A busy tab erases what another tab has just saved, with no warning.**
+
+- Input: open two tabs, on different exercises. The first expects the numbers 1 to 10,000, one to a line, and has 30 students who each print them with a different number of spaces at the end. In the second, fill in **Add student**. Flip four switches in the first, half a second apart, and four seconds later choose **Save** in the second.
+- Right: the student stays, since the first tab never touched that exercise. The page says "Your work is saved", and two idle tabs do keep each other's changes.
+- Seen: the student is listed and marked, and then vanishes when the first tab catches up, about ten seconds later. Neither tab warns, and a reload doesn't bring them back. It happened in all seven tries, including one with two switches and one with a word typed in the expected output. The student stayed when I saved after the first tab had caught up.
+
+**2. The message's brackets put a number or an Arabic word in the wrong order.**
+
+- Input: expect `المجموع 1,250`, and print `المجموع 1,350`.
+- Right: the quoted numbers read `1,350` and `1,250`, as they do in the close-up and in Both outputs. README.md says that the brackets go round a whole number so that it isn't drawn in the wrong order, and the student gets only this message.
+- Seen: in both languages, the expected number is drawn from the left as `⟦250⟧,1`, and the student's likewise. The same goes for `١٬٢٥٠`. After an Arabic word, `12:30` is drawn as `⟦30⟧:12`, `8/1/2027` as `2027/⟦1⟧/8`, and a student's `12,5` for `12.5` as `5⟦,⟧12`.
+- Also seen, in the English message: with `Name: احمد` for `Name: أحمد`, the name's first letter is drawn at its far end, so it reads as the last. With `٠ ٢ ٣ ٤` for `١ ٢ ٣ ٤`, the expected digits are drawn in the order 1, 4, 3, 2.
+
+**3. The close-up of a missing Arabic line reads backward.**
+
+- Input: expect `مرحبا` and then `مع السلامة`, and print only the first line.
+- Right: character 1 is the rightmost cell. README.md says that the close-up of an Arabic line runs from the right, and the ticket calls words that read backward a fault.
+- Seen: it runs from the left. It does so too if the student printed nothing, or `Hello` for an Arabic line, or `CM` for the `cm` at the end of one. The other way round, expect `Total is 12` and then `شكرا`, and print only the second: the missing English line is drawn as `12␣is␣Total`.
+
+**4. A student who leaves out the last value on a line is told to check their spaces.**
+
+- Input: allow nothing, expect `1 2 3 4 5`, and print `1 2 3 4`. Or print `Total:` for `Total: 12`.
+- Right: the message says that the `5` is missing, as it does with Spacing on, or at least doesn't blame spacing. The page itself says that no allowance would help. README.md calls tips guesses, but this one sends a common mistake the wrong way.
+- Seen: `expected a space, but found the end of the line`, and "Tip: check the spaces in your strings". There's no "also a difference in the answer itself", and the `5` shows only in the quoted line.
+
+### For the owner to decide
+
+- **Should Spacing excuse a word that's joined to a number?** It passes `Room12` for `Room 12`, and `A 1` for `A1`. README.md's table says that it doesn't overlook "split or joined words and numbers", which can be read either way.
+- **A lone CR becomes a new line in the student form.** A file with `Sum: 12‹CR›Done` is Wrong for those two lines. Type a letter in it, delete the letter and save, and it's Exact. Pasting does the same, so `‹CR›‹CR›‹LF›` is marked as an extra blank line. README.md calls a lone CR a hidden mark.
+- **Should Cancel on "Replace earlier output?" drop the other files too?** I dropped three files, of which one would replace an output. The question named only that student, and after Cancel neither new student was added, with no notice.
+- **Names that look the same can be two students.** With Amal Haddad in the class, `amal__haddad.2.txt` added another, as did a no-break space in place of the underscores. `amal_haddad.2.txt.txt`, which is easy to make on Windows, added "amal haddad.2.txt" with an output for test 1.
