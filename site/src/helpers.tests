@@ -54,3 +54,14 @@ pub fn remove_test(tab: BrowserTab, number: Int) {
   tab.click("Remove this test")
   tab.click("Remove")
 }
+
+pub fn pick(tab: BrowserTab, item: Str) {
+  tab.click("Exercises")
+  tab.click(item)
+}
+
+pub fn delete(tab: BrowserTab, title: Str) {
+  pick(tab, title)
+  pick(tab, "Delete this exercise")
+  tab.click("Delete")
+}

@@ -1,15 +1,10 @@
 import test_tabs { BrowserTab, open_tab }
-import ../helpers { expected_field, flip, input_field, names, open_saved, output_field, passes }
+import ../helpers { delete, expected_field, flip, input_field, names, open_saved, output_field, passes, pick }
 import ../rules/classes { means }
 
 with test_tabs
 
 const example = "Market receipt (example)"
-
-fn pick(tab: BrowserTab, item: Str) {
-  tab.click("Exercises")
-  tab.click(item)
-}
 
 test "each exercise keeps its own outputs and allowances, across a reload" {
   set_time_limit(120s)
@@ -80,12 +75,6 @@ test "a form closes if another tab deletes its exercise" {
   pick(other, "Delete this exercise")
   other.click("Delete")
   expect not tab.is_visible("Save")
-}
-
-fn delete(tab: BrowserTab, title: Str) {
-  pick(tab, title)
-  pick(tab, "Delete this exercise")
-  tab.click("Delete")
 }
 
 test "a tab whose exercise was deleted doesn't then follow another tab's new ones" {

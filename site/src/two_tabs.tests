@@ -1,0 +1,102 @@
+// Keeping work when two tabs save it, and when the browser's storage is full.
+import json
+import test_tabs { BrowserTab, css, open_blank_tab, open_tab, role }
+import ./helpers { delete, flip, names, output_field, pick }
+import ./rules/exercise { Exercise, Student, Test }
+import ./rules/workbook { Workbook }
+
+with test_tabs
+
+fn titled(id: Int, title: Str, output: Str = "5") -> Exercise {
+  Exercise { id, title, tests: [Test { expected: "5" }], students: [Student("Amal", output)] }
+}
+
+fn open_with(exercises: List<Exercise>, browser: Str = "tab") -> BrowserTab {
+  tab = open_blank_tab(browser)
+  tab.store(:local, "workbook", json.encode(Workbook { exercises, next_id: exercises.size }))
+  tab.visit("/")
+  tab
+}
+
+fn all_stored(tab: BrowserTab) -> Map<Text, Text?> {
+  Map.of(tab.stored_keys(:local), key => (key, tab.stored(:local, key)))
+}
+
+// A busy tab goes by the storage as it last saw it, and its writes land on top of the other tab's.
+// So it's played by a browser of its own, whose writes are copied over afterward.
+fn while_busy(tab: BrowserTab, busy_steps: fn(BrowserTab), steps: fn(BrowserTab)) {
+  seen = all_stored(tab)
+  busy = open_blank_tab("busy")
+  for key, text in seen { busy.store(:local, key, text) }
+  busy.visit("/")
+  steps(tab)
+  busy_steps(busy)
+  for key in seen.keys() + busy.stored_keys(:local) {
+    text = busy.stored(:local, key)
+    if text != (seen.get(key) else none) { tab.store(:local, key, text) }
+  }
+}
+
+fn add_student(tab: BrowserTab, name: Str) {
+  tab.click("Add student")
+  tab.type("Name", name)
+  tab.type(output_field, "5")
+  tab.click("Save")
+}
+
+fn drop_file(tab: BrowserTab, name: Str, output: Str) {
+  tab.add_file("{name}.txt", "text/plain", output)
+  tab.drop_files(css(".roster"), ["{name}.txt"])
+}
+
+fn titles(tab: BrowserTab) -> List<Text> {
+  tab.click("Exercises")
+  listed = tab.texts(css(`[role="menuitemradio"]`))
+  tab.press("escape")
+  listed
+}
+
+fn warns(tab: BrowserTab) -> Bool { tab.screen().contains("Your latest changes aren't saved") }
+
+// Fills the real storage to its last character.
+fn fill_storage(tab: BrowserTab) {
+  used = all_stored(tab).map((key, text) => key.size + (text?.size else 0)).sum()
+  tab.store(:local, "x", "x".repeat(5 * 1024 * 1024 - used - 1))
+}
+
+test "a student who's saved while another tab is busy with its switches is kept" {
+  set_time_limit(120s)
+  switches = ["Spacing", "Blank lines", "Rounding", "Line order"]
+  tab = open_with([titled(0, "Numbers"), titled(1, "Sums")])
+  pick(tab, "Sums")
+  while_busy(
+    tab,
+    busy => {
+      pick(busy, "Numbers")
+      for label in switches { flip(busy, label) }
+    },
+    other => add_student(other, "Zubaida"),
+  )
+  for _ in 0..2 {
+    pick(tab, "Sums")
+    expect names(tab) == ["Amal", "Zubaida"]
+    pick(tab, "Numbers")
+    expect switches.all(label => tab.is_checked(role(:switch, label)))
+    tab.reload()
+  }
+}
+
+test "a tab whose save failed saves once there's room, though another tab opened an exercise" {
+  set_time_limit(120s)
+  tab = open_with([titled(0, "Sums"), titled(1, "Large", "x".repeat(9000)), titled(2, "Other")])
+  fill_storage(tab)
+  drop_file(tab, "Zubaida", "z".repeat(2000))
+  expect warns(tab)
+  pick(open_tab("/"), "Other")
+  delete(tab, "Large")
+  pick(tab, "Sums")
+  add_student(tab, "Lina")
+  expect not warns(tab)
+  fresh = open_tab("/")
+  expect names(fresh) == ["Amal", "Lina", "Zubaida"] and titles(fresh) == ["Sums", "Other"]
+}
