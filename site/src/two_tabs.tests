@@ -100,3 +100,71 @@ test "a tab whose save failed saves once there's room, though another tab opened
   fresh = open_tab("/")
   expect names(fresh) == ["Amal", "Lina", "Zubaida"] and titles(fresh) == ["Sums", "Other"]
 }
+
+// Each exercise as a new tab shows it.
+fn all_kept() -> List<Text> {
+  tab = open_tab("/")
+  var kept = List<Text>()
+  for title in titles(tab).sorted() {
+    pick(tab, title)
+    kept.push("{title}: {names(tab).join(" ")}")
+  }
+
+  kept
+}
+
+type Deed = opens | adds_a_student | deletes | starts_another
+
+fn carry_out(tab: BrowserTab, deed: Deed, title: Str) {
+  match deed {
+    :opens => pick(tab, title)
+    :adds_a_student => {
+      pick(tab, title)
+      drop_file(tab, "Lina", "5")
+    }
+    :deletes => delete(tab, title)
+    :starts_another => {
+      tab.click("New exercise")
+      tab.paste("Exercise title", "{title}2")
+    }
+  }
+}
+
+fn left_by(deed: Deed, title: Str) -> List<Text> {
+  match deed {
+    :opens => ["{title}: Amal"]
+    :adds_a_student => ["{title}: Amal Lina"]
+    :deletes => []
+    :starts_another => ["{title}: Amal", "{title}2: "]
+  }
+}
+
+test "whatever two tabs do to different exercises at the same moment, both are kept" {
+  set_time_limit(120s)
+  late = Deed.all[each(0..Deed.all.size)]
+  early = each(Deed.adds_a_student, Deed.deletes, Deed.starts_another)
+  tab = open_with([titled(0, "A"), titled(1, "B"), titled(2, "C")])
+  while_busy(tab, busy => carry_out(busy, late, "A"), other => carry_out(other, early, "B"))
+  expect all_kept() == left_by(late, "A") + left_by(early, "B") + ["C: Amal"]
+}
+
+test "whichever tab makes room, and however, all that was waiting is saved and nothing is undone" {
+  set_time_limit(120s)
+  tab = open_with([titled(0, "A", "a".repeat(20_000)), titled(1, "B", "b".repeat(9000))])
+  other = open_tab("/")
+  fill_storage(tab)
+  drop_file(tab, "Zubaida", "z".repeat(2000))
+  pick(other, "B")
+  expect warns(tab)
+
+  (maker, is_deleted) = (each(tab, other), each(true, false))
+  if is_deleted {
+    delete(maker, "B")
+  } else {
+    pick(maker, "B")
+    maker.click("Remove Amal")
+  }
+
+  expect not warns(tab) and not warns(other)
+  expect all_kept() == if is_deleted { ["A: Amal Zubaida"] } else { ["A: Amal Zubaida", "B: "] }
+}
