@@ -8,6 +8,7 @@ It's written in Stet, whose pages are experimental, and has only been tried in C
     stet test           # the page tests need Chromium
     stet prove
     stet release        # writes the site to site/dist
+    slow/busy_tab.mjs   # after `stet build`, saves in one real tab while another is busy
 
 ## Using it
 
@@ -34,6 +35,7 @@ The page opens on an invented class. To mark your own:
 - Ignoring line order never excuses a missing or repeated line.
 - Feedback points to the exact line and character in the student's original text, with invisible characters made visible.
 - A student passes only if every test that counts passes, under the exercise's one set of allowances.
+- Work that's saved in one exercise is never lost by a change to another, in any tab.
 - An output is only ever marked against, and quoted for, the test that it was given for, even if another tab removes tests meanwhile.
 - Adding, editing or removing a test never changes another test's result.
 - Nothing is skipped but the listed prompts, and the line endings of lines that hold only those.
@@ -54,7 +56,9 @@ Beyond the brief:
 - The close-up of an Arabic line runs from the right, but its numbers and Latin words read from the left. A difference in a number counts as on an Arabic line if, in either output, the line's first letter or the last one before the number is Arabic.
 - A test isn't marked until both outputs are there. Names in a class have to differ by more than case and hidden marks.
 - A form or a file replaces an output only if it's still the one that the mentor saw. If a removed student's name has been taken, Undo brings them back with a number after it.
-- Escape and leaving the page ask first if the student form has changes. If the browser can't save, the page says so until it can, and asks before it's left.
+- Escape and leaving the page ask first if the student form has changes. If the browser can't save, the page says so until it can, and asks before it's left. It saves as soon as any tab makes room.
+- If two tabs change one exercise at the same moment, the later save is kept, whole. A change that's waiting for room is dropped if another tab deletes its exercise.
+- An exercise that can't be read is left in storage, with a warning, and the others open as usual.
 - A drop's left-out files get one notice, with each reason once and its files named. It comes after any question about replacing, whatever the answer, and stays until it's closed.
 - Files may be UTF-8, whose byte order mark counts as a hidden mark, or UTF-16 as PowerShell writes it.
 
@@ -107,7 +111,8 @@ An output may have at most 100,000 characters, with each CR and LF counting as o
 - Anything typed after a prompt isn't skipped. Output that's copied from a terminal, such as `Enter a: 5`, keeps its `5`, and a prompt after that is no longer at the start of the line.
 - No other way of writing a number is read. Rounding excuses none of `-0` or `5.55e-17` for `0`, `.250` for `.25`, or `1,999.999` for `2,000.00`. Spacing does excuse `1, 250` for `1,250`, and `1.5 e9` for `1.5e9`.
 - There's no export or backup. The browser's storage holds about 5 MB for all exercises together, so some 50 outputs at the limit would fill it. It can lose the last minute of work if the browser is killed.
-- A tab that still runs the page from before there were tests can't read what this one saves, and shows the example class. One from before there were prompts drops every list of them when it saves. Reload either before changing anything there.
+- "The same moment" lasts as long as a tab is busy marking, which can be ten seconds or more, or has a change to that exercise that it couldn't save. Its save then replaces whatever another tab has saved in that exercise meanwhile, with no warning, and a busy tab's can bring back one that was deleted. So work on an exercise in one tab at a time.
+- A tab that still runs an earlier version of the page doesn't see the exercises that this one has added or changed, and what it saves may be ignored. One from before there were prompts also drops the lists of the exercises that it does see. Reload such a tab before changing anything there.
 - A field is slow with a huge paste in it: 400,000 lines took about ten seconds to show. As a file, they're refused at once.
 
 ## What's proved, and what's only tested
@@ -192,4 +197,6 @@ The Arabic feedback hasn't been read by a native speaker. On the machine where i
 
 In site/src, rules/ does the marking and feedback/ writes the messages, and neither has vars or views. rules/skipping.stet skips the prompts, rules/marking.stet marks one test, and rules/standing.stet sums up a student's tests. rules/exactness.stet defines the exact place of a difference, for the claims. desk.stet holds the state, and views/ draws it.
 
-It uses Stet's look, data table, uploads, icons, dialog, toasts, tabs and menus. It leaves out extra/diff_view, which does its own comparing and so would mark differences that are allowed. It also leaves out code_view's read-only `Code` and `Lines`, which mark whole lines, and not one character, and its `CodeField`, in which Tab and Enter type spaces that would be marked.
+keeping.stet saves each exercise under a key of its own, and rules/shelf.stet tracks what's stored and what's waiting. Exercises that were saved together, under the key `workbook`, stay there until they're first changed.
+
+It uses Stet's look, data table, uploads, icons, dialog, toasts, tabs and menus. It leaves out extra/diff_view, which does its own comparing and so would mark differences that are allowed. It also leaves out code_view's read-only `Code` and `Lines`, which mark whole lines, and not one character, and its `CodeField`, in which Tab and Enter type spaces that would be marked. The exercises aren't in `storage.records`, since the earlier ones are in local storage, and deleting one of those would make no room there.

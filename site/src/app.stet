@@ -4,6 +4,7 @@ import widgets/toasts
 import ./views/exercises { ExerciseBar }
 import ./views/expected { ExpectedOutput }
 import ./desk
+import ./keeping
 import ./views/importing
 import ./views/inspector { Inspector }
 import ./views/prompt_list { PromptList }
@@ -32,7 +33,7 @@ view Page() {
       </div>
     </main>
     <footer class="muted">
-      if not desk.is_unsaved {
+      if not keeping.is_unsaved {
         "Your work is saved in this browser, and is never sent anywhere."
       }
     </footer>

@@ -143,7 +143,13 @@ test "a double click on a button saves just what a single one does" {
 
   once.click(button)
   twice.double_click(button)
-  expect saved(once) is not none and saved(twice) == saved(once)
+  expect saved(once) is not none and saved_but_for_id(twice) == saved_but_for_id(once)
+}
+
+// A new exercise's id is partly random.
+fn saved_but_for_id(tab: BrowserTab) -> Text? {
+  id = tab.stored(:local, "last-opened") else return saved(tab)
+  saved(tab)?.replace(id, "")
 }
 
 test "the page says that work is saved only while it is" {
@@ -163,6 +169,17 @@ test "the mentor is told if their saved exercises can't be read" {
   tab.store(:local, "workbook", `{"exercises":5}`)
   tab.reload()
   expect tab.texts(role(:alert)).any(notice => notice.contains("couldn't be read"))
+  flip(tab, "Rounding")
+  expect tab.texts(role(:alert)).is_empty()
+  expect tab.stored(:local, "workbook.unread") == `{"exercises":5}`
+}
+
+test "one exercise that can't be read is reported and left alone, and the others open" {
+  tab = open_tab("/")
+  tab.store(:local, "exercise/7", `{"exercise":5}`)
+  flip(tab, "Rounding")
+  expect tab.texts(role(:alert)) == ["A saved exercise couldn't be read, so it isn't listed."]
+  expect passes(tab) == "3 of 8 pass" and tab.stored(:local, "exercise/7") == `{"exercise":5}`
 }
 
 test "leaving asks first just when something would be lost" {

@@ -1,24 +1,22 @@
-// The page's state: the saved exercises, the one that's open, and its marks.
+// The page's state: the exercise that's open, and its marks.
 import storage
 import widgets/toasts
 import ./feedback/phrases { Language }
+import ./keeping
 import ./rules/allowances { Allowance }
 import ./rules/exercise { Exercise, Input, Places, Student, Submission, Test }
 import ./rules/length { fits }
 import ./rules/marking { Mark, Sheet }
 import ./rules/prompts
-import ./rules/sample
 import ./rules/standing { Standing }
-import ./rules/workbook { Workbook }
-
-live book = storage.slot("workbook", Workbook { exercises: [sample.example] })
-pub live exercises = @book.value.exercises
-pub live is_unsaved = @book.has_failed
-pub live is_unreadable = @book.is_unreadable
 
 // Each tab has its own open exercise, so that another tab can't switch it under the mentor's hands.
-var open_id = @book.value.last_opened
-pub live work = @book.value.open(@open_id)
+var open_id = keeping.last_opened
+
+// This is the newest exercise if that one has been deleted.
+pub live work = keeping.exercises[
+  keeping.exercises.find_where(one => one.id == @open_id) else keeping.exercises.size - 1
+]
 
 // If the open exercise is deleted, the tab stays on the one that takes its place.
 task stay_on_exercise {
@@ -74,35 +72,28 @@ pub fn open(id: Int) {
   @open_id = id
   @shown_id = none
   choose("")
-  @book.change(it => it.last_opened = id)
+  keeping.note_opened(id)
 }
 
-pub fn add_exercise(class: [Student]) {
-  @book.change(it => it.add(class))
-  open(@book.value.last_opened)
-}
+pub fn add_exercise(class: [Student]) { open(keeping.add(class)) }
 
 pub fn remove_exercise(id: Int) {
-  @book.change(it => it.remove(id))
+  keeping.remove(id)
   open(@work.id)
 }
 
-fn change(make_change: fn(edit Exercise)) { _ = change_exercise(@work.id, make_change) }
-
-// Code that has waited names its exercise, since another may have been opened meanwhile.
-fn change_exercise<R: Owned>(id: Int, make_change: fn(edit Exercise) -> R) -> R? {
-  @book.change(it => it.change(id, make_change))
-}
+// Code that has waited names its exercise instead, since another may have been opened meanwhile.
+fn change(make_change: fn(edit Exercise)) { _ = keeping.change(@work.id, make_change) }
 
 pub fn set_title(title: Text) { change(it => it.title = copy title) }
 
 pub fn add_test() {
-  if change_exercise(@work.id, it => it.add_test()) is some(some(id)) { @shown_id = id }
+  if keeping.change(@work.id, it => it.add_test()) is some(some(id)) { @shown_id = id }
 }
 
 // Returns false if another tab has left it as the only test.
 pub fn remove_test(exercise_id: Int, test_id: Int) -> Bool {
-  change_exercise(exercise_id, it => it.remove_test(test_id)) != false
+  keeping.change(exercise_id, it => it.remove_test(test_id)) != false
 }
 
 // Returns false, and saves nothing, for a new output that's too long.
@@ -141,7 +132,7 @@ pub fn set_allowed(allowance: Allowance, is_allowed: Bool) {
 // Returns false if `put` refuses the student, or another tab has just deleted the exercise.
 pub fn save_student(student: Student, former: Student?) -> Bool {
   choose(student.name)
-  change_exercise(@work.id, it => it.put(student, former)) else false
+  keeping.change(@work.id, it => it.put(student, former)) else false
 }
 
 pub action remove_student(name: Text) {
@@ -151,14 +142,14 @@ pub action remove_student(name: Text) {
   student = @work.student(name) else return
   change(it => it.remove(name))
   if not await toasts.show_with_button("Removed {name}", "Undo") { return }
-  if change_exercise(id, it => it.restore(student)) is some(restored) and restored != name {
+  if keeping.change(id, it => it.restore(student)) is some(restored) and restored != name {
     toasts.show("Another student is now called {name}, so this one is back as {restored}.")
   }
 }
 
 // Replaces only outputs that are still as they were in `seen`, and returns those that it left out.
 pub fn save_outputs(seen: Exercise, batch: [Submission]) -> List<Submission> {
-  change_exercise(seen.id, it => {
+  keeping.change(seen.id, it => {
     var left_out = List<Submission>()
     for given in batch {
       if not it.submit(given, seen.earlier(given)) { left_out.push(given) }

@@ -1,6 +1,7 @@
 import json
 import test_tabs { BrowserTab, css, open_tab, role }
 import ./rules/exercise { Exercise }
+import ./rules/shelf { Entry }
 import ./rules/workbook { Workbook }
 
 pub const expected_field = "What a correct program prints"
@@ -32,7 +33,18 @@ pub fn paste_over(tab: BrowserTab, field: Str, text: Str) {
   tab.paste(field, text)
 }
 
-pub fn saved(tab: BrowserTab) -> Text? { tab.stored(:local, "workbook") }
+// All that's in the browser's storage, or none if it's empty.
+pub fn saved(tab: BrowserTab) -> Text? {
+  texts = tab.stored_keys(:local).filter_map(key => tab.stored(:local, key))
+  if texts.is_empty() { none } else { texts.join("\n") }
+}
+
+// The first exercise, as it's stored.
+pub fn saved_exercise(tab: BrowserTab) -> Exercise {
+  text = tab.stored(:local, "exercise/0")
+    else return json.decode<Workbook>(tab.stored(:local, "workbook") else "").exercises[0]
+  json.decode<Entry>(text).exercise else panic("it has been deleted")
+}
 
 pub fn open_saved(work: Exercise) -> BrowserTab {
   tab = open_tab("/")

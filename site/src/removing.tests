@@ -1,17 +1,16 @@
 // Removing a test, while an Undo, a form, a drop or another tab still knows of it.
-import json
 import test_tabs { BrowserTab, css, open_tab, role }
 import ./helpers {
-  expected_field, field_for, inspect, open_saved, outcome, remove_test, saved, tests_passed,
+  expected_field, field_for, inspect, open_saved, outcome, remove_test, saved_exercise,
+  tests_passed,
 }
 import ./rules/classes { means }
-import ./rules/workbook { Workbook }
 
 with test_tabs
 
 // Every output that's saved for a student, after the expected output of its test.
 fn outputs_of(tab: BrowserTab, name: Str) -> List<Text> {
-  work = json.decode<Workbook>(saved(tab) else "").exercises[0]
+  work = saved_exercise(tab)
   student = work.student(name) else panic("no such student")
   student.outputs.keys()
     .sorted()

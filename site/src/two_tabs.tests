@@ -1,7 +1,9 @@
 // Keeping work when two tabs save it, and when the browser's storage is full.
 import json
 import test_tabs { BrowserTab, css, open_blank_tab, open_tab, role }
-import ./helpers { delete, flip, names, output_field, pick }
+import ./helpers { delete, flip, names, output_field, pick, saved_exercise }
+import ./rules/allowances { Allowances }
+import ./rules/classes { means, usual_prompts }
 import ./rules/exercise { Exercise, Student, Test }
 import ./rules/workbook { Workbook }
 
@@ -167,4 +169,35 @@ test "whichever tab makes room, and however, all that was waiting is saved and n
 
   expect not warns(tab) and not warns(other)
   expect all_kept() == if is_deleted { ["A: Amal Zubaida"] } else { ["A: Amal Zubaida", "B: "] }
+}
+
+test "an exercise from the workbook keeps all that it had, and isn't stored twice, once it's changed" {
+  work = Exercise {
+    ..means(),
+    prompts: usual_prompts,
+    allowed: Allowances([:rounding]),
+    chosen_places: 1,
+  }
+
+  tab = open_with([work, titled(1, "Other")])
+  flip(tab, "Spacing")
+  expect saved_exercise(tab) == Exercise { ..work, allowed: Allowances([:rounding, :spacing]) }
+  expect tab.stored_keys(:local) == ["exercise/0", "workbook"]
+  expect json.decode<Workbook>(tab.stored(:local, "workbook") else "").exercises
+    == [titled(1, "Other")]
+}
+
+test "a save that fails leaves what was stored as it was" {
+  tab = open_with([titled(0, "A", "a".repeat(9000))])
+  fill_storage(tab)
+  before = tab.stored(:local, "workbook")
+  drop_file(tab, "Zubaida", "z".repeat(2000))
+  expect warns(tab) and tab.stored(:local, "workbook") == before
+  expect all_kept() == ["A: Amal"]
+}
+
+test "of two changes to one exercise at the same moment, the later save is kept" {
+  tab = open_with([titled(0, "A")])
+  while_busy(tab, busy => drop_file(busy, "Lina", "5"), other => drop_file(other, "Omar", "5"))
+  expect all_kept() == ["A: Amal Lina"]
 }

@@ -1,5 +1,5 @@
 import ./allowances { Allowances }
-import ./exercise { Test }
+import ./exercise { Student, Test }
 
 test "all that was saved before there were tests is kept, and reads back once it's saved again" {
   book = json.decode<Workbook>(

@@ -3,6 +3,7 @@ import icons { Icon }
 import widgets/dialog
 import widgets/menus
 import ../desk
+import ../keeping
 import ../rules/exercise { Exercise, Student }
 
 fn title_of(work: Exercise) -> Text {
@@ -38,7 +39,7 @@ pub view ExerciseBar() {
     />
     <menus.Menu>
       view label() { "Exercises" <Icon name={icons.chevron_down}/> }
-      for work in desk.exercises {
+      for work in keeping.exercises {
         <menus.RadioItem checked={work.id == desk.work.id} on.click={desk.open(work.id)}>
           {title_of(work)}
         </menus.RadioItem>

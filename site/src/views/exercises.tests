@@ -1,5 +1,7 @@
 import test_tabs { BrowserTab, open_tab }
-import ../helpers { delete, expected_field, flip, input_field, names, open_saved, output_field, passes, pick }
+import ../helpers {
+  delete, expected_field, flip, input_field, names, open_saved, output_field, passes, pick,
+}
 import ../rules/classes { means }
 
 with test_tabs

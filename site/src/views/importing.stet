@@ -2,6 +2,7 @@
 import widgets/dialog
 import widgets/toasts
 import ../desk
+import ../keeping
 import ../rules/exercise { Exercise, Submission }
 import ../rules/length
 import ../rules/output_files { Refusal, max_bytes }
@@ -19,7 +20,7 @@ data Opened { file_name: Text, given: Submission }
 action open_batch(files: List<File>, dropped_on: Exercise, shown_id: Int) {
   queue if running
 
-  seen = copy desk.exercises.first_where(work => work.id == dropped_on.id) else dropped_on
+  seen = copy keeping.exercises.first_where(work => work.id == dropped_on.id) else dropped_on
   var left_out = LeftOut()
   opened = await read_batch(files, dropped_on, shown_id, edit left_out)
   batch = opened.map(one => one.given)

@@ -1,13 +1,11 @@
-import json
 import test_tabs { BrowserTab, css, open_tab, role }
 import ../helpers {
   expected_field, findings, inspect, names, open_saved, output_field, passes, results, saved,
-  tests_passed,
+  saved_exercise, tests_passed,
 }
 import ../rules/classes { means }
 import ../rules/exercise { Student }
 import ../rules/sample { example }
-import ../rules/workbook { Workbook }
 
 with test_tabs
 
@@ -110,8 +108,7 @@ test "files that are too long are named and replace nothing, and the others open
     == ["Left out 2 files, which are too long. {length.advice} Amal.txt, loop.txt"]
   tab.reload()
   expect names(tab).has("Zaid")
-  expect json.decode<Workbook>(saved(tab) else "").exercises[0].students
-    == example.students + [Student("Zaid", "٧".repeat(100_000))]
+  expect saved_exercise(tab).students == example.students + [Student("Zaid", "٧".repeat(100_000))]
 }
 
 test "a 17 MB output is too long, and a large photo isn't blamed on a loop" {

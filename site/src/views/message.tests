@@ -58,6 +58,7 @@ test "nothing that's done in one exercise shows in its twin" {
   tab = open_tab("/")
   twin = Exercise { ..example, id: 1 }
   tab.store(:local, "workbook", json.encode(Workbook { exercises: [example, twin], next_id: 2 }))
+  tab.reload()
   untouched = tab.texts(css("main"))
   tab.click(
     each("Copy feedback", "Copy all feedback", role(:button, "Nour"), role(:switch, "Rounding"))

@@ -1,0 +1,113 @@
+// What one tab knows of a mentor's exercises: those that are stored, and its own changes to them.
+import json { Json }
+import ./exercise { Exercise, Student }
+
+// What's saved under an exercise's own key. A deleted exercise leaves an empty entry, so that it
+// can't come back from a busy tab's copy of the workbook.
+pub data Entry { exercise: Exercise? = none }
+pub Entry is Json { is_saved = true }
+
+// The text is kept to save reading it again. The entry is none if it can't be read.
+data Reading { text: Text, entry: Entry? }
+
+pub type Exercises = List<Exercise> where it.size > 0
+
+// Tabs can't agree on a counter, so an id is a time in seconds and then a random part.
+pub const ids_per_second = 1_000_000
+
+pub type Shelf {
+  workbook: List<Exercise>,
+  readings: Map<Int, Reading>,
+  // The changes that have yet to be saved. Nothing else is ever written.
+  pub readonly waiting: Map<Int, Entry>,
+}
+
+pub fn Shelf.new() -> Shelf { Shelf { workbook: [], readings: Map(), waiting: Map() } }
+
+// The shelf with what's in storage now: the workbook's exercises, and the text of each entry.
+pub fn Shelf.refreshed(self, workbook: [Exercise], texts: Map<Int, Text>) -> Shelf {
+  // A change goes on waiting, whatever other tabs save, unless one deletes its exercise.
+  claim every id: Int {
+    result.waiting.get(id) == if result.is_deleted(id) { none } else { @waiting.get(id) }
+  }
+
+  var fresh = Shelf { workbook, readings: Map(), waiting: Map() }
+  for id, text in texts {
+    fresh.readings[id] = match @readings.get(id) {
+      some(known) if known.text == text => known
+      else => Reading { text, entry: json.try_decode<Entry>(text) }
+    }
+  }
+
+  var waiting = copy @waiting
+  waiting.retain((id, _) => not fresh.is_deleted(id))
+  Shelf { ..fresh, waiting }
+}
+
+fn Shelf.is_deleted(self, id: Int) -> Bool {
+  @readings.get(id) is some(known) and known.entry == Entry {}
+}
+
+pub fn Shelf.has_unreadable(self) -> Bool { @readings.any((_, known) => known.entry is none) }
+
+// The exercises that have an entry, even an empty one, and so are out of date in the workbook.
+pub fn Shelf.entered(self) -> List<Int> { @readings.keys() }
+
+fn Shelf.stored(self, id: Int) -> Exercise? {
+  known = @readings.get(id) else return @workbook.first_where(work => work.id == id)
+  known.entry?.exercise
+}
+
+fn Shelf.latest(self, id: Int) -> Exercise? {
+  if @waiting.get(id) is some(entry) { entry.exercise } else { @stored(id) }
+}
+
+fn Shelf.ids(self) -> List<Int> {
+  Set.of(@workbook.map(work => work.id) + @readings.keys() + @waiting.keys()).keys().sorted()
+}
+
+fn Shelf.last_id(self) -> Int { @ids().last() else 0 }
+
+// Oldest first. If two tabs have each deleted one of the last two, a blank one stands in.
+pub fn Shelf.exercises(self) -> Exercises {
+  Exercises.of(@ids().filter_map(id => @latest(id))) else [Exercise { id: @last_id() + 1 }]
+}
+
+// Every change comes through here. It's none to delete the exercise.
+fn Shelf.put(edit self, id: Int, work: Exercise?) {
+  claim @latest(id) == work
+  claim every other: Int {
+    other == id
+      or (@latest(other) == (old self).latest(other)
+        and @waiting.get(other) == (old @waiting).get(other))
+  }
+
+  if work == @stored(id) {
+    _ = @waiting.swap_remove(id)
+  } else {
+    @waiting[id] = Entry { exercise: work }
+  }
+}
+
+// Starts an exercise for these students, with none of their earlier output, and returns its id.
+// An id is never used again, so a late change can't land in the wrong exercise.
+pub fn Shelf.add(edit self, class: [Student], seconds: Int, random_part: Int) -> Int {
+  id = max(seconds, @last_id() / ids_per_second + 1) * ids_per_second + random_part
+  @put(id, Exercise { id, students: class.map(student => Student { name: student.name }) })
+  id
+}
+
+pub fn Shelf.remove(edit self, id: Int) { @put(id, none) }
+
+// Returns none if the exercise has been deleted.
+pub fn Shelf.change<R: Owned>(edit self, id: Int, make_change: fn(edit Exercise) -> R) -> R? {
+  var work = try @exercises().first_where(one => one.id == id)
+  answer = make_change(edit work)
+  @put(id, work)
+  answer
+}
+
+pub fn Shelf.note_saved(edit self, id: Int, text: Text) {
+  entry = @waiting.swap_remove(id) else return
+  @readings[id] = Reading { text, entry }
+}
