@@ -308,3 +308,32 @@ test "listing prompts that nobody printed changes no message" {
       == message(example, student.name)
   }
 }
+
+test "brackets take in as many words as it takes to leave an Arabic line's order alone" {
+  (expected, actual, wanted, printed) = each(
+    ("المجموع 1,250", "المجموع 1,350", "المجموع␣⟦1,250⟧", "المجموع␣⟦1,350⟧"),
+    ("المجموع 12:45", "المجموع 12:30", "المجموع␣⟦12:45⟧", "المجموع␣⟦12:30⟧"),
+    ("المجموع 8/2/2027", "المجموع 8/1/2027", "المجموع␣⟦8/2/2027⟧", "المجموع␣⟦8/1/2027⟧"),
+    ("Name: أحمد", "Name: احمد", "Name:␣⟦أحمد⟧", "Name:␣⟦احمد⟧"),
+    ("Hi أحمد علي ok", "Hi احمد علي ok", "Hi␣⟦أحمد␣علي⟧␣ok", "Hi␣⟦احمد␣علي⟧␣ok"),
+    ("١ ٢ ٣ ٤", "٠ ٢ ٣ ٤", "⟦١␣٢␣٣␣٤⟧", "⟦٠␣٢␣٣␣٤⟧"),
+    // These were already in order.
+    ("مرحبا أحمد", "مرحبا احمد", "مرحبا␣⟦أ⟧حمد", "مرحبا␣⟦ا⟧حمد"),
+    ("Total: 1,250 دينار", "Total: 1,350 دينار", "Total:␣1,⟦250⟧␣دينار", "Total:␣1,⟦350⟧␣دينار"),
+    ("Sum: 12", "Sum: 13", "Sum:␣1⟦2⟧", "Sum:␣1⟦3⟧"),
+  )
+  said = told(expected, actual, strict, each(Language.english, Language.arabic))
+  expect (said[6], said[8]) == (printed, wanted)
+}
+
+expect problem("المجموع 1,250", "المجموع 1,350")
+  == `Line 1, character 11: expected "2", but found "3".`
+
+expect problem("Name: أحمد", "Name: احمد").starts_with("Line 1, character 7:")
+
+test "a very long number is cut short, whatever its digits" {
+  digit = each("7", "٧")
+  said = told("5", digit.repeat(3000), strict, :english)
+  expect said[4].starts_with("Line 1, character 1:")
+  expect said[6] == "⟦{digit}⟧{digit.repeat(40)}…" and said.join("\n").char_count() < 500
+}
