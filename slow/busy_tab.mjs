@@ -2,66 +2,8 @@
 // Saves a student in one real tab while another is busy marking, which a page test can only imitate.
 // Run `stet build` first.
 import assert from "node:assert/strict";
-import { spawn } from "node:child_process";
-import { existsSync, mkdtempSync, readFileSync, rmSync } from "node:fs";
-import { createServer } from "node:http";
-import { tmpdir } from "node:os";
-import { extname, join } from "node:path";
 import { setTimeout as sleep } from "node:timers/promises";
-
-const site = process.env.SITE ?? "site/tmp/site";
-const types = { ".html": "text/html", ".js": "text/javascript", ".css": "text/css" };
-const server = createServer((request, response) => {
-  const file = join(site, request.url === "/" ? "index.html" : request.url);
-  if (!existsSync(file)) return response.writeHead(404).end();
-  response.writeHead(200, { "content-type": types[extname(file)] ?? "" }).end(readFileSync(file));
-}).listen(0, "127.0.0.1");
-
-const profile = mkdtempSync(join(tmpdir(), "busy-tab-"));
-const browser = spawn(
-  process.env.CHROME_PATH ?? "chromium",
-  ["--headless", "--no-sandbox", "--remote-debugging-pipe", `--user-data-dir=${profile}`],
-  { stdio: ["ignore", "ignore", "ignore", "pipe", "pipe"], timeout: 300_000 },
-);
-
-const replies = [];
-let unread = "";
-browser.stdio[4].setEncoding("utf8").on("data", (chunk) => {
-  const messages = (unread + chunk).split("\0");
-  unread = messages.pop();
-  for (const message of messages.map((text) => JSON.parse(text))) replies[message.id]?.(message);
-});
-
-function send(method, params, sessionId) {
-  return new Promise((resolve) => {
-    const id = replies.push((message) => resolve(message.result)) - 1;
-    browser.stdio[3].write(JSON.stringify({ id, method, params, sessionId }) + "\0");
-  });
-}
-
-async function openTab() {
-  const url = `http://127.0.0.1:${server.address().port}/`;
-  const { targetId } = await send("Target.createTarget", { url, newWindow: true });
-  const { sessionId } = await send("Target.attachToTarget", { targetId, flatten: true });
-  const run = async (expression) =>
-    (await send("Runtime.evaluate", { expression, returnByValue: true }, sessionId))?.result.value;
-  const all = (selector) => `[...document.querySelectorAll(${JSON.stringify(selector)})]`;
-  const loaded = async () => {
-    do await sleep(500);
-    while (!(await run(`${all(".roster")}.length`)));
-  };
-
-  await loaded();
-  return {
-    run,
-    texts: (selector) => run(`${all(selector)}.map(it => it.textContent.trim())`),
-    click: (selector, text = "") =>
-      run(`${all(selector)}.find(it => !"${text}" || it.textContent.trim() == "${text}").click()`),
-    type: (id, text) =>
-      run(`document.getElementById("${id}").focus(); document.execCommand("insertText", false, "${text}")`),
-    reload: () => send("Page.reload", {}, sessionId).then(loaded),
-  };
-}
+import { close, openTab } from "../test/chromium.mjs";
 
 const numbers = Array.from({ length: 10_000 }, (_, at) => at + 1).join("\n");
 const students = Array.from({ length: 30 }, (_, at) => ({
@@ -77,7 +19,6 @@ const workbook = JSON.stringify({
 });
 
 try {
-  await sleep(100);
   const busy = await openTab();
   await busy.run(`localStorage.setItem("workbook", ${JSON.stringify(workbook)})`);
   await busy.reload();
@@ -113,7 +54,5 @@ try {
 
   console.log("Both tabs' work was kept.");
 } finally {
-  server.close();
-  send("Browser.close");
-  browser.on("exit", () => rmSync(profile, { recursive: true, force: true, maxRetries: 5 }));
+  close();
 }
