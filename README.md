@@ -6,6 +6,7 @@ It's written in Stet, whose pages are experimental, and has only been tried in C
 
     stet run --watch    # serves the page, with Node 22.15 or later
     stet test           # the page tests need Chromium
+    stet test --scripts # also has Chromium draw the messages' quotes
     stet prove
     stet release        # writes the site to site/dist
     slow/busy_tab.mjs   # after `stet build`, saves in one real tab while another is busy
@@ -52,7 +53,8 @@ Beyond the brief:
 - Rounding drops the point of a whole number, so it excuses both `٥.٠` and `٥٫٠` for `٥`, and for each other.
 - Characters that a font may leave blank, such as the empty Braille cell and private or unassigned ones, are shown by their code. Unless they're spaces or hidden marks, no allowance excuses them.
 - A missing line is placed where it belongs, or just after the last line if order is ignored.
-- Feedback puts brackets round the character. On a line with Arabic in it, they go round a whole number, which would otherwise be drawn in the wrong order.
+- Feedback puts brackets round the character or, on a line with Arabic in it, round its whole number, if that has at most 81 characters. It quotes up to 40 more on each side. A quote has no hidden marks.
+- A quoted line is drawn in the order that it has without brackets. Where they would change that, they take in as few whole words as will keep it, as in `Name:␣⟦أحمد⟧`.
 - The close-up of an Arabic line runs from the right, but its numbers and Latin words read from the left. A difference in a number counts as on an Arabic line if, in either output, the line's first letter or the last one before the number is Arabic.
 - A test isn't marked until both outputs are there. Names in a class have to differ by more than case and hidden marks.
 - A form or a file replaces an output only if it's still the one that the mentor saw. If a removed student's name has been taken, Undo brings them back with a number after it.
@@ -110,6 +112,7 @@ An output may have at most 100,000 characters, with each CR and LF counting as o
 
 - Anything typed after a prompt isn't skipped. Output that's copied from a terminal, such as `Enter a: 5`, keeps its `5`, and a prompt after that is no longer at the start of the line.
 - No other way of writing a number is read. Rounding excuses none of `-0` or `5.55e-17` for `0`, `.250` for `.25`, or `1,999.999` for `2,000.00`. Spacing does excuse `1, 250` for `1,250`, and `1.5 e9` for `1.5e9`.
+- A quote keeps its order where each line takes the direction of its first letter, as on this page. No chat app has been tried, and one that gives a whole message one direction may draw it differently.
 - There's no export or backup. The browser's storage holds about 5 MB for all exercises together, so some 50 outputs at the limit would fill it. It can lose the last minute of work if the browser is killed.
 - "The same moment" lasts as long as a tab is busy marking, which can be ten seconds or more, or has a change to that exercise that it couldn't save. Its save then replaces whatever another tab has saved in that exercise meanwhile, with no warning, and a busy tab's can bring back one that was deleted. So work on an exercise in one tab at a time.
 - A tab that still runs an earlier version of the page doesn't see the exercises that this one has added or changed, and what it saves may be ignored. One from before there were prompts also drops the lists of the exercises that it does see. Reload such a tab before changing anything there.
@@ -179,7 +182,7 @@ Taking the tokens as right, these are proved of the difference that's reported f
 - In a changed line, the character is the first that differs, counting from the first tokens that differ. It's never an allowed hidden mark, and unless a line has ended, the two characters differ by more than an allowed case or digit form.
 - A second difference, which the page says no allowance would excuse, remains with all of them on: its printed line is there too often, and its expected line too seldom.
 - If prompts were skipped and the student printed a wrong character, the place that's reported holds that character in the original.
-- Feedback looks up a line of the original just as the marking reads it. The span that it brackets is that character or, on a line with Arabic in it, digits and points that include it.
+- Feedback looks up a line of the original just as the marking reads it. Its brackets take in that character. They only take in more for a number on a line with Arabic in it, or if the page works out that they would change the order of the line. That it works this out as a browser does is only tested, on a thousand quotes drawn by Chromium.
 
 **The proof of the character says less** at a minus, and between numbers that round alike when Rounding is on. There it doesn't say that the character is the first, but only that it's past every word, number and symbol that matched. Tests pin it down, with examples and with mistakes planted at known places among excused slips.
 
@@ -189,13 +192,13 @@ Taking the tokens as right, these are proved of the difference that's reported f
 
 ### Feedback and the page
 
-The messages, files and all that's drawn are only tested, including which tests a message reports and which one is shown first. So is keeping work in the browser's storage: the proofs about saving cover only the change to the exercise. The example class, as it was saved before there were tests, is tested to get the same messages as it did then. Each space, control and ignorable character in Unicode's own lists is tested to get a visible stand-in in both languages, as are the few others that Chromium was seen to draw blank.
+The messages, files and all that's drawn are only tested, including which tests a message reports and which one is shown first. So is keeping work in the browser's storage: the proofs about saving cover only the change to the exercise. The example class, as it was saved before there were tests, is tested to get the same messages as it did then, but for one pair of brackets that takes in more. Each space, control and ignorable character in Unicode's own lists is tested to get a visible stand-in in both languages, as are the few others that Chromium was seen to draw blank.
 
 The Arabic feedback hasn't been read by a native speaker. On the machine where it was built, a letter typed in an expected output took 0.1 to 0.15 seconds with 40 students at 100 lines each, whether there was one test or ten. A letter typed in the list of prompts took 0.2 to 0.4 seconds with ten. Opening the page or flipping a switch marks every test again, which took about a second with ten.
 
 ## The code
 
-In site/src, rules/ does the marking and feedback/ writes the messages, and neither has vars or views. rules/skipping.stet skips the prompts, rules/marking.stet marks one test, and rules/standing.stet sums up a student's tests. rules/exactness.stet defines the exact place of a difference, for the claims. desk.stet holds the state, and views/ draws it.
+In site/src, rules/ does the marking and feedback/ writes the messages, and neither has vars or views. rules/skipping.stet skips the prompts, rules/marking.stet marks one test, and rules/standing.stet sums up a student's tests. rules/exactness.stet defines the exact place of a difference, for the claims. feedback/bidi.stet works out the order in which mixed text is drawn. desk.stet holds the state, and views/ draws it.
 
 keeping.stet saves each exercise under a key of its own, and rules/shelf.stet tracks what's stored and what's waiting. Exercises that were saved together, under the key `workbook`, stay there until they're first changed.
 

@@ -18,11 +18,14 @@ fn open_old() -> BrowserTab {
   tab
 }
 
+// Maryam's brackets used to swap her two numbers round.
+fn mended(messages: Str) -> Text { messages.replace("⟦٤⟧:␣١٫٤٠", "⟦٤:␣١٫٤٠⟧") }
+
 fn is_as_before(tab: BrowserTab) -> Bool {
   for (language, messages) in [("English", old_english), ("العربية", old_arabic)] {
     tab.click(language)
     tab.click("Copy all feedback")
-    if tab.copied() != messages.replace("(example)", "(saved)") { return false }
+    if tab.copied() != mended(messages).replace("(example)", "(saved)") { return false }
   }
 
   passes(tab) == "2 of 8 pass"

@@ -54,7 +54,7 @@ test "an accepted student learns what a strict check would say" {
 test "Arabic feedback points to the same place" {
   said = message(example, "Maryam", :arabic).lines().map(line => "{line}")
   expect said.has(`السطر 1، الحرف 9: المتوقع "4"، لكن الموجود الرقم المشرقي "٤" (U+0664).`)
-  expect said.has("Bread␣x␣⟦٤⟧:␣١٫٤٠")
+  expect said.has("Bread␣x␣⟦٤:␣١٫٤٠⟧")
 }
 
 test "one message takes each failed test in order, with its input" {
