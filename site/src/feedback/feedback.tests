@@ -337,3 +337,44 @@ test "a very long number is cut short, whatever its digits" {
   expect said[4].starts_with("Line 1, character 1:")
   expect said[6] == "⟦{digit}⟧{digit.repeat(40)}…" and said.join("\n").char_count() < 500
 }
+
+const spaces_tip = phrases.tip(:spacing) else panic("it has a tip")
+
+test "a student who leaves out the last value is told of it, and not to check their spaces" {
+  expect told("1 2 3 4 5", "1 2 3 4", strict, :english)[2..] == [
+    "Your output does not match yet.",
+    "",
+    "Line 1, character 8: expected a space, but found the end of the line.",
+    "Your line:",
+    "1␣2␣3␣4⟦⟧",
+    "Expected:",
+    "1␣2␣3␣4⟦␣⟧5",
+    "",
+    "There is also a difference in the answer itself.",
+    "",
+    `Line 1, character 8: expected "5", but found the end of the line.`,
+    "Your line:",
+    "1␣2␣3␣4⟦⟧",
+    "Expected:",
+    "1␣2␣3␣4␣⟦5⟧",
+    "",
+    phrases.legend.english,
+  ]
+}
+
+test "a missing or extra last value is named in both languages, and a wrong space keeps its tip" {
+  (expected, actual, named, has_tip) = each<(Text, Text, Text?, Bool)>(
+    ("1 2 3 4 5", "1 2 3 4", "5", false),
+    ("Total: 12", "Total:", "1", false),
+    ("1 2 3 4", "1 2 3 4 5", "5", false),
+    ("Sum: 12", "Sum:12", none, true),
+    ("Sum: 12", "Sum:13", "3", true),
+    ("Sum: 12", "Sum:23", none, true),
+    ("Sum: 12 ", "Sum: 12", none, true),
+  )
+  language = each(Language.english, Language.arabic)
+  said = told(expected, actual, strict, language)
+  second = said.find(phrases.also.say(language)).map(at => said[at + 2])
+  expect if named is some(c) { (second else "").contains("\"{c}\"") } else { second is none }
+  expect said.has(spaces_tip.say(language)) == has_tip
+}
