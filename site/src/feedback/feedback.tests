@@ -378,3 +378,16 @@ test "a missing or extra last value is named in both languages, and a wrong spac
   expect if named is some(c) { (second else "").contains("\"{c}\"") } else { second is none }
   expect said.has(spaces_tip.say(language)) == has_tip
 }
+
+test "whatever a line stops short of or runs on to, the message names it and doesn't blame spaces" (
+  allowed: Allowances,
+) {
+  start = each("1 2", "Total:", "ثمن 12.5")
+  gap = each(" ", "\t", " \u{A0} ", "\u{200F} ")
+  (value, first) = each(("7", '7'), ("JOD 3 ", 'J'), ("-4", '-'), ("دينار", 'د'))
+  (short, long) = ("a\n{start}{each("", "\u{200B}")}\nb", "a\n{start}{gap}{value}\nb")
+  (expected, actual) = each((short, long), (long, short))
+  said = told(expected, actual, allowed, :english)
+  expect said.any(line => line.starts_with("Line 2,") and line.contains("\"{first}\""))
+  expect not said.has(spaces_tip.english)
+}
