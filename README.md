@@ -52,6 +52,7 @@ Beyond the brief:
 - A number is digits, with single points between them. A comma, a row of dots or an exponent's `e` ends it.
 - Rounding drops the point of a whole number, so it excuses both `٥.٠` and `٥٫٠` for `٥`, and for each other.
 - Characters that a font may leave blank, such as the empty Braille cell and private or unassigned ones, are shown by their code. Unless they're spaces or hidden marks, no allowance excuses them.
+- If a line's last value is missing or extra, the first difference is the space before it. The message goes on to name the value, and has no tip on spaces. But if either line would match another one in a different order, the second difference is one that Line order wouldn't excuse.
 - A missing line is placed where it belongs, or just after the last line if order is ignored.
 - Feedback puts brackets round the character or, on a line with Arabic in it, round its whole number, if that has at most 81 characters. It quotes up to 40 more on each side. A quote has no hidden marks.
 - A quoted line is drawn in the order that it has without brackets. Where they would change that, they take in as few whole words as will keep it, as in `Name:␣⟦أحمد⟧`.

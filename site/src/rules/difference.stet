@@ -1,5 +1,6 @@
 // Finds the first difference that the allowances don't excuse.
 import ./allowances { Allowance, Allowances, lenient }
+import ./characters { is_hidden, is_space, next_visible }
 import ./columns
 import ./exactness { is_first_difference, names_right_lines }
 import ./lines { Line }
@@ -22,8 +23,11 @@ pub data Difference {
   actual: Place,
   // This is none for a line that shouldn't be there at all.
   expected: Place? = none,
-  // For a changed line, the allowance that would get past this character.
+  // For a changed line, the allowance that would get past this character. A space that only leads
+  // to a missing or extra value isn't put down to spacing.
   cause: Allowance? = none,
+  // Whether one line ends here, and the other goes on to a space and a further value.
+  leads_to_value: Bool = false,
 }
 
 pub fn first_difference(expected: [Line], actual: [Line], allowed: Allowances) -> Difference? {
@@ -36,17 +40,29 @@ pub fn first_difference(expected: [Line], actual: [Line], allowed: Allowances) -
   due = expected[aim.line]
   here = actual[found.actual.line]
   (left, right) = columns.parting(due, here, allowed)
+  (wanted, printed) = (due.chars[left..], here.chars[right..])
+  leads_to_value = stops_short(printed, wanted) or stops_short(wanted, printed)
   Difference {
     problem: :changed,
     actual: Place { line: found.actual.line, column: right },
     expected: Place { line: aim.line, column: left },
-    cause: cause_of(due, here, allowed),
+    cause: cause_of(due, here, allowed, leads_to_value),
+    leads_to_value,
   }
 }
 
-fn cause_of(due: Line, here: Line, allowed: Allowances) -> Allowance? {
+// These are what's left of two lines, from where they part.
+fn stops_short(one: [Char], other: [Char]) -> Bool {
+  one.all(is_hidden)
+    and other.get(next_visible(other, 0)) is some(next)
+    and is_space(next)
+    and other.any(c => not is_space(c) and not is_hidden(c))
+}
+
+fn cause_of(due: Line, here: Line, allowed: Allowances, leads_to_value: Bool) -> Allowance? {
   parting = columns.parting(due, here, allowed)
   for more in Allowance.all {
+    if more == :spacing and leads_to_value { continue }
     if columns.parting(due, here, allowed.plus(more)) != parting { return more }
   }
 

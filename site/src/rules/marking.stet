@@ -46,6 +46,9 @@ pub fn Mark.deeper(self) -> Difference? {
   is_same = match first.problem {
     // A missing line has no one place in the student's text, so it's known by the expected line.
     :missing(_) => first.expected == lasting.expected
+    // The value is named, though the line that has ended has just one place for it and its space.
+    :changed if first.leads_to_value =>
+      first.actual == lasting.actual and first.expected == lasting.expected
     // A student who prints 2, 3, 4 for 1, 2, 3 is asked for the 1 once, and not again at the 4.
     :changed if first.cause is none =>
       first.actual == lasting.actual or first.expected == lasting.expected
