@@ -391,3 +391,21 @@ test "whatever a line stops short of or runs on to, the message names it and doe
   expect said.any(line => line.starts_with("Line 2,") and line.contains("\"{first}\""))
   expect not said.has(spaces_tip.english)
 }
+
+fn claims_strict_check(said: Str) -> Bool { said.contains("strict") or said.contains("الصارم") }
+
+test "an accepted student whose prompts were skipped isn't told where a strict check would stop" {
+  students = [
+    student_with("Hamza", ["Enter a: Enter b: sum: 12"]),
+    student_with("Nour", ["sum: 12"]),
+  ]
+  work = Exercise { ..prompted(["Sum: 12"], students), allowed: Allowances([:letter_case]) }
+  language = each(Language.english, Language.arabic)
+  said = message(work, "Hamza", language)
+  expect said.contains(phrases.accepted_plainly.say(language)) and not claims_strict_check(said)
+  expect said.contains(phrases.place(1, 19).say(language))
+  expect said.contains(phrases.prompts_tip.say(language))
+  expect claims_strict_check(message(work, "Nour", language))
+  expect message(work, "Nour").lines()[2]
+    == "Your output is accepted. Well done! A strict automatic check would still stop here:"
+}
