@@ -409,3 +409,20 @@ test "an accepted student whose prompts were skipped isn't told where a strict c
   expect message(work, "Nour").lines()[2]
     == "Your output is accepted. Well done! A strict automatic check would still stop here:"
 }
+
+test "if a message says where a strict check would stop, it's the first raw character that differs" {
+  outputs = List.filled_by(
+    2,
+    _ => "{each("", "Enter a: ", "Enter a: \n")}{each("ab", "aB", "ab ")}{each("", "\nPress Enter to exit")}",
+  )
+  work = prompted(["ab", "ab"], [student_with("Lina", outputs.map(output => some(output)))])
+  said = message(Exercise { ..work, allowed: Allowances([:spacing, :letter_case]) }, "Lina")
+  if claims_strict_check(said) {
+    at = outputs.find_where(output => output != "ab") else panic("it would pass")
+    column = outputs[at].common_prefix("ab").size
+    expect said.contains("Test {at + 1}\n\nLine 1, character {column + 1}:")
+  }
+
+  expect claims_strict_check(said)
+    == (outputs != ["ab", "ab"] and not outputs.join("").contains("Enter"))
+}
