@@ -99,6 +99,7 @@ An exercise has one list of prompts to skip, for all its tests, and starts with 
 - Lines and characters are still counted, and quoted, with the prompts in them. An extra, missing or misplaced line is placed just after the prompts that start it, and a line that's missing at the end comes after the last that was printed.
 - An output that passes with a prompt skipped is Accepted, never Exact. The student's message then has one tip, that an automatic check counts prompts as output, even if they fail another test. An output that fails brings no such tip.
 - A skipped prompt isn't an overlooked difference, so a test that needs an allowance is shown and reported ahead of one that only has prompts.
+- If any of an Accepted student's prompts was skipped, in any test, their message doesn't say that a strict check would stop at the overlooked difference.
 
 ### Outputs that are too long
 

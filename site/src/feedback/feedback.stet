@@ -31,11 +31,10 @@ pub fn texts_for(work: Exercise, name: Str, test: Test) -> Texts {
 pub fn write(work: Exercise, standing: Standing, language: Language) -> Text? {
   verdict = match standing.outcome {
     :exact => phrases.exact
-    :accepted => if standing.uses_allowances() {
-      phrases.accepted
-    } else {
-      phrases.accepted_plainly
-    }
+    :accepted if not standing.uses_allowances() => phrases.accepted_plainly
+    :accepted if standing.marks.any(mark => mark.has_skipped_prompts) =>
+      phrases.accepted_with_prompts
+    :accepted => phrases.accepted
     :near => phrases.nearly
     :wrong => phrases.not_yet
     :incomplete => phrases.incomplete

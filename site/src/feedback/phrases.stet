@@ -78,6 +78,12 @@ pub const accepted = Phrase(
   "الناتج مقبول. عمل رائع! لكن الفحص الآلي الصارم سيتوقف هنا:",
 )
 
+// A strict check might stop at a prompt first, even in another test.
+pub const accepted_with_prompts = Phrase(
+  "Your output is accepted. Well done! This difference was overlooked:",
+  "الناتج مقبول. عمل رائع! تم التغاضي عن هذا الاختلاف:",
+)
+
 // This is for a student whose only difference is their prompts, so there's no place to show.
 pub const accepted_plainly =
   Phrase("Your output is accepted. Well done!", "الناتج مقبول. عمل رائع!")
