@@ -79,3 +79,18 @@ test "a number is drawn whole, however it's written" {
 test "two numbers keep their order, and the punctuation after one isn't part of it" {
   expect left_to_right("من:12, 34.") == ".34 ,12:نم"
 }
+
+test "a close-up runs as its expected line does, and each word reads in its own direction"
+    with test_tabs {
+  set_time_limit(120s)
+  (expected, printed, wanted, found) = each(
+    ("مرحبا\nمع السلامة", "مرحبا", "endةمالسلا␣عم", ""),
+    ("ثمن 5 USD", "ثمن 5 JOD", "endUSD␣5␣نمث", "endJOD␣5␣نمث"),
+    ("Total is 12\nشكرا", "شكرا", "Total␣is␣12end", ""),
+    ("Name: أحمد", "Name: احمد", "Name:␣دمحأend", "Name:␣دمحاend"),
+    ("المجموع 12", "Total is 12", "end12␣عومجملا", "endTotal␣is␣12"),
+  )
+  tab = open_pair(expected, printed)
+  expect as_drawn(tab, "wanted") == wanted
+  expect if found == "" { tab.count(css(".strip")) == 1 } else { as_drawn(tab, "printed") == found }
+}
