@@ -1,5 +1,5 @@
 import test_tabs { BrowserTab, css }
-import ../helpers { open_saved }
+import ../helpers { inspect, open_saved }
 import ../rules/exercise { Exercise, Student, Test }
 import ../rules/standing { mark_class }
 
@@ -93,4 +93,29 @@ test "a close-up runs as its expected line does, and each word reads in its own 
   tab = open_pair(expected, printed)
   expect as_drawn(tab, "wanted") == wanted
   expect if found == "" { tab.count(css(".strip")) == 1 } else { as_drawn(tab, "printed") == found }
+}
+
+// Each of these is as it's printed, and then as it should lie from left to right.
+const latin_words: List<(Text, Text)> = [("ab", "ab"), ("a b", "a b"), ("a 12", "a 12")]
+const arabic_words: List<(Text, Text)> = [("من", "نم"), ("م ن", "ن م"), ("م 12", "12 م")]
+
+test "words read in their own direction, whichever script leads and whatever was printed"
+    with test_tabs {
+  set_time_limit(120s)
+  at = each(0..3)
+  (latin, arabic) = (latin_words[at], arabic_words[at])
+  (line, drawn) = each(
+    ("{latin.0} {arabic.0}", "{latin.1} {arabic.1}end"),
+    ("{arabic.0} {latin.0}", "end{latin.1} {arabic.1}"),
+  )
+
+  // Some leave the line out, above one of either script, and some get its first letter wrong.
+  next = each("x", "س")
+  outputs: List<Text> = ["", next, "x{line}\n{next}", "س{line}\n{next}"]
+  students = List.filled_by(outputs.size, i => Student("S{i}", outputs[i]))
+  tab = open_saved(Exercise { tests: [Test { expected: "{line}\n{next}" }], students })
+  for student in students {
+    inspect(tab, student.name)
+    expect as_drawn(tab, "wanted") == drawn.replace(" ", "␣")
+  }
 }
