@@ -56,7 +56,7 @@ Beyond the brief:
 - A missing line is placed where it belongs, or just after the last line if order is ignored.
 - Feedback puts brackets round the character or, on a line with Arabic in it, round its whole number, if that has at most 81 characters. It quotes up to 40 more on each side. A quote has no hidden marks.
 - A quoted line is drawn in the order that it has without brackets. Where they would change that, they take in as few whole words as will keep it, as in `Name:␣⟦أحمد⟧`.
-- The close-up of an Arabic line runs from the right, but its numbers and Latin words read from the left. A difference in a number counts as on an Arabic line if, in either output, the line's first letter or the last one before the number is Arabic.
+- Both strips of a close-up run from the right if the expected line's first letter is Arabic, and otherwise from the left. If there's no expected line, or it has no letter, the printed line decides. A missing line has no printed one. Numbers read from the left, and a stretch of words in the other script reads in its own direction.
 - A test isn't marked until both outputs are there. Names in a class have to differ by more than case and hidden marks.
 - A form or a file replaces an output only if it's still the one that the mentor saw. If a removed student's name has been taken, Undo brings them back with a number after it.
 - Escape and leaving the page ask first if the student form has changes. If the browser can't save, the page says so until it can, and asks before it's left. It saves as soon as any tab makes room.
@@ -114,6 +114,7 @@ An output may have at most 100,000 characters, with each CR and LF counting as o
 
 - Anything typed after a prompt isn't skipped. Output that's copied from a terminal, such as `Enter a: 5`, keeps its `5`, and a prompt after that is no longer at the start of the line.
 - No other way of writing a number is read. Rounding excuses none of `-0` or `5.55e-17` for `0`, `.250` for `.25`, or `1,999.999` for `2,000.00`. Spacing does excuse `1, 250` for `1,250`, and `1.5 e9` for `1.5e9`.
+- In a close-up, a stretch in the other script runs from its first letter to its last word or number, and nothing else turns with it. So in a strip that runs from the right, `5 big cats!` is drawn as `!big cats 5`. A phrase inside such a stretch splits it in two, brackets aren't mirrored, and direction marks are shown but not obeyed. The numbers under the cells always give the printed order.
 - A quote keeps its order where each line takes the direction of its first letter, as on this page. No chat app has been tried, and one that gives a whole message one direction may draw it differently.
 - There's no export or backup. The browser's storage holds about 5 MB for all exercises together, so some 50 outputs at the limit would fill it. It can lose the last minute of work if the browser is killed.
 - "The same moment" lasts as long as a tab is busy marking, which can be ten seconds or more, or has a change to that exercise that it couldn't save. Its save then replaces whatever another tab has saved in that exercise meanwhile, with no warning, and a busy tab's can bring back one that was deleted. So work on an exercise in one tab at a time.

@@ -40,6 +40,8 @@ fn class_of(c: Char) -> Class {
   }
 }
 
+pub fn reads_leftward(letter: Char) -> Bool { class_of(letter) is :right | :arabic_letter }
+
 fn Class.is_strong(self) -> Bool { self is :left | :right | :arabic_letter }
 
 // Which way a resolved class pulls the neutrals beside it. A number pulls as Arabic does.
@@ -158,7 +160,7 @@ fn resolve_neutrals(edit classes: List<Class>, base: Class) {
 }
 
 // L2: the positions of characters at these levels, from 0 to 2, as they lie from left to right.
-fn reorder(levels: [Int]) -> List<Int> {
+pub fn reorder(levels: [Int]) -> List<Int> {
   var order = List.filled_by(levels.size, at => at)
   for level in [2, 1] {
     var start = 0

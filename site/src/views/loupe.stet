@@ -1,5 +1,7 @@
 // A close-up of a difference, with one numbered cell for each character. The cells are in the order
 // that they're read, which the browser isn't left to guess.
+import unicode
+import ../feedback/bidi
 import ../feedback/feedback { Texts, line_at }
 import ../feedback/visible
 import ../rules/characters
@@ -41,47 +43,55 @@ pub view Loupe(found: Difference, texts: Texts) {
   </figure>
 }
 
+// A missing line has no printed one, but only a place in front of some other line.
 fn runs_leftward(found: Difference, texts: Texts) -> Bool {
-  printed = line_at(texts.actual, found.actual)
-  if word_at(printed, found.actual.column) is some(letter) and characters.is_arabic(letter) {
-    return true
+  wanted = found.expected.map(due => line_at(texts.expected, due)) else []
+  printed = if found.problem is :missing(_) { [] } else { line_at(texts.actual, found.actual) }
+  first = (wanted + printed).first_where(is_letter) else return false
+  characters.is_arabic(first) or unicode.script(first) == :arabic
+}
+
+fn is_letter(c: Char) -> Bool { unicode.is_letter(c) and not characters.is_hidden(c) }
+
+// A strip's columns, in the order that their cells lie from the side where it starts.
+fn in_order(line: [Char], columns: [Int], is_leftward: Bool) -> List<Int> {
+  levels = columns.map(column => level_of(line, column, is_leftward))
+  from_the_left = bidi.reorder(levels).map(at => columns[at])
+  if is_leftward { from_the_left.reversed() } else { from_the_left }
+}
+
+// Level 1 runs from the right, and 2 runs from the left inside that.
+fn level_of(line: [Char], column: Int, is_leftward: Bool) -> Int {
+  if not 0 <= column < line.size {
+    return if is_leftward { 1 } else { 0 }
   }
 
-  is_number_in_arabic(printed, found.actual.column)
-    or (found.expected is some(due)
-      and is_number_in_arabic(line_at(texts.expected, due), due.column))
-}
-
-// The nearest letter up to this column, unless a digit is nearer.
-fn word_at(line: [Char], column: Int) -> Char? {
-  nearest = try line[..min(column + 1, line.size)].last_where(
-    c => characters.is_in_word(c) or characters.is_digit(c)
-  )
-  if characters.is_digit(nearest) { none } else { nearest }
-}
-
-// A number, or a sign that opens the line, has no direction of its own, so the words decide.
-fn is_number_in_arabic(line: [Char], column: Int) -> Bool {
-  first = line.first_where(characters.is_in_word) else return false
-  before = line[..column].last_where(characters.is_in_word) else first
-  word_at(line, column) is none and (characters.is_arabic(first) or characters.is_arabic(before))
-}
-
-expect word_at("مجموع  ١٢".char_list(), 6) == 'ع' and word_at("مجموع  ١٢".char_list(), 7) is none
-
-// The columns of a strip that runs from the right, with each number or Latin word turned round.
-fn from_the_right(line: [Char], columns: [Int]) -> List<Int> {
-  var ordered = List<Int>(), run_start = 0
-  for column in columns {
-    if 0 <= column < line.size and reads_rightward(line, column) {
-      ordered.insert(run_start, column)
-    } else {
-      ordered.push(column)
-      run_start = ordered.size
-    }
+  is_against = is_in_stretch(line, column, not is_leftward)
+  if is_leftward {
+    return if is_against or reads_rightward(line, column) { 2 } else { 1 }
   }
 
-  ordered
+  if not is_against { 0 } else if reads_rightward(line, column) { 2 } else { 1 }
+}
+
+// A stretch starts at a letter, and takes in the words of that direction and the numbers after it.
+fn is_in_stretch(line: [Char], column: Int, is_leftward: Bool) -> Bool {
+  if last_letter(line, column).map(bidi.reads_leftward) != is_leftward { return false }
+  if characters.is_in_word(line[column]) or reads_rightward(line, column) { return true }
+  next = line[column..].first_where(c => is_letter(c) or characters.is_digit(c)) else return false
+  characters.is_digit(next) or bidi.reads_leftward(next) == is_leftward
+}
+
+// The nearest letter up to this column, other than the e in a number such as 1e-9.
+fn last_letter(line: [Char], column: Int) -> Char? {
+  for at in reverse 0..=column {
+    is_exponent = at > 0
+      and characters.is_digit(line[at - 1])
+      and line[at..] is ['e' | 'E', '0'..='9' | '-' | '+', ..]
+    if is_letter(line[at]) and not is_exponent { return line[at] }
+  }
+
+  none
 }
 
 // A number takes in its sign, its separators and any hidden marks inside it.
@@ -107,12 +117,11 @@ fn is_latin_or_digit(c: Char) -> Bool {
 view Strip(side: Literal, label: Str, output: Str, place: Place, lead: Int, is_leftward: Bool) {
   line = line_at(output, place)
   columns = List.filled_by(cell_count, offset => place.column - lead + offset)
-  ordered = if is_leftward { from_the_right(line, columns) } else { columns }
 
   <div class="strip {side}" aria-hidden="true">
     <span class="side">{label}<small>" line {place.line + 1}"</small></span>
     <div class="cells" style.--count={cell_count}>
-      for column in ordered {
+      for column in in_order(line, columns, is_leftward) {
         <span class="cell" class.here={column == place.column}>
           if line.get(column) is some(c) {
             <Glyph c={c}/>

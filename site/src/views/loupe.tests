@@ -33,7 +33,7 @@ test "an Arabic line runs from the right when its difference is in a number" wit
   expect tab.texts(css(".cell.here > *")) == ["6", "8", "5", "8"]
 }
 
-test "a number takes its direction from the words of its line" {
+test "the expected line's first letter gives the direction, or else the printed line's" {
   (expected, printed, is_leftward) = each(
     ("ثمن ١٢٫٥", "ثمن ١٢٫٦", true),
     ("ثمن 12.5", "ثمن 12", true),
@@ -41,21 +41,29 @@ test "a number takes its direction from the words of its line" {
     ("12.5 دينار", "12.6", true),
     ("5 دينار", "-5 دينار", true),
     ("ثمن JOD 12.5", "ثمن JOD 12.6", true),
-    ("Name: أمل 12", "Name: أمل 13", true),
+    ("Name: أمل 12", "Name: أمل 13", false),
     ("Total: 12.5 دينار", "Total: 12.6 دينار", false),
     ("Total: ٧٫٤٥", "Total: ٧٫٤٦", false),
     ("٧٫٤٥", "٧٫٤٦", false),
-    ("ثمن 5 JOD", "ثمن 5 USD", false),
+    ("ثمن 5 JOD", "ثمن 5 USD", true),
+    ("Total is 12", "أدخل: Total is 13", false),
+    ("مرحبا", "Hello", true),
+    ("\u{FEE3}\u{FEE6}", "", true),
+    ("12", "ثمن 12", true),
+    ("a", "a\n5 دينار", true),
+    ("1 2\nشكرا", "شكرا", false),
   )
   work = Exercise { tests: [Test { expected }], students: [Student("Lina", printed)] }
   found = mark_class(work)[0].marks[0].first else panic("they differ")
   expect runs_leftward(found, Texts { expected, actual: printed }) == is_leftward
 }
 
-fn left_to_right(text: Str) -> Text {
+fn left_to_right(text: Str, is_leftward: Bool = true) -> Text {
   line = text.char_list()
-  columns = from_the_right(line, List.filled_by(line.size, column => column))
-  Text.from_chars(columns.reversed().map(column => line[column]))
+  columns = in_order(line, List.filled_by(line.size, column => column), is_leftward)
+  Text.from_chars(
+    (if is_leftward { columns.reversed() } else { columns }).map(column => line[column])
+  )
 }
 
 test "a number is drawn whole, however it's written" {
@@ -74,6 +82,9 @@ test "a number is drawn whole, however it's written" {
     "JOD",
   )
   expect left_to_right("من {number} لي") == "يل {number} نم"
+  if number != "JOD" {
+    expect left_to_right("a من {number} لي b", is_leftward: false) == "a يل {number} نم b"
+  }
 }
 
 test "two numbers keep their order, and the punctuation after one isn't part of it" {
@@ -118,4 +129,10 @@ test "words read in their own direction, whichever script leads and whatever was
     inspect(tab, student.name)
     expect as_drawn(tab, "wanted") == drawn.replace(" ", "␣")
   }
+}
+
+test "a stretch keeps its vowel signs and inner punctuation, but not what's round it" {
+  expect left_to_right("a: مَن، لي! b", is_leftward: false) == "a: يل ،نَم! b"
+  expect left_to_right("من: Hi, you!") == "!Hi, you :نم"
+  expect left_to_right("من 5 big cats") == "big cats 5 نم"
 }
