@@ -22,9 +22,9 @@ The page opens on an invented class. To mark your own:
 
 | Allowance | Overlooks | But not |
 |-|-|-|
-| Spacing | Spaces, tabs and no-break spaces | Split or joined words and numbers, such as `1 2` for `12`, or a few gaps beside a minus or an exponent (see below) |
+| Spacing | Spaces, tabs and no-break spaces | A split word or number, or two that are joined, such as `1 2` for `12`, or a few gaps beside a minus or an exponent (see below) |
 | Blank lines | Lines that are empty or only spaces | |
-| Hidden marks | Direction marks, zero-width and control characters | |
+| Hidden marks | Direction marks, zero-width and control characters | One that's left out of a prompt in which it's listed |
 | Arabic digits | Arabic and Persian digits, and the signs `٫` `٬` `٪` | An Arabic comma |
 | Letter case | Capitals | Accents |
 | Rounding | Numbers that round alike, with halves away from zero | `007` for `7`, dates such as `8.1.2027`, or lost digits before an exponent |
@@ -47,7 +47,8 @@ Beyond the brief:
 - CR LF and a last newline never count, since pasting doesn't preserve them. When they're the only difference, just the mentor gets a note, since a warning to the student would often be false.
 - Rounding is to as many places as the test's most precise expected number has, unless the mentor picks from 0 to 10. If no expected number is written with decimals, Auto uses 10 places and reads "Auto: same value", so it excuses `7.0` for `7`, but not `7.4`. It reads "Auto: by test" if the tests that count differ in this. The search for the fewest allowances uses that setting, and tries no other.
 - Characters are Unicode code points, counted from 1 in the order that they were printed, so a hidden mark or a vowel sign counts as one.
-- With Hidden marks allowed, a mark anywhere inside a line changes no pass or fail. One after the last newline makes an extra blank line, so it needs Blank lines too. A lone CR is a hidden mark, so `1‹CR›2` can pass for `12`.
+- Spacing excuses a gap between a word and a number, so `Room12` passes for `Room 12`, and `A 1` for `A1`.
+- With Hidden marks allowed, a mark anywhere inside a line changes no pass or fail. The exception is one that's listed in a prompt, which has to be printed for that prompt to be skipped. A mark after the last newline makes an extra blank line, so it needs Blank lines too. A lone CR is a hidden mark, so `1‹CR›2` can pass for `12`.
 - Rounding excuses `x -0.0` for `x 0.0`, at a cost to Spacing. That doesn't excuse a gap that decides whether a minus is the sign of a zero, as in `a-0.0` for `a -0.0`, or whether a number is rounded, as in `1.239 e9` for `1.239e9` at 2 places. Otherwise, with Rounding too, `5 - 0.0` would pass for `5 0.0`. Which numbers those are depends on the decimal places, even while Rounding is off: with "0 places" picked, `x-0.4` fails for `x -0.4`.
 - A number is digits, with single points between them. A comma, a row of dots or an exponent's `e` ends it.
 - Rounding drops the point of a whole number, so it excuses both `٥.٠` and `٥٫٠` for `٥`, and for each other.
@@ -57,7 +58,7 @@ Beyond the brief:
 - Feedback puts brackets round the character or, on a line with Arabic in it, round its whole number, if that has at most 81 characters. It quotes up to 40 more on each side. A quote has no hidden marks.
 - A quoted line is drawn in the order that it has without brackets. Where they would change that, they take in as few whole words as will keep it, as in `Name:␣⟦أحمد⟧`.
 - Both strips of a close-up run from the right if the expected line's first letter is Arabic, and otherwise from the left. If there's no expected line, or it has no letter, the printed line decides. A missing line has no printed one. Numbers read from the left, and a stretch of words in the other script reads in its own direction.
-- A test isn't marked until both outputs are there. Names in a class have to differ by more than case and hidden marks.
+- A test isn't marked until both outputs are there. Names in a class have to differ by more than case and hidden marks. Ones that differ in their inner spaces, as with a double or no-break space, are two students, though they look alike.
 - A form or a file replaces an output only if it's still the one that the mentor saw. If a removed student's name has been taken, Undo brings them back with a number after it.
 - Escape and leaving the page ask first if the student form has changes. If the browser can't save, the page says so until it can, and asks before it's left. It saves as soon as any tab makes room.
 - If two tabs change one exercise at the same moment, the later save is kept, whole. A change that's waiting for room is dropped if another tab deletes its exercise.
@@ -82,7 +83,8 @@ A student's result is the first of these that applies:
 - Picking a student shows the first marked test that they fail, or else the first that needs an allowance. It doesn't change which expected output is showing.
 - A student gets one message, with their verdict and how many tests passed. It takes each failed test in order, with its number, input and difference, and names any that lacks an output. An Accepted student hears only of the first overlooked difference. If only test 1 counts, and it has no input, the message doesn't mention tests.
 - **Save and next** goes to the next student who lacks an output for a test that counts, or for any test while none counts.
-- `amal_haddad.2.txt` is for test 2. The number comes just before the extension, and may be in Arabic digits. A file with none is for the test whose expected output was showing when it was dropped. If its test doesn't exist, a file is left out and named. A drop asks once about replacing.
+- `amal_haddad.2.txt` is for test 2. The number comes just before the extension, and may be in Arabic digits. A file with none is for the test whose expected output was showing when it was dropped. If its test doesn't exist, a file is left out and named. A drop asks once about replacing, and Cancel there leaves out all its files, even those that would replace nothing, with no notice.
+- Only a file's last extension is taken off. So `omar.2` has no number, and goes to the test that's showing, and `amal_haddad.2.txt.txt` adds a student called "amal haddad.2.txt".
 - If another tab removes a test, an open form still saves the other outputs to their own tests. It keeps a new output for the removed test, and can't be saved until that's cleared.
 - Undo brings back a student's outputs for the tests that remain. An exercise for the same students starts with one empty test, and one that was saved before there were tests opens with one.
 
@@ -92,7 +94,7 @@ An exercise has one list of prompts to skip, for all its tests, and starts with 
 
 - A listed prompt at the start of a student's line is skipped, and so is any that comes straight after it. Where several fit, the longest is taken.
 - Each of its characters has to be printed just as it's listed, whatever is allowed. That includes its case, its spaces and any hidden mark that's listed in it.
-- Any other hidden mark before or inside a prompt, such as a file's byte order mark, doesn't stop the prompt from being skipped. The mark itself is left, so it needs Hidden marks. On a line that otherwise holds only prompts, it's marked with the next line that's left, or else the last, so it doesn't need Blank lines too.
+- Any other hidden mark before or inside a prompt, such as a file's byte order mark, doesn't stop the prompt from being skipped. The mark itself is left, so it needs Hidden marks. On a line that otherwise holds only prompts, it's marked with the next line that's left, or else the last, so it doesn't need Blank lines too. It can then match one that's expected there: `Enter a: ‹RLM›` and then `Sum: 12` passes for `‹RLM›Sum: 12` with no allowance.
 - A line that holds only prompts is skipped whole. One that was printed empty, or has a space left over, is still a blank line.
 - A test doesn't use a prompt that starts a line of its own expected output.
 - What's left is marked as any output is, and decides the fewest allowances.
@@ -112,7 +114,11 @@ An output may have at most 100,000 characters, with each CR and LF counting as o
 
 ## Its limits
 
-- Anything typed after a prompt isn't skipped. Output that's copied from a terminal, such as `Enter a: 5`, keeps its `5`, and a prompt after that is no longer at the start of the line.
+- Anything typed after a prompt isn't skipped. Output that's copied from a terminal, such as `Enter a: 5`, keeps its `5`, and a prompt after that is no longer at the start of the line. If the test expects `5`, that output is Accepted, though the program printed no answer.
+- A listed prompt can fail an output that an allowance would excuse. With `name: ` listed and Letter case on, `name: Amal` is Wrong for `Name: Amal`.
+- A hidden mark after a closing prompt can be reported ahead of a mistake in the last line. With `Sum: 1` and then `Press Enter to exit‹RLM›`, for `Sum: 12`, the first difference is the mark on line 2, and the missing `2` only comes second.
+- A skipped Arabic prompt makes a close-up run from the right if the expected line has no letter.
+- A field turns a lone CR into a new line. So pasting such an output, or editing one that came from a file, can change its result.
 - No other way of writing a number is read. Rounding excuses none of `-0` or `5.55e-17` for `0`, `.250` for `.25`, or `1,999.999` for `2,000.00`. Spacing does excuse `1, 250` for `1,250`, and `1.5 e9` for `1.5e9`.
 - In a close-up, a stretch in the other script runs from its first letter to its last word or number, and nothing else turns with it. So in a strip that runs from the right, `5 big cats!` is drawn as `!big cats 5`. A phrase inside such a stretch splits it in two, brackets aren't mirrored, and direction marks are shown but not obeyed. The numbers under the cells always give the printed order.
 - A quote keeps its order where each line takes the direction of its first letter, as on this page. No chat app has been tried, and one that gives a whole message one direction may draw it differently.
@@ -120,6 +126,7 @@ An output may have at most 100,000 characters, with each CR and LF counting as o
 - "The same moment" lasts as long as a tab is busy marking, which can be ten seconds or more, or has a change to that exercise that it couldn't save. Its save then replaces whatever another tab has saved in that exercise meanwhile, with no warning, and a busy tab's can bring back one that was deleted. So work on an exercise in one tab at a time.
 - A tab that still runs an earlier version of the page doesn't see the exercises that this one has added or changed, and what it saves may be ignored. One from before there were prompts also drops the lists of the exercises that it does see. Reload such a tab before changing anything there.
 - A field is slow with a huge paste in it: 400,000 lines took about ten seconds to show. As a file, they're refused at once.
+- **Both outputs** freezes the page on a very long line of hidden marks. A file of 100,000 NUL bytes took over a minute.
 
 ## What's proved, and what's only tested
 
@@ -195,7 +202,7 @@ Taking the tokens as right, these are proved of the difference that's reported f
 
 ### Feedback and the page
 
-The messages, files and all that's drawn are only tested, including which tests a message reports and which one is shown first. So is keeping work in the browser's storage: the proofs about saving cover only the change to the exercise. The example class, as it was saved before there were tests, is tested to get the same messages as it did then, but for one pair of brackets that takes in more. Each space, control and ignorable character in Unicode's own lists is tested to get a visible stand-in in both languages, as are the few others that Chromium was seen to draw blank.
+The messages, files and all that's drawn are only tested, including which tests a message reports and which one is shown first. So is keeping work in the browser's storage. It's proved that, in a tab's own memory, storing one changed exercise leaves the others as they were, and that a change which is waiting outlasts other tabs' saves, unless one deletes its exercise. That both tabs' work then reaches the storage is tested, for each pair of a change, a deletion and a new exercise, and with the storage full. The example class, as it was saved before there were tests, is tested to get the same messages as it did then, but for one pair of brackets that takes in more. Each space, control and ignorable character in Unicode's own lists is tested to get a visible stand-in in both languages, as are the few others that Chromium was seen to draw blank.
 
 The Arabic feedback hasn't been read by a native speaker. On the machine where it was built, a letter typed in an expected output took 0.1 to 0.15 seconds with 40 students at 100 lines each, whether there was one test or ten. A letter typed in the list of prompts took 0.2 to 0.4 seconds with ten. Opening the page or flipping a switch marks every test again, which took about a second with ten.
 
