@@ -47,8 +47,12 @@ export async function openTab() {
   const url = `http://127.0.0.1:${server.address().port}/`;
   const { targetId } = await send("Target.createTarget", { url, newWindow: true });
   const { sessionId } = await send("Target.attachToTarget", { targetId, flatten: true });
-  const run = async (expression) =>
-    (await send("Runtime.evaluate", { expression, returnByValue: true }, sessionId))?.result.value;
+  const run = async (expression) => {
+    const reply = await send("Runtime.evaluate", { expression, returnByValue: true }, sessionId);
+    if (reply?.exceptionDetails) throw new Error(`This failed in the page: ${expression.slice(0, 200)}`);
+    return reply?.result.value;
+  };
+
   const all = (selector) => `[...document.querySelectorAll(${JSON.stringify(selector)})]`;
   const loaded = async () => {
     do await sleep(500);

@@ -1,6 +1,6 @@
 // Keeping work when two tabs save it, and when the browser's storage is full.
 import json
-import test_tabs { BrowserTab, css, open_blank_tab, open_tab, role }
+import test_tabs { BrowserTab, css, open_blank_tab, open_tab, role, wait }
 import ./helpers { delete, flip, names, output_field, pick, saved_exercise }
 import ./rules/allowances { Allowances }
 import ./rules/classes { means, usual_prompts }
@@ -200,4 +200,17 @@ test "of two changes to one exercise at the same moment, the later save is kept"
   tab = open_with([titled(0, "A")])
   while_busy(tab, busy => drop_file(busy, "Lina", "5"), other => drop_file(other, "Omar", "5"))
   expect all_kept() == ["A: Amal Lina"]
+}
+
+// Chromium does this to a busy tab's write, if another tab has taken the room. slow/tight_room.mjs
+// has it happen for real.
+test "a save that the browser undoes without a word is made again" {
+  (tab, other) = (open_with([titled(0, "A"), titled(1, "B")]), open_tab("/"))
+  if each(false, true) { flip(tab, "Spacing") }
+  before = tab.stored(:local, "exercise/0")
+  drop_file(tab, "Lina", "5")
+  carry_out(other, :adds_a_student, "B")
+  tab.store(:local, "exercise/0", before, is_heard: false)
+  wait(5s)
+  expect all_kept() == ["A: Amal Lina", "B: Amal Lina"]
 }

@@ -1,0 +1,66 @@
+#!/usr/bin/env node
+// A busy tab may write to room that another tab has just taken. Chromium then undoes that write, and
+// doesn't tell the page. Nothing may be lost by that without a warning. Run `stet build` first.
+import assert from "node:assert/strict";
+import { setTimeout as sleep } from "node:timers/promises";
+import { close, openTab } from "../test/chromium.mjs";
+
+// Arabic takes the most room, and with no expected output nothing has to be marked.
+const exercise = (id, title, size) => ({ id, title, students: [{ name: "Amal", output: "م".repeat(size) }] });
+
+async function pick(tab, title) {
+  await tab.click("button", "Exercises");
+  await tab.click("[role=menuitemradio]", title);
+}
+
+// The first tab does its step at the end of a long task, during which the second does its own.
+async function atOnce(busy, busyStep, other, otherStep) {
+  const done = busy.run(`for (const end = Date.now() + 4000; Date.now() < end;); ${busyStep}`);
+  await sleep(500);
+  await other.run(otherStep);
+  await done;
+  await sleep(5000);
+}
+
+const flip = `document.querySelector("[role=switch]").click()`;
+const paste = `{
+  const field = document.getElementById("exercise-title");
+  field.value += "م".repeat(1_000_000);
+  field.dispatchEvent(new Event("input", { bubbles: true }));
+}`;
+
+try {
+  const busy = await openTab();
+  const workbook = JSON.stringify({ exercises: [exercise(0, "A", 1_900_000), exercise(1, "B", 1_900_000)] });
+  await busy.run(`localStorage.setItem("workbook", ${JSON.stringify(workbook)})`);
+  await busy.reload();
+  const other = await openTab();
+  await pick(other, "B");
+
+  // Each exercise leaves the workbook, and there's no room for either of them twice.
+  await atOnce(busy, flip, other, flip);
+  const fresh = await openTab();
+  await fresh.click("button", "Exercises");
+  assert.deepEqual(await fresh.texts("[role=menuitemradio]"), ["A", "B"]);
+  await fresh.reload();
+  for (const title of ["A", "B"]) {
+    await pick(fresh, title);
+    assert.deepEqual(await fresh.texts("td .row-link"), ["Amal"]);
+    assert.equal((await fresh.texts("[role=switch]:checked")).length, 1);
+  }
+
+  // There's room for just one of these, until the other's exercise is deleted.
+  await atOnce(busy, paste, other, paste);
+  assert.match((await busy.texts("[role=alert]")).join(), /aren't saved/);
+  await other.click("button", "Exercises");
+  await other.click("[role=menuitem]", "Delete this exercise");
+  await sleep(2000);
+  await other.click("button", "Delete");
+  await sleep(3000);
+  assert.deepEqual(await busy.texts("[role=alert]"), []);
+  await fresh.reload();
+  assert.equal(await fresh.run(`document.getElementById("exercise-title").value.length`), 1_000_001);
+  console.log("Nothing was lost.");
+} finally {
+  close();
+}
