@@ -10,6 +10,7 @@ It's written in Stet, whose pages are experimental, and has only been tried in C
     stet prove
     stet release        # writes the site to site/dist
     slow/busy_tab.mjs   # after `stet build`, saves in one real tab while another is busy
+    slow/tight_room.mjs # the same, with the storage nearly full
 
 ## Using it
 
@@ -124,7 +125,8 @@ An output may have at most 100,000 characters, with each CR and LF counting as o
 - A quote keeps its order where each line takes the direction of its first letter, as on this page. No chat app has been tried, and one that gives a whole message one direction may draw it differently.
 - There's no export or backup. The browser's storage holds about 5 MB for all exercises together, so some 50 outputs at the limit would fill it. It can lose the last minute of work if the browser is killed.
 - "The same moment" lasts as long as a tab is busy marking, which can be ten seconds or more, or has a change to that exercise that it couldn't save. Its save then replaces whatever another tab has saved in that exercise meanwhile, with no warning, and a busy tab's can bring back one that was deleted. So work on an exercise in one tab at a time.
-- A tab that still runs an earlier version of the page doesn't see the exercises that this one has added or changed, and what it saves may be ignored. One from before there were prompts also drops the lists of the exercises that it does see. Reload such a tab before changing anything there.
+- If two tabs take the last of the room at the same moment, Chromium undoes the later save. That tab warns about a second later, and tries again. Chromium was then seen to go on refusing a large exercise, and to give it to new tabs as unreadable, until it was restarted.
+- A tab that still runs an earlier version of the page can't read what this one saves, and shows the example class. What it saves may be ignored, and one from before there were prompts drops any lists of them that it does see. Reload such a tab before changing anything there.
 - A field is slow with a huge paste in it: 400,000 lines took about ten seconds to show. As a file, they're refused at once.
 - **Both outputs** freezes the page on a very long line of hidden marks. A file of 100,000 NUL bytes took over a minute.
 
@@ -202,7 +204,7 @@ Taking the tokens as right, these are proved of the difference that's reported f
 
 ### Feedback and the page
 
-The messages, files and all that's drawn are only tested, including which tests a message reports and which one is shown first. So is keeping work in the browser's storage. It's proved that, in a tab's own memory, storing one changed exercise leaves the others as they were, and that a change which is waiting outlasts other tabs' saves, unless one deletes its exercise. That both tabs' work then reaches the storage is tested, for each pair of a change, a deletion and a new exercise, and with the storage full. The example class, as it was saved before there were tests, is tested to get the same messages as it did then, but for one pair of brackets that takes in more. Each space, control and ignorable character in Unicode's own lists is tested to get a visible stand-in in both languages, as are the few others that Chromium was seen to draw blank.
+The messages, files and all that's drawn are only tested, including which tests a message reports and which one is shown first. So is keeping work in the browser's storage. It's proved that, in a tab's own memory, storing one changed exercise leaves the others as they were, and that a change which is waiting outlasts other tabs' saves, unless one deletes its exercise. That both tabs' work then reaches the storage is tested, for each pair of a change, a deletion and a new exercise, with the storage full, and with a save that the browser undoes. The example class, as it was saved before there were tests, is tested to get the same messages as it did then, but for one pair of brackets that takes in more. Each space, control and ignorable character in Unicode's own lists is tested to get a visible stand-in in both languages, as are the few others that Chromium was seen to draw blank.
 
 The Arabic feedback hasn't been read by a native speaker. On the machine where it was built, a letter typed in an expected output took 0.1 to 0.15 seconds with 40 students at 100 lines each, whether there was one test or ten. A letter typed in the list of prompts took 0.2 to 0.4 seconds with ten. Opening the page or flipping a switch marks every test again, which took about a second with ten.
 
@@ -210,6 +212,6 @@ The Arabic feedback hasn't been read by a native speaker. On the machine where i
 
 In site/src, rules/ does the marking and feedback/ writes the messages, and neither has vars or views. rules/skipping.stet skips the prompts, rules/marking.stet marks one test, and rules/standing.stet sums up a student's tests. rules/exactness.stet defines the exact place of a difference, for the claims. feedback/bidi.stet works out the order in which mixed text is drawn. desk.stet holds the state, and views/ draws it.
 
-keeping.stet saves each exercise under a key of its own, and rules/shelf.stet tracks what's stored and what's waiting. Exercises that were saved together, under the key `workbook`, stay there until they're first changed.
+keeping.stet saves each exercise under a key of its own, and rules/shelf.stet tracks what's stored and what's waiting. Exercises that were saved together, under the key `workbook`, are moved out as the page opens. If the storage is too full for that, each moves when it's first changed.
 
 It uses Stet's look, data table, uploads, icons, dialog, toasts, tabs and menus. It leaves out extra/diff_view, which does its own comparing and so would mark differences that are allowed. It also leaves out code_view's read-only `Code` and `Lines`, which mark whole lines, and not one character, and its `CodeField`, in which Tab and Enter type spaces that would be marked. The exercises aren't in `storage.records`, since the earlier ones are in local storage, and deleting one of those would make no room there.

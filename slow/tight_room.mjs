@@ -25,19 +25,19 @@ async function atOnce(busy, busyStep, other, otherStep) {
 const flip = `document.querySelector("[role=switch]").click()`;
 const paste = `{
   const field = document.getElementById("exercise-title");
-  field.value += "م".repeat(1_000_000);
+  field.value += "م".repeat(1_200_000);
   field.dispatchEvent(new Event("input", { bubbles: true }));
 }`;
 
 try {
   const busy = await openTab();
-  const workbook = JSON.stringify({ exercises: [exercise(0, "A", 1_900_000), exercise(1, "B", 1_900_000)] });
+  const workbook = JSON.stringify({ exercises: [exercise(0, "A", 1_000_000), exercise(1, "B", 2_200_000)] });
   await busy.run(`localStorage.setItem("workbook", ${JSON.stringify(workbook)})`);
   await busy.reload();
   const other = await openTab();
   await pick(other, "B");
 
-  // Each exercise leaves the workbook, and there's no room for either of them twice.
+  // These are the first changes to each exercise, and there's no room for both of them twice.
   await atOnce(busy, flip, other, flip);
   const fresh = await openTab();
   await fresh.click("button", "Exercises");
@@ -49,17 +49,17 @@ try {
     assert.equal((await fresh.texts("[role=switch]:checked")).length, 1);
   }
 
-  // There's room for just one of these, until the other's exercise is deleted.
+  // There's room for just one of these, until the other tab removes an output.
   await atOnce(busy, paste, other, paste);
   assert.match((await busy.texts("[role=alert]")).join(), /aren't saved/);
-  await other.click("button", "Exercises");
-  await other.click("[role=menuitem]", "Delete this exercise");
-  await sleep(2000);
-  await other.click("button", "Delete");
-  await sleep(3000);
+  await other.click(`[aria-label="Remove Amal"]`);
+  await sleep(5000);
   assert.deepEqual(await busy.texts("[role=alert]"), []);
-  await fresh.reload();
-  assert.equal(await fresh.run(`document.getElementById("exercise-title").value.length`), 1_000_001);
+  const last = await openTab();
+  await last.click("button", "Exercises");
+  await last.click("[role=menuitemradio]");
+  assert.deepEqual(await last.texts("td .row-link"), ["Amal"]);
+  assert.equal(await last.run(`document.getElementById("exercise-title").value.length`), 1_200_001);
   console.log("Nothing was lost.");
 } finally {
   close();

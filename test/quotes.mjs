@@ -64,7 +64,7 @@ try {
   const quotes = new Map();
   for (let round = 0; round < rounds; round++) {
     const workbook = JSON.stringify({ exercises: [drawExercise()] });
-    await tab.run(`localStorage.setItem("workbook", ${JSON.stringify(workbook)})`);
+    await tab.run(`localStorage.clear(); localStorage.setItem("workbook", ${JSON.stringify(workbook)})`);
     await tab.reload();
     for (const language of ["English", "العربية"]) {
       await tab.click("button", language);

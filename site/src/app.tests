@@ -5,6 +5,7 @@ import ./helpers {
 }
 import ./rules/classes { means }
 import ./rules/exercise { Exercise, Student }
+import ./rules/shelf { Entry }
 
 with test_tabs
 
@@ -143,13 +144,15 @@ test "a double click on a button saves just what a single one does" {
 
   once.click(button)
   twice.double_click(button)
-  expect saved(once) is not none and saved_but_for_id(twice) == saved_but_for_id(once)
+  expect not saved_exercises(once).is_empty() and saved_exercises(twice) == saved_exercises(once)
 }
 
-// A new exercise's id is partly random.
-fn saved_but_for_id(tab: BrowserTab) -> Text? {
-  id = tab.stored(:local, "last-opened") else return saved(tab)
-  saved(tab)?.replace(id, "")
+// This leaves out each save's stamp and each exercise's id, which are random.
+fn saved_exercises(tab: BrowserTab) -> List<Exercise?> {
+  tab.stored_keys(:local)
+    .filter(key => key.starts_with("exercise/"))
+    .map(key => json.decode<Entry>(tab.stored(:local, key) else "").exercise)
+    .map(found => found.map(work => Exercise { ..work, id: 0 }))
 }
 
 test "the page says that work is saved only while it is" {

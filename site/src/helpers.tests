@@ -41,9 +41,8 @@ pub fn saved(tab: BrowserTab) -> Text? {
 
 // The first exercise, as it's stored.
 pub fn saved_exercise(tab: BrowserTab) -> Exercise {
-  text = tab.stored(:local, "exercise/0")
-    else return json.decode<Workbook>(tab.stored(:local, "workbook") else "").exercises[0]
-  json.decode<Entry>(text).exercise else panic("it has been deleted")
+  json.decode<Entry>(tab.stored(:local, "exercise/0") else "").exercise
+    else panic("it has been deleted")
 }
 
 pub fn open_saved(work: Exercise) -> BrowserTab {

@@ -25,10 +25,10 @@ live book = storage.slot(
 
 live other_tabs = storage.watch(prefix, on.outside_change: catch_up())
 
-var known = Shelf().refreshed(@book.value.exercises, entry_texts())
+var known = open_shelf()
 
 pub live exercises = @known.exercises()
-pub live is_unsaved = @known.waiting.size > 0
+pub live is_unsaved = @known.waiting.size > 0 or @known.was_undone
 pub live is_unreadable = @book.is_unreadable
 pub live has_unreadable_exercise = @known.has_unreadable()
 
@@ -48,7 +48,7 @@ pub fn add(class: [Student]) -> Int {
 pub fn remove(id: Int) {
   read_again()
   if @exercises.all(work => work.id == id) { _ = add([]) }
-  @known.remove(id)
+  @known.put(id, none)
   save_waiting()
 }
 
@@ -58,6 +58,34 @@ pub fn change<R: Owned>(id: Int, make_change: fn(edit Exercise) -> R) -> R? {
   answer = @known.change(id, make_change)
   save_waiting()
   answer
+}
+
+// The workbook's exercises get their entries as the page opens, before any marking has put this tab
+// behind the others. If there's no room for that, each gets its own when it's first changed.
+fn open_shelf() -> Shelf {
+  texts = entry_texts()
+  leaving = @book.found?.without(texts.keys()).exercises else []
+  if leaving.is_empty() or not cut_workbook(Workbook { ..@book.value, exercises: [] }, leaving) {
+    return Shelf().refreshed(@book.value.exercises, texts)
+  }
+
+  failed = leaving.filter(work => not write(work.id, json.encode(stamped(work))))
+  var shelf = Shelf().refreshed([], entry_texts())
+  for work in failed { shelf.put(work.id, work) }
+  shelf
+}
+
+var save_count = 0
+
+// The browser may undo a save just after it's made.
+task check_saves {
+  run while @save_count > 0
+  restart on @save_count
+
+  for _ in 0..2 {
+    await sleep(1s)
+    catch_up()
+  }
 }
 
 fn catch_up() {
@@ -88,14 +116,12 @@ fn save_waiting() {
   }
 }
 
-fn save(id: Int, entry: Entry) -> Bool {
-  (key, text) = ("{prefix}{id}", json.encode(entry))
-  if not Storage.set(:local, key, text)
-      and not (make_room(id, entry) and Storage.set(:local, key, text)) {
-    return false
-  }
-
-  @known.note_saved(id, text)
+fn save(id: Int, change: Entry) -> Bool {
+  entry = stamped(change.exercise)
+  text = json.encode(entry)
+  if not write(id, text) and not (make_room(id, entry) and write(id, text)) { return false }
+  @known.note_saved(id, entry, text)
+  @save_count += 1
 
   // A busy tab may write an older workbook over this one. That only brings back copies of
   // exercises that have entries, and those are never read.
@@ -104,13 +130,23 @@ fn save(id: Int, entry: Entry) -> Bool {
   true
 }
 
-// If there's no room for an exercise twice, it has to leave the workbook before it gets its entry.
-// It's saved in place first, with spaces for the overhead, so it only leaves if the entry will fit.
+fn stamped(take exercise: Exercise?) -> Entry {
+  Entry { exercise, stamp: Random.below(1_000_000_000) }
+}
+
+fn write(id: Int, text: Str) -> Bool { Storage.set(:local, "{prefix}{id}", text) }
+
+// This is for an exercise that's still in the workbook, when there's no room for it twice.
 fn make_room(id: Int, entry: Entry) -> Bool {
   rest = @book.value.without(@known.entered() + [id])
   if rest == @book.value or @book.is_unreadable { return false }
-  var trial = copy rest
-  if entry.exercise is some(work) { trial.exercises.push(work) }
-  Storage.set(:local, workbook_key, json.encode(trial) + " ".repeat(entry_overhead))
+  cut_workbook(rest, if entry.exercise is some(work) { [work] } else { [] })
+}
+
+// Leaves just `rest` in the workbook, but only if there will then be room for the entries of those
+// that are leaving. To find that out, they're first saved in it, with spaces for the overhead.
+fn cut_workbook(rest: Workbook, leaving: [Exercise]) -> Bool {
+  trial = json.encode(Workbook { ..rest, exercises: rest.exercises + leaving })
+  Storage.set(:local, workbook_key, trial + " ".repeat(entry_overhead * max(leaving.size, 1)))
     and Storage.set(:local, workbook_key, json.encode(rest))
 }

@@ -13,10 +13,19 @@ fn titled(id: Int, title: Str, output: Str = "5") -> Exercise {
   Exercise { id, title, tests: [Test { expected: "5" }], students: [Student("Amal", output)] }
 }
 
-fn open_with(exercises: List<Exercise>, browser: Str = "tab") -> BrowserTab {
-  tab = open_blank_tab(browser)
+fn open_with(exercises: List<Exercise>, is_full: Bool = false) -> BrowserTab {
+  tab = open_blank_tab()
   tab.store(:local, "workbook", json.encode(Workbook { exercises, next_id: exercises.size }))
+  if is_full { fill_storage(tab) }
   tab.visit("/")
+  tab
+}
+
+// The storage fills either before the exercises could leave the workbook, or after.
+fn open_full(exercises: List<Exercise>) -> BrowserTab {
+  is_full = each(false, true)
+  tab = open_with(exercises, is_full)
+  if not is_full { fill_storage(tab) }
   tab
 }
 
@@ -90,8 +99,7 @@ test "a student who's saved while another tab is busy with its switches is kept"
 
 test "a tab whose save failed saves once there's room, though another tab opened an exercise" {
   set_time_limit(120s)
-  tab = open_with([titled(0, "Sums"), titled(1, "Large", "x".repeat(9000)), titled(2, "Other")])
-  fill_storage(tab)
+  tab = open_full([titled(0, "Sums"), titled(1, "Large", "x".repeat(9000)), titled(2, "Other")])
   drop_file(tab, "Zubaida", "z".repeat(2000))
   expect warns(tab)
   pick(open_tab("/"), "Other")
@@ -152,9 +160,8 @@ test "whatever two tabs do to different exercises at the same moment, both are k
 
 test "whichever tab makes room, and however, all that was waiting is saved and nothing is undone" {
   set_time_limit(120s)
-  tab = open_with([titled(0, "A", "a".repeat(20_000)), titled(1, "B", "b".repeat(9000))])
+  tab = open_full([titled(0, "A", "a".repeat(20_000)), titled(1, "B", "b".repeat(9000))])
   other = open_tab("/")
-  fill_storage(tab)
   drop_file(tab, "Zubaida", "z".repeat(2000))
   pick(other, "B")
   expect warns(tab)
@@ -171,7 +178,7 @@ test "whichever tab makes room, and however, all that was waiting is saved and n
   expect all_kept() == if is_deleted { ["A: Amal Zubaida"] } else { ["A: Amal Zubaida", "B: "] }
 }
 
-test "an exercise from the workbook keeps all that it had, and isn't stored twice, once it's changed" {
+test "an exercise leaves the workbook with all that it had, even if the storage was full" {
   work = Exercise {
     ..means(),
     prompts: usual_prompts,
@@ -179,21 +186,30 @@ test "an exercise from the workbook keeps all that it had, and isn't stored twic
     chosen_places: 1,
   }
 
-  tab = open_with([work, titled(1, "Other")])
+  is_full = each(false, true)
+  tab = open_with([work, titled(1, "Other", "x".repeat(300))], is_full)
+  expect not warns(tab) and names(tab).size == 5
+  delete(tab, "Other")
   flip(tab, "Spacing")
   expect saved_exercise(tab) == Exercise { ..work, allowed: Allowances([:rounding, :spacing]) }
-  expect tab.stored_keys(:local) == ["exercise/0", "workbook"]
-  expect json.decode<Workbook>(tab.stored(:local, "workbook") else "").exercises
-    == [titled(1, "Other")]
+  expect json.decode<Workbook>(tab.stored(:local, "workbook") else "").exercises.is_empty()
 }
 
 test "a save that fails leaves what was stored as it was" {
-  tab = open_with([titled(0, "A", "a".repeat(9000))])
-  fill_storage(tab)
-  before = tab.stored(:local, "workbook")
+  tab = open_full([titled(0, "A", "a".repeat(9000))])
+  before = all_stored(tab)
   drop_file(tab, "Zubaida", "z".repeat(2000))
-  expect warns(tab) and tab.stored(:local, "workbook") == before
+  expect warns(tab) and all_stored(tab).all((key, text) => before.get(key) == some(text))
   expect all_kept() == ["A: Amal"]
+}
+
+test "a busy tab that starts an exercise leaves the example as another tab saved it" {
+  tab = open_tab("/")
+  while_busy(tab, busy => busy.click("New exercise"), other => other.click("Remove Amal"))
+  expect all_kept() == [
+    "Market receipt (example): Bashir Dalia Hamza Idris Maryam Nour Yusuf",
+    "Untitled exercise: ",
+  ]
 }
 
 test "of two changes to one exercise at the same moment, the later save is kept" {
@@ -204,13 +220,18 @@ test "of two changes to one exercise at the same moment, the later save is kept"
 
 // Chromium does this to a busy tab's write, if another tab has taken the room. slow/tight_room.mjs
 // has it happen for real.
-test "a save that the browser undoes without a word is made again" {
+test "a save that the browser undoes without a word is made again, with a warning until it holds" {
   (tab, other) = (open_with([titled(0, "A"), titled(1, "B")]), open_tab("/"))
   if each(false, true) { flip(tab, "Spacing") }
   before = tab.stored(:local, "exercise/0")
-  drop_file(tab, "Lina", "5")
   carry_out(other, :adds_a_student, "B")
-  tab.store(:local, "exercise/0", before, is_heard: false)
-  wait(5s)
-  expect all_kept() == ["A: Amal Lina", "B: Amal Lina"]
+  drop_file(tab, "Lina", "5")
+  for _ in 0..4 {
+    tab.store(:local, "exercise/0", before, is_heard: false)
+    wait(1s)
+    expect warns(tab)
+  }
+
+  wait(2s)
+  expect not warns(tab) and all_kept() == ["A: Amal Lina", "B: Amal Lina"]
 }

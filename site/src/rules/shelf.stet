@@ -3,12 +3,13 @@ import json { Json }
 import ./exercise { Exercise, Student }
 
 // What's saved under an exercise's own key. A deleted exercise leaves an empty entry, so that it
-// can't come back from a busy tab's copy of the workbook.
-pub data Entry { exercise: Exercise? = none }
+// can't come back from a busy tab's copy of the workbook. The stamp tells one save from another.
+pub data Entry { exercise: Exercise? = none, stamp: Int = 0 }
 pub Entry is Json { is_saved = true }
 
 // The text is kept to save reading it again. The entry is none if it can't be read.
-data Reading { text: Text, entry: Entry? }
+// `replaced` has the stamps that this tab has saved over, in a row, with none for a missing entry.
+data Reading { text: Text, entry: Entry?, replaced: List<Int?> = [] }
 
 pub type Exercises = List<Exercise> where it.size > 0
 
@@ -18,8 +19,10 @@ pub const ids_per_second = 1_000_000
 pub type Shelf {
   workbook: List<Exercise>,
   readings: Map<Int, Reading>,
-  // The changes that have yet to be saved. Nothing else is ever written.
+  // The changes that have yet to be saved.
   pub readonly waiting: Map<Int, Entry>,
+  // Whether the last look found that a save had been undone, so that the next one may be too.
+  pub readonly was_undone: Bool = false,
 }
 
 pub fn Shelf.new() -> Shelf { Shelf { workbook: [], readings: Map(), waiting: Map() } }
@@ -28,7 +31,7 @@ pub fn Shelf.new() -> Shelf { Shelf { workbook: [], readings: Map(), waiting: Ma
 pub fn Shelf.refreshed(self, workbook: [Exercise], texts: Map<Int, Text>) -> Shelf {
   // A change goes on waiting, whatever other tabs save, unless one deletes its exercise.
   claim every id: Int {
-    result.waiting.get(id) == if result.is_deleted(id) { none } else { @waiting.get(id) }
+    if @waiting.has(id) and not result.is_deleted(id) { result.waiting.get(id) == @waiting.get(id) }
   }
 
   var fresh = Shelf { workbook, readings: Map(), waiting: Map() }
@@ -39,13 +42,29 @@ pub fn Shelf.refreshed(self, workbook: [Exercise], texts: Map<Int, Text>) -> She
     }
   }
 
-  var waiting = copy @waiting
+  var waiting = @undone_in(fresh)
+  was_undone = waiting.size > 0
+  for id, entry in @waiting { waiting[id] = entry }
   waiting.retain((id, _) => not fresh.is_deleted(id))
-  Shelf { ..fresh, waiting }
+  Shelf { ..fresh, waiting, was_undone }
+}
+
+// If a busy tab saves into room that another has just taken, the browser later puts back what was
+// there, and doesn't say so. If every entry has gone, the mentor has cleared the storage instead.
+fn Shelf.undone_in(self, fresh: Shelf) -> Map<Int, Entry> {
+  var undone = Map<Int, Entry>()
+  if fresh.readings.size == 0 { return undone }
+  for id, known in @readings {
+    if known.replaced.has(fresh.readings.get(id)?.entry?.stamp) and known.entry is some(entry) {
+      undone[id] = entry
+    }
+  }
+
+  undone
 }
 
 fn Shelf.is_deleted(self, id: Int) -> Bool {
-  @readings.get(id) is some(known) and known.entry == Entry {}
+  @readings.get(id) is some(known) and known.entry is some(entry) and entry.exercise is none
 }
 
 pub fn Shelf.has_unreadable(self) -> Bool { @readings.any((_, known) => known.entry is none) }
@@ -74,7 +93,7 @@ pub fn Shelf.exercises(self) -> Exercises {
 }
 
 // Every change comes through here. It's none to delete the exercise.
-fn Shelf.put(edit self, id: Int, work: Exercise?) {
+pub fn Shelf.put(edit self, id: Int, work: Exercise?) {
   claim @latest(id) == work
   claim every other: Int {
     other == id
@@ -97,8 +116,6 @@ pub fn Shelf.add(edit self, class: [Student], seconds: Int, random_part: Int) ->
   id
 }
 
-pub fn Shelf.remove(edit self, id: Int) { @put(id, none) }
-
 // Returns none if the exercise has been deleted.
 pub fn Shelf.change<R: Owned>(edit self, id: Int, make_change: fn(edit Exercise) -> R) -> R? {
   var work = try @exercises().first_where(one => one.id == id)
@@ -107,7 +124,9 @@ pub fn Shelf.change<R: Owned>(edit self, id: Int, make_change: fn(edit Exercise)
   answer
 }
 
-pub fn Shelf.note_saved(edit self, id: Int, text: Text) {
-  entry = @waiting.swap_remove(id) else return
-  @readings[id] = Reading { text, entry }
+pub fn Shelf.note_saved(edit self, id: Int, entry: Entry, text: Text) {
+  _ = @waiting.swap_remove(id)
+  var replaced: List<Int?> = copy @readings.get(id)?.replaced else []
+  replaced.push(@readings.get(id)?.entry?.stamp)
+  @readings[id] = Reading { text, entry, replaced }
 }

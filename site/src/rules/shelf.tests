@@ -27,7 +27,7 @@ test "a change waits through another tab's saves, but not through its deleting t
 test "nothing waits to be saved after a change that's empty or has been undone" {
   var shelf = Shelf().refreshed([a], Map())
   _ = shelf.change(0, it => it.title = "A")
-  shelf.remove(shelf.add([], 1_800_000_000, 5))
+  shelf.put(shelf.add([], 1_800_000_000, 5), none)
   expect shelf.waiting.size == 0 and titles(shelf) == ["A"]
 }
 
@@ -44,4 +44,23 @@ test "a new exercise comes last, under an id that's never been used, even if the
   second = shelf.add([], 9, 0)
   expect 9 * ids_per_second + 7 < first < second
   expect shelf.exercises().map(work => work.id) == [0, first, second]
+}
+
+test "a save waits again if what it replaced comes back, and not if another tab saves the same" {
+  var shelf = Shelf().refreshed([], stored_as([(0, a)]))
+  for stamp in 1..=2 {
+    entry = Entry { exercise: Exercise { title: "Save {stamp}" }, stamp }
+    shelf.note_saved(0, entry, json.encode(entry))
+  }
+
+  stamp = each(0, 1, 3)
+  fresh = shelf.refreshed([], Map.of([0], id => (id, json.encode(Entry { exercise: a, stamp }))))
+  expect titles(fresh) == if stamp == 3 { ["A"] } else { ["Save 2"] }
+  expect fresh.waiting.has(0) == (stamp != 3)
+}
+
+test "nothing is saved again once the storage has been cleared" {
+  var shelf = Shelf()
+  shelf.note_saved(1, Entry { exercise: b }, json.encode(Entry { exercise: b }))
+  expect shelf.refreshed([a], Map()).waiting.size == 0
 }

@@ -1,5 +1,5 @@
 // The exercises that have no key of their own in the browser's storage. All of them were once saved
-// like this, and each leaves when it's first changed.
+// like this. The example class is here until it's first changed.
 import json { Json }
 import ./exercise { Exercise }
 
