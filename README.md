@@ -194,7 +194,7 @@ Taking the tokens as right, these are proved of the difference that's reported f
 - In a changed line, the character is the first that differs, counting from the first tokens that differ. It's never an allowed hidden mark, and unless a line has ended, the two characters differ by more than an allowed case or digit form.
 - A second difference, which the page says no allowance would excuse, remains with all of them on: its printed line is there too often, and its expected line too seldom.
 - If prompts were skipped and the student printed a wrong character, the place that's reported holds that character in the original.
-- Feedback looks up a line of the original just as the marking reads it. Its brackets take in that character. They only take in more for a number on a line with Arabic in it, or if the page works out that they would change the order of the line. That it works this out as a browser does is only tested, on a thousand quotes drawn by Chromium.
+- Feedback looks up a line of the original just as the marking reads it. The span that's chosen for its brackets includes that character. It only takes in more for a number on a line with Arabic in it, or if the page works out that the brackets would change the order of the line. That it works this out as a browser does, and cutting the quote to length, are only tested, on a thousand quotes drawn by Chromium.
 
 **The proof of the character says less** at a minus, and between numbers that round alike when Rounding is on. There it doesn't say that the character is the first, but only that it's past every word, number and symbol that matched. Tests pin it down, with examples and with mistakes planted at known places among excused slips.
 

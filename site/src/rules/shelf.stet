@@ -34,6 +34,8 @@ pub fn Shelf.refreshed(self, workbook: [Exercise], texts: Map<Int, Text>) -> She
     if @waiting.has(id) and not result.is_deleted(id) { result.waiting.get(id) == @waiting.get(id) }
   }
 
+  claim every id: Int { not (result.waiting.has(id) and result.is_deleted(id)) }
+
   var fresh = Shelf { workbook, readings: Map(), waiting: Map() }
   for id, text in texts {
     fresh.readings[id] = match @readings.get(id) {
@@ -42,11 +44,18 @@ pub fn Shelf.refreshed(self, workbook: [Exercise], texts: Map<Int, Text>) -> She
     }
   }
 
-  var waiting = @undone_in(fresh)
-  was_undone = waiting.size > 0
-  for id, entry in @waiting { waiting[id] = entry }
+  undone = @undone_in(fresh)
+  var waiting = copy @waiting
+  for id, entry in undone {
+    invariant every other: Int {
+      if @waiting.has(other) { waiting.get(other) == @waiting.get(other) }
+    }
+
+    if not waiting.has(id) { waiting[id] = entry }
+  }
+
   waiting.retain((id, _) => not fresh.is_deleted(id))
-  Shelf { ..fresh, waiting, was_undone }
+  Shelf { ..fresh, waiting, was_undone: undone.size > 0 }
 }
 
 // If a busy tab saves into room that another has just taken, the browser later puts back what was
