@@ -3,32 +3,19 @@
 // Run `stet build` first.
 import assert from "node:assert/strict";
 import { setTimeout as sleep } from "node:timers/promises";
-import { close, openTab } from "../test/chromium.mjs";
+import { close, entry, openTab } from "../test/chromium.mjs";
 
 const numbers = Array.from({ length: 10_000 }, (_, at) => at + 1).join("\n");
 const students = Array.from({ length: 30 }, (_, at) => ({
   name: `S${at}`,
-  output: numbers + " ".repeat(at + 1),
+  outputs: [numbers + " ".repeat(at + 1)],
 }));
-const workbook = JSON.stringify({
-  exercises: [
-    { id: 0, title: "Numbers", expected: numbers, students },
-    { id: 1, title: "Sums", expected: "5" },
-  ],
-  next_id: 2,
-});
 
 try {
   const busy = await openTab();
-  await busy.run(`localStorage.setItem("workbook", ${JSON.stringify(workbook)})`);
-  await busy.reload();
+  await busy.openStored({ ...entry(0, "Numbers", [numbers], students), ...entry(1, "Sums", ["5"], []) });
   const other = await openTab();
-  const pick = async (tab, title) => {
-    await tab.click("button", "Exercises");
-    await tab.click("[role=menuitemradio]", title);
-  };
-
-  await pick(other, "Sums");
+  await other.pick("Sums");
   await other.click("button", "Add student");
   await other.type("student-name", "Zubaida");
   await other.type("student-output-0", "5");
@@ -45,8 +32,8 @@ try {
   await Promise.all(flips);
   await sleep(2000);
   for (let round = 0; round < 2; round++) {
-    await pick(busy, "Numbers");
-    await pick(other, "Sums");
+    await busy.pick("Numbers");
+    await other.pick("Sums");
     assert.deepEqual(await other.texts("td .row-link"), ["Zubaida"]);
     assert.equal((await busy.texts("[role=switch]:checked")).length, 4);
     if (round === 0) await Promise.all([busy.reload(), other.reload()]);

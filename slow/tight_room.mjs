@@ -8,11 +8,6 @@ import { close, openTab } from "../test/chromium.mjs";
 // Arabic takes the most room, and with no expected output nothing has to be marked.
 const exercise = (id, title, size) => ({ id, title, students: [{ name: "Amal", output: "م".repeat(size) }] });
 
-async function pick(tab, title) {
-  await tab.click("button", "Exercises");
-  await tab.click("[role=menuitemradio]", title);
-}
-
 // The first tab does its step at the end of a long task, during which the second does its own.
 async function atOnce(busy, busyStep, other, otherStep) {
   const done = busy.run(`for (const end = Date.now() + 4000; Date.now() < end;); ${busyStep}`);
@@ -31,11 +26,11 @@ const paste = `{
 
 try {
   const busy = await openTab();
-  const workbook = JSON.stringify({ exercises: [exercise(0, "A", 1_000_000), exercise(1, "B", 2_200_000)] });
-  await busy.run(`localStorage.setItem("workbook", ${JSON.stringify(workbook)})`);
-  await busy.reload();
+
+  // They start in the old workbook, so that the move out of it is short of room too.
+  await busy.openStored({ workbook: { exercises: [exercise(0, "A", 1_000_000), exercise(1, "B", 2_200_000)] } });
   const other = await openTab();
-  await pick(other, "B");
+  await other.pick("B");
 
   // These are the first changes to each exercise, and there's no room for both of them twice.
   await atOnce(busy, flip, other, flip);
@@ -44,7 +39,7 @@ try {
   assert.deepEqual(await fresh.texts("[role=menuitemradio]"), ["A", "B"]);
   await fresh.reload();
   for (const title of ["A", "B"]) {
-    await pick(fresh, title);
+    await fresh.pick(title);
     assert.deepEqual(await fresh.texts("td .row-link"), ["Amal"]);
     assert.equal((await fresh.texts("[role=switch]:checked")).length, 1);
   }

@@ -59,16 +59,48 @@ export async function openTab() {
     while (!(await run(`${all(".roster")}.length`)));
   };
 
+  const click = (selector, text = "") =>
+    run(`${all(selector)}.find(it => !"${text}" || it.textContent.trim() == "${text}").click()`);
+  const reload = () => send("Page.reload", {}, sessionId).then(loaded);
+
   await loaded();
   return {
     run,
+    click,
+    reload,
     texts: (selector) => run(`${all(selector)}.map(it => it.textContent.trim())`),
-    click: (selector, text = "") =>
-      run(`${all(selector)}.find(it => !"${text}" || it.textContent.trim() == "${text}").click()`),
     type: (id, text) =>
       run(`document.getElementById("${id}").focus(); document.execCommand("insertText", false, "${text}")`),
-    reload: () => send("Page.reload", {}, sessionId).then(loaded),
+    async pick(title) {
+      await click("button", "Exercises");
+      await click("[role=menuitemradio]", title);
+    },
+
+    // Opens the page again with just these values in the storage, under their keys.
+    async openStored(stored) {
+      await run("localStorage.clear()");
+      for (const [key, value] of Object.entries(stored)) {
+        await run(`localStorage.setItem("${key}", ${JSON.stringify(JSON.stringify(value))})`);
+      }
+
+      await reload();
+    },
   };
+}
+
+// An exercise as the page saves it today. It has a test for each expected output, and each student
+// has a name and a list of outputs.
+export function entry(id, title, expected, students) {
+  const exercise = {
+    stet_version: 2,
+    id,
+    title,
+    tests: expected.map((text, id) => ({ id, expected: text })),
+    next_test_id: expected.length,
+    students: students.map(({ name, outputs }) => ({ stet_version: 2, name, outputs: [...outputs.entries()] })),
+  };
+
+  return { [`exercise/${id}`]: { exercise } };
 }
 
 export function close() {

@@ -2,7 +2,7 @@
 // Has Chromium draw the quotes in students' messages with and without their brackets. The other
 // characters have to lie in the same order, and the quote has to be short and have no hidden marks.
 import assert from "node:assert/strict";
-import { close, openTab } from "./chromium.mjs";
+import { close, entry, openTab } from "./chromium.mjs";
 
 const rounds = Number(process.env.ROUNDS ?? 4);
 const pieces = [
@@ -21,16 +21,8 @@ function drawExercise() {
     return line.toSpliced(below(line.length + 1), below(2), added).join("");
   };
 
-  return {
-    stet_version: 2,
-    tests: lines.map((line, id) => ({ id, expected: line.join("") })),
-    next_test_id: lines.length,
-    students: Array.from({ length: 20 }, (_, at) => ({
-      stet_version: 2,
-      name: `S${at}`,
-      outputs: lines.map((line, id) => [id, slip(line)]),
-    })),
-  };
+  const students = Array.from({ length: 20 }, (_, at) => ({ name: `S${at}`, outputs: lines.map(slip) }));
+  return entry(0, "", lines.map((line) => line.join("")), students);
 }
 
 // This runs in the page. It gives each quote that's showing, and whether its order is kept.
@@ -63,9 +55,7 @@ try {
   const tab = await openTab();
   const quotes = new Map();
   for (let round = 0; round < rounds; round++) {
-    const workbook = JSON.stringify({ exercises: [drawExercise()] });
-    await tab.run(`localStorage.clear(); localStorage.setItem("workbook", ${JSON.stringify(workbook)})`);
-    await tab.reload();
+    await tab.openStored(drawExercise());
     for (const language of ["English", "العربية"]) {
       await tab.click("button", language);
       for (const name of await tab.texts("td .row-link")) {

@@ -1,7 +1,7 @@
 import json
 import test_tabs { BrowserTab, css, open_tab, role }
 import ./helpers {
-  expected_field, flip, names, open_saved, output_field, passes, paste_over, results, saved,
+  drop, expected_field, flip, names, open_saved, output_field, passes, paste_over, results, saved,
 }
 import ./rules/classes { means }
 import ./rules/exercise { Exercise, Student }
@@ -40,7 +40,7 @@ test "each switch says what it would do, and then does it to the whole class" {
 }
 
 test "the tally and the switches count students, by their result over all the tests" {
-  tab = open_saved(means())
+  tab = open_saved([means()])
   expect results(tab) == ["Exact", "Near miss", "Wrong", "Incomplete", "Not marked"]
   expect tab.texts(css("td .need")) == ["Letter case", "Rounding"]
   expect tab.texts(css("td .needs.muted")) == ["None needed", "None would help", "–", "–"]
@@ -84,7 +84,7 @@ test "the page fits a phone, even with a long line" {
 
 test "on a phone, the class list has room for every student" {
   students = List.filled_by(40, at => Student { name: "S{at.zero_pad(2)}" })
-  tab = open_saved(Exercise { students })
+  tab = open_saved([Exercise { students }])
   tab.resize(each(360, 800), 740)
   expect names(tab).size == 40
   (list, last) = (tab.bounding_box(css(".marks")), tab.bounding_box(role(:button, "S39")))
@@ -219,10 +219,7 @@ type Route = file | new_student | edited_student | expected
 
 fn offer(tab: BrowserTab, route: Route, output: Str) {
   match route {
-    :file => {
-      tab.add_file("Lina.txt", "text/plain", output)
-      tab.drop_files(css(".roster"), ["Lina.txt"])
-    }
+    :file => drop(tab, [("Lina.txt", output)])
     :new_student | :edited_student => {
       tab.click(if route == :new_student { "Add student" } else { "Edit" })
       tab.type("Name", "Lina")

@@ -1,8 +1,7 @@
 import json
-import test_tabs { BrowserTab, css, open_tab, role }
+import test_tabs { BrowserTab, css, open_blank_tab, role }
 import ./rules/exercise { Exercise }
 import ./rules/shelf { Entry }
-import ./rules/workbook { Workbook }
 
 pub const expected_field = "What a correct program prints"
 
@@ -45,11 +44,25 @@ pub fn saved_exercise(tab: BrowserTab) -> Exercise {
     else panic("it has been deleted")
 }
 
-pub fn open_saved(work: Exercise) -> BrowserTab {
-  tab = open_tab("/")
-  tab.store(:local, "workbook", json.encode(Workbook { exercises: [work] }))
-  tab.reload()
+// Opens the page in a browser whose storage has these texts, under their keys.
+pub fn open_stored(stored: Map<Text, Text>, browser: Str = "tab") -> BrowserTab {
+  tab = open_blank_tab(browser)
+  for key, text in stored { tab.store(:local, key, text) }
+  tab.visit("/")
   tab
+}
+
+// The exercises are saved as the page saves them today. One with id 0 takes the example's place.
+pub fn open_saved(exercises: [Exercise]) -> BrowserTab {
+  open_stored(
+    Map.of(exercises, work => ("exercise/{work.id}", json.encode(Entry { exercise: work })))
+  )
+}
+
+// Drops text files on the class. Each is given by its name and what it holds.
+pub fn drop(tab: BrowserTab, files: [(Text, Text)]) {
+  for (name, output) in files { tab.add_file(name, "text/plain", output) }
+  tab.drop_files(css(".roster"), files.map(file => file.0))
 }
 
 pub fn says_too_long(tab: BrowserTab) -> Bool {

@@ -1,7 +1,7 @@
 // before_tests/ has what the page saved and said for the example class while an exercise held just
 // one expected output. Don't write those files again from a later build.
-import test_tabs { BrowserTab, open_tab }
-import ./helpers { expected_field, passes, prompts_field, remove_test, results }
+import test_tabs { BrowserTab }
+import ./helpers { expected_field, open_stored, passes, prompts_field, remove_test, results }
 
 with test_tabs
 
@@ -9,14 +9,9 @@ const old_workbook: Str = embed "before_tests/workbook.json"
 const old_english: Str = embed "before_tests/english.txt"
 const old_arabic: Str = embed "before_tests/arabic.txt"
 
-fn open_old() -> BrowserTab {
-  tab = open_tab("/")
-
-  // The title tells this from the example that stands in for unreadable data.
-  tab.store(:local, "workbook", old_workbook.replace("(example)", "(saved)"))
-  tab.reload()
-  tab
-}
+// The title tells this from the example that stands in for unreadable data.
+const old_storage: Map<Text, Text> =
+  Map.of([old_workbook], text => ("workbook", text.replace("(example)", "(saved)")))
 
 // Maryam's brackets used to swap her two numbers round.
 fn mended(messages: Str) -> Text { messages.replace("⟦٤⟧:␣١٫٤٠", "⟦٤:␣١٫٤٠⟧") }
@@ -32,12 +27,12 @@ fn is_as_before(tab: BrowserTab) -> Bool {
 }
 
 test "a class that was saved before there were tests gets the same marks and messages" {
-  tab = open_old()
+  tab = open_stored(old_storage)
   expect is_as_before(tab) and tab.value(prompts_field) == ""
 }
 
 test "a second test leaves that class incomplete, and removing it brings back all as before" {
-  tab = open_old()
+  tab = open_stored(old_storage)
   tab.click("Add test")
   tab.type(expected_field, "Total: 0.00 JOD")
   expect results(tab) == List<Text>.filled(6, "Incomplete") + ["Wrong", "Wrong"]

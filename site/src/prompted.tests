@@ -18,7 +18,7 @@ fn has_tip(tab: BrowserTab, name: Str, language: Language) -> Bool {
 
 test "listing the prompts accepts those who print them, until the list is emptied" {
   set_time_limit(120s)
-  tab = open_saved(
+  tab = open_saved([
     exercise_with(
       ["Sum: 12"],
       [
@@ -26,8 +26,8 @@ test "listing the prompts accepts those who print them, until the list is emptie
         student_with("Bashir", ["Enter a: Enter b: Sum: 12"]),
         student_with("Dalia", ["Enter a: \nEnter b: \nSum: 12\nPress Enter to exit"]),
       ],
-    )
-  )
+    ),
+  ])
   tab.type(prompts_field, usual_prompts.join("\n"))
   if each(false, true) { tab.reload() }
   expect results(tab) == ["Exact", "Accepted", "Accepted"] and passes(tab) == "3 of 3 pass"
@@ -44,15 +44,15 @@ test "listing the prompts accepts those who print them, until the list is emptie
 }
 
 test "what's left decides the fewest allowances, and what each switch would do" {
-  tab = open_saved(
+  tab = open_saved([
     prompted(
       ["Sum: 12"],
       [
         student_with("Hamza", ["sum: 12\nPress Enter to exit"]),
         student_with("Nour", ["Sum: 13\nPress Enter to exit"]),
       ],
-    )
-  )
+    ),
+  ])
   expect results(tab) == ["Near miss", "Wrong"] and tab.texts(css("td .need")) == ["Letter case"]
   expect tab.texts(css("#effect-letter_case")) == ["1 more would pass"]
   inspect(tab, "Nour")
@@ -62,15 +62,15 @@ test "what's left decides the fewest allowances, and what each switch would do" 
 }
 
 test "a test doesn't use a prompt that starts its own expected output, but the others do" {
-  tab = open_saved(
+  tab = open_saved([
     prompted(
       ["Sum: 12", "Enter a: Sum: 0"],
       [
         student_with("Yusuf", ["Enter a: Sum: 12", "Enter a: Sum: 0"]),
         student_with("Zaid", ["Sum: 12", "Sum: 0"]),
       ],
-    )
-  )
+    ),
+  ])
   expect results(tab) == ["Accepted", "Wrong"] and tests_passed(tab) == ["2 of 2", "1 of 2"]
   expect tab.is_visible(role(:tab, "Test 1: Accepted"))
     and tab.is_visible(role(:tab, "Test 2: Exact"))
@@ -80,7 +80,7 @@ test "a test doesn't use a prompt that starts its own expected output, but the o
 
 test "the class list, the close-up and the listing all point into the original output" {
   lina = student_with("Lina", ["Enter a: a", "Enter a: \nEnter b: B"])
-  tab = open_saved(prompted(["a", "b"], [lina]))
+  tab = open_saved([prompted(["a", "b"], [lina])])
   expect tab.texts(css("td .place")) == ["Test 2 Line 2, char. 10"]
   flip(tab, "Letter case")
   expect outcome(tab) == "Accepted" and tab.texts(css(".test-verdict strong")) == ["Test 2"]

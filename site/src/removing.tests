@@ -1,7 +1,7 @@
 // Removing a test, while an Undo, a form, a drop or another tab still knows of it.
 import test_tabs { BrowserTab, css, open_tab, role }
 import ./helpers {
-  expected_field, field_for, inspect, open_saved, outcome, remove_test, saved_exercise,
+  drop, expected_field, field_for, inspect, open_saved, outcome, remove_test, saved_exercise,
   tests_passed,
 }
 import ./rules/classes { means }
@@ -18,7 +18,7 @@ fn outputs_of(tab: BrowserTab, name: Str) -> List<Text> {
 }
 
 test "removing a test asks first, drops its outputs and renumbers the rest" {
-  tab = open_saved(means())
+  tab = open_saved([means()])
   tab.click("Remove this test")
   expect tab.is_visible("Remove test 1?")
   tab.click("Cancel")
@@ -31,7 +31,7 @@ test "removing a test asks first, drops its outputs and renumbers the rest" {
 }
 
 test "Undo brings back a student's outputs for the tests that remain, and no new test gets one" {
-  tab = open_saved(means())
+  tab = open_saved([means()])
   inspect(tab, "Dalia")
   tab.click("Remove Dalia")
   remove_test(tab, 2)
@@ -42,7 +42,7 @@ test "Undo brings back a student's outputs for the tests that remain, and no new
 }
 
 fn paste_for_hamza() -> BrowserTab {
-  tab = open_saved(means())
+  tab = open_saved([means()])
   inspect(tab, "Hamza")
   tab.click("Paste output")
   tab.paste(field_for(3), "Mean: 4")
@@ -72,10 +72,9 @@ test "a form keeps an output whose test was removed, though a new test takes its
 }
 
 test "files stay with their tests when another tab removes one while the question is open" {
-  (tab, other) = (open_saved(means()), open_tab("/"))
+  (tab, other) = (open_saved([means()]), open_tab("/"))
   files: List<Text> = ["Dalia.txt", "Dalia.2.txt", "Idris.3.txt"]
-  for name in files { tab.add_file(name, "text/plain", name) }
-  tab.drop_files(css(".roster"), files)
+  drop(tab, files.map(name => (name, name)))
   remove_test(other, 1)
   tab.click("Replace")
   expect outputs_of(tab, "Dalia") == ["Mean: 1.33 = Dalia.2.txt", "Mean: 4 = Mean: 4.0"]
@@ -84,7 +83,7 @@ test "files stay with their tests when another tab removes one while the questio
 }
 
 test "two tabs that remove tests at once remove just those that they asked about, and never all" {
-  (tab, other) = (open_saved(means()), open_tab("/"))
+  (tab, other) = (open_saved([means()]), open_tab("/"))
   tab.click(role(:tab, "Test 2"))
   tab.click("Remove this test")
   remove_test(other, 1)
@@ -96,7 +95,7 @@ test "two tabs that remove tests at once remove just those that they asked about
 }
 
 test "typing doesn't go on in another test when this one is removed, nor do its details stay" {
-  (tab, other) = (open_saved(means()), open_tab("/"))
+  (tab, other) = (open_saved([means()]), open_tab("/"))
   inspect(tab, "Dalia")
   tab.click(role(:tab, "Test 2"))
   tab.focus(expected_field)

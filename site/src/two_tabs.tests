@@ -1,7 +1,9 @@
 // Keeping work when two tabs save it, and when the browser's storage is full.
 import json
-import test_tabs { BrowserTab, css, open_blank_tab, open_tab, role, wait }
-import ./helpers { delete, flip, names, output_field, pick, saved_exercise }
+import test_tabs { BrowserTab, css, open_tab, role, wait }
+import ./helpers {
+  delete, drop, flip, names, open_saved, open_stored, output_field, pick, saved_exercise,
+}
 import ./rules/allowances { Allowances }
 import ./rules/classes { means, usual_prompts }
 import ./rules/exercise { Exercise, Student, Test }
@@ -13,38 +15,43 @@ fn titled(id: Int, title: Str, output: Str = "5") -> Exercise {
   Exercise { id, title, tests: [Test { expected: "5" }], students: [Student("Amal", output)] }
 }
 
-fn open_with(exercises: List<Exercise>, is_full: Bool = false) -> BrowserTab {
-  tab = open_blank_tab()
-  tab.store(:local, "workbook", json.encode(Workbook { exercises, next_id: exercises.size }))
-  if is_full { fill_storage(tab) }
-  tab.visit("/")
-  tab
+fn in_workbook(exercises: List<Exercise>) -> Map<Text, Text> {
+  var stored = Map<Text, Text>()
+  stored["workbook"] = json.encode(Workbook { exercises, next_id: exercises.size })
+  stored
 }
 
-// The storage fills either before the exercises could leave the workbook, or after.
+fn all_stored(tab: BrowserTab) -> Map<Text, Text> {
+  Map.of(tab.stored_keys(:local), key => (key, tab.stored(:local, key) else panic("it's listed")))
+}
+
+// With one more text, which fills the real storage to its last character.
+fn filled_up(take stored: Map<Text, Text>) -> Map<Text, Text> {
+  used = stored.map((key, text) => key.size + text.size).sum()
+  stored["x"] = "x".repeat(5 * 1024 * 1024 - used - 1)
+  stored
+}
+
+// The storage is full, however these exercises were saved. If that was in the old workbook, it
+// filled either before they could leave it, or after.
 fn open_full(exercises: List<Exercise>) -> BrowserTab {
-  is_full = each(false, true)
-  tab = open_with(exercises, is_full)
-  if not is_full { fill_storage(tab) }
+  history = each("saved today", "moved", "never moved")
+  if history == "never moved" { return open_stored(filled_up(in_workbook(exercises))) }
+  tab = if history == "moved" { open_stored(in_workbook(exercises)) } else { open_saved(exercises) }
+  tab.store(:local, "x", filled_up(all_stored(tab))["x"])
   tab
-}
-
-fn all_stored(tab: BrowserTab) -> Map<Text, Text?> {
-  Map.of(tab.stored_keys(:local), key => (key, tab.stored(:local, key)))
 }
 
 // A busy tab goes by the storage as it last saw it, and its writes land on top of the other tab's.
 // So it's played by a browser of its own, whose writes are copied over afterward.
 fn while_busy(tab: BrowserTab, busy_steps: fn(BrowserTab), steps: fn(BrowserTab)) {
   seen = all_stored(tab)
-  busy = open_blank_tab("busy")
-  for key, text in seen { busy.store(:local, key, text) }
-  busy.visit("/")
+  busy = open_stored(seen, browser: "busy")
   steps(tab)
   busy_steps(busy)
   for key in seen.keys() + busy.stored_keys(:local) {
     text = busy.stored(:local, key)
-    if text != (seen.get(key) else none) { tab.store(:local, key, text) }
+    if text != seen.get(key) { tab.store(:local, key, text) }
   }
 }
 
@@ -53,11 +60,6 @@ fn add_student(tab: BrowserTab, name: Str) {
   tab.type("Name", name)
   tab.type(output_field, "5")
   tab.click("Save")
-}
-
-fn drop_file(tab: BrowserTab, name: Str, output: Str) {
-  tab.add_file("{name}.txt", "text/plain", output)
-  tab.drop_files(css(".roster"), ["{name}.txt"])
 }
 
 fn titles(tab: BrowserTab) -> List<Text> {
@@ -69,16 +71,10 @@ fn titles(tab: BrowserTab) -> List<Text> {
 
 fn warns(tab: BrowserTab) -> Bool { tab.screen().contains("Your latest changes aren't saved") }
 
-// Fills the real storage to its last character.
-fn fill_storage(tab: BrowserTab) {
-  used = all_stored(tab).map((key, text) => key.size + (text?.size else 0)).sum()
-  tab.store(:local, "x", "x".repeat(5 * 1024 * 1024 - used - 1))
-}
-
 test "a student who's saved while another tab is busy with its switches is kept" {
   set_time_limit(120s)
   switches = ["Spacing", "Blank lines", "Rounding", "Line order"]
-  tab = open_with([titled(0, "Numbers"), titled(1, "Sums")])
+  tab = open_saved([titled(0, "Numbers"), titled(1, "Sums")])
   pick(tab, "Sums")
   while_busy(
     tab,
@@ -100,7 +96,7 @@ test "a student who's saved while another tab is busy with its switches is kept"
 test "a tab whose save failed saves once there's room, though another tab opened an exercise" {
   set_time_limit(120s)
   tab = open_full([titled(0, "Sums"), titled(1, "Large", "x".repeat(9000)), titled(2, "Other")])
-  drop_file(tab, "Zubaida", "z".repeat(2000))
+  drop(tab, [("Zubaida.txt", "z".repeat(2000))])
   expect warns(tab)
   pick(open_tab("/"), "Other")
   delete(tab, "Large")
@@ -130,7 +126,7 @@ fn carry_out(tab: BrowserTab, deed: Deed, title: Str) {
     :opens => pick(tab, title)
     :adds_a_student => {
       pick(tab, title)
-      drop_file(tab, "Lina", "5")
+      drop(tab, [("Lina.txt", "5")])
     }
     :deletes => delete(tab, title)
     :starts_another => {
@@ -153,7 +149,7 @@ test "whatever two tabs do to different exercises at the same moment, both are k
   set_time_limit(120s)
   late = Deed.all[each(0..Deed.all.size)]
   early = each(Deed.adds_a_student, Deed.deletes, Deed.starts_another)
-  tab = open_with([titled(0, "A"), titled(1, "B"), titled(2, "C")])
+  tab = open_saved([titled(0, "A"), titled(1, "B"), titled(2, "C")])
   while_busy(tab, busy => carry_out(busy, late, "A"), other => carry_out(other, early, "B"))
   expect all_kept() == left_by(late, "A") + left_by(early, "B") + ["C: Amal"]
 }
@@ -162,7 +158,7 @@ test "whichever tab makes room, and however, all that was waiting is saved and n
   set_time_limit(120s)
   tab = open_full([titled(0, "A", "a".repeat(20_000)), titled(1, "B", "b".repeat(9000))])
   other = open_tab("/")
-  drop_file(tab, "Zubaida", "z".repeat(2000))
+  drop(tab, [("Zubaida.txt", "z".repeat(2000))])
   pick(other, "B")
   expect warns(tab)
 
@@ -186,8 +182,8 @@ test "an exercise leaves the workbook with all that it had, even if the storage 
     chosen_places: 1,
   }
 
-  is_full = each(false, true)
-  tab = open_with([work, titled(1, "Other", "x".repeat(300))], is_full)
+  stored = in_workbook([work, titled(1, "Other", "x".repeat(300))])
+  tab = open_stored(each(stored, filled_up(stored)))
   expect not warns(tab) and names(tab).size == 5
   delete(tab, "Other")
   flip(tab, "Spacing")
@@ -198,8 +194,8 @@ test "an exercise leaves the workbook with all that it had, even if the storage 
 test "a save that fails leaves what was stored as it was" {
   tab = open_full([titled(0, "A", "a".repeat(9000))])
   before = all_stored(tab)
-  drop_file(tab, "Zubaida", "z".repeat(2000))
-  expect warns(tab) and all_stored(tab).all((key, text) => before.get(key) == some(text))
+  drop(tab, [("Zubaida.txt", "z".repeat(2000))])
+  expect warns(tab) and all_stored(tab).all((key, text) => before.get(key) == text)
   expect all_kept() == ["A: Amal"]
 }
 
@@ -213,19 +209,23 @@ test "a busy tab that starts an exercise leaves the example as another tab saved
 }
 
 test "of two changes to one exercise at the same moment, the later save is kept" {
-  tab = open_with([titled(0, "A")])
-  while_busy(tab, busy => drop_file(busy, "Lina", "5"), other => drop_file(other, "Omar", "5"))
+  tab = open_saved([titled(0, "A")])
+  while_busy(
+    tab,
+    busy => drop(busy, [("Lina.txt", "5")]),
+    other => drop(other, [("Omar.txt", "5")]),
+  )
   expect all_kept() == ["A: Amal Lina"]
 }
 
 // Chromium does this to a busy tab's write, if another tab has taken the room. slow/tight_room.mjs
 // has it happen for real.
 test "a save that the browser undoes without a word is made again, with a warning until it holds" {
-  (tab, other) = (open_with([titled(0, "A"), titled(1, "B")]), open_tab("/"))
+  (tab, other) = (open_saved([titled(0, "A"), titled(1, "B")]), open_tab("/"))
   if each(false, true) { flip(tab, "Spacing") }
   before = tab.stored(:local, "exercise/0")
   carry_out(other, :adds_a_student, "B")
-  drop_file(tab, "Lina", "5")
+  drop(tab, [("Lina.txt", "5")])
   for _ in 0..4 {
     tab.store(:local, "exercise/0", before, is_heard: false)
     wait(1s)

@@ -27,7 +27,7 @@ test "a prompt that starts any expected line isn't used, and the others still ar
   expect left_of("b: a: 1\na: b: 2", ["a: ", "b: "], "b:\r\na: 0 b: ") == ["a: 1", "a: b: 2"]
 }
 
-// The ticket's rules, on text and not on characters.
+// A plain model of skipping, which works on whole texts and knows nothing of hidden marks.
 fn plainly_left(output: Str, listed: [Prompt], expected: Str) -> List<Text> {
   longest_first = listed
     .filter(prompt => not "\n{expected}".contains("\n{prompt}"))

@@ -30,7 +30,7 @@ test "each exercise keeps its own outputs and allowances, across a reload" {
 }
 
 test "an exercise for the same students starts with one empty test" {
-  tab = open_saved(means())
+  tab = open_saved([means()])
   pick(tab, "New exercise for the same students")
   expect not tab.is_visible("Test 1") and not tab.is_visible(input_field)
   expect tab.value(expected_field) == ""

@@ -11,7 +11,7 @@ with test_tabs
 const seven = Exercise { tests: [Test { expected: "7" }], students: [Student("Lina", "7")] }
 
 test "an overlong expected output stays in its field, and the last that fitted stays in force" {
-  tab = open_saved(seven)
+  tab = open_saved([seven])
   (before, long) = (saved(tab), "x".repeat(100_001))
   paste_over(tab, expected_field, long)
   expect says_too_long(tab) and tab.value(expected_field) == long
@@ -27,7 +27,7 @@ test "an overlong expected output stays in its field, and the last that fitted s
 }
 
 test "a refused expected output outlasts changes in either tab, but stays with its exercise" {
-  (tab, other) = (open_saved(seven), open_tab("/"))
+  (tab, other) = (open_saved([seven]), open_tab("/"))
   other.type(expected_field, "8")
   expect tab.value(expected_field) == "8"
   long = "x".repeat(100_001)
@@ -42,7 +42,9 @@ test "a refused expected output outlasts changes in either tab, but stays with i
 test "a longer expected output that's already saved is used, and only one that fits replaces it" {
   set_time_limit(120s)
   long = "x".repeat(150_000)
-  tab = open_saved(Exercise { tests: [Test { expected: long }], students: [Student("Lina", long)] })
+  tab = open_saved([
+    Exercise { tests: [Test { expected: long }], students: [Student("Lina", long)] },
+  ])
   expect outcome(tab) == "Exact" and not says_too_long(tab)
   tab.press_in(expected_field, "y")
   expect outcome(tab) == "Exact" and says_too_long(tab)
@@ -53,7 +55,7 @@ test "a longer expected output that's already saved is used, and only one that f
 }
 
 test "a test with no expected output changes nothing, until it's given one" {
-  tab = open_saved(means())
+  tab = open_saved([means()])
   tab.click("Copy all feedback")
   before = (results(tab), tests_passed(tab), tab.texts(css(".effect, .by-test, option")))
   tab.click("Add test")
@@ -65,7 +67,7 @@ test "a test with no expected output changes nothing, until it's given one" {
 }
 
 test "each test keeps its own input and expected output, across a reload" {
-  tab = open_saved(means())
+  tab = open_saved([means()])
   tab.click(role(:tab, "Test 2"))
   expect tab.value(input_field) == "1 1 2" and tab.value(expected_field) == "Mean: 1.33"
   tab.type(input_field, "1 1")
@@ -79,7 +81,7 @@ test "each test keeps its own input and expected output, across a reload" {
 
 test "there's room for ten tests, which fit a phone" {
   set_time_limit(120s)
-  tab = open_saved(seven)
+  tab = open_saved([seven])
   tab.resize(360, 740)
   for _ in 2..=10 {
     tab.click("Add test")
@@ -91,7 +93,7 @@ test "there's room for ten tests, which fit a phone" {
 }
 
 test "an input is out of the way until it's wanted, and is refused past 1,000 characters" {
-  tab = open_saved(seven)
+  tab = open_saved([seven])
   expect not tab.is_visible(input_field)
   tab.click("Add input")
   expect tab.is_focused(input_field)

@@ -1,6 +1,6 @@
 import test_tabs { BrowserTab, css, open_tab, role }
 import ../helpers {
-  expected_field, findings, inspect, names, open_saved, output_field, passes, results, saved,
+  drop, expected_field, findings, inspect, names, open_saved, output_field, passes, results, saved,
   saved_exercise, tests_passed,
 }
 import ../rules/classes { means }
@@ -40,20 +40,17 @@ test "each dropped file becomes a student, and one that can't is named" {
 test "a file replaces a student's output only if the mentor agrees" {
   tab = open_tab("/")
   tab.type(expected_field, "5")
-  tab.add_file("amal.txt", "text/plain", "5")
-  tab.drop_files(css(".roster"), ["amal.txt"])
+  drop(tab, [("amal.txt", "5")])
   tab.click("Cancel")
   expect passes(tab) == "0 of 8 pass"
-  tab.drop_files(css(".roster"), ["amal.txt"])
+  drop(tab, [("amal.txt", "5")])
   tab.click("Replace")
   expect passes(tab) == "1 of 8 pass" and names(tab)[0] == "Amal"
 }
 
 test "a file doesn't replace output that the mentor wasn't asked about" {
   (tab, other) = (open_tab("/"), open_tab("/"))
-  tab.add_file("Amal.txt", "text/plain", "5")
-  tab.add_file("Lina.txt", "text/plain", "5")
-  tab.drop_files(css(".roster"), ["Amal.txt", "Lina.txt"])
+  drop(tab, [("Amal.txt", "5"), ("Lina.txt", "5")])
   other.click("Add student")
   other.type("Name", "Lina")
   other.type(output_field, "pasted")
@@ -67,8 +64,7 @@ test "a file doesn't replace output that the mentor wasn't asked about" {
 
 test "a new student doesn't take the place of one whose file had a blank name" {
   tab = open_tab("/")
-  tab.add_file(" ", "text/plain", "5")
-  tab.drop_files(css(".roster"), [" "])
+  drop(tab, [(" ", "5")])
   tab.click("Add student")
   tab.type("Name", "Lina")
   tab.click("Save")
@@ -77,8 +73,7 @@ test "a new student doesn't take the place of one whose file had a blank name" {
 
 test "a direction mark in a file's name doesn't make a second student" {
   tab = open_tab("/")
-  tab.add_file("\u{200F}Amal.txt", "text/plain", "5")
-  tab.drop_files(css(".roster"), ["\u{200F}Amal.txt"])
+  drop(tab, [("\u{200F}Amal.txt", "5")])
   expect names(tab).size == 8
   tab.click("Replace")
   tab.click("Edit")
@@ -88,9 +83,7 @@ test "a direction mark in a file's name doesn't make a second student" {
 test "an endless loop's file doesn't stop the rest of the class from being saved" {
   set_time_limit(120s)
   tab = open_tab("/")
-  tab.add_file("loop.txt", "text/plain", "Bread x 4: 1.40\n".repeat(400_000))
-  tab.add_file("Zaid.txt", "text/plain", "7")
-  tab.drop_files(css(".roster"), ["loop.txt", "Zaid.txt"])
+  drop(tab, [("loop.txt", "Bread x 4: 1.40\n".repeat(400_000)), ("Zaid.txt", "7")])
   expect not tab.screen().contains("aren't saved")
   tab.reload()
   expect names(tab).has("Zaid") and not names(tab).has("loop")
@@ -99,10 +92,11 @@ test "an endless loop's file doesn't stop the rest of the class from being saved
 test "files that are too long are named and replace nothing, and the others open as usual" {
   set_time_limit(120s)
   tab = open_tab("/")
-  tab.add_file("Amal.txt", "text/plain", "x".repeat(100_001))
-  tab.add_file("loop.txt", "text/plain", "Bread x 4: 1.40\n".repeat(400_000))
-  tab.add_file("Zaid.txt", "text/plain", "٧".repeat(100_000))
-  tab.drop_files(css(".roster"), ["Amal.txt", "loop.txt", "Zaid.txt"])
+  drop(tab, [
+    ("Amal.txt", "x".repeat(100_001)),
+    ("loop.txt", "Bread x 4: 1.40\n".repeat(400_000)),
+    ("Zaid.txt", "٧".repeat(100_000)),
+  ])
   expect tab.is_visible("Opened 1 output") and not tab.is_visible("Replace")
   expect notices(tab)
     == ["Left out 2 files, which are too long. {length.advice} Amal.txt, loop.txt"]
@@ -124,15 +118,10 @@ test "a 17 MB output is too long, and a large photo isn't blamed on a loop" {
   expect saved(tab) is none
 }
 
-fn drop_all(tab: BrowserTab, files: [(Text, Text)]) {
-  for (name, output) in files { tab.add_file(name, "text/plain", output) }
-  tab.drop_files(css(".roster"), files.map(file => file.0))
-}
-
 test "each file goes to its own test, and one question covers the whole drop" {
   set_time_limit(120s)
-  tab = open_saved(means())
-  drop_all(tab, [
+  tab = open_saved([means()])
+  drop(tab, [
     ("hamza.3.txt", "Mean: 4"), ("Dalia.2.txt", "Mean: 1.33"), ("Idris.txt", "Mean: 2.5"),
     ("Idris.2.txt", "x".repeat(100_001)), ("Idris.3.txt", "Mean: 4"), ("Zaid.4.txt", "Mean: 4"),
   ])
@@ -150,19 +139,19 @@ test "each file goes to its own test, and one question covers the whole drop" {
 }
 
 test "a file with no number is for the test that's showing, whichever student is picked" {
-  tab = open_saved(means())
+  tab = open_saved([means()])
   tab.click(role(:tab, "Test 3"))
   inspect(tab, "Dalia")
   expect tab.has_text(css(".file-names"), "no number is for test 3")
-  drop_all(tab, [("Lina.txt", "Mean: 4"), ("lina.3.txt", "oops"), ("LINA.1.txt", "Mean: 2.5")])
+  drop(tab, [("Lina.txt", "Mean: 4"), ("lina.3.txt", "oops"), ("LINA.1.txt", "Mean: 2.5")])
   expect tab.is_visible("Left out lina.3.txt, since another file is for the same student and test.")
   expect names(tab)[5..] == ["Lina"] and tests_passed(tab)[5] == "2 of 3"
 }
 
 test "the question names each student and test, and Cancel keeps them all" {
-  tab = open_saved(means())
+  tab = open_saved([means()])
   before = saved(tab)
-  drop_all(tab, [("Amal.txt", ""), ("Amal.3.txt", ""), ("Hamza.2.txt", ""), ("Hamza.3.txt", "")])
+  drop(tab, [("Amal.txt", ""), ("Amal.3.txt", ""), ("Hamza.2.txt", ""), ("Hamza.3.txt", "")])
   expect tab.is_visible(
     "You already have output from Amal (test 1), Amal (test 3), Hamza (test 2)."
   )
@@ -177,7 +166,7 @@ test "one notice names all of a drop's left-out files, fits a phone and closes w
   tab.click("New exercise")
   strays = List.filled_by(30, at => "student_number_{at}.2.txt")
   files = List.filled_by(30, at => "student_number_{at}.1.txt") + strays
-  drop_all(tab, files.map(name => (name, "7")) + [("loop.txt", "x".repeat(100_001))])
+  drop(tab, files.map(name => (name, "7")) + [("loop.txt", "x".repeat(100_001))])
   expect tab.is_visible("Opened 30 outputs") and names(tab).size == 30
   expect notices(tab) == [
     "Left out loop.txt, which is too long. {length.advice} "
@@ -196,13 +185,13 @@ fn is_on_phone(tab: BrowserTab, selector: Str) -> Bool {
 test "a notice stays on a phone's screen, however long the files' names are" {
   tab = open_tab("/")
   tab.resize(360, 640)
-  drop_all(tab, List.filled_by(30, at => ("{"x".repeat(200)}{at}.2.txt", "7")))
+  drop(tab, List.filled_by(30, at => ("{"x".repeat(200)}{at}.2.txt", "7")))
   expect is_on_phone(tab, notice) and not tab.overflows_horizontally(css("{notice} > span"))
 }
 
 test "the notice comes whatever the answer, and takes in files that the class's changes left out" {
   (tab, other) = (open_tab("/"), open_tab("/"))
-  drop_all(tab, [("Amal.txt", "5"), ("Zaid.2.txt", "5")])
+  drop(tab, [("Amal.txt", "5"), ("Zaid.2.txt", "5")])
   other.click("Edit")
   other.type(output_field, "pasted")
   other.click("Save")

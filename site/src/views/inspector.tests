@@ -72,7 +72,7 @@ test "a long output is listed around its difference, until all of it is asked fo
 fn shown_test(tab: BrowserTab) -> Text { tab.texts(css(".test-verdict strong")).join("") }
 
 test "picking a student shows the first test that they fail, and the others can be looked at" {
-  tab = open_saved(means())
+  tab = open_saved([means()])
   inspect(tab, "Dalia")
   expect shown_test(tab) == "Test 2" and tab.texts(css(".test-input samp")) == ["1␣1␣2"]
   expect findings(tab) == [`Line 1, character 9: expected "3", but found "0".`]
@@ -88,7 +88,7 @@ test "picking a student shows the first test that they fail, and the others can 
 }
 
 test "a test that lacks an output is passed over, and its student gets no suggestion" {
-  tab = open_saved(exercise_with(["a", "b", "c"], [student_with("Lina", [none, "b", "C"])]))
+  tab = open_saved([exercise_with(["a", "b", "c"], [student_with("Lina", [none, "b", "C"])])])
   expect shown_test(tab) == "Test 3" and tab.count(css(".need")) == 0
   tab.click(role(:tab, "Test 1: Not marked"))
   expect tab.texts(css(".test-verdict")) == ["Test 1 has no output from this student yet."]

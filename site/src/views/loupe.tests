@@ -22,7 +22,7 @@ test "on an Arabic line, words read from the right and numbers from the left" wi
 }
 
 fn open_pair(expected: Str, printed: Str) -> BrowserTab {
-  open_saved(Exercise { tests: [Test { expected }], students: [Student("Lina", printed)] })
+  open_saved([Exercise { tests: [Test { expected }], students: [Student("Lina", printed)] }])
 }
 
 test "an Arabic line runs from the right when its difference is in a number" with test_tabs {
@@ -124,7 +124,7 @@ test "words read in their own direction, whichever script leads and whatever was
   next = each("x", "س")
   outputs: List<Text> = ["", next, "x{line}\n{next}", "س{line}\n{next}"]
   students = List.filled_by(outputs.size, i => Student("S{i}", outputs[i]))
-  tab = open_saved(Exercise { tests: [Test { expected: "{line}\n{next}" }], students })
+  tab = open_saved([Exercise { tests: [Test { expected: "{line}\n{next}" }], students }])
   for student in students {
     inspect(tab, student.name)
     expect as_drawn(tab, "wanted") == drawn.replace(" ", "␣")

@@ -1,10 +1,8 @@
-import json
 import test_tabs { css, open_tab, role }
-import ../helpers { expected_field, flip, inspect, open_saved }
+import ../helpers { drop, expected_field, flip, inspect, open_saved }
 import ../rules/classes { means }
 import ../rules/exercise { Exercise }
 import ../rules/sample { example }
-import ../rules/workbook { Workbook }
 
 with test_tabs
 
@@ -34,7 +32,7 @@ test "a student is ticked once their feedback is copied, until it changes" {
 }
 
 test "with several tests, each student who has been marked still gets one message" {
-  tab = open_saved(means())
+  tab = open_saved([means()])
   tab.click("Copy all feedback")
   expect (tab.copied() else "").lines().filter(line => line.starts_with("Hello"))
     == ["Hello Amal,", "Hello Bashir,", "Hello Dalia,", "Hello Hamza,"]
@@ -42,11 +40,10 @@ test "with several tests, each student who has been marked still gets one messag
 
 test "a tick belongs to its exercise, even if another has the very same feedback" {
   tab = open_tab("/")
-  tab.add_file("Lina.txt", "text/plain", "5")
   for _ in 0..2 {
     tab.click("New exercise")
     tab.type(expected_field, "5")
-    tab.drop_files(css(".roster"), ["Lina.txt"])
+    drop(tab, [("Lina.txt", "5")])
     expect tab.count(css(".copied")) == 0
     tab.click("Copy feedback")
     expect tab.count(css(".copied")) == 1
@@ -55,10 +52,7 @@ test "a tick belongs to its exercise, even if another has the very same feedback
 
 test "nothing that's done in one exercise shows in its twin" {
   set_time_limit(120s)
-  tab = open_tab("/")
-  twin = Exercise { ..example, id: 1 }
-  tab.store(:local, "workbook", json.encode(Workbook { exercises: [example, twin], next_id: 2 }))
-  tab.reload()
+  tab = open_saved([example, Exercise { ..example, id: 1 }])
   untouched = tab.texts(css("main"))
   tab.click(
     each("Copy feedback", "Copy all feedback", role(:button, "Nour"), role(:switch, "Rounding"))

@@ -5,7 +5,7 @@ import ../rules/classes { exercise_with, means, student_with }
 with test_tabs
 
 test "the class list shows how many tests each student passes, and which" {
-  tab = open_saved(means())
+  tab = open_saved([means()])
   expect tests_passed(tab) == ["3 of 3", "0 of 3", "1 of 3", "2 of 3", "–"]
   expect tab.texts(css("tr:has(.outcome.is-wrong) .is-exact")) == ["1"]
   expect tab.texts(css("td .test-badge.is-unmarked")) == ["3"]
@@ -19,7 +19,7 @@ test "the class list shows how many tests each student passes, and which" {
 }
 
 test "first differences sort by test and then by line" {
-  tab = open_saved(
+  tab = open_saved([
     exercise_with(
       ["a\nb", "c"],
       [
@@ -27,14 +27,14 @@ test "first differences sort by test and then by line" {
         student_with("Bashir", ["a\nx", "c"]),
         student_with("Dalia", ["x", "x"]),
       ],
-    )
-  )
+    ),
+  ])
   tab.click("First difference")
   expect names(tab) == ["Dalia", "Bashir", "Amal"]
 }
 
 test "the extra column fits beside a student's details" {
-  tab = open_saved(means())
+  tab = open_saved([means()])
   tab.resize(each(1120, 1400), 800)
   expect not tab.overflows_horizontally(css(".marks"))
     and not tab.overflows_horizontally(css("html"))

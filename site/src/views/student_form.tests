@@ -149,7 +149,7 @@ const old_exercise = Exercise {
 
 test "a longer output that's already saved is marked, and outlasts a new name, Remove and Undo" {
   set_time_limit(120s)
-  tab = open_saved(old_exercise)
+  tab = open_saved([old_exercise])
   expect outcome(tab) == "Wrong"
   tab.click("Edit")
   tab.type("Name", "Lina K")
@@ -163,7 +163,7 @@ test "a longer output that's already saved is marked, and outlasts a new name, R
 
 test "a longer output that's already saved can't be edited or copied into another" {
   set_time_limit(120s)
-  (tab, other) = (open_saved(old_exercise), open_tab("/"))
+  (tab, other) = (open_saved([old_exercise]), open_tab("/"))
   tab.click("Edit")
   if each("edited", "copied") == "edited" {
     tab.press_in(output_field, "y")
@@ -179,7 +179,7 @@ test "a longer output that's already saved can't be edited or copied into anothe
 }
 
 test "the form takes all of a student's outputs, each with its own printed nothing" {
-  tab = open_saved(means())
+  tab = open_saved([means()])
   inspect(tab, "Hamza")
   tab.click("Paste output")
   expect tab.value(field_for(2)) == "Mean: 1.33" and tab.is_focused(field_for(3))
@@ -195,7 +195,7 @@ test "the form takes all of a student's outputs, each with its own printed nothi
 }
 
 test "Save and next goes to a student who lacks an output for a test that counts" {
-  tab = open_saved(means())
+  tab = open_saved([means()])
   tab.click("Add test")
   tab.click("Edit")
   tab.click("Save and next")
@@ -204,7 +204,7 @@ test "Save and next goes to a student who lacks an output for a test that counts
 
 test "the limit is on each of a student's outputs, and not on their sum" {
   set_time_limit(120s)
-  tab = open_saved(means())
+  tab = open_saved([means()])
   tab.click("Edit")
   paste_over(tab, field_for(1), "x".repeat(100_000))
   paste_over(tab, field_for(3), "x".repeat(100_001))
