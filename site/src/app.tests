@@ -97,14 +97,6 @@ test "the class can be sorted by result" {
   expect names(tab)[..3] == ["Bashir", "Dalia", "Amal"]
 }
 
-test "marking goes on when the browser's storage is full, and the mentor is told" {
-  tab = open_tab("/")
-  tab.set_storage_full(true)
-  flip(tab, "Rounding")
-  expect passes(tab) == "3 of 8 pass"
-  expect tab.texts(role(:alert)).any(notice => notice.contains("save"))
-}
-
 test "random use doesn't break the page" {
   set_time_limit(180s)
   open_tab("/").run_random_steps(60)
@@ -153,66 +145,6 @@ fn saved_exercises(tab: BrowserTab) -> List<Exercise?> {
     .filter(key => key.starts_with("exercise/"))
     .map(key => json.decode<Entry>(tab.stored(:local, key) else "").exercise)
     .map(found => found.map(work => Exercise { ..work, id: 0 }))
-}
-
-test "the page says that work is saved only while it is" {
-  tab = open_tab("/")
-  tab.set_storage_full(true)
-  flip(tab, "Rounding")
-  tab.click("Dismiss")
-  expect not tab.screen().contains("Your work is saved")
-  expect tab.texts(role(:alert)).any(notice => notice.contains("aren't saved"))
-  tab.set_storage_full(false)
-  flip(tab, "Spacing")
-  expect tab.screen().contains("Your work is saved") and tab.texts(role(:alert)).is_empty()
-}
-
-test "the mentor is told if their saved exercises can't be read" {
-  tab = open_tab("/")
-  tab.store(:local, "workbook", `{"exercises":5}`)
-  tab.reload()
-  expect tab.texts(role(:alert)).any(notice => notice.contains("couldn't be read"))
-  flip(tab, "Rounding")
-  expect tab.texts(role(:alert)).is_empty()
-  expect tab.stored(:local, "workbook.unread") == `{"exercises":5}`
-}
-
-test "one exercise that can't be read is reported and left alone, and the others open" {
-  tab = open_tab("/")
-  tab.store(:local, "exercise/7", `{"exercise":5}`)
-  flip(tab, "Rounding")
-  expect tab.texts(role(:alert)) == ["A saved exercise couldn't be read, so it isn't listed."]
-  expect passes(tab) == "3 of 8 pass" and tab.stored(:local, "exercise/7") == `{"exercise":5}`
-}
-
-test "leaving asks first just when something would be lost" {
-  set_time_limit(120s)
-  tab = open_tab("/")
-  change = each("nothing", "name", "output", "printed nothing")
-  tab.click("Exercises")
-  tab.click("New exercise for the same students")
-  tab.click("Paste output")
-  match change {
-    "name" => tab.type("Name", "Lina")
-    "output" => tab.type(output_field, " ")
-    "printed nothing" => tab.click("It printed nothing, so mark it as it is")
-    else => {}
-  }
-
-  if each("escape", "reload") == "escape" { tab.press("escape") } else { tab.reload() }
-  was_asked = tab.is_visible("Discard your changes?") or not tab.browser_messages().is_empty()
-  expect was_asked == (change != "nothing")
-}
-
-test "after Save, a reload asks first just when the browser couldn't store it" {
-  tab = open_tab("/")
-  is_full = each(false, true)
-  tab.set_storage_full(is_full)
-  tab.click("Edit")
-  tab.type(output_field, "5")
-  tab.click("Save")
-  tab.reload()
-  expect tab.browser_messages().has("Leave site?") == is_full
 }
 
 type Route = file | new_student | edited_student | expected

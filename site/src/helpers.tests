@@ -1,6 +1,6 @@
 import json
 import test_tabs { BrowserTab, css, open_blank_tab, role }
-import ./rules/exercise { Exercise }
+import ./rules/exercise { Exercise, Student, Test }
 import ./rules/shelf { Entry }
 
 pub const expected_field = "What a correct program prints"
@@ -88,4 +88,37 @@ pub fn delete(tab: BrowserTab, title: Str) {
   pick(tab, title)
   pick(tab, "Delete this exercise")
   tab.click("Delete")
+}
+
+pub fn titled(id: Int, title: Str, output: Str = "5") -> Exercise {
+  Exercise { id, title, tests: [Test { expected: "5" }], students: [Student("Amal", output)] }
+}
+
+pub fn all_stored(tab: BrowserTab) -> Map<Text, Text> {
+  Map.of(tab.stored_keys(:local), key => (key, tab.stored(:local, key) else panic("it's listed")))
+}
+
+// With one more text, which fills the real storage to its last character.
+pub fn filled_up(take stored: Map<Text, Text>) -> Map<Text, Text> {
+  used = stored.map((key, text) => key.size + text.size).sum()
+  stored["x"] = "x".repeat(5 * 1024 * 1024 - used - 1)
+  stored
+}
+
+pub fn titles(tab: BrowserTab) -> List<Text> {
+  tab.click("Exercises")
+  listed = tab.texts(css(`[role="menuitemradio"]`))
+  tab.press("escape")
+  listed
+}
+
+pub fn warns(tab: BrowserTab) -> Bool { tab.screen().contains("Your latest changes aren't saved") }
+
+// Every output that's saved for a student, after the expected output of its test.
+pub fn outputs_of(tab: BrowserTab, name: Str) -> List<Text> {
+  work = saved_exercise(tab)
+  student = work.student(name) else panic("no such student")
+  student.outputs.keys()
+    .sorted()
+    .map(id => "{work.test(id)?.expected else "?"} = {student.outputs[id]}")
 }

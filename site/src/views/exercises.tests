@@ -1,33 +1,12 @@
 import test_tabs { BrowserTab, open_tab }
 import ../helpers {
-  delete, expected_field, flip, input_field, names, open_saved, output_field, passes, pick,
+  delete, expected_field, input_field, names, open_saved, output_field, passes, pick,
 }
 import ../rules/classes { means }
 
 with test_tabs
 
 const example = "Market receipt (example)"
-
-test "each exercise keeps its own outputs and allowances, across a reload" {
-  set_time_limit(120s)
-  tab = open_tab("/")
-  flip(tab, "Arabic digits")
-  pick(tab, "New exercise for the same students")
-  tab.type("Exercise title", "Sums")
-  tab.type(expected_field, "5")
-  tab.click("Paste output")
-  tab.type(output_field, "٥")
-  tab.click("Save and next")
-  expect tab.value("Name") == "Bashir" and tab.value(output_field) == ""
-  tab.type(output_field, "5")
-  tab.click("Save")
-
-  tab.reload()
-  expect tab.value("Exercise title") == "Sums" and tab.value(expected_field) == "5"
-  expect passes(tab) == "1 of 8 pass"
-  pick(tab, example)
-  expect passes(tab) == "3 of 8 pass" and tab.value(expected_field).starts_with("Bread")
-}
 
 test "an exercise for the same students starts with one empty test" {
   tab = open_saved([means()])
@@ -58,25 +37,6 @@ test "deleting asks first, and the last exercise gives way to a blank one" {
   tab.type(expected_field, "Hi")
   tab.reload()
   expect names(tab).is_empty() and tab.value(expected_field) == "Hi"
-}
-
-test "two tabs keep each other's changes, and each stays on its own exercise" {
-  (tab, other) = (open_tab("/"), open_tab("/"))
-  tab.click("Add student")
-  tab.type("Name", "Lina")
-  flip(other, "Rounding")
-  other.click("New exercise")
-  tab.click("Save")
-  expect passes(tab) == "3 of 9 pass" and names(other).is_empty()
-}
-
-test "a form closes if another tab deletes its exercise" {
-  (tab, other) = (open_tab("/"), open_tab("/"))
-  tab.click("Edit")
-  expect tab.is_visible("Save")
-  pick(other, "Delete this exercise")
-  other.click("Delete")
-  expect not tab.is_visible("Save")
 }
 
 test "a tab whose exercise was deleted doesn't then follow another tab's new ones" {

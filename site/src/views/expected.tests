@@ -1,7 +1,7 @@
 import test_tabs { css, open_tab, role }
 import ../helpers {
-  expected_field, flip, input_field, open_saved, outcome, passes, paste_over, results, saved,
-  says_too_long, tests_passed,
+  expected_field, flip, input_field, inspect, open_saved, outcome, outputs_of, passes, paste_over,
+  remove_test, results, saved, says_too_long, tests_passed,
 }
 import ../rules/classes { means }
 import ../rules/exercise { Exercise, Student, Test }
@@ -106,4 +106,51 @@ test "an input is out of the way until it's wanted, and is refused past 1,000 ch
   expect tab.value(input_field) == full
   tab.type(input_field, "")
   expect tab.is_focused(input_field)
+}
+
+test "removing a test asks first, drops its outputs and renumbers the rest" {
+  tab = open_saved([means()])
+  tab.click("Remove this test")
+  expect tab.is_visible("Remove test 1?")
+  tab.click("Cancel")
+  expect outputs_of(tab, "Dalia").size == 3
+  remove_test(tab, 2)
+  expect outputs_of(tab, "Dalia") == ["Mean: 2.5 = Mean: 2.5", "Mean: 4 = Mean: 4.0"]
+  expect tab.texts(css(".by-test li")) == ["Test 1: 3 pass", "Test 2: 1 pass"]
+  remove_test(tab, 1)
+  expect tab.value(expected_field) == "Mean: 4" and not tab.is_visible("Remove this test")
+}
+
+test "Undo brings back a student's outputs for the tests that remain, and no new test gets one" {
+  tab = open_saved([means()])
+  inspect(tab, "Dalia")
+  tab.click("Remove Dalia")
+  remove_test(tab, 2)
+  if each(false, true) { tab.click("Add test") }
+  tab.click("Undo")
+  expect outputs_of(tab, "Dalia") == ["Mean: 2.5 = Mean: 2.5", "Mean: 4 = Mean: 4.0"]
+  expect outcome(tab) == "Near miss" and tab.texts(css(".advice .need")) == ["Rounding"]
+}
+
+test "two tabs that remove tests at once remove just those that they asked about, and never all" {
+  (tab, other) = (open_saved([means()]), open_tab("/"))
+  tab.click(role(:tab, "Test 2"))
+  tab.click("Remove this test")
+  remove_test(other, 1)
+  leaves_one = each(false, true)
+  if leaves_one { remove_test(other, 2) }
+  tab.click("Remove")
+  expect tab.is_visible("This is now the only test, so it can't be removed.") == leaves_one
+  expect other.value(expected_field) == if leaves_one { "Mean: 1.33" } else { "Mean: 4" }
+}
+
+test "typing doesn't go on in another test when this one is removed, nor do its details stay" {
+  (tab, other) = (open_saved([means()]), open_tab("/"))
+  inspect(tab, "Dalia")
+  tab.click(role(:tab, "Test 2"))
+  tab.focus(expected_field)
+  remove_test(other, 2)
+  tab.press("x")
+  expect tests_passed(tab) == ["2 of 2", "0 of 2", "1 of 2", "1 of 2", "–"]
+  expect tab.has_text(css(".message"), "Test 2\nInput:\n4␣4")
 }

@@ -1,7 +1,7 @@
 import test_tabs { BrowserTab, css, open_tab, role }
 import ../helpers {
-  drop, expected_field, findings, inspect, names, open_saved, output_field, passes, results, saved,
-  saved_exercise, tests_passed,
+  drop, expected_field, findings, inspect, names, open_saved, output_field, outputs_of, passes,
+  remove_test, results, saved, saved_exercise, tests_passed,
 }
 import ../rules/classes { means }
 import ../rules/exercise { Student }
@@ -200,4 +200,15 @@ test "the notice comes whatever the answer, and takes in files that the class's 
   stray = "Left out Zaid.2.txt, since there's no test with that number."
   late = "Left out Amal.txt, since the class changed while the files were opening."
   expect notices(tab) == [if answer == "Cancel" { stray } else { "{stray} {late}" }]
+}
+
+test "files stay with their tests when another tab removes one while the question is open" {
+  (tab, other) = (open_saved([means()]), open_tab("/"))
+  files: List<Text> = ["Dalia.txt", "Dalia.2.txt", "Idris.3.txt"]
+  drop(tab, files.map(name => (name, name)))
+  remove_test(other, 1)
+  tab.click("Replace")
+  expect outputs_of(tab, "Dalia") == ["Mean: 1.33 = Dalia.2.txt", "Mean: 4 = Mean: 4.0"]
+  expect outputs_of(tab, "Idris") == ["Mean: 4 = Idris.3.txt"]
+  expect tab.screen().contains("Left out Dalia.txt, since the class changed")
 }

@@ -1,8 +1,8 @@
 import json
-import test_tabs { open_tab }
+import test_tabs { BrowserTab, open_tab }
 import ../helpers {
   expected_field, field_for, findings, inspect, inspected, names, open_saved, outcome, output_field,
-  passes, paste_over, saved, says_too_long, tests_passed,
+  outputs_of, passes, paste_over, pick, remove_test, saved, says_too_long, tests_passed,
 }
 import ../rules/classes { means }
 import ../rules/exercise { Exercise, Test }
@@ -212,4 +212,62 @@ test "the limit is on each of a student's outputs, and not on their sum" {
   tab.press("backspace")
   tab.click("Save")
   expect tests_passed(tab)[0] == "1 of 3"
+}
+
+test "leaving asks first just when something would be lost" {
+  set_time_limit(120s)
+  tab = open_tab("/")
+  change = each("nothing", "name", "output", "printed nothing")
+  tab.click("Exercises")
+  tab.click("New exercise for the same students")
+  tab.click("Paste output")
+  match change {
+    "name" => tab.type("Name", "Lina")
+    "output" => tab.type(output_field, " ")
+    "printed nothing" => tab.click("It printed nothing, so mark it as it is")
+    else => {}
+  }
+
+  if each("escape", "reload") == "escape" { tab.press("escape") } else { tab.reload() }
+  was_asked = tab.is_visible("Discard your changes?") or not tab.browser_messages().is_empty()
+  expect was_asked == (change != "nothing")
+}
+
+test "a form closes if another tab deletes its exercise" {
+  (tab, other) = (open_tab("/"), open_tab("/"))
+  tab.click("Edit")
+  expect tab.is_visible("Save")
+  pick(other, "Delete this exercise")
+  other.click("Delete")
+  expect not tab.is_visible("Save")
+}
+
+fn paste_for_hamza() -> BrowserTab {
+  tab = open_saved([means()])
+  inspect(tab, "Hamza")
+  tab.click("Paste output")
+  tab.paste(field_for(3), "Mean: 4")
+  tab
+}
+
+test "an open form's outputs stay with their tests when another tab removes an earlier one" {
+  (tab, other) = (paste_for_hamza(), open_tab("/"))
+  remove_test(other, 1)
+  expect tab.value(field_for(2)) == "Mean: 4"
+  tab.click("Save")
+  expect outputs_of(tab, "Hamza") == ["Mean: 1.33 = Mean: 1.33", "Mean: 4 = Mean: 4"]
+  expect outcome(tab) == "Exact"
+}
+
+test "a form keeps an output whose test was removed, though a new test takes its number" {
+  (tab, other) = (paste_for_hamza(), open_tab("/"))
+  remove_test(other, 3)
+  other.click("Add test")
+  other.type(expected_field, "Mean: 4")
+  stranded = "What their program printed for a removed test"
+  expect tab.value(stranded) == "Mean: 4" and tab.is_disabled("Save")
+  expect tab.screen().contains("Another tab has removed this test")
+  tab.type(stranded, "")
+  tab.click("Save")
+  expect outputs_of(tab, "Hamza") == ["Mean: 2.5 = Mean: 2.5", "Mean: 1.33 = Mean: 1.33"]
 }

@@ -1,35 +1,81 @@
-// Keeping work when two tabs save it, and when the browser's storage is full.
-import json
-import test_tabs { BrowserTab, css, open_tab, role, wait }
+// Keeping work in the browser: in one tab, then in two at once, and when the storage is full.
+import test_tabs { BrowserTab, open_tab, role, wait }
 import ./helpers {
-  delete, drop, flip, names, open_saved, open_stored, output_field, pick, saved_exercise,
+  all_stored, delete, drop, expected_field, filled_up, flip, names, open_saved, open_stored,
+  output_field, passes, pick, saved, titled, titles, warns,
 }
-import ./rules/allowances { Allowances }
-import ./rules/classes { means, usual_prompts }
-import ./rules/exercise { Exercise, Student, Test }
-import ./rules/workbook { Workbook }
+import ./moving { in_workbook }
 
 with test_tabs
 
-fn titled(id: Int, title: Str, output: Str = "5") -> Exercise {
-  Exercise { id, title, tests: [Test { expected: "5" }], students: [Student("Amal", output)] }
+test "each exercise keeps its own outputs and allowances, across a reload" {
+  set_time_limit(120s)
+  tab = open_tab("/")
+  flip(tab, "Arabic digits")
+  pick(tab, "New exercise for the same students")
+  tab.type("Exercise title", "Sums")
+  tab.type(expected_field, "5")
+  tab.click("Paste output")
+  tab.type(output_field, "٥")
+  tab.click("Save and next")
+  expect tab.value("Name") == "Bashir" and tab.value(output_field) == ""
+  tab.type(output_field, "5")
+  tab.click("Save")
+
+  tab.reload()
+  expect tab.value("Exercise title") == "Sums" and tab.value(expected_field) == "5"
+  expect passes(tab) == "1 of 8 pass"
+  pick(tab, sample.example.title)
+  expect passes(tab) == "3 of 8 pass" and tab.value(expected_field).starts_with("Bread")
 }
 
-fn in_workbook(exercises: List<Exercise>) -> Map<Text, Text> {
-  var stored = Map<Text, Text>()
-  stored["workbook"] = json.encode(Workbook { exercises, next_id: exercises.size })
-  stored
+test "marking goes on when the browser's storage is full, and the mentor is told" {
+  tab = open_tab("/")
+  tab.set_storage_full(true)
+  flip(tab, "Rounding")
+  expect passes(tab) == "3 of 8 pass"
+  expect tab.texts(role(:alert)).any(notice => notice.contains("save"))
 }
 
-fn all_stored(tab: BrowserTab) -> Map<Text, Text> {
-  Map.of(tab.stored_keys(:local), key => (key, tab.stored(:local, key) else panic("it's listed")))
+test "the page says that work is saved only while it is" {
+  tab = open_tab("/")
+  tab.set_storage_full(true)
+  flip(tab, "Rounding")
+  tab.click("Dismiss")
+  expect not tab.screen().contains("Your work is saved")
+  expect tab.texts(role(:alert)).any(notice => notice.contains("aren't saved"))
+  tab.set_storage_full(false)
+  flip(tab, "Spacing")
+  expect tab.screen().contains("Your work is saved") and tab.texts(role(:alert)).is_empty()
 }
 
-// With one more text, which fills the real storage to its last character.
-fn filled_up(take stored: Map<Text, Text>) -> Map<Text, Text> {
-  used = stored.map((key, text) => key.size + text.size).sum()
-  stored["x"] = "x".repeat(5 * 1024 * 1024 - used - 1)
-  stored
+test "after Save, a reload asks first just when the browser couldn't store it" {
+  tab = open_tab("/")
+  is_full = each(false, true)
+  tab.set_storage_full(is_full)
+  tab.click("Edit")
+  tab.type(output_field, "5")
+  tab.click("Save")
+  tab.reload()
+  expect tab.browser_messages().has("Leave site?") == is_full
+}
+
+test "one exercise that can't be read is reported and left alone, and the others open" {
+  tab = open_tab("/")
+  tab.store(:local, "exercise/7", `{"exercise":5}`)
+  flip(tab, "Rounding")
+  expect tab.texts(role(:alert)) == ["A saved exercise couldn't be read, so it isn't listed."]
+  expect passes(tab) == "3 of 8 pass" and tab.stored(:local, "exercise/7") == `{"exercise":5}`
+}
+
+test "two tabs keep each other's changes, and each stays on its own exercise" {
+  (tab, other) = (open_tab("/"), open_tab("/"))
+  tab.click("Add student")
+  tab.type("Name", "Lina")
+  flip(other, "Rounding")
+  other.click("New exercise")
+  tab.click("Save")
+  expect passes(tab) == "3 of 9 pass" and names(other).is_empty()
 }
 
 // The storage is full, however these exercises were saved. If that was in the old workbook, it
@@ -61,15 +107,6 @@ fn add_student(tab: BrowserTab, name: Str) {
   tab.type(output_field, "5")
   tab.click("Save")
 }
-
-fn titles(tab: BrowserTab) -> List<Text> {
-  tab.click("Exercises")
-  listed = tab.texts(css(`[role="menuitemradio"]`))
-  tab.press("escape")
-  listed
-}
-
-fn warns(tab: BrowserTab) -> Bool { tab.screen().contains("Your latest changes aren't saved") }
 
 test "a student who's saved while another tab is busy with its switches is kept" {
   set_time_limit(120s)
@@ -172,23 +209,6 @@ test "whichever tab makes room, and however, all that was waiting is saved and n
 
   expect not warns(tab) and not warns(other)
   expect all_kept() == if is_deleted { ["A: Amal Zubaida"] } else { ["A: Amal Zubaida", "B: "] }
-}
-
-test "an exercise leaves the workbook with all that it had, even if the storage was full" {
-  work = Exercise {
-    ..means(),
-    prompts: usual_prompts,
-    allowed: Allowances([:rounding]),
-    chosen_places: 1,
-  }
-
-  stored = in_workbook([work, titled(1, "Other", "x".repeat(300))])
-  tab = open_stored(each(stored, filled_up(stored)))
-  expect not warns(tab) and names(tab).size == 5
-  delete(tab, "Other")
-  flip(tab, "Spacing")
-  expect saved_exercise(tab) == Exercise { ..work, allowed: Allowances([:rounding, :spacing]) }
-  expect json.decode<Workbook>(tab.stored(:local, "workbook") else "").exercises.is_empty()
 }
 
 test "a save that fails leaves what was stored as it was" {

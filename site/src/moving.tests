@@ -1,0 +1,83 @@
+// Opening what earlier versions of the page saved, under the key "workbook".
+import json
+import test_tabs { BrowserTab, open_tab, role }
+import ./helpers {
+  delete, expected_field, filled_up, flip, names, open_stored, passes, prompts_field, remove_test,
+  results, saved, saved_exercise, titled, warns,
+}
+import ./rules/allowances { Allowances }
+import ./rules/classes { means, usual_prompts }
+import ./rules/exercise { Exercise }
+import ./rules/workbook { Workbook }
+
+with test_tabs
+
+// before_tests/ has what the page saved and said for the example class while an exercise held just
+// one expected output. Don't write those files again from a later build.
+const old_workbook: Str = embed "before_tests/workbook.json"
+const old_english: Str = embed "before_tests/english.txt"
+const old_arabic: Str = embed "before_tests/arabic.txt"
+
+// The title tells this from the example that stands in for unreadable data.
+const old_storage: Map<Text, Text> =
+  Map.of([old_workbook], text => ("workbook", text.replace("(example)", "(saved)")))
+
+// Maryam's brackets used to swap her two numbers round.
+fn mended(messages: Str) -> Text { messages.replace("⟦٤⟧:␣١٫٤٠", "⟦٤:␣١٫٤٠⟧") }
+
+fn is_as_before(tab: BrowserTab) -> Bool {
+  for (language, messages) in [("English", old_english), ("العربية", old_arabic)] {
+    tab.click(language)
+    tab.click("Copy all feedback")
+    if tab.copied() != mended(messages).replace("(example)", "(saved)") { return false }
+  }
+
+  passes(tab) == "2 of 8 pass"
+}
+
+test "a class that was saved before there were tests gets the same marks and messages" {
+  tab = open_stored(old_storage)
+  expect is_as_before(tab) and tab.value(prompts_field) == ""
+}
+
+test "a second test leaves that class incomplete, and removing it brings back all as before" {
+  tab = open_stored(old_storage)
+  tab.click("Add test")
+  tab.type(expected_field, "Total: 0.00 JOD")
+  expect results(tab) == List<Text>.filled(6, "Incomplete") + ["Wrong", "Wrong"]
+  remove_test(tab, 2)
+  expect is_as_before(tab)
+}
+
+pub fn in_workbook(exercises: List<Exercise>) -> Map<Text, Text> {
+  var stored = Map<Text, Text>()
+  stored["workbook"] = json.encode(Workbook { exercises, next_id: exercises.size })
+  stored
+}
+
+test "an exercise leaves the workbook with all that it had, even if the storage was full" {
+  work = Exercise {
+    ..means(),
+    prompts: usual_prompts,
+    allowed: Allowances([:rounding]),
+    chosen_places: 1,
+  }
+
+  stored = in_workbook([work, titled(1, "Other", "x".repeat(300))])
+  tab = open_stored(each(stored, filled_up(stored)))
+  expect not warns(tab) and names(tab).size == 5
+  delete(tab, "Other")
+  flip(tab, "Spacing")
+  expect saved_exercise(tab) == Exercise { ..work, allowed: Allowances([:rounding, :spacing]) }
+  expect json.decode<Workbook>(tab.stored(:local, "workbook") else "").exercises.is_empty()
+}
+
+test "the mentor is told if their saved exercises can't be read" {
+  tab = open_tab("/")
+  tab.store(:local, "workbook", `{"exercises":5}`)
+  tab.reload()
+  expect tab.texts(role(:alert)).any(notice => notice.contains("couldn't be read"))
+  flip(tab, "Rounding")
+  expect tab.texts(role(:alert)).is_empty()
+  expect tab.stored(:local, "workbook.unread") == `{"exercises":5}`
+}
