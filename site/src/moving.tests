@@ -2,8 +2,8 @@
 import json
 import test_tabs { BrowserTab, open_tab, role }
 import ./helpers {
-  delete, expected_field, filled_up, flip, names, open_stored, passes, prompts_field, remove_test,
-  results, saved, saved_exercise, titled, warns,
+  delete, expected_field, filled_up, flip, names, open_stored, passes, pick, prompts_field,
+  remove_test, results, saved, saved_exercise, titled, titles, warns,
 }
 import ./rules/allowances { Allowances }
 import ./rules/classes { means, usual_prompts }
@@ -49,9 +49,9 @@ test "a second test leaves that class incomplete, and removing it brings back al
   expect is_as_before(tab)
 }
 
-pub fn in_workbook(exercises: List<Exercise>) -> Map<Text, Text> {
+pub fn in_workbook(exercises: List<Exercise>, last_opened: Int = 0) -> Map<Text, Text> {
   var stored = Map<Text, Text>()
-  stored["workbook"] = json.encode(Workbook { exercises, next_id: exercises.size })
+  stored["workbook"] = json.encode(Workbook { exercises, last_opened, next_id: exercises.size })
   stored
 }
 
@@ -80,4 +80,18 @@ test "the mentor is told if their saved exercises can't be read" {
   flip(tab, "Rounding")
   expect tab.texts(role(:alert)).is_empty()
   expect tab.stored(:local, "workbook.unread") == `{"exercises":5}`
+}
+
+test "the page opens on the workbook's last opened exercise, until another is picked" {
+  tab = open_stored(in_workbook([titled(0, "A"), titled(1, "B"), titled(2, "C")], last_opened: 1))
+  expect tab.value("Exercise title") == "B"
+  tab.reload()
+  expect tab.value("Exercise title") == "B"
+  pick(tab, "A")
+  tab.reload()
+  expect tab.value("Exercise title") == "A"
+  delete(tab, "A")
+  expect tab.value("Exercise title") == "C"
+  tab.reload()
+  expect tab.value("Exercise title") == "C" and titles(tab) == ["B", "C"]
 }

@@ -338,6 +338,24 @@ test "a very long number is cut short, whatever its digits" {
   expect said[6] == "⟦{digit}⟧{digit.repeat(40)}…" and said.join("\n").char_count() < 500
 }
 
+test "the brackets take in an Arabic number of 81 digits, but not one of 82" {
+  expect told("5", "٧".repeat(81), strict, :english)[6] == "⟦{"٧".repeat(81)}⟧"
+  expect told("5", "٧".repeat(82), strict, :english)[6] == "⟦٧⟧{"٧".repeat(40)}…"
+}
+
+test "a hidden mark after a closing prompt is given first, and a mistake above it second" {
+  work = prompted(["Sum: 12"], [student_with("Lina", ["Sum: 1\nPress Enter to exit\u{200F}"])])
+  mark = `Line 2, character 20: expected "2", but found a hidden right-to-left mark (U+200F).`
+  mistake = `Line 1, character 7: expected "2", but found the end of the line.`
+  (allowed, given) = each<(Allowances, List<Text>)>(
+    (strict, [mark, mistake]),
+    (Allowances([:hidden_marks]), [mistake]),
+  )
+  said = message(Exercise { ..work, allowed }, "Lina").lines()
+  expect said[2] == phrases.not_yet.english
+  expect said.filter(line => line.starts_with("Line")).map(line => "{line}") == given
+}
+
 const spaces_tip = phrases.tip(:spacing) else panic("it has a tip")
 
 test "a student who leaves out the last value is told of it, and not to check their spaces" {

@@ -133,6 +133,22 @@ fn prompted_mark(expected: Str, output: Str, allowed: Allowances = strict) -> Ma
   mark_class(Exercise { ..work, allowed })[0].marks[0]
 }
 
+test "Spacing excuses a gap between a word and a number, but nothing excuses one in a number" {
+  work = Exercise { ..class_of("Room 12", "Room12"), allowed: strict }
+  joined = mark_class(work)[0]
+  expect joined.outcome == :near and joined.marks[0].first?.actual.column == 4
+  expect search.fewest(joined.remedies, strict) == Allowances([:spacing])
+  split = mark_class(Exercise { ..class_of("Room 12", "Room 1 2"), allowed: lenient })[0]
+  expect split.outcome == :wrong and split.marks[0].first?.actual.column == 6
+}
+
+test "a listed prompt can fail an output that an allowance would excuse" {
+  work = Exercise { ..class_of("Name: Amal", "name: Amal"), allowed: Allowances([:letter_case]) }
+  expect outcomes(work) == [:accepted]
+  listed = mark_class(Exercise { ..work, prompts: ["name: "] })[0]
+  expect listed.outcome == :wrong and listed.marks[0].first?.actual.column == 6
+}
+
 test "a prompt has to be just as it's listed, and at the start, whatever is allowed" {
   output = each("enter a: Sum: 12", "Enter a:Sum: 12", "Sum: Enter a: 12", " Enter a: Sum: 12")
   expect prompted_mark("Sum: 12", output, lenient).outcome == :wrong

@@ -108,6 +108,18 @@ test "an input is out of the way until it's wanted, and is refused past 1,000 ch
   expect tab.is_focused(input_field)
 }
 
+test "an input follows another tab, unless it has been refused" {
+  (tab, other) = (open_saved([Exercise { tests: [Test { input: "1" }] }]), open_tab("/"))
+  other.type(input_field, "2")
+  expect tab.value(input_field) == "2"
+  long = "x".repeat(1001)
+  paste_over(tab, input_field, long)
+  other.type(input_field, "3")
+  expect tab.value(input_field) == long and says_too_long(tab)
+  tab.reload()
+  expect tab.value(input_field) == "3" and not says_too_long(tab)
+}
+
 test "removing a test asks first, drops its outputs and renumbers the rest" {
   tab = open_saved([means()])
   tab.click("Remove this test")

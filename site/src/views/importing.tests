@@ -3,7 +3,7 @@ import ../helpers {
   drop, expected_field, findings, inspect, names, open_saved, output_field, outputs_of, passes,
   remove_test, results, saved, saved_exercise, tests_passed,
 }
-import ../rules/classes { means }
+import ../rules/classes { exercise_with, means }
 import ../rules/exercise { Student }
 import ../rules/sample { example }
 
@@ -146,6 +146,16 @@ test "a file with no number is for the test that's showing, whichever student is
   drop(tab, [("Lina.txt", "Mean: 4"), ("lina.3.txt", "oops"), ("LINA.1.txt", "Mean: 2.5")])
   expect tab.is_visible("Left out lina.3.txt, since another file is for the same student and test.")
   expect names(tab)[5..] == ["Lina"] and tests_passed(tab)[5] == "2 of 3"
+}
+
+test "only a file's last extension is taken off, and each underscore is a space of its own" {
+  tab = open_saved([exercise_with(["7", "8"], [])])
+  files: List<Text> = ["amal_haddad.1.txt", "amal__haddad.1.txt", "amal_haddad.2.txt.txt", "omar.2"]
+  drop(tab, files.map(name => (name, "7")))
+  expect saved_exercise(tab).students.map(student => student.name)
+    == ["amal haddad", "amal  haddad", "amal haddad.2.txt", "omar"]
+  expect results(tab) == List<Text>.filled(4, "Incomplete")
+  expect tests_passed(tab) == List<Text>.filled(4, "1 of 2")
 }
 
 test "the question names each student and test, and Cancel keeps them all" {

@@ -1,14 +1,14 @@
 import test_tabs { BrowserTab, css }
-import ../helpers { inspect, open_saved }
+import ../helpers { findings, inspect, open_saved }
 import ../rules/exercise { Exercise, Student, Test }
 import ../rules/standing { mark_class }
 
-// A strip's characters as they lie on the screen, from left to right.
-fn as_drawn(tab: BrowserTab, side: Str) -> Text {
+// A strip's characters, or another part of its cells, as they lie on the screen from left to right.
+fn as_drawn(tab: BrowserTab, side: Str, part: Str = ".shape") -> Text {
   var shapes = List<(F64, Text)>()
   for number in 1..=cell_count {
     cell = ".strip.{side} .cell:nth-child({number})"
-    shapes.push((tab.bounding_box(css(cell)).x, tab.texts(css("{cell} .shape")).join("")))
+    shapes.push((tab.bounding_box(css(cell)).x, tab.texts(css("{cell} {part}")).join("")))
   }
 
   shapes.sorted_by(shape => shape.0).map(shape => shape.1).join("")
@@ -135,4 +135,15 @@ test "a stretch keeps its vowel signs and inner punctuation, but not what's roun
   expect left_to_right("a: مَن، لي! b", is_leftward: false) == "a: يل ،نَم! b"
   expect left_to_right("من: Hi, you!") == "!Hi, you :نم"
   expect left_to_right("من 5 big cats") == "big cats 5 نم"
+}
+
+test "a Hebrew word reads from the right, in strips that run from the left" with test_tabs {
+  tab = open_pair("שלום", "שלוש")
+  expect findings(tab)[0].starts_with("Line 1, character 4:") and tab.count(css(".leftward")) == 0
+  expect as_drawn(tab, "wanted", part: "small") == "43215"
+}
+
+test "what's before and after a stretch doesn't turn with it" with test_tabs {
+  tab = open_pair("من", "5 big cats!")
+  expect tab.count(css(".leftward")) == 1 and as_drawn(tab, "printed") == "end!big␣cats␣5"
 }
