@@ -5,6 +5,7 @@ import ./helpers {
   output_field, passes, pick, saved, titled, titles, warns,
 }
 import ./moving { in_workbook }
+import ./rules/sample
 
 with test_tabs
 

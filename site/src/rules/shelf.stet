@@ -3,7 +3,7 @@ import json { Json }
 import ./exercise { Exercise, Student }
 
 // What's saved under an exercise's own key. A deleted exercise leaves an empty entry, so that it
-// can't come back from a busy tab's copy of the workbook. The stamp tells one save from another.
+// can't come back as one of a shelf's fallbacks. The stamp tells one save from another.
 pub data Entry { exercise: Exercise? = none, stamp: Int = 0 }
 pub Entry is Json { is_saved = true }
 
@@ -17,7 +17,8 @@ pub type Exercises = List<Exercise> where it.size > 0
 pub const ids_per_second = 1_000_000
 
 pub type Shelf {
-  workbook: List<Exercise>,
+  // Each of these stands in for an exercise until it has an entry, as the example class does.
+  fallbacks: List<Exercise>,
   readings: Map<Int, Reading>,
   // The changes that have yet to be saved.
   pub readonly waiting: Map<Int, Entry>,
@@ -25,10 +26,10 @@ pub type Shelf {
   pub readonly was_undone: Bool = false,
 }
 
-pub fn Shelf.new() -> Shelf { Shelf { workbook: [], readings: Map(), waiting: Map() } }
+pub fn Shelf.new() -> Shelf { Shelf { fallbacks: [], readings: Map(), waiting: Map() } }
 
-// The shelf with what's in storage now: the workbook's exercises, and the text of each entry.
-pub fn Shelf.refreshed(self, workbook: [Exercise], texts: Map<Int, Text>) -> Shelf {
+// The shelf with what's in storage now: the fallbacks, and the text of each entry.
+pub fn Shelf.refreshed(self, fallbacks: [Exercise], texts: Map<Int, Text>) -> Shelf {
   // A change goes on waiting, whatever other tabs save, unless one deletes its exercise.
   claim every id: Int {
     if @waiting.has(id) and not result.is_deleted(id) { result.waiting.get(id) == @waiting.get(id) }
@@ -36,7 +37,7 @@ pub fn Shelf.refreshed(self, workbook: [Exercise], texts: Map<Int, Text>) -> She
 
   claim every id: Int { not (result.waiting.has(id) and result.is_deleted(id)) }
 
-  var fresh = Shelf { workbook, readings: Map(), waiting: Map() }
+  var fresh = Shelf { fallbacks, readings: Map(), waiting: Map() }
   for id, text in texts {
     fresh.readings[id] = match @readings.get(id) {
       some(known) if known.text == text => known
@@ -78,11 +79,11 @@ fn Shelf.is_deleted(self, id: Int) -> Bool {
 
 pub fn Shelf.has_unreadable(self) -> Bool { @readings.any((_, known) => known.entry is none) }
 
-// The exercises that have an entry, even an empty one, and so are out of date in the workbook.
+// The exercises that have an entry, even an empty one, and so need no fallback.
 pub fn Shelf.entered(self) -> List<Int> { @readings.keys() }
 
 fn Shelf.stored(self, id: Int) -> Exercise? {
-  known = @readings.get(id) else return @workbook.first_where(work => work.id == id)
+  known = @readings.get(id) else return @fallbacks.first_where(work => work.id == id)
   known.entry?.exercise
 }
 
@@ -91,7 +92,7 @@ fn Shelf.latest(self, id: Int) -> Exercise? {
 }
 
 fn Shelf.ids(self) -> List<Int> {
-  Set.of(@workbook.map(work => work.id) + @readings.keys() + @waiting.keys()).keys().sorted()
+  Set.of(@fallbacks.map(work => work.id) + @readings.keys() + @waiting.keys()).keys().sorted()
 }
 
 fn Shelf.last_id(self) -> Int { @ids().last() else 0 }

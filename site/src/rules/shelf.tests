@@ -7,7 +7,7 @@ fn stored_as(entries: [(Int, Exercise?)]) -> Map<Int, Text> {
 
 fn titles(shelf: Shelf) -> List<Text> { shelf.exercises().map(work => work.title) }
 
-test "an entry outranks the workbook, even if it's empty or can't be read" {
+test "an entry outranks a fallback, even if it's empty or can't be read" {
   expect titles(Shelf().refreshed([a, b], stored_as([(0, Exercise { title: "C" })]))) == ["C", "B"]
   expect titles(Shelf().refreshed([a, b], stored_as([(0, none)]))) == ["B"]
   damaged = Shelf().refreshed([a, b], Map.of([0], id => (id, "?")))

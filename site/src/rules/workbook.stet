@@ -1,5 +1,4 @@
-// The exercises that have no key of their own in the browser's storage. All of them were once saved
-// like this. The example class is here until it's first changed.
+// The old format, in which all the exercises were saved under one key. Only moving.stet uses it.
 import json { Json }
 import ./exercise { Exercise }
 

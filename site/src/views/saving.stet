@@ -23,7 +23,7 @@ pub view SavingProblem() {
       "Your latest changes aren't saved, and will be lost if you close this page. "
       "If the browser's storage is full, delete an old exercise or a very long output."
     </p>
-  } else if keeping.is_unreadable {
+  } else if keeping.is_old_format_unreadable {
     <p class="alert danger" role="alert">
       "Your saved exercises couldn't be read, so this is the example class."
     </p>
