@@ -51,7 +51,7 @@ test "a second test leaves that class incomplete, and removing it brings back al
 
 pub fn in_workbook(exercises: List<Exercise>, last_opened: Int = 0) -> Map<Text, Text> {
   var stored = Map<Text, Text>()
-  stored["workbook"] = json.encode(Workbook { exercises, last_opened, next_id: exercises.size })
+  stored["workbook"] = json.encode(Workbook { exercises, last_opened })
   stored
 }
 
@@ -94,4 +94,13 @@ test "the page opens on the workbook's last opened exercise, until another is pi
   expect tab.value("Exercise title") == "C"
   tab.reload()
   expect tab.value("Exercise title") == "C" and titles(tab) == ["B", "C"]
+}
+
+// A slot keeps a spare copy of any text that loses a field when it's saved again.
+test "a workbook that's cut down late leaves no copy of itself behind, to take up room" {
+  tab = open_tab("/")
+  tab.store(:local, "workbook", `{"exercises":[{"id":0},{"id":1}],"last_opened":0,"next_id":2}`)
+  tab.type("Exercise title", "A")
+  expect tab.stored_keys(:local) == ["exercise/0", "workbook"]
+  expect titles(tab) == ["A", "Untitled exercise"]
 }

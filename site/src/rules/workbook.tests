@@ -16,7 +16,8 @@ test "all that was saved before there were tests is kept, and reads back once it
     students: [Student("A", "7.4"), Student("B", ""), Student("C", none)],
   }
 
-  expect book == Workbook { exercises: [sums, Exercise { id: 4 }], last_opened: 3, next_id: 5 }
+  expect book
+    == Workbook { exercises: [sums, Exercise { id: 4 }], last_opened: 3, unused_counter: 5 }
   expect json.decode<Workbook>(json.encode(book)) == book
 }
 
