@@ -1,7 +1,8 @@
 // Gives invisible characters a shape and a name.
 import unicode
-import ../rules/characters { is_arabic, is_digit, is_hidden, is_point, is_space }
-import ./bidi
+import ../rules/characters { is_digit, is_hidden, is_point, is_space }
+import ../direction/bidi
+import ../direction/scripts { is_basic_arabic }
 
 pub table Invisible | char: Char | english: Str                  | arabic: Str {
   sp                | ' '        | "a space"                     | "مسافة"
@@ -75,10 +76,10 @@ fn spot(line: [Char], column: Int) -> (Int, Int) {
   claim 0 <= result.0 <= column and min(column + 1, line.size) <= result.1 <= line.size
   claim result.1 - result.0 <= longest_number
   claim result == (column, min(column + 1, line.size))
-    or (line.any(is_arabic) and every at in result.0..result.1 { is_in_number(line[at]) })
+    or (line.any(is_basic_arabic) and every at in result.0..result.1 { is_in_number(line[at]) })
 
   var start = column, end = min(column + 1, line.size)
-  if line[start..end].any(is_in_number) and line.any(is_arabic) {
+  if line[start..end].any(is_in_number) and line.any(is_basic_arabic) {
     while start > 0 and is_in_number(line[start - 1]) { start -= 1 }
     while end < line.size and is_in_number(line[end]) { end += 1 }
   }

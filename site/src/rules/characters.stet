@@ -22,8 +22,6 @@ pub fn is_in_word(c: Char) -> Bool { unicode.is_letter(c) or is_accent(c) }
 
 pub fn is_accent(c: Char) -> Bool { unicode.mark_category(c) is not none and not is_hidden(c) }
 
-pub fn is_arabic(c: Char) -> Bool { c is '\u{600}'..='\u{6FF}' }
-
 // The three ways to write a number: 3.14, ٣٫١٤ and ۳٫۱۴.
 pub table Numerals | zero: Char | point: Char {
   western          | '0'        | '.'

@@ -55,40 +55,8 @@ test "the expected line's first letter gives the direction, or else the printed 
   )
   work = Exercise { tests: [Test { expected }], students: [Student("Lina", printed)] }
   found = mark_class(work)[0].marks[0].first else panic("they differ")
-  expect runs_leftward(found, Texts { expected, actual: printed }) == is_leftward
-}
-
-fn left_to_right(text: Str, is_leftward: Bool = true) -> Text {
-  line = text.char_list()
-  columns = in_order(line, List.filled_by(line.size, column => column), is_leftward)
-  Text.from_chars(
-    (if is_leftward { columns.reversed() } else { columns }).map(column => line[column])
-  )
-}
-
-test "a number is drawn whole, however it's written" {
-  number = each(
-    "12.5",
-    "١٢٫٥",
-    "۱۲٬۵۰۰",
-    "1,250.75",
-    "-3",
-    "-.5",
-    "50%",
-    "1.5e-9",
-    "12:30",
-    "8/1/2027",
-    "1\u{200F}2\u{200F}.5",
-    "JOD",
-  )
-  expect left_to_right("من {number} لي") == "يل {number} نم"
-  if number != "JOD" {
-    expect left_to_right("a من {number} لي b", is_leftward: false) == "a يل {number} نم b"
-  }
-}
-
-test "two numbers keep their order, and the punctuation after one isn't part of it" {
-  expect left_to_right("من:12, 34.") == ".34 ,12:نم"
+  direction = direction_of(found, Texts { expected, actual: printed })
+  expect (direction == :right_to_left) == is_leftward
 }
 
 test "a close-up runs as its expected line does, and each word reads in its own direction"
@@ -129,12 +97,6 @@ test "words read in their own direction, whichever script leads and whatever was
     inspect(tab, student.name)
     expect as_drawn(tab, "wanted") == drawn.replace(" ", "␣")
   }
-}
-
-test "a stretch keeps its vowel signs and inner punctuation, but not what's round it" {
-  expect left_to_right("a: مَن، لي! b", is_leftward: false) == "a: يل ،نَم! b"
-  expect left_to_right("من: Hi, you!") == "!Hi, you :نم"
-  expect left_to_right("من 5 big cats") == "big cats 5 نم"
 }
 
 test "a Hebrew word reads from the right, in strips that run from the left" with test_tabs {

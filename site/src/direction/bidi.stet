@@ -3,6 +3,20 @@
 // marks have been given stand-ins, so it leaves out the rules for those.
 import unicode
 
+pub type Direction = left_to_right | right_to_left
+
+pub fn Direction.opposite(self) -> Direction {
+  if self == :left_to_right { :right_to_left } else { :left_to_right }
+}
+
+// How deeply a character is set in its line. Each level lies inside the one before it, as a number
+// does in an Arabic phrase in an English line.
+pub table Level       | depth: Int {
+  left_to_right       | 0
+  right_to_left       | 1
+  inner_left_to_right | 2
+}
+
 // Unicode calls these L, R, AL, EN, AN, ES, CS, ET, NSM and ON.
 type Class =
   | left
@@ -40,7 +54,7 @@ fn class_of(c: Char) -> Class {
   }
 }
 
-pub fn reads_leftward(letter: Char) -> Bool { class_of(letter) is :right | :arabic_letter }
+pub fn is_right_to_left(letter: Char) -> Bool { class_of(letter) is :right | :arabic_letter }
 
 fn Class.is_strong(self) -> Bool { self is :left | :right | :arabic_letter }
 
@@ -56,8 +70,7 @@ fn Class.pull(self) -> Class? {
 // The positions of a line's characters, as they lie from left to right.
 pub fn drawn_order(line: [Char]) -> List<Int> { reorder(levels_of(line)) }
 
-// An odd level runs from the right, and a higher one is set inside a lower one.
-fn levels_of(line: [Char]) -> List<Int> {
+fn levels_of(line: [Char]) -> List<Level> {
   var classes = line.map(class_of)
 
   // P2: the first letter gives the line its direction.
@@ -73,9 +86,9 @@ fn levels_of(line: [Char]) -> List<Int> {
 
   // I1 and I2.
   classes.map(class => match class {
-    :right => 1
-    :left if base == :left => 0
-    else => 2
+    :right => Level.right_to_left
+    :left if base == :left => Level.left_to_right
+    else => Level.inner_left_to_right
   })
 }
 
@@ -159,13 +172,13 @@ fn resolve_neutrals(edit classes: List<Class>, base: Class) {
   }
 }
 
-// L2: the positions of characters at these levels, from 0 to 2, as they lie from left to right.
-pub fn reorder(levels: [Int]) -> List<Int> {
+// L2: the positions of characters at these levels, as they lie from left to right.
+pub fn reorder(levels: [Level]) -> List<Int> {
   var order = List.filled_by(levels.size, at => at)
-  for level in [2, 1] {
+  for level in [Level.inner_left_to_right, Level.right_to_left] {
     var start = 0
     for at in 0..=levels.size {
-      if at < levels.size and levels[at] >= level { continue }
+      if at < levels.size and levels[at].depth >= level.depth { continue }
       order[start..at].reverse()
       start = at + 1
     }
