@@ -6,6 +6,7 @@ import ../rules/lines
 import ../rules/marking { Mark }
 import ../rules/standing { Standing }
 import ./phrases { Language, Phrase }
+import ./quoting
 import ./visible
 
 // The two original texts that a difference points into.
@@ -137,7 +138,7 @@ pub fn what_is(found: Difference, texts: Texts) -> Phrase {
   }
 }
 
-fn quote(output: Str, place: Place) -> Text { visible.quote(line_at(output, place), place.column) }
+fn quote(output: Str, place: Place) -> Text { quoting.quote(line_at(output, place), place.column) }
 
 // The line just past the end of the output is empty.
 pub fn line_at(output: Str, place: Place) -> List<Char> {
