@@ -6,8 +6,9 @@ import ./keeping
 import ./rules/allowances { Allowance }
 import ./rules/exercise { Exercise, Input, Places, Student, Submission, Test }
 import ./rules/length { fits }
-import ./rules/marking { Mark, Sheet }
+import ./rules/marking { Mark }
 import ./rules/prompts
+import ./rules/sheets { Sheet }
 import ./rules/standing { Standing }
 
 // Each tab has its own open exercise, so that another tab can't switch it under the mentor's hands.
@@ -33,13 +34,13 @@ pub fn show_test(test_id: Int) { @shown_id = test_id }
 
 // Keeping the last marks saves marking every test again at each letter that's typed in one.
 var last_sheets = List<Sheet>()
-live sheets = standing.sheets_for(@work, @last_sheets)
-pub live standings = standing.mark_class(@work, @sheets)
+live fresh_sheets = standing.sheets_for(@work, @last_sheets)
+pub live standings = standing.mark_class(@work, @fresh_sheets)
 
 task keep_sheets {
-  restart on @sheets
+  restart on @fresh_sheets
 
-  @last_sheets = @sheets
+  @last_sheets = @fresh_sheets
 }
 
 var chosen_name = ""

@@ -1,7 +1,9 @@
-import ./allowances { Allowance }
+import ./allowances { Allowance, lenient }
 import ./characters { is_hidden }
 import ./classes { prompted, student_with, usual_prompts }
+import ./exercise { Exercise, Student, Test }
 import ./helpers { Piece, Slip, attempt_at, inserted, output_of, written_in }
+import ./prompts { Prompts }
 import ./sample { example }
 import ./standing { mark_class, swing }
 

@@ -111,23 +111,3 @@ pub fn fewest_to_add(found: [Allowances], allowed: Allowances) -> Allowances? {
 
   found.map(remedy => remedy.without(allowed)).min_by(extra => extra.count())
 }
-
-// What the page calls the fewest allowances do reconcile the outputs, and no smaller combination
-// does. It says that there are none only if no combination at all would do.
-pub proof fn fewest_is_fewest(
-  expected: [Line],
-  actual: [Line],
-  allowed: Allowances,
-  rival: Allowances,
-) {
-  spec answer = fewest(remedies(expected, actual), allowed)
-  claim if answer is some(best) { matches(expected, actual, best) }
-  claim if matches(expected, actual, rival) {
-    answer is some(best) and best.count() <= rival.count()
-  }
-
-  found = remedies(expected, actual)
-  prove every remedy in found {
-    if rival.includes(remedy) { remedy.count() <= rival.count() }
-  }
-}

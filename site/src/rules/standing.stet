@@ -2,9 +2,10 @@
 import ./allowances { Allowance, Allowances }
 import ./exercise { Exercise, Student, Test, places_for }
 import ./lines
-import ./marking { Mark, Outcome, Sheet, is_mark_of }
+import ./marking { Mark, Outcome }
 import ./matching { matches }
 import ./search { suffices }
+import ./sheets { Sheet, is_mark_of, mark_test }
 import ./skipping
 
 pub data Standing {
@@ -77,7 +78,7 @@ pub fn sheets_for(work: Exercise, earlier: [Sheet]) -> List<Sheet> {
     }
   }
 
-  work.counted().map(test => marking.mark_test(work, test, earlier))
+  work.counted().map(test => mark_test(work, test, earlier))
 }
 
 pub fn mark_class(work: Exercise, earlier: [Sheet] = []) -> List<Standing> {
@@ -92,9 +93,9 @@ pub fn mark_class(work: Exercise, earlier: [Sheet] = []) -> List<Standing> {
     are_marks_of(result[i].marks, work, work.students[i]) and sums_up(result[i])
   }
 
-  sheets = sheets_for(work, earlier)
+  by_test = sheets_for(work, earlier)
   List.filled_by(work.students.size, i => {
-    marks = sheets.map(sheet => sheet.marks[i])
+    marks = by_test.map(sheet => sheet.marks[i])
     prove are_marks_of(marks, work, work.students[i])
     proof passes_every_test(marks, work, work.students[i])
     Standing(work.students[i].name, marks)
