@@ -90,8 +90,8 @@ fn introduce(test: Test, number: Int, language: Language) -> Text {
 
 fn differences(mark: Mark, texts: Texts, language: Language) -> List<Text> {
   first = mark.to_show() else return []
-  lasting = mark.deeper() else return [explain(first, texts, language)]
-  [explain(first, texts, language), phrases.also.say(language), explain(lasting, texts, language)]
+  second = mark.second() else return [explain(first, texts, language)]
+  [explain(first, texts, language), phrases.also.say(language), explain(second, texts, language)]
 }
 
 fn heading(name: Str, title: Str, language: Language) -> Text {

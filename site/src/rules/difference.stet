@@ -26,8 +26,6 @@ pub data Difference {
   // For a changed line, the allowance that would get past this character. A space that only leads
   // to a missing or extra value isn't put down to spacing.
   cause: Allowance? = none,
-  // Whether one line ends here, and the other goes on to a space and a further value.
-  leads_to_value: Bool = false,
 }
 
 pub fn first_difference(expected: [Line], actual: [Line], allowed: Allowances) -> Difference? {
@@ -40,18 +38,20 @@ pub fn first_difference(expected: [Line], actual: [Line], allowed: Allowances) -
   due = expected[aim.line]
   here = actual[found.actual.line]
   (left, right) = columns.parting(due, here, allowed)
-  (wanted, printed) = (due.chars[left..], here.chars[right..])
-  leads_to_value = stops_short(printed, wanted) or stops_short(wanted, printed)
   Difference {
     problem: :changed,
     actual: Place { line: found.actual.line, column: right },
     expected: Place { line: aim.line, column: left },
-    cause: cause_of(due, here, allowed, leads_to_value),
-    leads_to_value,
+    cause: cause_of(due, here, allowed),
   }
 }
 
-// These are what's left of two lines, from where they part.
+// Given what's left of two lines from where they part, whether one has ended and the other goes on
+// to a space and a further value.
+pub fn is_gap_before_value(wanted: [Char], printed: [Char]) -> Bool {
+  stops_short(printed, wanted) or stops_short(wanted, printed)
+}
+
 fn stops_short(one: [Char], other: [Char]) -> Bool {
   one.all(is_hidden)
     and other.get(next_visible(other, 0)) is some(next)
@@ -59,10 +59,11 @@ fn stops_short(one: [Char], other: [Char]) -> Bool {
     and other.any(c => not is_space(c) and not is_hidden(c))
 }
 
-fn cause_of(due: Line, here: Line, allowed: Allowances, leads_to_value: Bool) -> Allowance? {
+fn cause_of(due: Line, here: Line, allowed: Allowances) -> Allowance? {
   parting = columns.parting(due, here, allowed)
+  is_gap = is_gap_before_value(due.chars[parting.0..], here.chars[parting.1..])
   for more in Allowance.all {
-    if more == :spacing and leads_to_value { continue }
+    if more == :spacing and is_gap { continue }
     if columns.parting(due, here, allowed.plus(more)) != parting { return more }
   }
 

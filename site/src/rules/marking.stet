@@ -5,7 +5,7 @@ import ./fairness { is_fair }
 import ./lines { Line }
 import ./matching { allowing_more_keeps_a_match, matches }
 import ./search
-import ./second_difference { first_lasting }
+import ./second_difference { Blame, blame_of, first_lasting, is_already_blamed }
 import ./skipping { Rest }
 
 // A `near` output fails as things stand, but more allowances would pass it. Only a student can be
@@ -25,7 +25,8 @@ pub data Mark {
   remedies: List<Allowances> = [],
   // The first difference under the exercise's allowances.
   first: Difference? = none,
-  // The first difference that no allowance would excuse.
+  // For a wrong output, what `first` blames, and the first difference that nothing would excuse.
+  blame: Blame = Blame {},
   lasting: Difference? = none,
   // For an accepted output, the first difference that an allowance overlooked, if it needs one.
   excused: Difference? = none,
@@ -36,25 +37,11 @@ pub fn Mark.to_show(self) -> Difference? {
   if @first is none { @excused } else { @first }
 }
 
-// A real mistake that a smaller slip stands in front of.
-pub fn Mark.deeper(self) -> Difference? {
+// The difference to show after the first.
+pub fn Mark.second(self) -> Difference? {
   claim result is none or result == @lasting
 
-  (first, lasting) = (try @first, try @lasting)
-
-  is_same = match first.problem {
-    // A missing line has no one place in the student's text, so it's known by the expected line.
-    :missing(_) => first.expected == lasting.expected
-    // The value is named, though the line that has ended has just one place for it and its space.
-    :changed if first.leads_to_value =>
-      first.actual == lasting.actual and first.expected == lasting.expected
-    // A student who prints 2, 3, 4 for 1, 2, 3 is asked for the 1 once, and not again at the 4.
-    :changed if first.cause is none =>
-      first.actual == lasting.actual or first.expected == lasting.expected
-    else => first.actual == lasting.actual
-  }
-
-  if is_same { none } else { lasting }
+  if is_already_blamed(try @lasting, try @first, @blame) { none } else { @lasting }
 }
 
 // Turns a mark of what's left into one of the whole output.
@@ -86,8 +73,7 @@ pub fn mark(test_id: Int, expected: [Line], actual: [Line], allowed: Allowances)
 
   proof allowing_more_keeps_a_match(expected, actual, strict, allowed)
   remedies = search.remedies(expected, actual)
-  first = first_difference(expected, actual, allowed)
-  if first is none {
+  first = first_difference(expected, actual, allowed) else {
     excused = first_difference(expected, actual, strict)
     return Mark {
       test_id,
@@ -98,5 +84,6 @@ pub fn mark(test_id: Int, expected: [Line], actual: [Line], allowed: Allowances)
   }
 
   if not remedies.is_empty() { return Mark { test_id, outcome: :near, remedies, first } }
-  Mark { test_id, outcome: :wrong, first, lasting: first_lasting(expected, actual, allowed) }
+  lasting = first_lasting(expected, actual, allowed)
+  Mark { test_id, outcome: :wrong, first, blame: blame_of(first, expected, actual), lasting }
 }

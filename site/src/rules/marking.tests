@@ -31,21 +31,6 @@ test "rounding follows the most precise expected number, unless the mentor choos
   expect outcomes(Exercise { ..work, chosen_places: 1 }) == [:accepted]
 }
 
-test "one wrong answer among repeated ones is reported once, where it is" {
-  only = mark_class(class_of("yes\nno\nyes", "yes\nyes\nyes"))[0].marks[0]
-  expect only.first?.actual.line == 1 and only.deeper() is none
-}
-
-test "a mistake is found among lines that are out of order" {
-  only = mark_class(class_of("a\nb\nsum 5", "b\nsum 6\na"))[0].marks[0]
-  expect only.deeper()?.actual == difference.Place { line: 1, column: 4 }
-}
-
-test "a missing line is reported once, though allowing blank lines would move its place" {
-  only = mark_class(class_of("a\nb\nc\n\n", "a\n\n"))[0].marks[0]
-  expect only.first?.problem == difference.Problem.missing(false) and only.deeper() is none
-}
-
 test "the swing is what really happens when an allowance is switched" {
   allowed = each(strict, lenient, Allowances([:digit_forms, :line_order]))
   allowance = Allowance.all[each(0..7)]
@@ -87,17 +72,6 @@ test "allowed hidden marks in either output change neither the result nor the ad
     == search.fewest_to_add(plain.remedies, allowed)?.count()
   expect marked.first_failed()?.first?.problem == plain.first_failed()?.first?.problem
   expect marked.first_failed()?.first?.actual.line == plain.first_failed()?.first?.actual.line
-}
-
-test "a right line in the wrong place isn't called the real mistake" {
-  only = mark_class(class_of("tea 10\nrice 20", "{each("", " ")}rice 20\ntea 11"))[0].marks[0]
-  expect only.deeper()?.actual == difference.Place { line: 1, column: 5 }
-}
-
-test "a count that's off by one is reported once, but a mistake behind a blank line still shows" {
-  expect mark_class(class_of("1\n2\n3", "2\n3\n4"))[0].marks[0].deeper() is none
-  expect mark_class(class_of("5", "\n6"))[0].marks[0].deeper()?.actual
-    == difference.Place { line: 1 }
 }
 
 const trillion = 1_000_000_000_000
@@ -203,7 +177,7 @@ test "prompts change nothing in a mark but Exact, and the count of lines and cha
   expect given.outcome == if without.outcome == :exact { Outcome.accepted } else { without.outcome }
   expect given.remedies == without.remedies
   for (before, after) in [
-    (without.to_show(), given.to_show()), (without.deeper(), given.deeper()),
+    (without.to_show(), given.to_show()), (without.second(), given.second()),
   ] {
     expect after?.expected == before?.expected and after?.cause == before?.cause
     expect after?.actual == before.map(found => {

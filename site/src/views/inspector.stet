@@ -76,9 +76,9 @@ view Findings(name: Str, mark: Mark) {
 
   <TestInput input={test.input}/>
   if mark.to_show() is some(first) { <Loupe found={first} texts={texts}/> }
-  if mark.deeper() is some(lasting) {
+  if mark.second() is some(second) {
     <p>"Beyond that, no allowance would excuse this:"</p>
-    <Loupe found={lasting} texts={texts}/>
+    <Loupe found={second} texts={texts}/>
   }
   if mark.has_skipped_prompts and mark.to_show() is not none {
     <p class="muted">"Its prompts are skipped, but the line and character numbers count them."</p>
