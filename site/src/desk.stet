@@ -5,7 +5,7 @@ import ./feedback/phrases { Language }
 import ./keeping
 import ./rules/allowances { Allowance }
 import ./rules/exercise { Exercise, Input, Places, Student, Submission, Test }
-import ./rules/length { fits }
+import ./rules/length { Refusal, fits }
 import ./rules/marking { Mark }
 import ./rules/prompts
 import ./rules/sheets { Sheet }
@@ -97,22 +97,24 @@ pub fn remove_test(exercise_id: Int, test_id: Int) -> Bool {
   keeping.change(exercise_id, it => it.remove_test(test_id)) != false
 }
 
-// Returns false, and saves nothing, for a new output that's too long.
-pub fn set_expected(test_id: Int, expected: Text) -> Bool {
-  if not fits(expected) { return expected == @work.test(test_id)?.expected }
+// This and the next two are for fields. Each saves nothing if the text is over its limit, and
+// returns why. An expected output that was saved before there was a limit may stay as it is.
+pub fn set_expected(test_id: Int, expected: Str) -> Refusal? {
+  if not fits(expected) {
+    return if expected == @work.test(test_id)?.expected { none } else { :too_long }
+  }
+
   change(it => it.set_test(Test { ..(it.test(test_id) else return), expected }))
-  true
+  none
 }
 
-// Returns false, and saves nothing, for an input that's too long.
-pub fn set_input(test_id: Int, text: Text) -> Bool {
-  input = Input.of(text) else return false
+pub fn set_input(test_id: Int, text: Str) -> Refusal? {
+  input = Input.of(text) else return :too_long
   change(it => it.set_test(Test { ..(it.test(test_id) else return), input }))
-  true
+  none
 }
 
-// Returns why, and saves nothing, if the list is over a limit.
-pub fn set_prompts(typed: Str) -> prompts.Refusal? {
+pub fn set_prompts(typed: Str) -> Refusal? {
   listed = prompts.parse(typed) catch refusal { return refusal }
   change(it => it.prompts = copy listed)
   none

@@ -1,5 +1,6 @@
 // The prompts that a mentor lists, such as "Enter a: ", which a program prints to ask for input.
 import ./characters { is_hidden, is_space }
+import ./length { Refusal }
 import ./lines
 
 pub const max_prompts = 20
@@ -7,8 +8,6 @@ pub const max_characters = 100
 
 pub type Prompt = Text where 1 <= it.char_count() <= max_characters
 pub type Prompts = List<Prompt> where it.size <= max_prompts
-
-pub type Refusal = too_many | too_long
 
 // Reads a list that has one prompt to a line. Each is kept just as it was typed.
 pub fn parse(typed: Str) -> Prompts {

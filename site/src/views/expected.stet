@@ -6,7 +6,7 @@ import widgets/toasts
 import ../desk
 import ../rules/exercise { Test, max_input, max_tests }
 import ../rules/length
-import ./output_field { OutputField }
+import ./saved_field { SavedField, as_typed }
 
 fn add_test() {
   desk.add_test()
@@ -92,62 +92,38 @@ view TestTabs() {
 }
 
 view InputField(test: Test, on.edit) {
-  var draft: Text = test.input
-  var is_refused = false
-
-  task follow_other_tabs {
-    restart on test.input
-
-    if not @is_refused { @draft = test.input }
-  }
-
-  fn save() {
-    on.edit()
-    @is_refused = not desk.set_input(test.id, @draft)
-  }
-
-  <div>
-    <label for="test-input">"Input (optional)"</label>
-    <OutputField
-      id="test-input"
-      placeholder="What the program is run with"
-      value={edit @draft}
-      on.input={save()}
-    />
-  </div>
-  if @is_refused {
-    <p class="danger" role="alert">
+  <SavedField
+    id="test-input"
+    placeholder="What the program is run with"
+    saved={test.input}
+    save={typed => desk.set_input(test.id, typed)}
+    as_saved={as_typed}
+    on.input={on.edit()}
+  >
+    view label() { <label for="test-input">"Input (optional)"</label> }
+    view reason(_) {
       "This is too long to save. An input may have at most {max_input.with_commas()} characters. "
       "The last one that fitted stays saved."
-    </p>
-  }
+    }
+  </SavedField>
 }
 
 view ExpectedField(test: Test, has_label: Bool) {
-  var draft = test.expected
-  var is_refused = false
-
-  task follow_other_tabs {
-    restart on test.expected
-
-    if not @is_refused { @draft = test.expected }
-  }
-
-  <div>
-    <label for="expected" class.sr-only={not has_label}>"What a correct program prints"</label>
-    <OutputField
-      id="expected"
-      placeholder="Paste what a correct program prints"
-      value={edit @draft}
-      on.input={@is_refused = not desk.set_expected(test.id, @draft)}
-    />
-  </div>
-  if @is_refused {
-    <p class="danger" role="alert">
+  <SavedField
+    id="expected"
+    placeholder="Paste what a correct program prints"
+    saved={test.expected}
+    save={typed => desk.set_expected(test.id, typed)}
+    as_saved={as_typed}
+  >
+    view label() {
+      <label for="expected" class.sr-only={not has_label}>"What a correct program prints"</label>
+    }
+    view reason(_) {
       "This is too long to save. {length.advice} "
       "The class is still marked against the last expected output that fitted, which stays saved."
-    </p>
-  }
+    }
+  </SavedField>
   <small class="muted">
     if desk.work.has_several_tests() and not test.counts() {
       "This test doesn't count until it has an expected output."

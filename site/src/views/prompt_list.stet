@@ -1,8 +1,8 @@
 // The prompts to skip, which cover all of an exercise's tests.
 import ../desk
 import ../feedback/visible
-import ../rules/prompts { Refusal, max_characters, max_prompts }
-import ./output_field { OutputField }
+import ../rules/prompts { max_characters, max_prompts }
+import ./saved_field { SavedField }
 
 pub view PromptList() {
   <section class="panel prompts" aria-labelledby="prompts-title">
@@ -26,35 +26,27 @@ pub view PromptList() {
   </section>
 }
 
+// Blank entries aren't saved, but mustn't vanish while the mentor is typing.
+fn without_blanks(typed: Str) -> Text { prompts.entries(typed).join("\n") }
+
 view PromptsField() {
-  var draft = desk.work.prompts.join("\n")
-  var refusal: Refusal? = none
-
-  task follow_other_tabs {
-    restart on desk.work.prompts
-
-    // Blank entries aren't saved, but mustn't vanish while the mentor is typing.
-    saved = desk.work.prompts.join("\n")
-    if @refusal is none and prompts.entries(@draft).join("\n") != saved { @draft = saved }
-  }
-
   <div class="stack">
-    <OutputField
+    <SavedField
       id="prompts"
       aria-labelledby="prompts-title"
       aria-describedby="prompts-hint"
       placeholder="Such as Enter a number: "
-      value={edit @draft}
-      on.input={@refusal = desk.set_prompts(@draft)}
-    />
-    if @refusal is some(why) {
-      <p class="danger" role="alert">
+      saved={desk.work.prompts.join("\n")}
+      save={desk.set_prompts}
+      as_saved={without_blanks}
+    >
+      view reason(why) {
         match why {
           :too_many => "This list is too long to save. It may have at most {max_prompts} prompts. "
           :too_long => "A prompt is too long to save. Each may have at most {max_characters} characters. "
         }
         "The last list that fitted stays saved."
-      </p>
-    }
+      }
+    </SavedField>
   </div>
 }
