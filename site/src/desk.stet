@@ -4,7 +4,8 @@ import widgets/toasts
 import ./feedback/phrases { Language }
 import ./keeping
 import ./rules/allowances { Allowance }
-import ./rules/exercise { Exercise, Input, Places, Student, Submission, Test }
+import ./rules/decimal_places { Places }
+import ./rules/exercise { Exercise, Input, Student, Submission, Test }
 import ./rules/length { Refusal, fits }
 import ./rules/marking { Mark }
 import ./rules/prompts

@@ -1,6 +1,7 @@
 import json
 import test_tabs { BrowserTab, css, open_blank_tab, role }
-import ./rules/exercise { Exercise, Student, Test }
+import ./rules/classes { one_output }
+import ./rules/exercise { Exercise }
 import ./rules/shelf { Entry }
 
 pub const expected_field = "What a correct program prints"
@@ -91,7 +92,7 @@ pub fn delete(tab: BrowserTab, title: Str) {
 }
 
 pub fn titled(id: Int, title: Str, output: Str = "5") -> Exercise {
-  Exercise { id, title, tests: [Test { expected: "5" }], students: [Student("Amal", output)] }
+  Exercise { ..one_output("5", output, name: "Amal"), id, title }
 }
 
 pub fn all_stored(tab: BrowserTab) -> Map<Text, Text> {

@@ -1,7 +1,6 @@
 import unicode
 import ../rules/allowances { Allowances, strict }
-import ../rules/classes { exercise_with, means, prompted, student_with }
-import ../rules/exercise { Student, Test }
+import ../rules/classes { exercise_with, means, one_output, prompted, student_with }
 import ../rules/helpers { Piece, Slip, attempt_at, output_of }
 import ../rules/sample { example }
 
@@ -11,7 +10,7 @@ fn message(work: Exercise, name: Str, language: Language = :english) -> Text {
 }
 
 fn told(expected: Str, actual: Str, allowed: Allowances, language: Language) -> List<Text> {
-  work = Exercise { tests: [Test { expected }], allowed, students: [Student("Lina", actual)] }
+  work = Exercise { ..one_output(expected, actual), allowed }
   message(work, "Lina", language).lines().map(line => "{line}")
 }
 

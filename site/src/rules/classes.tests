@@ -19,6 +19,11 @@ pub fn exercise_with(expected: [Text], students: List<Student>) -> Exercise {
   Exercise { tests, next_test_id: id_at(expected.size), students }
 }
 
+// One test, and one student's output for it.
+pub fn one_output(expected: Text, output: Text?, name: Str = "Lina") -> Exercise {
+  exercise_with([expected], [student_with(name, [output])])
+}
+
 pub fn means() -> Exercise {
   var work = exercise_with(
     ["Mean: 2.5", "Mean: 1.33", "Mean: 4"],

@@ -1,7 +1,7 @@
 import ./allowances { Allowance, lenient }
 import ./characters { is_hidden }
-import ./classes { prompted, student_with, usual_prompts }
-import ./exercise { Exercise, Student, Test }
+import ./classes { one_output, prompted, student_with, usual_prompts }
+import ./exercise { Exercise }
 import ./helpers { Piece, Slip, attempt_at, inserted, output_of, written_in }
 import ./prompts { Prompts }
 import ./sample { example }
@@ -10,11 +10,7 @@ import ./standing { mark_class, swing }
 fn outcomes(work: Exercise) -> List<Outcome> { mark_class(work).map(one => one.outcome) }
 
 fn class_of(expected: Str, output: Text?) -> Exercise {
-  Exercise {
-    tests: [Test { expected }],
-    allowed: Allowances([:rounding]),
-    students: [Student("Lina", output)],
-  }
+  Exercise { ..one_output(expected, output), allowed: Allowances([:rounding]) }
 }
 
 expect outcomes(example) == [:near, :exact, :accepted, :near, :near, :near, :wrong, :wrong]

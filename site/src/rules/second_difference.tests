@@ -1,11 +1,11 @@
-import ./classes { exercise_with, student_with }
+import ./classes { one_output }
 import ./exercise { Exercise }
 import ./marking { Mark }
 import ./standing { mark_class }
 
 fn marked(expected: Str, output: Text) -> Mark {
-  work = exercise_with([expected], [student_with("Lina", [output])])
-  mark_class(Exercise { ..work, allowed: Allowances([:rounding]) })[0].marks[0]
+  work = Exercise { ..one_output(expected, output), allowed: Allowances([:rounding]) }
+  mark_class(work)[0].marks[0]
 }
 
 test "one wrong answer among repeated ones is reported once, where it is" {

@@ -1,6 +1,7 @@
 // Marks a whole class on one test, and keeps those marks so that they can be used again.
 import ./allowances { Allowances }
-import ./exercise { Exercise, Places, Student, Test, places_for }
+import ./decimal_places { Places, places_for }
+import ./exercise { Exercise, Student, Test }
 import ./fairness { is_fair }
 import ./lines
 import ./marking { Mark, mark }

@@ -1,6 +1,7 @@
 // Each student's result over all the tests that count.
 import ./allowances { Allowance, Allowances }
-import ./exercise { Exercise, Student, Test, places_for }
+import ./decimal_places { places_for }
+import ./exercise { Exercise, Student, Test }
 import ./lines
 import ./marking { Mark, Outcome }
 import ./matching { matches }

@@ -1,6 +1,6 @@
 import ./allowances { combination_count, lenient, strict }
 import ./difference { Problem }
-import ./exercise { Places }
+import ./decimal_places { Places }
 import ./prompts { Prompts }
 import ./classes { exercise_with, id_at, means, student_with }
 

@@ -1,6 +1,11 @@
 import ./allowances { Allowances }
 import ./exercise { Student, Test }
 
+// An exercise's first test has the id 0.
+fn on_first_test(name: Text, output: Text) -> Student {
+  Student { name, outputs: Map.of([output], text => (0, text)) }
+}
+
 test "all that was saved before there were tests is kept, and reads back once it's saved again" {
   book = json.decode<Workbook>(
     `{"exercises":[{"id":3,"title":"Sums","expected":"7","allowed":{"bits":32},"chosen_places":0,`
@@ -13,7 +18,7 @@ test "all that was saved before there were tests is kept, and reads back once it
     tests: [Test { expected: "7" }],
     allowed: Allowances([:rounding]),
     chosen_places: 0,
-    students: [Student("A", "7.4"), Student("B", ""), Student("C", none)],
+    students: [on_first_test("A", "7.4"), on_first_test("B", ""), Student { name: "C" }],
   }
 
   expect book
@@ -27,6 +32,11 @@ test "an exercise that was saved with tests, before there were prompts, opens wi
       + `"expected":"7"}],"next_test_id":1,"allowed":{"bits":0},"students":[{"stet_version":2,`
       + `"name":"A","outputs":[[0,"7"]]}]}],"last_opened":0,"next_id":1}`
   )
-  sums = Exercise { title: "Sums", tests: [Test { expected: "7" }], students: [Student("A", "7")] }
+  sums = Exercise {
+    title: "Sums",
+    tests: [Test { expected: "7" }],
+    students: [on_first_test("A", "7")],
+  }
+
   expect book == Workbook { exercises: [sums] } and book.exercises[0].prompts.is_empty()
 }

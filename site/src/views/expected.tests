@@ -3,12 +3,12 @@ import ../helpers {
   expected_field, flip, input_field, inspect, open_saved, outcome, outputs_of, passes, paste_over,
   remove_test, results, saved, says_too_long, tests_passed,
 }
-import ../rules/classes { means }
-import ../rules/exercise { Exercise, Student, Test }
+import ../rules/classes { means, one_output }
+import ../rules/exercise { Exercise, Test }
 
 with test_tabs
 
-const seven = Exercise { tests: [Test { expected: "7" }], students: [Student("Lina", "7")] }
+const seven = one_output("7", "7")
 
 test "an overlong expected output stays in its field, and the last that fitted stays in force" {
   tab = open_saved([seven])
@@ -42,9 +42,7 @@ test "a refused expected output outlasts changes in either tab, but stays with i
 test "a longer expected output that's already saved is used, and only one that fits replaces it" {
   set_time_limit(120s)
   long = "x".repeat(150_000)
-  tab = open_saved([
-    Exercise { tests: [Test { expected: long }], students: [Student("Lina", long)] },
-  ])
+  tab = open_saved([one_output(long, long)])
   expect outcome(tab) == "Exact" and not says_too_long(tab)
   tab.press_in(expected_field, "y")
   expect outcome(tab) == "Exact" and says_too_long(tab)

@@ -102,7 +102,12 @@ test "files that are too long are named and replace nothing, and the others open
     == ["Left out 2 files, which are too long. {length.advice} Amal.txt, loop.txt"]
   tab.reload()
   expect names(tab).has("Zaid")
-  expect saved_exercise(tab).students == example.students + [Student("Zaid", "٧".repeat(100_000))]
+  zaid = Student {
+    name: "Zaid",
+    outputs: Map.of(example.tests, it => (it.id, "٧".repeat(100_000))),
+  }
+
+  expect saved_exercise(tab).students == example.students + [zaid]
 }
 
 test "a 17 MB output is too long, and a large photo isn't blamed on a loop" {

@@ -1,6 +1,6 @@
 import test_tabs { BrowserTab, css }
 import ../helpers { findings, inspect, open_saved }
-import ../rules/exercise { Exercise, Student, Test }
+import ../rules/classes { exercise_with, one_output, student_with }
 import ../rules/standing { mark_class }
 
 // A strip's characters, or another part of its cells, as they lie on the screen from left to right.
@@ -22,7 +22,7 @@ test "on an Arabic line, words read from the right and numbers from the left" wi
 }
 
 fn open_pair(expected: Str, printed: Str) -> BrowserTab {
-  open_saved([Exercise { tests: [Test { expected }], students: [Student("Lina", printed)] }])
+  open_saved([one_output(expected, printed)])
 }
 
 test "an Arabic line runs from the right when its difference is in a number" with test_tabs {
@@ -53,7 +53,7 @@ test "the expected line's first letter gives the direction, or else the printed 
     ("a", "a\n5 دينار", true),
     ("1 2\nشكرا", "شكرا", false),
   )
-  work = Exercise { tests: [Test { expected }], students: [Student("Lina", printed)] }
+  work = one_output(expected, printed)
   found = mark_class(work)[0].marks[0].first else panic("they differ")
   direction = direction_of(found, Texts { expected, actual: printed })
   expect (direction == :right_to_left) == is_leftward
@@ -91,8 +91,8 @@ test "words read in their own direction, whichever script leads and whatever was
   // Some leave the line out, above one of either script, and some get its first letter wrong.
   next = each("x", "س")
   outputs: List<Text> = ["", next, "x{line}\n{next}", "س{line}\n{next}"]
-  students = List.filled_by(outputs.size, i => Student("S{i}", outputs[i]))
-  tab = open_saved([Exercise { tests: [Test { expected: "{line}\n{next}" }], students }])
+  students = List.filled_by(outputs.size, i => student_with("S{i}", [outputs[i]]))
+  tab = open_saved([exercise_with(["{line}\n{next}"], students)])
   for student in students {
     inspect(tab, student.name)
     expect as_drawn(tab, "wanted") == drawn.replace(" ", "␣")

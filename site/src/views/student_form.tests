@@ -4,8 +4,7 @@ import ../helpers {
   expected_field, field_for, findings, inspect, inspected, names, open_saved, outcome, output_field,
   outputs_of, passes, paste_over, pick, remove_test, saved, says_too_long, tests_passed,
 }
-import ../rules/classes { means }
-import ../rules/exercise { Exercise, Test }
+import ../rules/classes { means, one_output }
 
 with test_tabs
 
@@ -142,10 +141,7 @@ test "an overlong output stays in the form, and can't be saved until it's shorte
 // These 150,000 characters include line endings that a text field would change.
 const old_output = "{"x".repeat(998)}\r\n".repeat(150)
 
-const old_exercise = Exercise {
-  tests: [Test { expected: "7" }],
-  students: [Student("Lina", old_output)],
-}
+const old_exercise = one_output("7", old_output)
 
 test "a longer output that's already saved is marked, and outlasts a new name, Remove and Undo" {
   set_time_limit(120s)

@@ -1,7 +1,7 @@
 // A switch for each allowance, which says what flipping it would do to the class.
 import ../desk
 import ../rules/allowances { Allowance }
-import ../rules/exercise { Places, max_places }
+import ../rules/decimal_places { Places, expected_places, max_places }
 import ../rules/standing
 
 table illustration(allowance: Allowance) -> (Str, Str) {
@@ -72,7 +72,7 @@ view Effect(allowance: Allowance) {
 }
 
 view PlacesField() {
-  live choices = Set.of(desk.work.counted().map(test => exercise.expected_places(test.expected)))
+  live choices = Set.of(desk.work.counted().map(test => expected_places(test.expected)))
   live automatic: Text = match @choices.keys() {
     [] | [none] => "same value"
     [some(places)] => places.with_noun("place", "places")
