@@ -3,7 +3,7 @@ import json
 import test_tabs { BrowserTab, open_tab, role }
 import ./helpers {
   delete, expected_field, filled_up, flip, names, open_stored, passes, pick, prompts_field,
-  remove_test, results, saved, saved_exercise, titled, titles, warns,
+  remove_test, results, saved_exercise, titled, titles, warns,
 }
 import ./rules/allowances { Allowances }
 import ./rules/classes { means, usual_prompts }
@@ -70,6 +70,13 @@ test "an exercise leaves the workbook with all that it had, even if the storage 
   flip(tab, "Spacing")
   expect saved_exercise(tab) == Exercise { ..work, allowed: Allowances([:rounding, :spacing]) }
   expect json.decode<Workbook>(tab.stored(:local, "workbook") else "").exercises.is_empty()
+}
+
+test "an output from before there was a limit on length leaves the workbook whole" {
+  set_time_limit(120s)
+  work = titled(0, "A", "x".repeat(150_000))
+  tab = open_stored(in_workbook([work]))
+  expect results(tab) == ["Wrong"] and saved_exercise(tab) == work
 }
 
 test "the mentor is told if their saved exercises can't be read" {

@@ -1,4 +1,4 @@
-import test_tabs { BrowserTab, open_tab }
+import test_tabs { open_tab }
 import ../helpers {
   delete, expected_field, input_field, names, open_saved, output_field, passes, pick,
 }
