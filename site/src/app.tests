@@ -1,7 +1,8 @@
 import json
 import test_tabs { BrowserTab, css, open_tab, role }
 import ./helpers {
-  drop, expected_field, flip, names, open_saved, output_field, passes, paste_over, results, saved,
+  add_student, drop, expected_field, flip, inspect, names, open_saved, output_field, passes,
+  paste_over, results, saved,
 }
 import ./rules/classes { means }
 import ./rules/exercise { Exercise, Student }
@@ -23,6 +24,39 @@ test "the example class is marked, with the fewest allowances and the first diff
     "Line 4, char. 8", "–", "–", "Line 1, char. 15", "Line 1, char. 1", "Line 1, char. 9",
     "Line 1, char. 1", "Line 4, char. 1",
   ]
+}
+
+test "README.md's example runs as it's shown" {
+  set_time_limit(120s)
+  tab = open_tab("/")
+  tab.click("New exercise")
+  tab.paste(expected_field, "Mean: 2.50")
+  for (name, mean) in [("Amal", "2.50"), ("Bashir", "٢٫٥٠"), ("Dalia", "2.5"), ("Nour", "2.75")] {
+    add_student(tab, name, "Mean: {mean}")
+  }
+
+  flip(tab, "Arabic digits")
+  expect results(tab) == ["Exact", "Accepted", "Near miss", "Wrong"]
+  expect tab.texts(css("td .needs"))
+    == ["None needed", "Arabic digits", "Rounding", "None would help"]
+  inspect(tab, "Dalia")
+  tab.click("Copy feedback")
+  expect tab.copied() == """
+    Hello Dalia,
+
+    Nearly there! Your answer differs only in how it is printed.
+
+    Line 1, character 10: expected "0", but found the end of the line.
+    Your line:
+    Mean:␣2.5⟦⟧
+    Expected:
+    Mean:␣2.5⟦0⟧
+    Tip: print the number with the same decimal places as the expected one.
+
+    The place is inside ⟦ ⟧. Each ␣ is a space.
+    """
+  flip(tab, "Rounding")
+  expect results(tab) == ["Exact", "Accepted", "Accepted", "Wrong"]
 }
 
 test "each switch says what it would do, and then does it to the whole class" {

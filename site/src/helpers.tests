@@ -74,6 +74,13 @@ pub fn results(tab: BrowserTab) -> List<Text> { tab.texts(css("td .outcome")) }
 
 pub fn tests_passed(tab: BrowserTab) -> List<Text> { tab.texts(css("td .passed")) }
 
+pub fn add_student(tab: BrowserTab, name: Str, output: Str = "5") {
+  tab.click("Add student")
+  tab.type("Name", name)
+  tab.type(output_field, output)
+  tab.click("Save")
+}
+
 pub fn remove_test(tab: BrowserTab, number: Int) {
   tab.click(role(:tab, "Test {number}"))
   tab.click("Remove this test")

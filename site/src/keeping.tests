@@ -1,8 +1,8 @@
 // Keeping work in the browser: in one tab, then in two at once, and when the storage is full.
 import test_tabs { BrowserTab, open_tab, role, wait }
 import ./helpers {
-  all_stored, delete, drop, expected_field, filled_up, flip, names, open_saved, open_stored,
-  output_field, passes, pick, saved, titled, titles, warns,
+  add_student, all_stored, delete, drop, expected_field, filled_up, flip, names, open_saved,
+  open_stored, output_field, passes, pick, titled, titles, warns,
 }
 import ./moving { in_workbook }
 import ./rules/sample
@@ -100,13 +100,6 @@ fn while_busy(tab: BrowserTab, busy_steps: fn(BrowserTab), steps: fn(BrowserTab)
     text = busy.stored(:local, key)
     if text != seen.get(key) { tab.store(:local, key, text) }
   }
-}
-
-fn add_student(tab: BrowserTab, name: Str) {
-  tab.click("Add student")
-  tab.type("Name", name)
-  tab.type(output_field, "5")
-  tab.click("Save")
 }
 
 test "a student who's saved while another tab is busy with its switches is kept" {
